@@ -1,0 +1,23 @@
+// Tests that find every route by themselves. If one can't make a request work, send that route one
+// in `set_up_customer`.
+import server/access_test { Customer }
+import server/request_search
+import server/scenarios { anonymous, as_user }
+import ./scenes { add_circuit, sign_up, with_server }
+
+fn set_up_customer(name: Str) -> Customer {
+  tenant = sign_up(name)
+  spare = as_user(name)
+    .with_login(anonymous().post("/login", "name={name}&password={name}+password", :form))
+  _ = add_circuit(tenant)
+  Customer { people: [tenant], leavers: [(spare, spare.new_request("POST", "/logout", ""))] }
+}
+
+test "each route keeps tenants apart" with scenarios {
+  set_time_limit(5m)
+  access_test.run(with_server, set_up_customer)
+}
+
+test "no sequence of requests breaks a rule" (seed: request_search.Seed) with scenarios {
+  request_search.run(with_server, seed, set_up_customer)
+}

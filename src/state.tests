@@ -1,0 +1,34 @@
+// These tests break each rule in `State.rules` on purpose. The routes never do, so nothing else
+// would notice if a rule were weakened or removed.
+
+const circuit = Circuit {
+  name: "Leeds to York",
+  interval_seconds: 60,
+  rule: Rule { loss_threshold: 0.1, run_length: 3 },
+}
+
+// Returns whether the rules let `user_id` make this edit, when Ann has a circuit called "a".
+fn is_allowed(user_id: Str, make_edit: fn(edit State)) -> Bool {
+  var before = State {}
+  before.circuits.put("a", Private("ann", circuit))
+  var after = copy before, tx = saved_state.fake_tx(user_id, Moment.epoch())
+  make_edit(edit after)
+  saved_state.run_rules(before, after, edit tx)
+  tx.broken_rule is none
+}
+
+test "only a tenant changes its own circuits" {
+  expect is_allowed("ann", state => state.circuits.remove("a"))
+  expect not is_allowed("bo", state => state.circuits.remove("a"))
+  expect not is_allowed("bo", state => state.circuits.put("a", Private("bo", circuit)))
+  expect not is_allowed("bo", state => state.circuits.put("b", Private("ann", circuit)))
+}
+
+fn add_circuits(edit state: State, count: Int) {
+  for i in 0..count { state.circuits.put("{i}", Private("ann", circuit)) }
+}
+
+test "a tenant has at most 100,000 circuits" {
+  expect is_allowed("ann", state => add_circuits(edit state, 99_999))
+  expect not is_allowed("ann", state => add_circuits(edit state, 100_000))
+}
