@@ -1,4 +1,5 @@
 // Decides which intervals are available, unavailable and excluded.
+import ./laws
 import ./rule { Quality, RunLength }
 
 pub type Label = available | unavailable | excluded
@@ -24,12 +25,27 @@ table reason_for(in_maintenance: Bool, is_down: Bool, quality: Quality) -> Reaso
 
 // Returns whether the circuit is down in each interval. `was_down` is for the one before the first.
 fn downtime(qualities: [Quality], run_length: RunLength, was_down: Bool) -> List<Bool> {
+  claim result.size == qualities.size
+  claim every at in 0..result.size {
+    result[at] == laws.is_down(qualities, run_length, was_down, at)
+  }
+
   var states = List<Bool>(), is_down = was_down
   while states.size < qualities.size {
+    invariant states.size <= qualities.size
+    invariant is_down == laws.is_down(qualities, run_length, was_down, states.size - 1)
+    invariant every at in 0..states.size {
+      states[at] == laws.is_down(qualities, run_length, was_down, at)
+    }
+
     start = states.size
     size = size_of_run(qualities, start)
     if size >= run_length and qualities[start] is not :missing {
       is_down = qualities[start] is :lossy
+    }
+
+    prove every at in start..start + size {
+      laws.is_down(qualities, run_length, was_down, at) == is_down
     }
 
     states.grow_by(size, is_down)
@@ -41,6 +57,8 @@ fn downtime(qualities: [Quality], run_length: RunLength, was_down: Bool) -> List
 // Returns how many intervals in a row, from `start` on, have the same quality.
 fn size_of_run(qualities: [Quality], start: Size) -> Size {
   require start < qualities.size
+  claim result >= 1 and laws.is_run(qualities, start, result, qualities[start])
+  claim start + result == qualities.size or qualities[start + result] != qualities[start]
 
   var end = start + 1
   while end < qualities.size and qualities[end] == qualities[start] { end += 1 }
@@ -58,6 +76,18 @@ pub fn label_month(
   was_down: Bool,
 ) -> Labeled {
   require 1 <= in_maintenance.size <= qualities.size
+  claim result.reasons.size == in_maintenance.size
+  claim result.ends_down == laws.is_down(qualities, run_length, was_down, in_maintenance.size - 1)
+  claim every at, reason in result.reasons {
+    reason.label
+      == if in_maintenance[at] or qualities[at] is :missing {
+        Label.excluded
+      } else if laws.is_down(qualities, run_length, was_down, at) {
+        Label.unavailable
+      } else {
+        Label.available
+      }
+  }
 
   size = in_maintenance.size
   states = downtime(qualities, run_length, was_down)
