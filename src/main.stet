@@ -2,6 +2,8 @@
 //
 // What must never happen, and what stops it:
 // - Someone changes another tenant's rows. `State.rules` refuses that, whichever route tries.
+// - Someone reads another tenant's rows. The claim below and those in access.stet refuse that.
+// - A stored sample is changed or lost. `State.rules` refuses that.
 
 import cores
 import settings
@@ -10,14 +12,22 @@ import server/auth
 import server/config
 import server/http
 import server/members
+import server/private_rows
 import server/saved_state
+import server/saved_state_disk
+import ./access
 import ./accounts
 import ./circuits
 import ./state { database }
+import ./uploads
+
+// It takes a Permit to read a row. This trusts sign-in, and doesn't hide keys or counts.
+claim never uses private_rows.read_as except [access.to_manage, state.State.rules]
 
 fn add_routes(edit router: http.Router<Text>) {
   accounts.add_routes(edit router)
   circuits.add_routes(edit router)
+  uploads.add_routes(edit router)
   router.health("/healthz", () => true)
 }
 
@@ -29,11 +39,12 @@ pub fn main() {
   system.private_file_modes()  // so that this machine's other users can't read what it saves
   host = settings.host("HOST") else "127.0.0.1"
   port = settings.port("PORT") else 8080
+  quota = uploads.Quota { samples: settings.int("MAX_SAMPLES", 0) else 10_000_000_000 }
   http_config = http.Config { max_body: 65_536, calls_per_tenant: 200, logged_params: ["id"] }
 
   // Check the settings first, since opening the data may upgrade it, and that can't be undone.
   http_config.validate(host)
-  with saved_state.Store = database.open() {
+  with saved_state.Store = saved_state_disk.open(database), settings.Given = settings.give(quota) {
     cores.each(config.core_count(port), _ => {
       http.serve(
         host,

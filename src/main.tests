@@ -3,13 +3,14 @@
 import server/access_test { Customer }
 import server/request_search
 import server/scenarios { anonymous, as_user }
-import ./scenes { add_circuit, sign_up, with_server }
+import ./scenes { add_circuit, sign_up, upload, with_server }
 
 fn set_up_customer(name: Str) -> Customer {
   tenant = sign_up(name)
   spare = as_user(name)
     .with_login(anonymous().post("/login", "name={name}&password={name}+password", :form))
-  _ = add_circuit(tenant)
+  circuit = add_circuit(tenant)
+  _ = upload(tenant, circuit, "2027-02-01T00:00:00Z", "..xxx...")
   Customer { people: [tenant], leavers: [(spare, spare.new_request("POST", "/logout", ""))] }
 }
 

@@ -1,6 +1,7 @@
 // Steps that the scenario tests share. They run the real server on a simulated network, disk and
 // clock, which starts at 2027-03-01 09:00 UTC.
-import server/scenarios { TestClient, anonymous, as_user }
+import time
+import server/scenarios { Reply, TestClient, anonymous, as_user }
 import ./main
 
 pub fn with_server(scenario: fn()) { scenarios.run(main.main, scenario) }
@@ -19,4 +20,29 @@ pub fn circuit_json(name: Str, interval_seconds: Int, threshold: Str, run_length
 pub fn add_circuit(tenant: TestClient) -> Text {
   reply = tenant.post("/circuits", circuit_json("{tenant.name} to Leeds", 3600, "0.1", 3))
   "/circuits/{reply.text_at("id")}"
+}
+
+pub fn moment(text: Str) -> Moment { time.parse(text) else panic("that's a time") }
+
+pub fn reading_json(start: Moment, sent: Int, lost: Int) -> Text {
+  "\{\"start\":\"{start}\",\"sent\":{sent},\"lost\":{lost}}"
+}
+
+pub fn batch_json(readings: [Text]) -> Text { "\{\"samples\":[{readings.join(",")}]}" }
+
+// Uploads a picture with a mark for each interval: . is clean, x is lossy and ? is left out.
+pub fn upload(
+  client: TestClient,
+  circuit: Str,
+  from: Str,
+  picture: Str,
+  step: Duration = 1h,
+) -> Reply {
+  var readings = List<Text>()
+  for at, mark in picture.bytes {
+    if mark == '?' { continue }
+    readings.push(reading_json(moment(from) + step * at, 100, if mark == 'x' { 60 } else { 0 }))
+  }
+
+  client.post("{circuit}/samples", batch_json(readings))
 }

@@ -2,12 +2,14 @@
 import server/private_rows { Private }
 import server/saved_state { Tx }
 import server/store
-import ./calendar { IntervalSeconds }
-import ./rule { Rule }
+import ./calendar { Calendar, IntervalSeconds }
+import ./rule { Rule, Sample }
 
 pub type Name = Text where 1 <= it.char_count() <= 200
 
 pub data Circuit { name: Name, interval_seconds: IntervalSeconds, rule: Rule }
+
+pub fn Circuit.calendar(self) -> Calendar { Calendar { interval_seconds: @interval_seconds } }
 
 pub data CircuitIndexes { tenant: store.Index<Text> }
 
@@ -15,9 +17,29 @@ pub CircuitIndexes is store.Indexes<Text, Private<Circuit>> {
   fn add_keys(edit self, _id: Text, stored: Private<Circuit>) { @tenant.add(stored.owner) }
 }
 
-// Each `Private` row's owner is its tenant.
+// Block n has the samples of the intervals from n * block_size on. Changing this would misplace
+// every sample that's stored.
+pub const block_size = 256
+
+// The slots after the last sample are left out.
+pub data Block { slots: List<Sample?> = [] } where slots.size <= block_size
+
+fn Block.has_all_of(self, other: Block) -> Bool {
+  @slots.size >= other.slots.size
+    and every at, sample in other.slots { sample is none or @slots[at] == sample }
+}
+
+pub data Usage { samples: Size }
+
+// Each `Private` row's owner is its tenant. It takes a Permit from access.stet to look inside one.
 pub type State {
   pub circuits: store.Table<Text, Private<Circuit>, store.InMemory, CircuitIndexes> = store.Table(),
+
+  // By circuit and block.
+  pub samples: store.Table<(Text, Int), Private<Block>, store.OnDisk> = store.Table(),
+
+  // By tenant.
+  pub usage: store.Table<Text, Private<Usage>> = store.Table(),
 }
 
 pub State is store.Tables
@@ -29,10 +51,23 @@ pub State is saved_state.Stored {
 
   fn rules(before: State, after: State, edit tx: Tx) {
     // A new table won't compile until it's listed here.
-    State { circuits } = after
+    State { circuits, samples, usage } = after
 
     only_own_rows = changed_only_by_tenant(before.circuits, circuits, tx)
+      and changed_only_by_tenant(before.samples, samples, tx)
+      and changed_only_by_tenant(before.usage, usage, tx)
     tx.guard_rule("only a tenant changes its own rows", only_own_rows)
+
+    samples_are_kept = samples.all_changes(before.samples, (_, old_row, new_row) => {
+      old_block = old_row else return true
+      new_block = new_row else return false
+      reader = private_rows.read_as(old_block.owner)
+      old_block.read(reader) is some(earlier)
+        and new_block.read(reader) is some(later)
+        and later.has_all_of(earlier)
+    })
+
+    tx.guard_rule("a sample is never changed or removed", samples_are_kept)
 
     within_quota = circuits.all_new_values(
       before.circuits,

@@ -7,10 +7,18 @@ const circuit = Circuit {
   rule: Rule { loss_threshold: 0.1, run_length: 3 },
 }
 
-// Returns whether the rules let `user_id` make this edit, when Ann has a circuit called "a".
+const sample = Sample { sent: 10, lost: 1 }
+
+fn put_block(edit state: State, slots: List<Sample?>, number: Int = 0) {
+  state.samples.put(("a", number), Private("ann", Block { slots }))
+}
+
+// Returns whether the rules let `user_id` make this edit, when Ann has a circuit called "a" with
+// one sample.
 fn is_allowed(user_id: Str, make_edit: fn(edit State)) -> Bool {
   var before = State {}
   before.circuits.put("a", Private("ann", circuit))
+  put_block(edit before, [none, sample])
   var after = copy before, tx = saved_state.fake_tx(user_id, Moment.epoch())
   make_edit(edit after)
   saved_state.run_rules(before, after, edit tx)
@@ -22,6 +30,19 @@ test "only a tenant changes its own circuits" {
   expect not is_allowed("bo", state => state.circuits.remove("a"))
   expect not is_allowed("bo", state => state.circuits.put("a", Private("bo", circuit)))
   expect not is_allowed("bo", state => state.circuits.put("b", Private("ann", circuit)))
+}
+
+test "only a tenant adds samples" {
+  expect is_allowed("ann", state => put_block(edit state, [sample], number: 1))
+  expect not is_allowed("bo", state => put_block(edit state, [sample], number: 1))
+}
+
+test "a sample is never changed or removed" {
+  expect is_allowed("ann", state => put_block(edit state, [sample, sample, sample]))
+  expect not is_allowed("ann", state => put_block(edit state, [none, Sample { sent: 10, lost: 0 }]))
+  expect not is_allowed("ann", state => put_block(edit state, [sample, none]))
+  expect not is_allowed("ann", state => put_block(edit state, [sample]))
+  expect not is_allowed("ann", state => state.samples.remove(("a", 0)))
 }
 
 fn add_circuits(edit state: State, count: Int) {

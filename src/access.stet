@@ -1,0 +1,32 @@
+// Who may do what. Other modules look inside rows only with a Permit, and don't test the caller
+// themselves. A circuit that the caller may not see gets 404, as if it didn't exist.
+import error
+import server/private_rows { Private, Reader }
+import server/saved_state { Tx }
+import ./state { Circuit, State }
+
+// The right to work with one circuit, whose `id` begins the keys of its rows.
+pub check Permit { pub readonly id: Text, pub readonly circuit: Circuit, reader: Reader }
+
+pub fn Permit.tenant(self) -> Str { @reader.owner }
+
+pub fn Permit.open<T>(self, stored: Private<T>) -> read T {
+  stored.read(@reader) else panic("a circuit's rows belong to its tenant")
+}
+
+pub fn Permit.seal<T>(self, take row: T) -> Private<T> { Private(@reader.owner, row) }
+
+fn as_tenant(state: State, tenant: Str, id: Str) -> Permit? {
+  claim if result is some(permit) { state.circuits.row(id)?.owner == tenant and permit.id == id }
+
+  reader = private_rows.read_as(tenant)
+  stored = try state.circuits.get(id)
+  circuit = try stored.read(reader)
+  Permit { id, circuit, reader }
+}
+
+pub fn to_manage(state: State, tx: Tx, id: Str) -> Permit {
+  claim if succeeds { state.circuits.row(result.id)?.owner == tx.user_id }
+
+  error.found(as_tenant(state, tx.user_id, id))
+}

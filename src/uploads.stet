@@ -1,0 +1,60 @@
+// The route that takes batches of samples.
+import error
+import json { Json }
+import settings
+import server/http { Request, Response, SignedIn }
+import server/verbs { Verbs }
+import ./access
+import ./calendar { Calendar }
+import ./rule { Sample }
+import ./samples
+import ./state { database }
+
+// How many samples each tenant may store.
+pub data Quota { samples: Int }
+
+// How far ahead of ours a probe's clock may be. A sample can't be replaced, so one from further in
+// the future would keep out the real one.
+const clock_tolerance = 5m
+
+pub fn add_routes(edit router: http.Router<Text>) {
+  router.with(http.Options { max_body: 2_000_000 }, group => {
+    group.write("POST /circuits/:id/samples", upload)
+  })
+}
+
+data Reading is Json { start: Moment, sent: u32, lost: u32 }
+type Readings = List<Reading> where it.size <= 10_000, "can have at most 10,000 samples"
+data Batch is Json { samples: Readings }
+data Receipt is Json { added: Int, repeated: Int }
+
+// Saves all of a batch, or none of it.
+fn upload(caller: SignedIn<Text>, request: Request, id: Str, batch: Batch) -> Response {
+  quota = settings.Given<Quota>.get().samples
+  database.write(request, caller, (state, tx) => {
+    permit = access.to_manage(state, tx, id)
+    checked = List.filled_by(batch.samples.size, at => {
+      check_reading(batch.samples[at], at, permit.circuit.calendar(), tx.now)
+    })
+
+    added = samples.add(edit state, permit, checked)
+    samples.charge(edit state, permit, added.size, quota)
+    http.json_of(200, Receipt { added: added.size, repeated: checked.size - added.size })
+  })
+}
+
+// Returns the interval and sample of the reading at position `at` in a batch, or fails with 400.
+fn check_reading(reading: Reading, at: Int, calendar: Calendar, now: Moment) -> (Int, Sample) {
+  Reading { start, sent, lost } = reading
+  interval = calendar.interval_at(start)
+  error.check(start >= Moment.epoch(), "samples[{at}] is from before 1970.", code: "bad_start")
+  error.check(start <= now + clock_tolerance, "samples[{at}] is in the future.", code: "bad_start")
+  error.check(
+    calendar.start_of(interval) == start,
+    "samples[{at}] isn't at the start of an interval.",
+    code: "bad_start",
+  )
+  error.check(sent >= 1, "samples[{at}] sent no frames.", code: "bad_frames")
+  error.check(lost <= sent, "samples[{at}] lost more frames than it sent.", code: "bad_frames")
+  (interval, Sample { sent, lost })
+}
