@@ -1,6 +1,8 @@
 // Who may do what. Other modules look inside rows only with a Permit, and don't test the caller
 // themselves. A circuit that the caller may not see gets 404, as if it didn't exist.
 import error
+import server/api_keys
+import server/http
 import server/private_rows { Private, Reader }
 import server/saved_state { Tx }
 import ./state { Circuit, State }
@@ -29,4 +31,14 @@ pub fn to_manage(state: State, tx: Tx, id: Str) -> Permit {
   claim if succeeds { state.circuits.row(result.id)?.owner == tx.user_id }
 
   error.found(as_tenant(state, tx.user_id, id))
+}
+
+// A tenant's collectors may upload, as well as the tenant.
+pub fn to_upload(state: State, tx: Tx, caller: http.SignedIn<Text>, id: Str) -> Permit {
+  claim if succeeds {
+    state.circuits.row(result.id)?.owner == (api_keys.team_of(tx.members, caller) else tx.user_id)
+  }
+
+  tenant = api_keys.team_of(tx.members, caller) else tx.user_id
+  error.found(as_tenant(state, tenant, id))
 }

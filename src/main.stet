@@ -18,15 +18,17 @@ import server/saved_state_disk
 import ./access
 import ./accounts
 import ./circuits
+import ./keys
 import ./state { database }
 import ./uploads
 
 // It takes a Permit to read a row. This trusts sign-in, and doesn't hide keys or counts.
-claim never uses private_rows.read_as except [access.to_manage, state.State.rules]
+claim never uses private_rows.read_as except [access.to_manage, access.to_upload, state.State.rules]
 
 fn add_routes(edit router: http.Router<Text>) {
   accounts.add_routes(edit router)
   circuits.add_routes(edit router)
+  keys.add_routes(edit router)
   uploads.add_routes(edit router)
   router.health("/healthz", () => true)
 }

@@ -3,15 +3,20 @@
 import server/access_test { Customer }
 import server/request_search
 import server/scenarios { anonymous, as_user }
-import ./scenes { add_circuit, sign_up, upload, with_server }
+import ./scenes { add_circuit, add_collector, sign_up, upload, with_server }
 
 fn set_up_customer(name: Str) -> Customer {
   tenant = sign_up(name)
   spare = as_user(name)
     .with_login(anonymous().post("/login", "name={name}&password={name}+password", :form))
   circuit = add_circuit(tenant)
-  _ = upload(tenant, circuit, "2027-02-01T00:00:00Z", "..xxx...")
-  Customer { people: [tenant], leavers: [(spare, spare.new_request("POST", "/logout", ""))] }
+  (collector, _) = add_collector(tenant)
+  _ = upload(collector, circuit, "2027-02-01T00:00:00Z", "..xxx...")
+  Customer {
+    people: [tenant, collector],
+    leavers: [(spare, spare.new_request("POST", "/logout", ""))],
+    refused: [(collector, "/* except /circuits/:id/samples /join /login /healthz")],
+  }
 }
 
 test "each route keeps tenants apart" with scenarios {

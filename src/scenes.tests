@@ -46,3 +46,11 @@ pub fn upload(
 
   client.post("{circuit}/samples", batch_json(readings))
 }
+
+// Returns a client that has a new key, and that key's path.
+pub fn add_collector(tenant: TestClient) -> (TestClient, Text) {
+  reply = tenant.post("/keys", "label={tenant.name}+probe&password={tenant.name}+password", :form)
+  collector =
+    as_user("{tenant.name} collector").with_header("authorization", "Bearer {reply.text_at("key")}")
+  (collector, "/keys/{reply.text_at("id")}")
+}

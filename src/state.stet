@@ -1,4 +1,5 @@
 // The stored data, and the rules that every change to it has to pass.
+import server/api_keys
 import server/private_rows { Private }
 import server/saved_state { Tx }
 import server/store
@@ -53,10 +54,12 @@ pub State is saved_state.Stored {
     // A new table won't compile until it's listed here.
     State { circuits, samples, usage } = after
 
-    only_own_rows = changed_only_by_tenant(before.circuits, circuits, tx)
-      and changed_only_by_tenant(before.samples, samples, tx)
-      and changed_only_by_tenant(before.usage, usage, tx)
-    tx.guard_rule("only a tenant changes its own rows", only_own_rows)
+    by_tenant = all_owners(before.circuits, circuits, tenant => tenant == tx.user_id)
+    tx.guard_rule("only a tenant changes its own settings", by_tenant)
+
+    by_uploader = all_owners(before.samples, samples, tenant => uploads_for(tx, tenant))
+      and all_owners(before.usage, usage, tenant => uploads_for(tx, tenant))
+    tx.guard_rule("only a tenant and its collectors add its samples", by_uploader)
 
     samples_are_kept = samples.all_changes(before.samples, (_, old_row, new_row) => {
       old_block = old_row else return true
@@ -82,11 +85,18 @@ pub State is saved_state.Stored {
   }
 }
 
-fn changed_only_by_tenant<K: store.SavedKey, V: Copy + Owned + Equal, In: store.Place<Private<V>>, By: store.Indexes<K, Private<V>>>(
+// Whether `test` is true of the owner of each row that was added, edited or removed.
+fn all_owners<K: store.SavedKey, V: Copy + Owned + Equal, In: store.Place<Private<V>>, By: store.Indexes<K, Private<V>>>(
   before: store.Table<K, Private<V>, In, By>,
   after: store.Table<K, Private<V>, In, By>,
-  tx: Tx,
+  test: fn(Str) -> Bool,
 ) -> Bool {
-  after.all_old_rows(before, row => row.owner == tx.user_id)
-    and after.all_new_values(before, row => row.owner, tenant => tenant == tx.user_id)
+  after.all_old_rows(before, row => test(row.owner))
+    and after.all_new_values(before, row => row.owner, owner => test(owner))
+}
+
+// Whether the change is made by this tenant, or by one of its collectors.
+fn uploads_for(tx: Tx, tenant: Str) -> Bool {
+  tx.user_id == tenant
+    or api_keys.list(tx.members, :team(tenant)).any(key => tx.user_id == "key:{key.id}")
 }

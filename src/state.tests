@@ -35,6 +35,7 @@ test "only a tenant changes its own circuits" {
 test "only a tenant adds samples" {
   expect is_allowed("ann", state => put_block(edit state, [sample], number: 1))
   expect not is_allowed("bo", state => put_block(edit state, [sample], number: 1))
+  expect not is_allowed("key:1", state => put_block(edit state, [sample], number: 1))
 }
 
 test "a sample is never changed or removed" {

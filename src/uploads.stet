@@ -1,4 +1,4 @@
-// The route that takes batches of samples.
+// The route that takes batches of samples, from a tenant or its collectors.
 import error
 import json { Json }
 import settings
@@ -18,7 +18,7 @@ pub data Quota { samples: Int }
 const clock_tolerance = 5m
 
 pub fn add_routes(edit router: http.Router<Text>) {
-  router.with(http.Options { max_body: 2_000_000 }, group => {
+  router.with(http.Options { max_body: 2_000_000, caller_kinds: ["_", "team_key"] }, group => {
     group.write("POST /circuits/:id/samples", upload)
   })
 }
@@ -32,7 +32,7 @@ data Receipt is Json { added: Int, repeated: Int }
 fn upload(caller: SignedIn<Text>, request: Request, id: Str, batch: Batch) -> Response {
   quota = settings.Given<Quota>.get().samples
   database.write(request, caller, (state, tx) => {
-    permit = access.to_manage(state, tx, id)
+    permit = access.to_upload(state, tx, caller, id)
     checked = List.filled_by(batch.samples.size, at => {
       check_reading(batch.samples[at], at, permit.circuit.calendar(), tx.now)
     })
