@@ -1,10 +1,13 @@
 // The stored data, and the rules that every change to it has to pass.
+import time { YearMonth }
 import server/api_keys
 import server/private_rows { Private }
 import server/saved_state { Tx }
 import server/store
 import ./calendar { Calendar, IntervalSeconds }
+import ./figures { Figures }
 import ./rule { Rule, Sample }
+import ./spans { Span }
 
 pub type Name = Text where 1 <= it.char_count() <= 200
 
@@ -32,6 +35,20 @@ fn Block.has_all_of(self, other: Block) -> Bool {
 
 pub data Usage { samples: Size }
 
+// The mark on a month whose report is out of date. Each change gives it a new stamp.
+pub data Stale { stamp: Text }
+
+// `rule` is the one that it was computed by, and `was_down` is for the interval before the month.
+pub data Report {
+  rule: Rule,
+  figures: Figures,
+  was_down: Bool,
+  ends_down: Bool,
+  computed_at: Moment,
+}
+
+pub data Labels { spans: List<Span> }
+
 // Each `Private` row's owner is its tenant. It takes a Permit from access.stet to look inside one.
 pub type State {
   pub circuits: store.Table<Text, Private<Circuit>, store.InMemory, CircuitIndexes> = store.Table(),
@@ -41,6 +58,13 @@ pub type State {
 
   // By tenant.
   pub usage: store.Table<Text, Private<Usage>> = store.Table(),
+
+  // By tenant, circuit and month.
+  pub stale: store.Table<(Text, Text, YearMonth), Private<Stale>> = store.Table(),
+
+  // These two are by circuit and month, and are saved together. Labels can be large.
+  pub reports: store.Table<(Text, YearMonth), Private<Report>, store.OnDisk> = store.Table(),
+  pub labels: store.Table<(Text, YearMonth), Private<Labels>, store.OnDisk> = store.Table(),
 }
 
 pub State is store.Tables
@@ -52,13 +76,16 @@ pub State is saved_state.Stored {
 
   fn rules(before: State, after: State, edit tx: Tx) {
     // A new table won't compile until it's listed here.
-    State { circuits, samples, usage } = after
+    State { circuits, samples, usage, stale, reports, labels } = after
 
     by_tenant = all_owners(before.circuits, circuits, tenant => tenant == tx.user_id)
-    tx.guard_rule("only a tenant changes its own settings", by_tenant)
+      and all_owners(before.reports, reports, tenant => tenant == tx.user_id)
+      and all_owners(before.labels, labels, tenant => tenant == tx.user_id)
+    tx.guard_rule("only a tenant changes its own circuits and reports", by_tenant)
 
     by_uploader = all_owners(before.samples, samples, tenant => uploads_for(tx, tenant))
       and all_owners(before.usage, usage, tenant => uploads_for(tx, tenant))
+      and all_owners(before.stale, stale, tenant => uploads_for(tx, tenant))
     tx.guard_rule("only a tenant and its collectors add its samples", by_uploader)
 
     samples_are_kept = samples.all_changes(before.samples, (_, old_row, new_row) => {
