@@ -4,7 +4,7 @@ import error
 import server/api_keys
 import server/http
 import server/private_rows { Private, Reader }
-import server/saved_state { Tx }
+import server/saved_state { Operator, Tx }
 import ./state { Circuit, State }
 
 // The right to work with one circuit, whose `id` begins the keys of its rows.
@@ -41,4 +41,16 @@ pub fn to_upload(state: State, tx: Tx, caller: http.SignedIn<Text>, id: Str) -> 
 
   tenant = api_keys.team_of(tx.members, caller) else tx.user_id
   error.found(as_tenant(state, tenant, id))
+}
+
+pub fn to_view(state: State, caller: http.SignedIn<Text>, id: Str) -> Permit {
+  claim if succeeds { state.circuits.row(result.id)?.owner == caller.id }
+
+  error.found(as_tenant(state, caller.id, id))
+}
+
+// Only background work has an Operator, so no route can call this.
+pub fn for_job(state: State, _operator: Operator, id: Str) -> Permit {
+  stored = state.circuits.get(id) else panic("a circuit is never removed")
+  as_tenant(state, stored.owner, id) else panic("that's its tenant")
 }

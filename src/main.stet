@@ -17,19 +17,29 @@ import server/saved_state
 import server/saved_state_disk
 import ./access
 import ./accounts
+import ./background
 import ./circuits
 import ./keys
+import ./reports
 import ./state { database }
 import ./uploads
 
 // It takes a Permit to read a row. This trusts sign-in, and doesn't hide keys or counts.
-claim never uses private_rows.read_as except [access.to_manage, access.to_upload, state.State.rules]
+claim never uses private_rows.read_as except [
+  access.to_manage,
+  access.to_upload,
+  access.to_view,
+  access.for_job,
+  state.State.rules,
+]
 
 fn add_routes(edit router: http.Router<Text>) {
   accounts.add_routes(edit router)
   circuits.add_routes(edit router)
   keys.add_routes(edit router)
   uploads.add_routes(edit router)
+  reports.add_routes(edit router)
+  background.add_task(edit router)
   router.health("/healthz", () => true)
 }
 

@@ -54,3 +54,13 @@ pub fn add_collector(tenant: TestClient) -> (TestClient, Text) {
     as_user("{tenant.name} collector").with_header("authorization", "Bearer {reply.text_at("key")}")
   (collector, "/keys/{reply.text_at("id")}")
 }
+
+pub fn is_caught_up(client: TestClient, circuit: Str) -> Bool {
+  client.get("{circuit}/reports").int_at("pending_months.size") == 0
+}
+
+// Returns a month's report, once the background has caught up.
+pub fn report(client: TestClient, circuit: Str, month: Str) -> Reply {
+  expect scenarios.becomes_true(1m, () => is_caught_up(client, circuit))
+  client.get("{circuit}/reports/{month}")
+}

@@ -1,0 +1,130 @@
+// Recomputes stale months in the background, and gives tenants turns.
+//
+// A job is one month of one circuit, and a tenant has one job at a time. So however large its
+// backlog is, it takes one place in the queue or one worker, and its months are saved in order.
+// The queue is only in memory. What's left to do is the store's stale marks, which outlast a crash.
+import runtime
+import sha256
+import system
+import tasks
+import server/http
+import server/rules
+import server/saved_state { Operator }
+import server/store
+import server/work_queue
+import ./access
+import ./recompute
+import ./state { database, State }
+
+const workers = 4
+
+// While there's a backlog, this is the longest that a newcomer goes unnoticed.
+const scan_interval = 50ms
+
+const pause_after_failure = 5s
+
+data Job { tenant: Text, circuit: Text }
+
+locked port Jobs = work_queue.Queue<Job, ()>
+
+// Whose turn it is. `latest` is each tenant's last circuit, so that its circuits take turns too.
+type Rota {
+  busy: Set<Text> = Set(),
+  latest: Map<Text, Text> = Map(),
+  paused_until: Map<Text, MonotonicTime> = Map(),
+  job_ended: tasks.Notify,
+}
+
+shared port Turns = Rota { begin_jobs, end_job }
+
+// Returns a job for each tenant that has stale months and is free to start another.
+fn Rota.begin_jobs(edit self, state: State, now: MonotonicTime) -> List<Job> {
+  @paused_until.retain((_, until) => now < until)
+  var jobs = List<Job>()
+  for tenant in tenants_with_backlog(state) {
+    if @busy.has(tenant) or @paused_until.has(tenant) { continue }
+    circuit = next_circuit(state, tenant, @latest.get(tenant) else "")
+    @busy.add(tenant)
+    @latest[tenant] = circuit
+    jobs.push(Job { tenant, circuit })
+  }
+
+  jobs
+}
+
+fn Rota.end_job(edit self, tenant: Str, pause_until: MonotonicTime?) {
+  @busy.swap_remove(tenant)
+  if pause_until is some(until) { @paused_until[tenant] = until }
+  @job_ended.wake_all()
+}
+
+// This reads one row for each tenant, however many marks it has.
+fn tenants_with_backlog(state: State) -> List<Text> {
+  var tenants = List<Text>()
+  loop {
+    last = tenants.last() else ""
+    [(tenant, _, _)] = state.stale.all().after(last).limit(1).keys() else return tenants
+    tenants.push(tenant)
+  }
+}
+
+// Returns the tenant's next circuit after `last` that has a stale month, or else its first.
+fn next_circuit(state: State, tenant: Str, last: Str) -> Text {
+  later = state.stale.all().under(tenant).after((tenant, last)).limit(1).keys()
+  first = state.stale.all().under(tenant).limit(1).keys()
+  (_, circuit, _) = (later + first).first() else panic("the tenant has a backlog")
+  circuit
+}
+
+pub fn add_task(edit router: http.Router<Text>) {
+  database.background(edit router, operator => {
+    job_ended = tasks.Notify.new()
+    with Jobs = work_queue.new(system.no_limit), Turns = Rota { job_ended } {
+      _ = tasks.all(
+        () => dispatch(job_ended),
+        () => tasks.each_index(workers, _ => work_queue.worker(Jobs, job => run(operator, job))),
+      )
+    }
+  })
+}
+
+fn dispatch(job_ended: tasks.Notify) {
+  while not tasks.is_canceled() {
+    backlog = database.watch(state => not state.stale.all().limit(1).keys().is_empty())
+    _ = backlog.key.wait_until(forever, () => backlog.is_due())
+    for job in Turns.begin_jobs(database.state(), Clock.monotonic()) {
+      runtime.set_tenant(tenant_number(job.tenant))
+      work_queue.add(Jobs, job)
+    }
+
+    _ = job_ended.wait(scan_interval)
+  }
+}
+
+// The runtime knows a tenant by a number that isn't 0. Two that share one only share their turns.
+fn tenant_number(tenant: Str) -> Int {
+  1 + Int(sha256.sha256(tenant).be32(0) else panic("a hash has 32 bytes"))
+}
+
+// A job that fails leaves its month stale, so it's tried again after a pause.
+fn run(operator: Operator, job: Job) {
+  tasks.isolated(() => recompute_one_month(operator, job)) catch e {
+    if not tasks.is_canceled() { Log.line("couldn't recompute circuit {job.circuit}: {e}") }
+    return Turns.end_job(job.tenant, Clock.monotonic() + pause_after_failure)
+  }
+
+  Turns.end_job(job.tenant, none)
+}
+
+fn recompute_one_month(operator: Operator, job: Job) {
+  now = Clock.now()
+  computed = store.read_state(database.state(), state => {
+    recompute.compute(state, access.for_job(state, operator, job.circuit), now)
+  }) else return
+
+  database.change(rules.no_caller(), (state, tx) => {
+    tx.act_for(operator, job.tenant)
+    permit = access.to_manage(state, tx, job.circuit)
+    recompute.save(edit state, edit tx, permit, computed)
+  })
+}

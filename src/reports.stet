@@ -1,0 +1,89 @@
+// The routes that show a circuit's monthly reports.
+import error
+import json { Json }
+import time { Timestamp, YearMonth }
+import server/http { Request, SignedIn }
+import server/verbs { Verbs }
+import ./access { Permit }
+import ./figures { Percent }
+import ./recompute
+import ./rule { Rule }
+import ./state { database, Report, State }
+
+pub fn add_routes(edit router: http.Router<Text>) {
+  router.read("GET /circuits/:id/reports", list)
+  router.read("GET /circuits/:id/reports/:month", show)
+}
+
+// `is_current` is false while a recomputation that may change the report is still to finish.
+pub data ReportView {
+  month: YearMonth,
+  availability_percent: Percent?,
+  available: Int,
+  unavailable: Int,
+  excluded: Int,
+  maintenance: Int,
+  no_sample: Int,
+  interval_seconds: Int,
+  rule: Rule,
+  follows_outage: Bool,
+  is_current: Bool,
+  computed_at: Timestamp,
+}
+
+ReportView is Json { writes_null = true }
+
+fn view(state: State, permit: Permit, month: YearMonth, report: Report) -> ReportView {
+  figures = report.figures
+  ReportView {
+    month,
+    availability_percent: figures.percent(),
+    available: figures.available,
+    unavailable: figures.unavailable,
+    excluded: figures.excluded(),
+    maintenance: figures.maintenance,
+    no_sample: figures.no_sample,
+    interval_seconds: permit.circuit.interval_seconds,
+    rule: report.rule,
+    follows_outage: report.was_down,
+    is_current: not (recompute.first_stale_month(state, permit) is some(stale) and stale <= month),
+    computed_at: Timestamp.of(report.computed_at),
+  }
+}
+
+// Returns the circuit's reports, oldest first.
+pub fn all(state: State, permit: Permit) -> List<ReportView> {
+  state.reports.all()
+    .under(permit.id)
+    .to_list()
+    .map((((_, month), stored)) => { view(state, permit, month, permit.open(stored)) })
+}
+
+// Fails with 404 if the month has no samples, and with 409 if its first report isn't ready.
+pub fn find(state: State, permit: Permit, month: YearMonth) -> Report {
+  if state.reports.get((permit.id, month)) is some(stored) { return permit.open(stored) }
+  if state.stale.has((permit.tenant(), permit.id, month)) {
+    fail error.conflict("That month's report is still being computed.", code: "not_ready")
+  }
+
+  fail error.new(404, "That month has no samples.", code: "no_samples")
+}
+
+data ReportList is Json { reports: List<ReportView>, pending_months: List<YearMonth> }
+
+fn list(caller: SignedIn<Text>, request: Request, id: Str) -> ReportList {
+  database.read(request, state => {
+    permit = access.to_view(state, caller, id)
+    ReportList {
+      reports: all(state, permit),
+      pending_months: state.stale.all().under((permit.tenant(), permit.id)).map(row => row.key().2),
+    }
+  })
+}
+
+fn show(caller: SignedIn<Text>, request: Request, id: Str, month: YearMonth) -> ReportView {
+  database.read(request, state => {
+    permit = access.to_view(state, caller, id)
+    view(state, permit, month, find(state, permit, month))
+  })
+}

@@ -1,0 +1,48 @@
+import server/scenarios { set_disk_fault }
+import ./scenes { add_circuit, report, sign_up, upload, with_server }
+
+test "a month's report has its figures" with scenarios {
+  with_server(() => {
+    ann = sign_up("ann")
+    circuit = add_circuit(ann)
+    _ = upload(ann, circuit, "2027-02-01T00:00:00Z", ".x.xxx.x...?.")
+    february = report(ann, circuit, "2027-02")
+    expect february.json_at("availability_percent") == "58.333333"
+    expect february.int_at("available") == 7 and february.int_at("unavailable") == 5
+    expect february.int_at("excluded") == 28 * 24 - 12
+    expect february.json_at("is_current") == "true"
+    expect ann.get("{circuit}/reports").json_at("reports.0") == february.body
+    expect ann.get("{circuit}/reports/2027-01").status() == 404
+    expect ann.get("{circuit}/reports/2027-13").status() == 404
+  })
+}
+
+test "a late batch changes the months on both sides of its gap" with scenarios {
+  with_server(() => {
+    ann = sign_up("ann")
+    circuit = add_circuit(ann)
+    _ = upload(ann, circuit, "2027-01-31T21:00:00Z", ".xx?..")
+    expect report(ann, circuit, "2027-01").json_at("availability_percent") == "100.000000"
+
+    _ = upload(ann, circuit, "2027-02-01T00:00:00Z", "x")
+    expect report(ann, circuit, "2027-01").int_at("unavailable") == 2
+    expect report(ann, circuit, "2027-02").int_at("unavailable") == 3
+    expect report(ann, circuit, "2027-02").json_at("follows_outage") == "true"
+  })
+}
+
+test "a report says when it's waiting for a recomputation" with scenarios {
+  with_server(() => {
+    ann = sign_up("ann")
+    circuit = add_circuit(ann)
+    _ = upload(ann, circuit, "2027-01-10T00:00:00Z", ".")
+    _ = upload(ann, circuit, "2027-02-10T00:00:00Z", ".")
+    _ = report(ann, circuit, "2027-02")
+
+    set_disk_fault(:slow(2s))
+    _ = upload(ann, circuit, "2026-12-10T00:00:00Z", "xxx")
+    expect ann.get("{circuit}/reports/2026-12").status() == 409
+    expect ann.get("{circuit}/reports/2027-02").json_at("is_current") == "false"
+    expect report(ann, circuit, "2027-02").int_at("unavailable") == 1
+  })
+}
