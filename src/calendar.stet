@@ -24,6 +24,13 @@ pub fn Calendar.interval_at(self, moment: Moment) -> Int {
   moment.micros().floor_div(@interval_seconds * 1_000_000)
 }
 
+// Returns the intervals that have any of the time from `start` up to `end`.
+pub fn Calendar.touched_by(self, start: Moment, end: Moment) -> Stretch {
+  require start < end
+
+  Stretch { first: @interval_at(start), end: @interval_at(end - 1us) + 1 }
+}
+
 pub fn Calendar.month_of(self, interval: Int) -> YearMonth {
   time.date(@start_of(interval)).year_month()
 }

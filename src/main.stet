@@ -20,6 +20,7 @@ import ./accounts
 import ./background
 import ./circuits
 import ./keys
+import ./maintenance
 import ./reports
 import ./state { database }
 import ./uploads
@@ -38,6 +39,7 @@ fn add_routes(edit router: http.Router<Text>) {
   circuits.add_routes(edit router)
   keys.add_routes(edit router)
   uploads.add_routes(edit router)
+  maintenance.add_routes(edit router)
   reports.add_routes(edit router)
   background.add_task(edit router)
   router.health("/healthz", () => true)

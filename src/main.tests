@@ -3,7 +3,7 @@
 import server/access_test { Customer }
 import server/request_search
 import server/scenarios { anonymous, as_user }
-import ./scenes { add_circuit, add_collector, report, sign_up, upload, with_server }
+import ./scenes { add_circuit, add_collector, declare_window, report, sign_up, upload, with_server }
 
 fn set_up_customer(name: Str) -> Customer {
   tenant = sign_up(name)
@@ -12,6 +12,7 @@ fn set_up_customer(name: Str) -> Customer {
   circuit = add_circuit(tenant)
   (collector, _) = add_collector(tenant)
   _ = upload(collector, circuit, "2027-02-01T00:00:00Z", "..xxx...")
+  _ = declare_window(tenant, circuit, "2027-02-01T00:00:00Z", "2027-02-01T01:00:00Z")
   _ = report(tenant, circuit, "2027-02")
   Customer {
     people: [tenant, collector],

@@ -1,8 +1,8 @@
 // Keeps track of which reports are out of date, and works them out again.
 //
-// A month depends on its own samples, on the first few after it, and on whether the month before
-// ended in an outage. A change to either of the first two marks it as stale at once. The third is
-// passed on as each report is saved, so a circuit's months are recomputed from the earliest.
+// A month depends on its own samples and windows, and on the first few samples after it. A change
+// to those marks it as stale at once. It also depends on whether the month before ended in an
+// outage. That's passed on as each report is saved, so a circuit's months go in order.
 import time { YearMonth }
 import server/saved_state { Tx }
 import ./access { Permit }
@@ -12,6 +12,7 @@ import ./labels
 import ./samples
 import ./spans
 import ./state { Labels, Report, Stale, State }
+import ./windows
 
 fn mark(edit state: State, edit tx: Tx, permit: Permit, month: YearMonth) {
   state.stale.put((permit.tenant(), permit.id, month), permit.seal(Stale { stamp: tx.new_id() }))
@@ -57,10 +58,17 @@ pub fn compute(state: State, permit: Permit, now: Moment) -> Computed? {
   month = try first_stale_month(state, permit)
   stale = state.stale.get((permit.tenant(), permit.id, month)) else panic("it was just found")
   rule = permit.circuit.rule
-  intervals = permit.circuit.calendar().intervals_in(month)
+  calendar = permit.circuit.calendar()
+  intervals = calendar.intervals_in(month)
   with_overhang = Stretch { first: intervals.first, end: intervals.end + rule.run_length - 1 }
   qualities = samples.map(state, permit, with_overhang, sample => rule.quality_of(sample))
-  in_maintenance = List.filled(intervals.size(), false)
+
+  declared = state.windows.all().under(permit.id).values().map(stored => {
+    window = permit.open(stored)
+    calendar.touched_by(window.start, window.end)
+  })
+
+  in_maintenance = windows.coverage(intervals, declared)
 
   // A month with no samples has no report, and leaves the circuit as it was.
   earlier =

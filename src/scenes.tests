@@ -1,5 +1,6 @@
 // Steps that the scenario tests share. They run the real server on a simulated network, disk and
 // clock, which starts at 2027-03-01 09:00 UTC.
+import json
 import time
 import server/scenarios { Reply, TestClient, anonymous, as_user }
 import ./main
@@ -63,4 +64,9 @@ pub fn is_caught_up(client: TestClient, circuit: Str) -> Bool {
 pub fn report(client: TestClient, circuit: Str, month: Str) -> Reply {
   expect scenarios.becomes_true(1m, () => is_caught_up(client, circuit))
   client.get("{circuit}/reports/{month}")
+}
+
+pub fn declare_window(tenant: TestClient, circuit: Str, start: Str, end: Str) -> Reply {
+  window = json.object().put("start", start).put("end", end).put("note", "by {tenant.name}")
+  tenant.post("{circuit}/maintenance", window.finish())
 }

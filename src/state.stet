@@ -35,6 +35,10 @@ fn Block.has_all_of(self, other: Block) -> Bool {
 
 pub data Usage { samples: Size }
 
+pub type Note = Text where it.char_count() <= 500
+
+pub data Window { start: Moment, end: Moment, note: Note, declared_at: Moment } where start < end
+
 // The mark on a month whose report is out of date. Each change gives it a new stamp.
 pub data Stale { stamp: Text }
 
@@ -59,6 +63,9 @@ pub type State {
   // By tenant.
   pub usage: store.Table<Text, Private<Usage>> = store.Table(),
 
+  // Maintenance windows, by circuit and id.
+  pub windows: store.Table<(Text, Text), Private<Window>> = store.Table(),
+
   // By tenant, circuit and month.
   pub stale: store.Table<(Text, Text, YearMonth), Private<Stale>> = store.Table(),
 
@@ -76,12 +83,13 @@ pub State is saved_state.Stored {
 
   fn rules(before: State, after: State, edit tx: Tx) {
     // A new table won't compile until it's listed here.
-    State { circuits, samples, usage, stale, reports, labels } = after
+    State { circuits, samples, usage, windows, stale, reports, labels } = after
 
     by_tenant = all_owners(before.circuits, circuits, tenant => tenant == tx.user_id)
+      and all_owners(before.windows, windows, tenant => tenant == tx.user_id)
       and all_owners(before.reports, reports, tenant => tenant == tx.user_id)
       and all_owners(before.labels, labels, tenant => tenant == tx.user_id)
-    tx.guard_rule("only a tenant changes its own circuits and reports", by_tenant)
+    tx.guard_rule("only a tenant changes its own circuits, windows and reports", by_tenant)
 
     by_uploader = all_owners(before.samples, samples, tenant => uploads_for(tx, tenant))
       and all_owners(before.usage, usage, tenant => uploads_for(tx, tenant))
@@ -108,6 +116,14 @@ pub State is saved_state.Stored {
       "a tenant has at most 100,000 circuits",
       within_quota,
       message: "You have too many circuits.",
+    )
+
+    few_windows =
+      windows.all_changes(before.windows, ((id, _), _, _) => windows.count_under(id) <= 10_000)
+    tx.guard_rule(
+      "a circuit has at most 10,000 maintenance windows",
+      few_windows,
+      message: "That circuit has too many maintenance windows.",
     )
   }
 }

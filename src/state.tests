@@ -54,3 +54,15 @@ test "a tenant has at most 100,000 circuits" {
   expect is_allowed("ann", state => add_circuits(edit state, 99_999))
   expect not is_allowed("ann", state => add_circuits(edit state, 100_000))
 }
+
+fn add_windows(edit state: State, count: Int) {
+  start = Moment.epoch()
+  window = Window { start, end: start + 1h, note: "", declared_at: start }
+  for i in 0..count { state.windows.put(("a", "{i}"), Private("ann", window)) }
+}
+
+test "only a tenant declares its windows, and a circuit has at most 10,000" {
+  expect not is_allowed("bo", state => add_windows(edit state, 1))
+  expect is_allowed("ann", state => add_windows(edit state, 10_000))
+  expect not is_allowed("ann", state => add_windows(edit state, 10_001))
+}

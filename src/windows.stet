@@ -1,0 +1,40 @@
+// Which intervals a circuit's maintenance windows exclude.
+import ./calendar { Stretch }
+
+spec fn is_in_any(windows: [Stretch], interval: Int) -> Bool {
+  any window in windows { window.first <= interval < window.end }
+}
+
+// Returns whether each interval of `month` is in any of the windows. They may overlap, and come in
+// any order. Each interval is written once, since there may be thousands that cover the month.
+pub fn coverage(month: Stretch, windows: [Stretch]) -> List<Bool> {
+  claim result.size == month.end - month.first
+  claim every at in 0..result.size { result[at] == is_in_any(windows, month.first + at) }
+
+  var covered = List<Bool>()
+  sorted = windows.sorted_by(window => window.first)
+  for done, window in sorted {
+    invariant covered.size <= month.end - month.first
+    invariant every earlier in sorted[..done] {
+      min(earlier.end, month.end) <= month.first + covered.size
+    }
+
+    invariant every at in 0..covered.size { covered[at] == is_in_any(sorted, month.first + at) }
+
+    first = (window.first - month.first).clamp(0, month.size())
+    end = (window.end - month.first).clamp(0, month.size())
+    covered.grow_by(max(first - covered.size, 0), false)
+    covered.grow_by(max(end - covered.size, 0), true)
+  }
+
+  covered.grow_by(month.size() - covered.size, false)
+  covered
+}
+
+test "windows may overlap, nest and reach outside the month" {
+  windows =
+    [(18, 30), (13, 14), (12, 16), (0, 11), (40, 50)].map(((first, end)) => Stretch { first, end })
+  marks =
+    coverage(Stretch { first: 10, end: 20 }, windows).map(is_in => if is_in { "m" } else { "." })
+  expect marks.join("") == "m.mmmm..mm"
+}
