@@ -3,11 +3,16 @@ import json { Json }
 import server/http { Created, Reply, Request, Response, SignedIn }
 import server/private_rows { Private }
 import server/verbs { Verbs }
+import ./access
 import ./calendar { IntervalSeconds }
+import ./recompute
 import ./rule { Rule }
 import ./state { Circuit, database, Name }
 
-pub fn add_routes(edit router: http.Router<Text>) { router.write("POST /circuits", create) }
+pub fn add_routes(edit router: http.Router<Text>) {
+  router.write("POST /circuits", create)
+  router.write("PUT /circuits/:id/rule", reprocess)
+}
 
 data CircuitView is Json { id: Text, name: Text, interval_seconds: Int, rule: Rule }
 
@@ -28,5 +33,16 @@ fn create(caller: SignedIn<Text>, request: Request, new: NewCircuit) -> Response
     circuit = Circuit { name: new.name, interval_seconds: new.interval_seconds, rule: new.rule }
     state.circuits.insert(id, Private(tx.user_id, circuit))
     Created(view(id, circuit)).respond()
+  })
+}
+
+// Sets the circuit's rule, and recomputes all of its months by it.
+fn reprocess(caller: SignedIn<Text>, request: Request, id: Str, rule: Rule) -> Response {
+  database.write(request, caller, (state, tx) => {
+    permit = access.to_manage(state, tx, id)
+    circuit = Circuit { ..permit.circuit, rule }
+    state.circuits.put(permit.id, permit.seal(circuit))
+    recompute.mark_all_months(edit state, edit tx, permit)
+    http.json_of(200, view(permit.id, circuit))
   })
 }

@@ -1,5 +1,5 @@
 import server/scenarios { anonymous }
-import ./scenes { circuit_json, sign_up, with_server }
+import ./scenes { add_circuit, circuit_json, report, sign_up, upload, with_server }
 
 test "a tenant creates a circuit" with scenarios {
   with_server(() => {
@@ -25,5 +25,26 @@ test "a circuit's settings have to make sense" with scenarios {
     ] {
       expect ann.post("/circuits", body).status() == 400
     }
+  })
+}
+
+test "a new rule reprocesses every month" with scenarios {
+  with_server(() => {
+    ann = sign_up("ann")
+    circuit = add_circuit(ann)
+    for month in ["2026-06", "2027-02"] {
+      _ = upload(ann, circuit, "{month}-10T00:00:00Z", ".xx...")
+    }
+
+    expect report(ann, circuit, "2026-06").int_at("unavailable") == 0
+
+    expect ann.put("{circuit}/rule", `{"loss_threshold":0.1,"run_length":2}`).status() == 200
+    for month in ["2026-06", "2027-02"] {
+      expect report(ann, circuit, month).int_at("unavailable") == 2
+      expect report(ann, circuit, month).int_at("rule.run_length") == 2
+    }
+
+    expect ann.put("{circuit}/rule", `{"loss_threshold":0.6,"run_length":2}`).status() == 200
+    expect report(ann, circuit, "2027-02").int_at("unavailable") == 0
   })
 }

@@ -34,6 +34,11 @@ pub fn mark_months(
   for month in Set.of(reported + waiting) { mark(edit state, edit tx, permit, month) }
 }
 
+pub fn mark_all_months(edit state: State, edit tx: Tx, permit: Permit) {
+  (first, last) = (YearMonth { year: 0, month: 1 }, YearMonth { year: 9999, month: 12 })
+  mark_months(edit state, edit tx, permit, first, last)
+}
+
 // Marks the months of new samples, and any earlier ones with a run that they may complete.
 pub fn mark_intervals(edit state: State, edit tx: Tx, permit: Permit, intervals: [Int]) {
   calendar = permit.circuit.calendar()
