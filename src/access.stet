@@ -43,10 +43,26 @@ pub fn to_upload(state: State, tx: Tx, caller: http.SignedIn<Text>, id: Str) -> 
   error.found(as_tenant(state, tenant, id))
 }
 
+// A circuit's viewers may see it, as well as its tenant.
 pub fn to_view(state: State, caller: http.SignedIn<Text>, id: Str) -> Permit {
-  claim if succeeds { state.circuits.row(result.id)?.owner == caller.id }
+  claim if succeeds {
+    state.circuits.row(result.id)?.owner == caller.id or result.circuit.viewers.has(caller.id)
+  }
 
-  error.found(as_tenant(state, caller.id, id))
+  stored = error.found(state.circuits.get(id))
+  permit = as_tenant(state, stored.owner, id) else panic("that's its tenant")
+  if stored.owner != caller.id and not permit.circuit.viewers.has(caller.id) {
+    fail error.not_found()
+  }
+
+  permit
+}
+
+// Only a circuit's tenant may list its viewers.
+pub fn viewers(state: State, caller: http.SignedIn<Text>, id: Str) -> List<Text> {
+  claim if succeeds { state.circuits.row(id)?.owner == caller.id }
+
+  error.found(as_tenant(state, caller.id, id)).circuit.viewers
 }
 
 // Only background work has an Operator, so no route can call this.

@@ -26,3 +26,8 @@ fn log_in(_: Anyone<NoLimit>, request: Request) -> Response {
 fn log_out(caller: SignedIn<Text>, request: Request) -> Response {
   members.log_out(request, caller, database)
 }
+
+pub fn name_of(everyone: members.Members, id: Str) -> Text {
+  member = everyone.get(id) else panic("an account is never removed")
+  member.name
+}

@@ -48,3 +48,15 @@ test "a new rule reprocesses every month" with scenarios {
     expect report(ann, circuit, "2027-02").int_at("unavailable") == 0
   })
 }
+
+test "circuits are listed in pages" with scenarios {
+  with_server(() => {
+    ann = sign_up("ann")
+    paths = List.filled_by(3, _ => add_circuit(ann))
+    _ = ann.put("{paths[0]}/viewers/ann", "")
+    first = ann.get("/circuits?limit=2")
+    second = ann.get("/circuits?limit=2&cursor={first.text_at("next")}")
+    expect first.int_at("circuits.size") == 2 and second.json_at("next") == "null"
+    expect second.json_at("circuits") == "[{ann.get(paths[2]).body}]"
+  })
+}

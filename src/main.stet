@@ -22,6 +22,7 @@ import ./circuits
 import ./keys
 import ./maintenance
 import ./reports
+import ./sharing
 import ./state { database }
 import ./uploads
 
@@ -30,6 +31,7 @@ claim never uses private_rows.read_as except [
   access.to_manage,
   access.to_upload,
   access.to_view,
+  access.viewers,
   access.for_job,
   state.State.rules,
 ]
@@ -37,6 +39,7 @@ claim never uses private_rows.read_as except [
 fn add_routes(edit router: http.Router<Text>) {
   accounts.add_routes(edit router)
   circuits.add_routes(edit router)
+  sharing.add_routes(edit router)
   keys.add_routes(edit router)
   uploads.add_routes(edit router)
   maintenance.add_routes(edit router)

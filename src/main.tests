@@ -13,17 +13,33 @@ fn set_up_customer(name: Str) -> Customer {
   (collector, _) = add_collector(tenant)
   _ = upload(collector, circuit, "2027-02-01T00:00:00Z", "..xxx...")
   _ = declare_window(tenant, circuit, "2027-02-01T00:00:00Z", "2027-02-01T01:00:00Z")
+  engineer = sign_up("{name}_engineer")
+  former_engineer = sign_up("{name}_former")
+  for viewer in [engineer, former_engineer] {
+    _ = tenant.put("{circuit}/viewers/{viewer.name}", "")
+  }
+
   _ = report(tenant, circuit, "2027-02")
   Customer {
-    people: [tenant, collector],
-    leavers: [(spare, spare.new_request("POST", "/logout", ""))],
+    people: [tenant, engineer, collector],
+    leavers: [
+      (spare, spare.new_request("POST", "/logout", "")),
+      (
+        former_engineer,
+        tenant.new_request("DELETE", "{circuit}/viewers/{former_engineer.name}", ""),
+      ),
+    ],
     refused: [(collector, "/* except /circuits/:id/samples /join /login /healthz")],
   }
 }
 
 test "each route keeps tenants apart" with scenarios {
   set_time_limit(5m)
-  access_test.run(with_server, set_up_customer)
+
+  // An engineer may be a customer of several carriers, so any tenant may share with any account.
+  access_test.run(with_server, set_up_customer, [
+    :shared_input("PUT DELETE /circuits/:id/viewers/:name", "name"),
+  ])
 }
 
 test "no sequence of requests breaks a rule" (seed: request_search.Seed) with scenarios {

@@ -11,14 +11,26 @@ import ./spans { Span }
 
 pub type Name = Text where 1 <= it.char_count() <= 200
 
-pub data Circuit { name: Name, interval_seconds: IntervalSeconds, rule: Rule }
+pub const max_viewers = 100
+
+// `viewers` has the ids of the members that it's shared with.
+pub data Circuit {
+  name: Name,
+  interval_seconds: IntervalSeconds,
+  rule: Rule,
+  viewers: List<Text> = [],
+} where viewers.size <= max_viewers
 
 pub fn Circuit.calendar(self) -> Calendar { Calendar { interval_seconds: @interval_seconds } }
 
-pub data CircuitIndexes { tenant: store.Index<Text> }
+pub data CircuitIndexes { tenant: store.Index<Text>, visible_to: store.Index<Text> }
 
 pub CircuitIndexes is store.Indexes<Text, Private<Circuit>> {
-  fn add_keys(edit self, _id: Text, stored: Private<Circuit>) { @tenant.add(stored.owner) }
+  fn add_keys(edit self, _id: Text, stored: Private<Circuit>) {
+    @tenant.add(stored.owner)
+    @visible_to.add(stored.owner)
+    for viewer in stored.read_for_index(@visible_to).viewers { @visible_to.add(viewer) }
+  }
 }
 
 // Block n has the samples of the intervals from n * block_size on. Changing this would misplace
