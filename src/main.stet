@@ -19,6 +19,7 @@ import ./access
 import ./accounts
 import ./background
 import ./circuits
+import ./intervals
 import ./keys
 import ./maintenance
 import ./reports
@@ -44,6 +45,7 @@ fn add_routes(edit router: http.Router<Text>) {
   uploads.add_routes(edit router)
   maintenance.add_routes(edit router)
   reports.add_routes(edit router)
+  intervals.add_routes(edit router)
   background.add_task(edit router)
   router.health("/healthz", () => true)
 }

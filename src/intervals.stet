@@ -1,0 +1,123 @@
+// The routes that show how each interval of a report was labeled, and why.
+import json { Json }
+import time { Timestamp, YearMonth }
+import server/http { Request, SignedIn }
+import server/verbs { Verbs }
+import ./access { Permit }
+import ./calendar { Calendar, Stretch }
+import ./labels { Label, Reason }
+import ./paging { PageSize }
+import ./reports
+import ./samples
+import ./spans { Span }
+import ./state { database, State }
+
+pub fn add_routes(edit router: http.Router<Text>) {
+  router.read("GET /circuits/:id/reports/:month/periods", list_periods)
+  router.read("GET /circuits/:id/reports/:month/intervals", list_intervals)
+}
+
+// Fails as `reports.find` does if the month has no report.
+pub fn spans_in(state: State, permit: Permit, month: YearMonth) -> List<Span> {
+  _ = reports.find(state, permit, month)
+  stored = state.labels.get((permit.id, month)) else panic("a report is saved with its labels")
+  permit.open(stored).spans
+}
+
+// Returns the interval that a page begins with, which is the month's end if `from` is after that.
+fn page_start(calendar: Calendar, month: Stretch, from: Timestamp?) -> Int {
+  moment = from?.moment() else return month.first
+  calendar.interval_at(moment).clamp(month.first, month.end)
+}
+
+// Intervals in a row that have the same reason.
+data Period is Json {
+  start: Timestamp,
+  end: Timestamp,
+  intervals: Int,
+  label: Label,
+  reason: Reason,
+}
+
+// `next` is the following page's `from`.
+data PeriodList { periods: List<Period>, next: Timestamp? }
+PeriodList is Json { writes_null = true }
+
+data WantedPeriods is http.Query { label: Label?, from: Timestamp?, limit: PageSize = 100 }
+
+fn list_periods(
+  caller: SignedIn<Text>,
+  request: Request,
+  id: Str,
+  month: YearMonth,
+  wanted: WantedPeriods,
+) -> PeriodList {
+  database.read(request, state => {
+    permit = access.to_view(state, caller, id)
+    calendar = permit.circuit.calendar()
+    whole_month = calendar.intervals_in(month)
+    from = page_start(calendar, whole_month, wanted.from)
+    var periods = List<Period>(), end = whole_month.first
+    for span in spans_in(state, permit, month) {
+      end += span.size
+      if end <= from or (wanted.label is some(label) and span.reason.label != label) { continue }
+
+      start = Timestamp.of(calendar.start_of(end - span.size))
+      if periods.size == wanted.limit { return PeriodList { periods, next: start } }
+      periods.push(Period {
+        start,
+        end: Timestamp.of(calendar.start_of(end)),
+        intervals: span.size,
+        label: span.reason.label,
+        reason: span.reason,
+      })
+    }
+
+    PeriodList { periods, next: none }
+  })
+}
+
+pub data IntervalView { start: Timestamp, label: Label, reason: Reason, sent: u32?, lost: u32? }
+IntervalView is Json { writes_null = true }
+
+// Puts the samples beside `reasons`, which are for the intervals from `first` on.
+pub fn views(state: State, permit: Permit, first: Int, reasons: [Reason]) -> List<IntervalView> {
+  calendar = permit.circuit.calendar()
+  stored =
+    samples.map(state, permit, Stretch { first, end: first + reasons.size }, sample => sample)
+  List.filled_by(reasons.size, at => {
+    reason = reasons[at]
+
+    // A sample that came after the report was computed had no part in this label.
+    sample = if reason is :no_sample { none } else { stored[at] }
+    start = Timestamp.of(calendar.start_of(first + at))
+    IntervalView { start, label: reason.label, reason, sent: sample?.sent, lost: sample?.lost }
+  })
+}
+
+data IntervalList { intervals: List<IntervalView>, next: Timestamp? }
+IntervalList is Json { writes_null = true }
+
+data WantedIntervals is http.Query { from: Timestamp?, limit: PageSize = 100 }
+
+fn list_intervals(
+  caller: SignedIn<Text>,
+  request: Request,
+  id: Str,
+  month: YearMonth,
+  wanted: WantedIntervals,
+) -> IntervalList {
+  database.read(request, state => {
+    permit = access.to_view(state, caller, id)
+    calendar = permit.circuit.calendar()
+    whole_month = calendar.intervals_in(month)
+    reasons = spans.unpack(spans_in(state, permit, month))
+    first = page_start(calendar, whole_month, wanted.from)
+    page = reasons[first - whole_month.first..].first_items(wanted.limit)
+    end = first + page.size
+    IntervalList {
+      intervals: views(state, permit, first, page),
+      next: if end < whole_month.end { Timestamp.of(calendar.start_of(end)) } else { none },
+    }
+  })
+}
