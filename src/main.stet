@@ -19,6 +19,7 @@ import ./access
 import ./accounts
 import ./background
 import ./circuits
+import ./downloads
 import ./intervals
 import ./keys
 import ./maintenance
@@ -46,6 +47,7 @@ fn add_routes(edit router: http.Router<Text>) {
   maintenance.add_routes(edit router)
   reports.add_routes(edit router)
   intervals.add_routes(edit router)
+  downloads.add_routes(edit router)
   background.add_task(edit router)
   router.health("/healthz", () => true)
 }

@@ -1,0 +1,55 @@
+import server/scenarios
+import ./scenes { add_circuit, circuit_json, declare_window, report, sign_up, upload, with_server }
+
+test "a circuit's monthly figures are exported" with scenarios {
+  with_server(() => {
+    ann = sign_up("ann")
+    circuit = add_circuit(ann)
+    _ = upload(ann, circuit, "2027-01-31T21:00:00Z", ".xxx")
+    _ = declare_window(ann, circuit, "2027-02-01T00:00:00Z", "2027-02-01T02:00:00Z")
+    _ = report(ann, circuit, "2027-02")
+    sheet = ann.get("{circuit}/reports.csv")
+    expect sheet.header("content-type") == sheets.content_type
+    expect sheet.body.lines().map(line => line.cut_last(',').0) == [
+      "month,availability_percent,available,unavailable,excluded,maintenance,no_sample,"
+        + "interval_seconds,loss_threshold,run_length,follows_outage,is_current",
+      "2027-01,33.333333,1,2,741,0,741,3600,0.100000,3,false,true",
+      "2027-02,,0,0,672,2,670,3600,0.100000,3,true,true",
+    ]
+  })
+}
+
+test "every interval of a month is exported once" with scenarios {
+  with_server(() => {
+    ann = sign_up("ann")
+    circuit = "/circuits/{ann.post("/circuits", circuit_json("a", 300, "0.1", 2)).text_at("id")}"
+
+    // These straddle the end of the first batch.
+    _ = upload(ann, circuit, "2027-02-15T05:10:00Z", "xx.?", step: 5m)
+    _ = report(ann, circuit, "2027-02")
+    sheet = ann.get("{circuit}/reports/2027-02/intervals.csv")
+    lines = sheet.body.lines()
+    expect lines.size == 1 + 28 * 24 * 12
+    expect sheet.body.starts_with("\u{feff}start,label,reason,sent,lost\r\n")
+    expect lines[batch_size - 1..batch_size + 3] == [
+      "2027-02-15T05:10:00Z,unavailable,lossy,100,60",
+      "2027-02-15T05:15:00Z,unavailable,lossy,100,60",
+      "2027-02-15T05:20:00Z,unavailable,awaiting_recovery,100,0",
+      "2027-02-15T05:25:00Z,excluded,no_sample,,",
+    ]
+    expect ann.get("{circuit}/reports/2027-01/intervals.csv").status() == 404
+  })
+}
+
+test "only those who may see a circuit can export it" with scenarios {
+  with_server(() => {
+    (ann, eve) = (sign_up("ann"), sign_up("eve"))
+    circuit = add_circuit(ann)
+    _ = upload(ann, circuit, "2027-02-01T00:00:00Z", ".")
+    _ = report(ann, circuit, "2027-02")
+    paths = ["{circuit}/reports.csv", "{circuit}/reports/2027-02/intervals.csv"]
+    for path in paths { expect eve.get(path).status() == 404 }
+    _ = ann.put("{circuit}/viewers/eve", "")
+    for path in paths { expect eve.get(path).body == ann.get(path).body }
+  })
+}
