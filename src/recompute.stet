@@ -11,7 +11,7 @@ import ./figures { Figures }
 import ./labels
 import ./samples
 import ./spans
-import ./state { Labels, Report, Stale, State }
+import ./state { Circuit, Labels, Report, Stale, State }
 import ./windows
 
 fn mark(edit state: State, edit tx: Tx, permit: Permit, month: YearMonth) {
@@ -97,6 +97,8 @@ pub fn save(edit state: State, edit tx: Tx, permit: Permit, computed: Computed) 
   key = (permit.id, month)
   state.reports.put(key, permit.seal(report))
   state.labels.put(key, permit.seal(month_labels))
+  recomputations = permit.circuit.recomputations + 1
+  state.circuits.put(permit.id, permit.seal(Circuit { ..permit.circuit, recomputations }))
 
   mark_key = (permit.tenant(), permit.id, month)
   if state.stale.get(mark_key) is some(stale) and permit.open(stale).stamp == stamp {

@@ -3,6 +3,7 @@ import error
 import json { Json }
 import time { Timestamp, YearMonth }
 import server/http { Request, SignedIn }
+import server/updates
 import server/verbs { Verbs }
 import ./access { Permit }
 import ./figures { Percent }
@@ -13,6 +14,7 @@ import ./state { database, Report, State }
 pub fn add_routes(edit router: http.Router<Text>) {
   router.read("GET /circuits/:id/reports", list)
   router.read("GET /circuits/:id/reports/:month", show)
+  router.stream("GET /circuits/:id/events", watch)
 }
 
 // `is_current` is false while a recomputation that may change the report is still to finish.
@@ -85,5 +87,13 @@ fn show(caller: SignedIn<Text>, request: Request, id: Str, month: YearMonth) -> 
   database.read(request, state => {
     permit = access.to_view(state, caller, id)
     view(state, permit, month, find(state, permit, month))
+  })
+}
+
+// Sends `changed` at once, and again when any of the circuit's months has been recomputed, since
+// that can make a later one current. An open page then reads its report again.
+fn watch(caller: SignedIn<Text>, edit out: http.Stream, id: Str, request: Request) {
+  updates.notify_on_change(request, caller.id, edit out, () => {
+    access.to_view(database.state(), caller, id).circuit.recomputations
   })
 }

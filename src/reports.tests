@@ -46,3 +46,24 @@ test "a report says when it's waiting for a recomputation" with scenarios {
     expect report(ann, circuit, "2027-02").int_at("unavailable") == 1
   })
 }
+
+test "an open page hears of each recomputation, until it loses access" with scenarios {
+  with_server(() => {
+    (ann, eve) = (sign_up("ann"), sign_up("eve"))
+    (circuit, other) = (add_circuit(ann), add_circuit(ann))
+    expect eve.get("{circuit}/events").status() == 404
+    _ = ann.put("{circuit}/viewers/eve", "")
+    page = eve.stream("{circuit}/events")
+    expect page.read_for(2s).size == 1
+
+    _ = upload(ann, other, "2027-02-01T00:00:00Z", "xxx")
+    expect page.read_for(5s).is_empty()
+
+    _ = upload(ann, circuit, "2027-02-01T00:00:00Z", "xxx")
+    expect page.next(2s).contains("changed")
+    expect eve.get("{circuit}/reports/2027-02").int_at("unavailable") == 3
+
+    _ = ann.delete("{circuit}/viewers/eve")
+    _ = page.wait_for_close(2s)
+  })
+}

@@ -13,12 +13,14 @@ pub type Name = Text where 1 <= it.char_count() <= 200
 
 pub const max_viewers = 100
 
-// `viewers` has the ids of the members that it's shared with.
+// `viewers` has the ids of the members that it's shared with. `recomputations` counts the reports
+// that have been saved, for the pages that are watching it.
 pub data Circuit {
   name: Name,
   interval_seconds: IntervalSeconds,
   rule: Rule,
   viewers: List<Text> = [],
+  recomputations: Int = 0,
 } where viewers.size <= max_viewers
 
 pub fn Circuit.calendar(self) -> Calendar { Calendar { interval_seconds: @interval_seconds } }
