@@ -1,5 +1,6 @@
 // Whatever order things happen in, the server's reports have to end up as a plain model says. The
 // model labels a whole history at once, from the spec's words, and uses none of the server's code.
+import random
 import tasks
 import server/scenarios { TestClient, kill, start, wait }
 import ./scenes { circuit_json, declare_window, moment, report, sign_up, upload, with_server }
@@ -57,23 +58,6 @@ fn add_daily_circuit(tenant: TestClient, run_length: Int) -> Text {
   "/circuits/{tenant.post("/circuits", circuit_json("a", 86_400, "0.1", run_length)).text_at("id")}"
 }
 
-// Days are drawn near the ends of months, where one report depends on another.
-type Near { month: Int, offset: Int } where 1 <= month <= 3 and -4 <= offset <= 3
-
-fn Near.day(self) -> Int { months[@month].1 + @offset }
-
-type Few = Int where 1 <= it <= 4
-
-type Step =
-  | send(Near, Few, Bool)
-  | send_a_month_of_loss(Near)
-  | declare(Near, Few)
-  | withdraw
-  | set_run_length(Few)
-  | set_run_longer_than_a_month
-  | pause
-  | crash
-
 // Sends the days of this stretch that have no sample yet.
 fn send(tenant: TestClient, circuit: Str, edit model: Model, first: Int, size: Int, mark: u8) {
   var picture = ""
@@ -85,42 +69,45 @@ fn send(tenant: TestClient, circuit: Str, edit model: Model, first: Int, size: I
   expect upload(tenant, circuit, day(first), picture, step: 24h).status() == 200
 }
 
-fn set_run_length(tenant: TestClient, circuit: Str, edit model: Model, length: Int) {
-  model.run_length = length
-  rule = "\{\"loss_threshold\":0.1,\"run_length\":{length}}"
-  expect tenant.put("{circuit}/rule", rule).status() == 200
+fn take_random_step(tenant: TestClient, circuit: Str, edit model: Model, edit rng: random.Rng) {
+  // The days are near the end of a month, where one report depends on another.
+  first = months[1 + rng.below(3)].1 - 3 + rng.below(5)
+  size = 1 + rng.below(3)
+  match rng.below(40) {
+    0..=15 => send(tenant, circuit, edit model, first, size, 'x')
+    16..=22 => send(tenant, circuit, edit model, first, size, '.')
+    23 => send(tenant, circuit, edit model, first, 36, 'x')
+    24 | 25 => {
+      id = declare_window(tenant, circuit, day(first), day(first + size)).text_at("id")
+      model.windows.push((id, first, first + size))
+    }
+    26 | 27 => if model.windows.pop() is some((id, _, _)) {
+      expect tenant.delete("{circuit}/maintenance/{id}").status() == 204
+    }
+    28 | 29 => {
+      model.run_length = [1, 2, 3, 4, 35][rng.below(5)]
+      rule = "\{\"loss_threshold\":0.1,\"run_length\":{model.run_length}}"
+      expect tenant.put("{circuit}/rule", rule).status() == 200
+    }
+    30 => {
+      kill()
+      start([])
+    }
+    else => expect_reports(tenant, circuit, model)
+  }
 }
 
-test "reports match a plain model after any steps" (steps: [Step; 12]) with scenarios {
+test "reports match a plain model after any steps" (seed: u64) with scenarios {
   set_time_limit(5m)
   with_server(() => {
     ann = sign_up("ann")
-    circuit = add_daily_circuit(ann, 3)
-    var model = Model { run_length: 3 }
-    for step in steps {
-      match step {
-        :send(near, size, is_lossy) =>
-          send(ann, circuit, edit model, near.day(), size, if is_lossy { 'x' } else { '.' })
-        :send_a_month_of_loss(near) => send(ann, circuit, edit model, near.day(), 36, 'x')
-        :declare(near, size) => {
-          (first, end) = (near.day(), near.day() + size)
-          id = declare_window(ann, circuit, day(first), day(end)).text_at("id")
-          model.windows.push((id, first, end))
-        }
-        :withdraw => if model.windows.pop() is some((id, _, _)) {
-          expect ann.delete("{circuit}/maintenance/{id}").status() == 204
-        }
-        :set_run_length(length) => set_run_length(ann, circuit, edit model, length)
-        :set_run_longer_than_a_month => set_run_length(ann, circuit, edit model, 35)
-        :pause => wait(1s)
-        :crash => {
-          kill()
-          start([])
-        }
-      }
+    var rng = random.new(seed)
+    for _ in 0..8 {
+      circuit = add_daily_circuit(ann, 3)
+      var model = Model { run_length: 3 }
+      for _ in 0..24 { take_random_step(ann, circuit, edit model, edit rng) }
+      expect_reports(ann, circuit, model)
     }
-
-    expect_reports(ann, circuit, model)
   })
 }
 
