@@ -14,7 +14,9 @@ import ./state { database }
 
 pub fn add_routes(edit router: http.Router<Text>) {
   router.read("GET /circuits/:id/reports.csv", export_figures)
-  router.with(exports.long, group => {
+
+  // A month of one-second intervals takes seconds to write. Others get turns between its batches.
+  router.with(http.Options { ..exports.long, cpu: 60s }, group => {
     group.stream("GET /circuits/:id/reports/:month/intervals.csv", export_intervals)
   })
 }

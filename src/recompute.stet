@@ -42,11 +42,16 @@ pub fn mark_all_months(edit state: State, edit tx: Tx, permit: Permit) {
 // Marks the months of new samples, and any earlier ones with a run that they may complete.
 pub fn mark_intervals(edit state: State, edit tx: Tx, permit: Permit, intervals: [Int]) {
   calendar = permit.circuit.calendar()
-  for month, group in intervals.group_by(interval => calendar.month_of(interval)) {
-    earliest = group.min() else panic("a group isn't empty")
-    run_start = earliest - (permit.circuit.rule.run_length - 1)
+
+  // A long run can span many months, so this doesn't go back over those that it has dealt with.
+  var done_until = 0  // No sample is from before 1970.
+  for interval in intervals.sorted() {
+    if interval < done_until { continue }
+    month = calendar.month_of(interval)
+    run_start = max(interval - (permit.circuit.rule.run_length - 1), done_until)
     mark(edit state, edit tx, permit, month)
     mark_months(edit state, edit tx, permit, calendar.month_of(run_start), month)
+    done_until = calendar.intervals_in(month).end
   }
 }
 

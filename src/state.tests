@@ -66,3 +66,27 @@ test "only a tenant declares its windows, and a circuit has at most 10,000" {
   expect is_allowed("ann", state => add_windows(edit state, 10_000))
   expect not is_allowed("ann", state => add_windows(edit state, 10_001))
 }
+
+test "only a tenant changes its own reports, marks and usage" {
+  month = YearMonth { year: 2027, month: 2 }
+  figures = Figures { available: 1, unavailable: 0, maintenance: 0, no_sample: 0 }
+  report = Report {
+    rule: circuit.rule,
+    figures,
+    was_down: false,
+    ends_down: false,
+    computed_at: Moment.epoch(),
+  }
+
+  user = each("ann", "bo")
+  for allowed in [
+    is_allowed(user, state => state.reports.put(("a", month), Private("ann", report))),
+    is_allowed(user, state => state.labels.put(("a", month), Private("ann", Labels { spans: [] }))),
+    is_allowed(user, state => state.stale.put(("ann", "a", month), Private("ann", Stale {
+      stamp: "1",
+    }))),
+    is_allowed(user, state => state.usage.put("ann", Private("ann", Usage { samples: 1 }))),
+  ] {
+    expect allowed == (user == "ann")
+  }
+}
