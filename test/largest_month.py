@@ -1,0 +1,41 @@
+#!/usr/bin/env python3
+"""Runs the largest month through the built server: a sample for every second, whose reason changes
+each time."""
+from support.api import *
+
+
+def fill_july(token, circuit):
+    """The first ten seconds start an outage. Every other one is lossy after that, so it never ends."""
+    july = range(JULY, JULY + JULY_SECONDS)
+    for at in range(0, JULY_SECONDS, BATCH):
+        upload(token, circuit, july[at:at + BATCH], lambda second: second < JULY + 10 or second % 2)
+
+
+def check_july(token, circuit):
+    report = circuit + "/reports/2025-07"
+    assert call(token, "GET", report)["unavailable"] == JULY_SECONDS
+
+    query = f"?limit=1000&from={stamp(JULY + JULY_SECONDS - 1000)}"
+    for kind in ["periods", "intervals"]:
+        page = timed(kind, lambda: call(token, "GET", f"{report}/{kind}{query}"))
+        assert len(page[kind]) == 1000 and page["next"] is None
+
+    sheet = timed("export", lambda: send(token, "GET", report + "/intervals.csv").read())
+    assert sheet.count(b",unavailable,") == JULY_SECONDS == sheet.count(b"\n") - 1
+
+
+server = start_server()
+try:
+    carrier = sign_up("carrier")
+    circuit = add_circuit(carrier, 1)
+    timed("upload", lambda: fill_july(carrier, circuit))
+
+    # What was acknowledged is really on the disk, and so is the work that's left.
+    server.kill()
+    server.wait()
+    server = start_server()
+    timed("recompute", lambda: catch_up(carrier, circuit))
+    check_july(carrier, circuit)
+    stop_server(server)
+finally:
+    server.kill()
