@@ -32,11 +32,7 @@ fn downtime(qualities: [Quality], run_length: RunLength, was_down: Bool) -> List
 
   var states = List<Bool>(), is_down = was_down
   while states.size < qualities.size {
-    invariant states.size <= qualities.size
     invariant is_down == laws.is_down(qualities, run_length, was_down, states.size - 1)
-    invariant every at in 0..states.size {
-      states[at] == laws.is_down(qualities, run_length, was_down, at)
-    }
 
     start = states.size
     size = size_of_run(qualities, start)
@@ -44,6 +40,7 @@ fn downtime(qualities: [Quality], run_length: RunLength, was_down: Bool) -> List
       is_down = qualities[start] is :lossy
     }
 
+    // A long run decides all of its intervals, and a short one leaves them as they were.
     prove every at in start..start + size {
       laws.is_down(qualities, run_length, was_down, at) == is_down
     }

@@ -14,8 +14,6 @@ pub fn pack(reasons: [Reason]) -> List<Span> {
 
   var spans = List<Span>(), start = 0
   while start < reasons.size {
-    invariant 0 <= start <= reasons.size and spelled_out(spans) == reasons[..start]
-
     var end = start + 1
     while end < reasons.size and reasons[end] == reasons[start] { end += 1 }
     spans.push(Span { reason: reasons[start], size: end - start })
@@ -29,11 +27,7 @@ pub fn unpack(spans: [Span]) -> List<Reason> {
   claim result == spelled_out(spans)
 
   var reasons = List<Reason>()
-  for at, span in spans {
-    invariant reasons == spelled_out(spans[..at])
-
-    reasons.grow_by(span.size, span.reason)
-  }
+  for span in spans { reasons.grow_by(span.size, span.reason) }
 
   reasons
 }

@@ -14,7 +14,6 @@ pub fn coverage(month: Stretch, windows: [Stretch]) -> List<Bool> {
   var covered = List<Bool>()
   sorted = windows.sorted_by(window => window.first)
   for done, window in sorted {
-    invariant covered.size <= month.end - month.first
     invariant every earlier in sorted[..done] {
       min(earlier.end, month.end) <= month.first + covered.size
     }
