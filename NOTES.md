@@ -32,4 +32,4 @@
 - A collector's key can only upload, to any of its tenant's circuits. Making one takes the tenant's password, and it works until it's revoked.
 - Anyone can sign up. A viewer sees all of a shared circuit's months, but not who else it's shared with.
 - Accounts, circuits and samples can't be deleted.
-- A batch has at most 10,000 samples. A tenant has at most 100,000 circuits and 100 keys, and a circuit at most 10,000 windows and 100 viewers.
+- A batch has at most 10,000 samples. A tenant has at most 100,000 circuits and 100 keys, and a circuit at most 10,000 windows and 100 viewers. An account may have eight exports of intervals under way at once.

@@ -58,11 +58,6 @@ pub fn to_view(state: State, caller: http.SignedIn<Text>, id: Str) -> Permit {
   permit
 }
 
-pub fn may_view(state: State, caller: http.SignedIn<Text>, id: Str) -> Bool {
-  _ = to_view(state, caller, id) catch error.Error { status: 404, .. } { return false }
-  true
-}
-
 // Only a circuit's tenant may list its viewers.
 pub fn viewers(state: State, caller: http.SignedIn<Text>, id: Str) -> List<Text> {
   claim if succeeds { state.circuits.row(id)?.owner == caller.id }

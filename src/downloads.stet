@@ -1,9 +1,10 @@
 // The routes that export a circuit's monthly figures and interval labels as CSV.
 import csv
+import error
 import time { YearMonth }
-import server/exports
 import server/http { Request, Response, SignedIn }
 import server/sheets
+import server/slots
 import server/store
 import server/verbs { Verbs }
 import ./access
@@ -15,8 +16,8 @@ import ./state { database }
 pub fn add_routes(edit router: http.Router<Text>) {
   router.read("GET /circuits/:id/reports.csv", export_figures)
 
-  // A month of one-second intervals takes seconds to write. Others get turns between its batches.
-  router.with(http.Options { ..exports.long, cpu: 60s }, group => {
+  // Reading a month's labels can take longer than the default allows, if it has millions of spans.
+  router.with(http.Options { cpu: 5s }, group => {
     group.stream("GET /circuits/:id/reports/:month/intervals.csv", export_intervals)
   })
 }
@@ -72,35 +73,39 @@ fn export_figures(caller: SignedIn<Text>, request: Request, id: Str) -> Response
 // A month can have millions of intervals, so this many are read at a time.
 const batch_size = 4096
 
+// Each export holds a month's labels for as long as its client takes to read it.
+const exports_per_caller = slots.Limit { name: "exports", max_per_key: 8 }
+
 fn export_intervals(caller: SignedIn<Text>, edit out: http.Stream, id: Str, month: YearMonth) {
+  _ = slots.try_run(
+    exports_per_caller,
+    caller.id,
+    () => send_intervals(caller, edit out, id, month),
+  ) else fail error.new(429, "You have too many exports under way.", code: "too_many")
+}
+
+fn send_intervals(caller: SignedIn<Text>, edit out: http.Stream, id: Str, month: YearMonth) {
   (first, reasons) = store.read_state(database.state(), state => {
     permit = access.to_view(state, caller, id)
-    (
-      permit.circuit.calendar().intervals_in(month).first,
-      spans.unpack(intervals.spans_in(state, permit, month)),
-    )
+    first_interval = permit.circuit.calendar().intervals_in(month).first
+    (first_interval, spans.unpack(intervals.spans_in(state, permit, month)))
   })
 
-  exports.send_with(
-    database.upload_folder().path,
-    caller.id,
-    exports.File { name: "intervals-{id}-{month}.csv", content_type: sheets.content_type },
-    spool => {
-      var sheet = csv.Writer.for_people(',')
-      sheet.write_row(interval_columns)
+  response = http.bytes(200, sheets.content_type, []).as_attachment("intervals-{id}-{month}.csv")
+  out.send_with(response, to => {
+    to.add("\u{feff}")  // the byte-order mark, as `sheets.download` adds
+    var sheet = csv.Writer.for_people(',')
+    sheet.write_row(interval_columns)
 
-      // Samples never change, so each batch can read the latest state.
-      for at in 0..reasons.size by batch_size {
-        batch = store.read_state(database.state(), state => {
-          permit = access.to_view(state, caller, id)
-          intervals.views(state, permit, first + at, reasons[at..].first_items(batch_size))
-        })
+    // Samples never change, so each batch can read the latest state. That checks access again too.
+    for at in 0..reasons.size by batch_size {
+      batch = store.read_state(database.state(), state => {
+        permit = access.to_view(state, caller, id)
+        intervals.views(state, permit, first + at, reasons[at..].first_items(batch_size))
+      })
 
-        for interval in batch { sheet.write_row(interval_cells(interval)) }
-        sheets.add(edit spool, edit sheet)
-      }
-    },
-    () => access.may_view(database.state(), caller, id),
-    edit out,
-  )
+      for interval in batch { sheet.write_row(interval_cells(interval)) }
+      to.add(sheet.take_text())
+    }
+  })
 }

@@ -28,6 +28,7 @@ test "every interval of a month is exported once" with scenarios {
     _ = upload(ann, circuit, "2027-02-15T05:10:00Z", "xx.?", step: 5m)
     _ = report(ann, circuit, "2027-02")
     sheet = ann.get("{circuit}/reports/2027-02/intervals.csv")
+    expect sheet.header("content-type") == sheets.content_type
     lines = sheet.body.lines()
     expect lines.size == 1 + 28 * 24 * 12
     expect sheet.body.starts_with("\u{feff}start,label,reason,sent,lost\r\n")

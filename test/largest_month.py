@@ -23,6 +23,12 @@ def check_july(token, circuit):
     sheet = timed("export", lambda: send(token, "GET", report + "/intervals.csv").read())
     assert sheet.count(b",unavailable,") == JULY_SECONDS == sheet.count(b"\n") - 1
 
+    # A client that doesn't read its exports can't have more than eight open.
+    unread = [send(token, "GET", report + "/intervals.csv") for _ in range(8)]
+    send(token, "GET", report + "/intervals.csv", refused_with=429)
+    for response in unread:
+        response.close()
+
 
 server = start_server()
 try:

@@ -17,14 +17,15 @@ def start_server():
     return server
 
 
-def send(token, method, path, body=None):
+def send(token, method, path, body=None, refused_with=None):
     connection = http.client.HTTPConnection("127.0.0.1", int(os.environ["PORT"]), timeout=120)
     headers = {"content-type": "application/json"}
     if token:
         headers["authorization"] = f"Bearer {token}"
     connection.request(method, path, body and json.dumps(body), headers)
     response = connection.getresponse()
-    assert response.status < 300, (method, path, response.status, response.read())
+    is_expected = response.status == refused_with if refused_with else response.status < 300
+    assert is_expected, (method, path, response.status, response.read())
     return response
 
 
