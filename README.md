@@ -73,6 +73,7 @@ A long list takes a `limit` of up to 1,000 and returns `next`. Pass that as `fro
 **Proved,** for the functions that compute a month:
 - An interval is lossy exactly when its loss ratio exceeds the threshold.
 - Each interval gets one label. It's excluded if it's in maintenance or has no sample. Otherwise it's unavailable from the start of a long enough lossy run until the start of a long enough clean one.
+- Its reason is the one in the table above.
 - Filling gaps changes no other interval's label before the start of the first run that it completes.
 - A month that's given how the last one ended, and the intervals just after it, has the same downtime as in the circuit's whole history.
 - An interval is in maintenance exactly when one of the windows' ranges of intervals has it.
@@ -81,4 +82,4 @@ A long list takes a `limit` of up to 1,000 and returns `next`. Pass that as `fro
 
 **Checked on every change:** only a tenant and its collectors change its rows, and a stored sample is never changed or removed.
 
-**Only tested:** feeding those functions, which means turning times into intervals and months, reading the right samples and windows, and recomputing every month that a change affects. A plain model checks that through the whole server, with crashes and disk faults. Also only tested are which of a label's two reasons an interval gets, turns among tenants, who may see what on each route, the JSON and CSV, and live events.
+**Only tested:** feeding those functions, which means turning times into intervals and months, reading the right samples and windows, and recomputing every month that a change affects. A plain model checks that through the whole server, with crashes and disk faults. Also only tested are turns among tenants, who may see what on each route, the JSON and CSV, and live events.

@@ -86,6 +86,16 @@ pub fn label_month(
       }
   }
 
+  // Each label has two reasons, and the one that a customer is given is true of the interval.
+  claim every at, reason in result.reasons {
+    match reason {
+      :clean | :awaiting_recovery => qualities[at] is :clean
+      :lossy | :brief_loss => qualities[at] is :lossy
+      :maintenance => in_maintenance[at]
+      :no_sample => qualities[at] is :missing and not in_maintenance[at]
+    }
+  }
+
   size = in_maintenance.size
   states = downtime(qualities, run_length, was_down)
   Labeled {
