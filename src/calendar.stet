@@ -15,31 +15,110 @@ pub data Stretch { first: Int, end: Int } where first <= end
 
 pub fn Stretch.size(self) -> Int { @end - @first }
 
+pub spec fn Stretch.has(self, interval: Int) -> Bool { @first <= interval < @end }
+
+// When an interval starts, in microseconds since 1970. It lasts until the next one does.
+pub spec fn Calendar.micros_at(self, interval: Int) -> Int {
+  interval * @interval_seconds * 1_000_000
+}
+
+// Whether an interval has any of the time from `start` up to `end`.
+pub spec fn Calendar.overlaps(self, interval: Int, start: Moment, end: Moment) -> Bool {
+  @micros_at(interval) < end.micros() and start.micros() < @micros_at(interval + 1)
+}
+
+// When a day starts, in microseconds since 1970. Days are numbered from then too.
+spec fn midnight(day: Int) -> Int { day * seconds_per_day * 1_000_000 }
+
+spec fn first_day(month: YearMonth) -> Int { time.epoch_day(month.first_day()) }
+spec fn last_day(month: YearMonth) -> Int { time.epoch_day(month.last_day()) }
+
+// Whether all of an interval is in the month.
+pub spec fn Calendar.is_in(self, interval: Int, month: YearMonth) -> Bool {
+  midnight(first_day(month)) <= @micros_at(interval)
+    and @micros_at(interval + 1) <= midnight(last_day(month) + 1)
+}
+
+// Whether an interval is in the years 0 to 9999, which are the ones that have dates.
+pub spec fn Calendar.is_dated(self, interval: Int) -> Bool {
+  midnight(-719_528) <= @micros_at(interval) < midnight(2_932_897)
+}
+
 pub fn Calendar.start_of(self, interval: Int) -> Moment {
+  claim if @micros_at(interval) >= midnight(-719_528) { result.micros() == @micros_at(interval) }
+
   Moment.from_seconds(interval * @interval_seconds)
 }
 
 // Returns the interval that `moment` is in.
 pub fn Calendar.interval_at(self, moment: Moment) -> Int {
+  claim @micros_at(result) <= moment.micros() < @micros_at(result + 1)
+
   moment.micros().floor_div(@interval_seconds * 1_000_000)
 }
 
 // Returns the intervals that have any of the time from `start` up to `end`.
 pub fn Calendar.touched_by(self, start: Moment, end: Moment) -> Stretch {
   require start < end
+  claim every interval: Int { result.has(interval) == @overlaps(interval, start, end) }
 
   Stretch { first: @interval_at(start), end: @interval_at(end - 1us) + 1 }
 }
 
+// An interval from before the year 0 or after 9999 gets the nearest month.
 pub fn Calendar.month_of(self, interval: Int) -> YearMonth {
-  time.date(@start_of(interval)).year_month()
+  claim if @is_dated(interval) { @is_in(interval, result) }
+
+  month = time.date(@start_of(interval)).year_month()
+  proof no_interval_spans_midnight(self, last_day(month) + 1)
+  month
 }
 
 pub fn Calendar.intervals_in(self, month: YearMonth) -> Stretch {
+  claim every interval: Int { result.has(interval) == @is_in(interval, month) }
+
+  // They leave none of the month out.
+  claim @micros_at(result.first) == midnight(first_day(month))
+  claim @micros_at(result.end) == midnight(last_day(month) + 1)
+
+  proof no_interval_spans_midnight(self, first_day(month))
+  proof no_interval_spans_midnight(self, last_day(month) + 1)
   Stretch {
     first: @interval_at(month.first_day().start_of_day()),
     end: @interval_at(month.last_day().start_of_day() + 24h),
   }
+}
+
+proof fn no_interval_spans_midnight(calendar: Calendar, day: Int) {
+  claim every interval: Int {
+    if calendar.micros_at(interval) < midnight(day) {
+      calendar.micros_at(interval + 1) <= midnight(day)
+    }
+  }
+
+  claim every interval: Int {
+    if calendar.micros_at(interval) <= midnight(day) < calendar.micros_at(interval + 1) {
+      calendar.micros_at(interval) == midnight(day)
+    }
+  }
+
+  per_day = seconds_per_day / calendar.interval_seconds
+  prove per_day * calendar.interval_seconds == seconds_per_day
+  prove calendar.micros_at(day * per_day) == midnight(day)
+}
+
+// A later interval is never in an earlier month, and so no interval is in two.
+pub proof fn months_go_in_order(
+  calendar: Calendar,
+  interval: Int,
+  month: YearMonth,
+  later: Int,
+  later_month: YearMonth,
+) {
+  require interval <= later, calendar.is_in(interval, month), calendar.is_in(later, later_month)
+  claim month <= later_month
+
+  time.epoch_day_is_monotonic(later_month.last_day(), month.first_day())
 }
 
 test "a leap February has 29 days of intervals" {

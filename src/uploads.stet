@@ -47,6 +47,20 @@ fn upload(caller: SignedIn<Text>, request: Request, id: Str, batch: Batch) -> Re
 
 // Returns the interval and sample of the reading at position `at` in a batch, or fails with 400.
 fn check_reading(reading: Reading, at: Int, calendar: Calendar, now: Moment) -> (Int, Sample) {
+  // A sample is filed under the interval that it starts, with the frames that were reported.
+  claim if succeeds {
+    calendar.micros_at(result.0) == reading.start.micros()
+      and result.1.sent == reading.sent
+      and result.1.lost == reading.lost
+  }
+
+  // Every real measurement of a real interval is taken, and nothing else is.
+  claim succeeds
+    == (Moment.epoch() <= reading.start <= now + 5m
+      and reading.start.micros() % (calendar.interval_seconds * 1_000_000) == 0
+      and 1 <= reading.sent
+      and reading.lost <= reading.sent)
+
   Reading { start, sent, lost } = reading
   interval = calendar.interval_at(start)
   error.check(start >= Moment.epoch(), "samples[{at}] is from before 1970.", code: "bad_start")
