@@ -5,27 +5,123 @@ import ./calendar { Stretch }
 import ./rule { Sample }
 import ./state { Block, block_size, State, Usage }
 
+// The sample that's stored for one of a circuit's intervals. This is the layout of the data that's
+// already on disk, so it doesn't follow `block_size`.
+pub spec fn sample_at(state: State, permit: Permit, interval: Int) -> Sample? {
+  stored = try state.samples.row((permit.id, interval.floor_div(256)))
+  in_block(try permit.contents(stored), interval.floor_mod(256))
+}
+
+spec fn in_block(block: Block, slot: Int) -> Sample? { try block.slots.get(slot) }
+
+// Whether the circuit's samples differ only at the intervals in `added`, each of which was a gap
+// that the batch has a sample for.
+spec fn fills_just(
+  before: State,
+  after: State,
+  permit: Permit,
+  batch: [(Int, Sample)],
+  added: [Int],
+) -> Bool {
+  every interval: Int {
+    if added.has(interval) {
+      sample_at(before, permit, interval) is none and any item in batch { item.0 == interval }
+    } else {
+      sample_at(after, permit, interval) == sample_at(before, permit, interval)
+    }
+  }
+}
+
+// Whether the batch gives an interval two different samples, or one that isn't the stored one.
+spec fn has_conflict(state: State, permit: Permit, batch: [(Int, Sample)]) -> Bool {
+  any (interval, sample) in batch {
+    (sample_at(state, permit, interval) is some(stored) and stored != sample)
+      or any other in batch { other.0 == interval and other.1 != sample }
+  }
+}
+
 // Saves the samples by interval, and returns the intervals that had none. A sample that's already
 // there is skipped, so a batch can be sent again, but one that differs fails with 409.
 pub fn add(edit state: State, permit: Permit, batch: [(Int, Sample)]) -> List<Int> {
-  var added = List<Int>()
-  for number, group in batch.group_by(((interval, _)) => interval.floor_div(block_size)) {
-    var block = Block {}
-    if state.samples.get((permit.id, number)) is some(stored) { block = permit.open(stored) }
+  claim fails == has_conflict(old state, permit, batch)
+  claim if succeeds { fills_just(old state, state, permit, batch, result) }
+  claim if succeeds {
+    every (interval, sample) in batch { sample_at(state, permit, interval) == some(sample) }
+  }
 
-    added_before = added.size
-    for (interval, sample) in group {
-      slot = interval.floor_mod(block_size)
-      if block.slots.size <= slot { block.slots.grow_to(slot + 1, none) }
-      if block.slots[slot] is some(earlier) {
-        if earlier != sample { fail conflict_at(permit, interval) }
-      } else {
-        block.slots[slot] = sample
-        added.push(interval)
-      }
+  var added = List<Int>()
+  groups = batch.group_by(((interval, _)) => interval.floor_div(block_size))
+  for number, group in groups {
+    invariant every (interval, sample) in batch {
+      _rest.has(interval.floor_div(block_size))
+        or sample_at(state, permit, interval) == some(sample)
     }
 
-    if added.size > added_before { state.samples.put((permit.id, number), permit.seal(block)) }
+    invariant fills_just(old state, state, permit, batch, added)
+
+    invariant every interval in added { not _rest.has(interval.floor_div(block_size)) }
+
+    added.append(add_to_block(edit state, permit, number, group))
+  }
+
+  added
+}
+
+// Does what `add` does, for samples that all belong in block `number`.
+fn add_to_block(
+  edit state: State,
+  permit: Permit,
+  number: Int,
+  group: [(Int, Sample)],
+) -> List<Int> {
+  proved require every (interval, _) in group { interval.floor_div(block_size) == number }
+  claim if succeeds {
+    every (interval, sample) in group { sample_at(state, permit, interval) == some(sample) }
+  }
+
+  claim if succeeds { fills_just(old state, state, permit, group, result) }
+  claim if fails { has_conflict(old state, permit, group) }
+
+  var block = Block {}, added = List<Int>()
+  if state.samples.get((permit.id, number)) is some(stored) { block = permit.open(stored) }
+
+  spec before = block
+  prove every interval: Int {
+    if interval.floor_div(block_size) == number {
+      sample_at(state, permit, interval) == in_block(before, interval.floor_mod(block_size))
+    }
+  }
+
+  for done, (interval, sample) in group {
+    invariant every item in group[..done] {
+      in_block(block, item.0.floor_mod(block_size)) == some(item.1)
+    }
+
+    invariant every filled in added {
+      in_block(before, filled.floor_mod(block_size)) is none
+        and any item in group { item.0 == filled }
+    }
+
+    invariant every at in 0..block_size {
+      added.has(number * block_size + at) or in_block(block, at) == in_block(before, at)
+    }
+
+    slot = interval.floor_mod(block_size)
+    if block.slots.size <= slot { block.slots.grow_to(slot + 1, none) }
+    if block.slots[slot] is some(earlier) {
+      if earlier != sample { fail conflict_at(permit, interval) }
+    } else {
+      block.slots[slot] = sample
+      added.push(interval)
+    }
+  }
+
+  spec after = block
+  if not added.is_empty() { state.samples.put((permit.id, number), permit.seal(block)) }
+  prove every interval: Int {
+    if interval.floor_div(block_size) == number {
+      sample_at(state, permit, interval) == in_block(after, interval.floor_mod(block_size))
+    }
   }
 
   added
@@ -57,19 +153,60 @@ pub fn map<T: Copy + Owned>(
   state: State,
   permit: Permit,
   stretch: Stretch,
-  f: fn(Sample?) -> T,
+  f: pure fn(Sample?) -> T,
 ) -> List<T> {
+  claim result.size == stretch.end - stretch.first
+  claim every at in 0..result.size {
+    identical(result[at], f(sample_at(state, permit, stretch.first + at)))
+  }
+
   var results = List.filled(stretch.size(), f(none))
   blocks = state.samples.all()
     .from((permit.id, stretch.first.floor_div(block_size)))
     .through((permit.id, (stretch.end - 1).floor_div(block_size)))
   for row in blocks {
-    stored = row.value()
-    for slot, sample in permit.open(stored).slots {
-      interval = row.key().1 * block_size + slot
-      if stretch.first <= interval < stretch.end { results[interval - stretch.first] = f(sample) }
+    invariant every at in 0..results.size {
+      is_unread =
+        _rest.rows_left().get((permit.id, (stretch.first + at).floor_div(block_size))) is not none
+      identical(
+        results[at],
+        f(if is_unread { none } else { sample_at(state, permit, stretch.first + at) }),
+      )
     }
+
+    stored = row.value()
+    write_block(edit results, stretch.first, row.key().1, permit.open(stored), f)
   }
 
   results
+}
+
+// Puts `f` of each of a block's slots in `results`, which are for the intervals from `first` on.
+fn write_block<T: Copy + Owned>(
+  edit results: [T],
+  first: Int,
+  number: Int,
+  block: Block,
+  f: pure fn(Sample?) -> T,
+) {
+  claim every at in 0..results.size {
+    slot = first + at - number * block_size
+    identical(
+      results[at],
+      if 0 <= slot < block.slots.size { f(block.slots[slot]) } else { (old results)[at] },
+    )
+  }
+
+  for slot, sample in block.slots {
+    invariant every at in 0..results.size {
+      its_slot = first + at - number * block_size
+      identical(
+        results[at],
+        if 0 <= its_slot < slot { f(block.slots[its_slot]) } else { (old results)[at] },
+      )
+    }
+
+    at = number * block_size + slot - first
+    if 0 <= at < results.size { results[at] = f(sample) }
+  }
 }
