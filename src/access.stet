@@ -16,9 +16,6 @@ pub fn Permit.open<T>(self, stored: Private<T>) -> read T {
   stored.read(@reader) else panic("a circuit's rows belong to its tenant")
 }
 
-// What `open` returns, or none where it would panic.
-pub spec fn Permit.contents<T>(self, stored: Private<T>) -> T? { stored.read(@reader) }
-
 pub fn Permit.seal<T>(self, take row: T) -> Private<T> { Private(@reader.owner, row) }
 
 fn as_tenant(state: State, tenant: Str, id: Str) -> Permit? {

@@ -6,11 +6,15 @@ pub type Percent = Decimal(6)
 // How many intervals had each label. The excluded ones are counted by their reason.
 pub data Figures { available: Size, unavailable: Size, maintenance: Size, no_sample: Size }
 
+pub spec fn Figures.are_of(self, reasons: [Reason]) -> Bool {
+  @available == reasons.count(reason => reason.label is :available)
+    and @unavailable == reasons.count(reason => reason.label is :unavailable)
+    and @maintenance + @no_sample == reasons.count(reason => reason.label is :excluded)
+    and @maintenance == reasons.count(reason => reason is :maintenance)
+}
+
 pub fn Figures.of_reasons(reasons: [Reason]) -> Figures {
-  claim result.available == reasons.count(reason => reason.label is :available)
-  claim result.unavailable == reasons.count(reason => reason.label is :unavailable)
-  claim result.maintenance + result.no_sample == reasons.count(reason => reason.label is :excluded)
-  claim result.maintenance == reasons.count(reason => reason is :maintenance)
+  claim result.are_of(reasons)
 
   // No interval is left out, or counted twice.
   claim result.available + result.unavailable + result.maintenance + result.no_sample

@@ -62,6 +62,29 @@ fn size_of_run(qualities: [Quality], start: Size) -> Size {
   end - start
 }
 
+// Whether a reason, and the label that goes with it, are the right ones for an interval.
+pub spec fn is_true_of(
+  reason: Reason,
+  quality: Quality,
+  in_maintenance: Bool,
+  is_down: Bool,
+) -> Bool {
+  label = if in_maintenance or quality is :missing {
+    Label.excluded
+  } else if is_down {
+    Label.unavailable
+  } else {
+    Label.available
+  }
+
+  reason.label == label and match reason {
+    :clean | :awaiting_recovery => quality is :clean
+    :lossy | :brief_loss => quality is :lossy
+    :maintenance => in_maintenance
+    :no_sample => quality is :missing and not in_maintenance
+  }
+}
+
 pub data Labeled { reasons: List<Reason>, ends_down: Bool }
 
 // Labels a month, which has an item in `in_maintenance` for each interval. A run that starts in it
@@ -76,24 +99,8 @@ pub fn label_month(
   claim result.reasons.size == in_maintenance.size
   claim result.ends_down == laws.is_down(qualities, run_length, was_down, in_maintenance.size - 1)
   claim every at, reason in result.reasons {
-    reason.label
-      == if in_maintenance[at] or qualities[at] is :missing {
-        Label.excluded
-      } else if laws.is_down(qualities, run_length, was_down, at) {
-        Label.unavailable
-      } else {
-        Label.available
-      }
-  }
-
-  // Each label has two reasons, and the one that a customer is given is true of the interval.
-  claim every at, reason in result.reasons {
-    match reason {
-      :clean | :awaiting_recovery => qualities[at] is :clean
-      :lossy | :brief_loss => qualities[at] is :lossy
-      :maintenance => in_maintenance[at]
-      :no_sample => qualities[at] is :missing and not in_maintenance[at]
-    }
+    is_down = laws.is_down(qualities, run_length, was_down, at)
+    is_true_of(reason, qualities[at], in_maintenance[at], is_down)
   }
 
   size = in_maintenance.size

@@ -9,9 +9,10 @@ import ./access { Permit }
 import ./calendar { Stretch }
 import ./figures { Figures }
 import ./labels
+import ./report_laws { follows_outage, has_report, is_in_window, is_right_report, is_stale }
 import ./samples
 import ./spans
-import ./state { Circuit, Labels, Report, Stale, State }
+import ./state { Circuit, inside, Labels, Report, Stale, State }
 import ./windows
 
 fn mark(edit state: State, edit tx: Tx, permit: Permit, month: YearMonth) {
@@ -57,6 +58,13 @@ pub fn mark_intervals(edit state: State, edit tx: Tx, permit: Permit, intervals:
 
 // Returns the circuit's earliest stale month. Its report and all later ones may yet change.
 pub fn first_stale_month(state: State, permit: Permit) -> YearMonth? {
+  claim if result is some(month) { is_stale(state, permit.tenant(), permit.id, month) }
+  claim every month: YearMonth {
+    if is_stale(state, permit.tenant(), permit.id, month) {
+      result is some(first) and first <= month
+    }
+  }
+
   state.stale.all().under((permit.tenant(), permit.id)).limit(1).keys().first()?.2
 }
 
@@ -65,6 +73,21 @@ pub data Computed { month: YearMonth, stamp: Text, report: Report, labels: Label
 
 // Works out the circuit's earliest stale month, if it has one.
 pub fn compute(state: State, permit: Permit, now: Moment) -> Computed? {
+  claim every month: YearMonth {
+    if is_stale(state, permit.tenant(), permit.id, month) {
+      result is some(computed) and computed.month <= month
+    }
+  }
+
+  claim if result is some(computed) {
+    inside(state.stale.row((permit.tenant(), permit.id, computed.month)))?.stamp == computed.stamp
+  }
+
+  claim if result is some(computed) {
+    reasons = spans.spelled_out(computed.labels.spans)
+    is_right_report(state, permit.id, permit.circuit, computed.month, computed.report, reasons)
+  }
+
   month = try first_stale_month(state, permit)
   stale = state.stale.get((permit.tenant(), permit.id, month)) else panic("it was just found")
   rule = permit.circuit.rule
@@ -73,18 +96,10 @@ pub fn compute(state: State, permit: Permit, now: Moment) -> Computed? {
   with_overhang = Stretch { first: intervals.first, end: intervals.end + rule.run_length - 1 }
   qualities = samples.map(state, permit, with_overhang, sample => rule.quality_of(sample))
 
-  declared = state.windows.all().under(permit.id).values().map(stored => {
-    window = permit.open(stored)
-    calendar.touched_by(window.start, window.end)
-  })
-
-  in_maintenance = windows.coverage(intervals, declared)
-
-  // A month with no samples has no report, and leaves the circuit as it was.
-  earlier =
-    state.reports.all().under(permit.id).before((permit.id, month)).reversed().limit(1).values()
-  was_down = earlier.first() is some(last) and permit.open(last).ends_down
-
+  prove qualities == range_list(intervals.first, intervals.end + rule.run_length - 1)
+    .map(interval => rule.quality_of(samples.sample_at(state, permit.id, interval)))
+  in_maintenance = maintenance_in(state, permit, intervals)
+  was_down = was_down_before(state, permit, month)
   labeled = labels.label_month(qualities, in_maintenance, rule.run_length, was_down)
   figures = Figures.of_reasons(labeled.reasons)
   Computed {
@@ -93,6 +108,60 @@ pub fn compute(state: State, permit: Permit, now: Moment) -> Computed? {
     report: Report { rule, figures, was_down, ends_down: labeled.ends_down, computed_at: now },
     labels: Labels { spans: spans.pack(labeled.reasons) },
   }
+}
+
+fn maintenance_in(state: State, permit: Permit, intervals: Stretch) -> List<Bool> {
+  claim result.size == intervals.end - intervals.first
+  claim every at in 0..result.size {
+    result[at] == is_in_window(state, permit.id, permit.circuit.calendar(), intervals.first + at)
+  }
+
+  rows = state.windows.all().under(permit.id).to_list()
+  declared = rows.map(((_, stored)) => {
+    window = permit.open(stored)
+    permit.circuit.calendar().touched_by(window.start, window.end)
+  })
+
+  prove every row in rows {
+    row.0.0 == permit.id and identical(state.windows.row(row.0), some(row.1))
+  }
+
+  prove every row in rows {
+    any entry in state.windows.entries() { identical(entry, row) }
+  }
+
+  prove every entry in state.windows.entries() {
+    if entry.0.0 == permit.id {
+      any row in rows { identical(entry, row) }
+    }
+  }
+
+  prove every at in 0..rows.size {
+    inside(some(rows[at].1)) is some(window) and every interval: Int {
+      declared[at].has(interval)
+        == permit.circuit.calendar().overlaps(interval, window.start, window.end)
+    }
+  }
+
+  windows.coverage(intervals, declared)
+}
+
+// A month with no samples has no report, and leaves the circuit as it was.
+fn was_down_before(state: State, permit: Permit, month: YearMonth) -> Bool {
+  claim result == follows_outage(state, permit.id, month)
+
+  last = reported_months(state, permit).last_where(reported => reported < month) else return false
+  stored = state.reports.get((permit.id, last)) else panic("it was just found")
+  permit.open(stored).ends_down
+}
+
+// Returns the months that have reports, in order. There are a few hundred at most, and a proof
+// can't follow a walk that's narrowed by month.
+fn reported_months(state: State, permit: Permit) -> List<YearMonth> {
+  claim every month: YearMonth { result.has(month) == has_report(state, permit.id, month) }
+  claim result.is_sorted()
+
+  state.reports.all().under(permit.id).keys().map(key => key.1)
 }
 
 // If the month changed while it was being worked out, it stays stale. The result is saved all the

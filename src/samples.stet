@@ -3,13 +3,12 @@ import error
 import ./access { Permit }
 import ./calendar { Stretch }
 import ./rule { Sample }
-import ./state { Block, block_size, State, Usage }
+import ./state { Block, block_size, inside, State, Usage }
 
 // The sample that's stored for one of a circuit's intervals. This is the layout of the data that's
 // already on disk, so it doesn't follow `block_size`.
-pub spec fn sample_at(state: State, permit: Permit, interval: Int) -> Sample? {
-  stored = try state.samples.row((permit.id, interval.floor_div(256)))
-  in_block(try permit.contents(stored), interval.floor_mod(256))
+pub spec fn sample_at(state: State, id: Str, interval: Int) -> Sample? {
+  in_block(try inside(state.samples.row((id, interval.floor_div(256)))), interval.floor_mod(256))
 }
 
 spec fn in_block(block: Block, slot: Int) -> Sample? { try block.slots.get(slot) }
@@ -25,9 +24,9 @@ spec fn fills_just(
 ) -> Bool {
   every interval: Int {
     if added.has(interval) {
-      sample_at(before, permit, interval) is none and any item in batch { item.0 == interval }
+      sample_at(before, permit.id, interval) is none and any item in batch { item.0 == interval }
     } else {
-      sample_at(after, permit, interval) == sample_at(before, permit, interval)
+      sample_at(after, permit.id, interval) == sample_at(before, permit.id, interval)
     }
   }
 }
@@ -35,7 +34,7 @@ spec fn fills_just(
 // Whether the batch gives an interval two different samples, or one that isn't the stored one.
 spec fn has_conflict(state: State, permit: Permit, batch: [(Int, Sample)]) -> Bool {
   any (interval, sample) in batch {
-    (sample_at(state, permit, interval) is some(stored) and stored != sample)
+    (sample_at(state, permit.id, interval) is some(stored) and stored != sample)
       or any other in batch { other.0 == interval and other.1 != sample }
   }
 }
@@ -46,7 +45,7 @@ pub fn add(edit state: State, permit: Permit, batch: [(Int, Sample)]) -> List<In
   claim fails == has_conflict(old state, permit, batch)
   claim if succeeds { fills_just(old state, state, permit, batch, result) }
   claim if succeeds {
-    every (interval, sample) in batch { sample_at(state, permit, interval) == some(sample) }
+    every (interval, sample) in batch { sample_at(state, permit.id, interval) == some(sample) }
   }
 
   var added = List<Int>()
@@ -54,7 +53,7 @@ pub fn add(edit state: State, permit: Permit, batch: [(Int, Sample)]) -> List<In
   for number, group in groups {
     invariant every (interval, sample) in batch {
       _rest.has(interval.floor_div(block_size))
-        or sample_at(state, permit, interval) == some(sample)
+        or sample_at(state, permit.id, interval) == some(sample)
     }
 
     invariant fills_just(old state, state, permit, batch, added)
@@ -76,7 +75,7 @@ fn add_to_block(
 ) -> List<Int> {
   proved require every (interval, _) in group { interval.floor_div(block_size) == number }
   claim if succeeds {
-    every (interval, sample) in group { sample_at(state, permit, interval) == some(sample) }
+    every (interval, sample) in group { sample_at(state, permit.id, interval) == some(sample) }
   }
 
   claim if succeeds { fills_just(old state, state, permit, group, result) }
@@ -88,7 +87,7 @@ fn add_to_block(
   spec before = block
   prove every interval: Int {
     if interval.floor_div(block_size) == number {
-      sample_at(state, permit, interval) == in_block(before, interval.floor_mod(block_size))
+      sample_at(state, permit.id, interval) == in_block(before, interval.floor_mod(block_size))
     }
   }
 
@@ -120,7 +119,7 @@ fn add_to_block(
   if not added.is_empty() { state.samples.put((permit.id, number), permit.seal(block)) }
   prove every interval: Int {
     if interval.floor_div(block_size) == number {
-      sample_at(state, permit, interval) == in_block(after, interval.floor_mod(block_size))
+      sample_at(state, permit.id, interval) == in_block(after, interval.floor_mod(block_size))
     }
   }
 
@@ -157,7 +156,7 @@ pub fn map<T: Copy + Owned>(
 ) -> List<T> {
   claim result.size == stretch.end - stretch.first
   claim every at in 0..result.size {
-    identical(result[at], f(sample_at(state, permit, stretch.first + at)))
+    identical(result[at], f(sample_at(state, permit.id, stretch.first + at)))
   }
 
   var results = List.filled(stretch.size(), f(none))
@@ -170,7 +169,7 @@ pub fn map<T: Copy + Owned>(
         _rest.rows_left().get((permit.id, (stretch.first + at).floor_div(block_size))) is not none
       identical(
         results[at],
-        f(if is_unread { none } else { sample_at(state, permit, stretch.first + at) }),
+        f(if is_unread { none } else { sample_at(state, permit.id, stretch.first + at) }),
       )
     }
 

@@ -4,7 +4,7 @@ import ./labels { Reason }
 // Intervals in a row that have the same reason.
 pub data Span { reason: Reason, size: Size }
 
-spec fn spelled_out(spans: [Span]) -> [Reason] {
+pub spec fn spelled_out(spans: [Span]) -> [Reason] {
   last = spans.last() else return []
   spelled_out(spans[..spans.size - 1]) + range_list(0, last.size).map(_ => last.reason)
 }

@@ -90,6 +90,12 @@ pub type State {
 
 pub State is store.Tables
 
+// How a claim looks inside a row, if there is one. Code needs a Permit.
+pub spec fn inside<T>(row: Private<T>?) -> T? {
+  stored = try row
+  stored.read(private_rows.read_as(stored.owner))
+}
+
 pub const database = saved_state.Database<State>.new()
 
 pub State is saved_state.Stored {

@@ -1,0 +1,66 @@
+// What a report has to say, in terms of the stored rows. recompute.stet is proved against this.
+import time { YearMonth }
+import ./calendar { Calendar, Stretch }
+import ./labels { Reason }
+import ./laws
+import ./samples { sample_at }
+import ./state { Circuit, inside, Report, State }
+
+pub spec fn is_stale(state: State, tenant: Str, id: Str, month: YearMonth) -> Bool {
+  state.stale.row((tenant, id, month)) is not none
+}
+
+pub spec fn has_report(state: State, id: Str, month: YearMonth) -> Bool {
+  state.reports.row((id, month)) is not none
+}
+
+// Whether an interval overlaps any of the circuit's windows.
+pub spec fn is_in_window(state: State, id: Str, calendar: Calendar, interval: Int) -> Bool {
+  any (key, stored) in state.windows.entries() {
+    key.0 == id
+      and inside(some(stored)) is some(window)
+      and calendar.overlaps(interval, window.start, window.end)
+  }
+}
+
+// Whether the circuit's last report before `month` ended in an outage.
+pub spec fn follows_outage(state: State, id: Str, month: YearMonth) -> Bool {
+  any last: YearMonth {
+    last < month
+      and inside(state.reports.row((id, last))) is some(report)
+      and report.ends_down
+      and every other: YearMonth { not (last < other < month and has_report(state, id, other)) }
+  }
+}
+
+// Whether a report, and the reason that it gives for each interval, are what the stored samples and
+// windows call for, given how the last report ended.
+pub spec fn is_right_report(
+  state: State,
+  id: Str,
+  circuit: Circuit,
+  month: YearMonth,
+  report: Report,
+  reasons: [Reason],
+) -> Bool {
+  (rule, calendar) = (circuit.rule, circuit.calendar())
+  Stretch { first, end } = calendar.intervals_in(month)
+  qualities = range_list(first, end + rule.run_length - 1)
+    .map(interval => rule.quality_of(sample_at(state, id, interval)))
+
+  report.rule == rule
+    and report.was_down == follows_outage(state, id, month)
+    and report.ends_down
+      == laws.is_down(qualities, rule.run_length, report.was_down, end - first - 1)
+    and report.figures.are_of(reasons)
+    and reasons.size == end - first
+    and every at, reason in reasons {
+      is_down = laws.is_down(qualities, rule.run_length, report.was_down, at)
+      labels.is_true_of(
+        reason,
+        qualities[at],
+        is_in_window(state, id, calendar, first + at),
+        is_down,
+      )
+    }
+}
