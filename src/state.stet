@@ -116,6 +116,34 @@ pub State is saved_state.Stored {
       and all_owners(before.stale, stale, tenant => uploads_for(tx, tenant))
     tx.guard_rule("only a tenant and its collectors add its samples", by_uploader)
 
+    // A row's owner says who may change it, so it has to be the owner of its circuit too.
+    rows_belong = samples.all_changes(before.samples, ((id, _), _, row) => belongs(after, id, row))
+      and windows.all_changes(before.windows, ((id, _), _, row) => belongs(after, id, row))
+      and reports.all_changes(before.reports, ((id, _), _, row) => belongs(after, id, row))
+      and labels.all_changes(before.labels, ((id, _), _, row) => belongs(after, id, row))
+      and stale.all_changes(
+        before.stale,
+        ((tenant, id, _), _, row) => belongs(after, id, row)
+          and (row is none or row?.owner == tenant),
+      )
+    tx.guard_rule("a circuit's rows belong to its tenant", rows_belong)
+
+    // Samples are stored by the number of their interval, so a new length would move them all. So
+    // would removing the circuit and adding it again.
+    circuits_last = circuits.all_changes(before.circuits, (_, old_row, new_row) => {
+      old_circuit = old_row else return true
+      new_circuit = new_row else return false
+      reader = private_rows.read_as(old_circuit.owner)
+      old_circuit.read(reader) is some(earlier)
+        and new_circuit.read(reader) is some(later)
+        and later.interval_seconds == earlier.interval_seconds
+    })
+
+    tx.guard_rule(
+      "a circuit is never removed, and keeps its tenant and its interval",
+      circuits_last,
+    )
+
     samples_are_kept = samples.all_changes(before.samples, (_, old_row, new_row) => {
       old_block = old_row else return true
       new_block = new_row else return false
@@ -156,6 +184,12 @@ fn all_owners<K: store.SavedKey, V: Copy + Owned + Equal, In: store.Place<Privat
 ) -> Bool {
   after.all_old_rows(before, row => test(row.owner))
     and after.all_new_values(before, row => row.owner, owner => test(owner))
+}
+
+// Whether a row, if there is one, has the same owner as the circuit `id`.
+fn belongs<T>(state: State, id: Str, row: Private<T>?) -> Bool {
+  stored = row else return true
+  state.circuits.read(id, circuit => circuit.owner == stored.owner) else false
 }
 
 // Whether the change is made by this tenant, or by one of its collectors.

@@ -26,10 +26,22 @@ fn is_allowed(user_id: Str, make_edit: fn(edit State)) -> Bool {
 }
 
 test "only a tenant changes its own circuits" {
-  expect is_allowed("ann", state => state.circuits.remove("a"))
+  renamed = Private("ann", Circuit { ..circuit, name: "York to Leeds" })
+  expect is_allowed("ann", state => state.circuits.put("a", renamed))
+  expect not is_allowed("bo", state => state.circuits.put("a", renamed))
   expect not is_allowed("bo", state => state.circuits.remove("a"))
   expect not is_allowed("bo", state => state.circuits.put("a", Private("bo", circuit)))
   expect not is_allowed("bo", state => state.circuits.put("b", Private("ann", circuit)))
+}
+
+test "a circuit is never removed, and keeps its tenant and its interval" {
+  new_rule = Circuit { ..circuit, rule: Rule { loss_threshold: 0.5, run_length: 1 } }
+  new_interval = Circuit { ..circuit, interval_seconds: 30 }
+  expect is_allowed("ann", state => state.circuits.put("a", Private("ann", new_rule)))
+  expect is_allowed("ann", state => state.circuits.put("b", Private("ann", new_interval)))
+  expect not is_allowed("ann", state => state.circuits.put("a", Private("ann", new_interval)))
+  expect not is_allowed("ann", state => state.circuits.put("a", Private("bo", circuit)))
+  expect not is_allowed("ann", state => state.circuits.remove("a"))
 }
 
 test "only a tenant adds samples" {
@@ -67,17 +79,17 @@ test "only a tenant declares its windows, and a circuit has at most 10,000" {
   expect not is_allowed("ann", state => add_windows(edit state, 10_001))
 }
 
-test "only a tenant changes its own reports, marks and usage" {
-  month = YearMonth { year: 2027, month: 2 }
-  figures = Figures { available: 1, unavailable: 0, maintenance: 0, no_sample: 0 }
-  report = Report {
-    rule: circuit.rule,
-    figures,
-    was_down: false,
-    ends_down: false,
-    computed_at: Moment.epoch(),
-  }
+const month = YearMonth { year: 2027, month: 2 }
 
+const report = Report {
+  rule: circuit.rule,
+  figures: Figures { available: 1, unavailable: 0, maintenance: 0, no_sample: 0 },
+  was_down: false,
+  ends_down: false,
+  computed_at: Moment.epoch(),
+}
+
+test "only a tenant changes its own reports, marks and usage" {
   user = each("ann", "bo")
   for allowed in [
     is_allowed(user, state => state.reports.put(("a", month), Private("ann", report))),
@@ -89,4 +101,28 @@ test "only a tenant changes its own reports, marks and usage" {
   ] {
     expect allowed == (user == "ann")
   }
+}
+
+test "nobody adds a row of their own to another's circuit, or to one that doesn't exist" {
+  (user, id) = (each("ann", "bo"), each("a", "b"))
+  window = Window {
+    start: report.computed_at,
+    end: report.computed_at + 1h,
+    note: "",
+    declared_at: report.computed_at,
+  }
+
+  stale = Private(user, Stale { stamp: "1" })
+  for allowed in [
+    is_allowed(user, state => state.samples.put((id, 1), Private(user, Block {}))),
+    is_allowed(user, state => state.windows.put((id, "1"), Private(user, window))),
+    is_allowed(user, state => state.reports.put((id, month), Private(user, report))),
+    is_allowed(user, state => state.labels.put((id, month), Private(user, Labels { spans: [] }))),
+    is_allowed(user, state => state.stale.put((user, id, month), stale)),
+  ] {
+    expect allowed == (user == "ann" and id == "a")
+  }
+
+  // A mark under another tenant would take that tenant's turns.
+  expect not is_allowed(user, state => state.stale.put(("cy", id, month), stale))
 }
