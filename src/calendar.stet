@@ -107,18 +107,20 @@ proof fn no_interval_spans_midnight(calendar: Calendar, day: Int) {
   prove calendar.micros_at(day * per_day) == midnight(day)
 }
 
-// A later interval is never in an earlier month, and so no interval is in two.
-pub proof fn months_go_in_order(
+// No interval is in two months, and one that's in a month has a date.
+pub proof fn is_in_one_month(
   calendar: Calendar,
   interval: Int,
   month: YearMonth,
-  later: Int,
-  later_month: YearMonth,
+  other: YearMonth,
 ) {
-  require interval <= later, calendar.is_in(interval, month), calendar.is_in(later, later_month)
-  claim month <= later_month
+  require calendar.is_in(interval, month), calendar.is_in(interval, other)
+  claim month == other and calendar.is_dated(interval)
 
-  time.epoch_day_is_monotonic(later_month.last_day(), month.first_day())
+  time.epoch_day_is_monotonic(other.last_day(), month.first_day())
+  time.epoch_day_is_monotonic(month.last_day(), other.first_day())
+  time.epoch_day_round_trip(month.first_day())
+  time.epoch_day_round_trip(month.last_day())
 }
 
 test "a leap February has 29 days of intervals" {

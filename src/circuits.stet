@@ -8,8 +8,8 @@ import ./access
 import ./accounts
 import ./calendar { IntervalSeconds }
 import ./paging { Paging }
-import ./recompute
 import ./rule { Rule }
+import ./staleness
 import ./state { Circuit, database, Name }
 
 pub fn add_routes(edit router: http.Router<Text>) {
@@ -67,7 +67,7 @@ fn reprocess(caller: SignedIn<Text>, request: Request, id: Str, rule: Rule) -> R
   database.write(request, caller, (state, tx) => {
     permit = access.to_manage(state, tx, id)
     state.circuits.put(permit.id, permit.seal(Circuit { ..permit.circuit, rule }))
-    recompute.mark_all_months(edit state, edit tx, permit)
+    staleness.mark_all_months(edit state, edit tx, permit)
     http.json_of(200, view(access.to_manage(state, tx, id), tx.members))
   })
 }

@@ -6,7 +6,7 @@
 // - A stored sample is changed or lost. `State.rules` refuses that.
 // - An interval gets the wrong label. labels.stet is proved against laws.stet.
 // - A report misses a change. Each change marks its months as stale in the same save
-//   (recompute.stet), and history.tests compares the reports with a plain model.
+//   (staleness.stet), and history.tests compares the reports with a plain model.
 // - One tenant's backlog holds up another's report. background.stet gives each one job at a time.
 
 import cores

@@ -3,12 +3,11 @@ import error
 import json { Json }
 import time { Timestamp }
 import server/http { Created, Reply, Request, Response, SignedIn }
-import server/saved_state { Tx }
 import server/verbs { Verbs }
-import ./access { Permit }
+import ./access
 import ./paging { Paging }
-import ./recompute
-import ./state { database, Note, State, Window }
+import ./staleness
+import ./state { database, Note, Window }
 
 pub fn add_routes(edit router: http.Router<Text>) {
   router.read("GET /circuits/:id/maintenance", list)
@@ -58,7 +57,7 @@ fn declare(caller: SignedIn<Text>, request: Request, id: Str, new: NewWindow) ->
     window = Window { start: new.start, end: new.end, note: new.note, declared_at: tx.now }
     window_id = tx.new_id()
     state.windows.insert((permit.id, window_id), permit.seal(window))
-    mark_months_of(edit state, edit tx, permit, window)
+    staleness.mark_window(edit state, edit tx, permit, window)
     Created(view(window_id, window)).respond()
   })
 }
@@ -68,14 +67,7 @@ fn withdraw(caller: SignedIn<Text>, request: Request, id: Str, window_id: Str) -
     permit = access.to_manage(state, tx, id)
     stored = error.found(state.windows.get((permit.id, window_id)))
     state.windows.remove((permit.id, window_id))
-    mark_months_of(edit state, edit tx, permit, permit.open(stored))
+    staleness.mark_window(edit state, edit tx, permit, permit.open(stored))
     http.empty(204)
   })
-}
-
-fn mark_months_of(edit state: State, edit tx: Tx, permit: Permit, window: Window) {
-  calendar = permit.circuit.calendar()
-  touched = calendar.touched_by(window.start, window.end)
-  (first, last) = (calendar.month_of(touched.first), calendar.month_of(touched.end - 1))
-  recompute.mark_months(edit state, edit tx, permit, first, last)
 }

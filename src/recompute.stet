@@ -1,72 +1,19 @@
-// Keeps track of which reports are out of date, and works them out again.
+// Works out the reports that are out of date.
 //
-// A month depends on its own samples and windows, and on the first few samples after it. A change
-// to those marks it as stale at once. It also depends on whether the month before ended in an
-// outage. That's passed on as each report is saved, so a circuit's months go in order.
+// A month depends on whether the one before ended in an outage. That's passed on as each report is
+// saved, so a circuit's months go in order.
 import time { YearMonth }
 import server/saved_state { Tx }
 import ./access { Permit }
 import ./calendar { Stretch }
 import ./figures { Figures }
 import ./labels
-import ./report_laws { follows_outage, has_report, is_in_window, is_right_report, is_stale }
+import ./report_laws { follows_outage, is_in_window, is_right_report, is_stale }
 import ./samples
 import ./spans
-import ./state { Circuit, inside, Labels, Report, Stale, State }
+import ./staleness { first_stale_month, mark, reported_months }
+import ./state { Circuit, inside, Labels, Report, State }
 import ./windows
-
-fn mark(edit state: State, edit tx: Tx, permit: Permit, month: YearMonth) {
-  state.stale.put((permit.tenant(), permit.id, month), permit.seal(Stale { stamp: tx.new_id() }))
-}
-
-// Marks the months from `first` through `last` that have samples. Each of those has a report, or is
-// waiting for its first.
-pub fn mark_months(
-  edit state: State,
-  edit tx: Tx,
-  permit: Permit,
-  first: YearMonth,
-  last: YearMonth,
-) {
-  (tenant, id) = (permit.tenant(), permit.id)
-  reported = state.reports.all().from((id, first)).through((id, last)).map(row => row.key().1)
-  waiting =
-    state.stale.all().from((tenant, id, first)).through((tenant, id, last)).map(row => row.key().2)
-  for month in Set.of(reported + waiting) { mark(edit state, edit tx, permit, month) }
-}
-
-pub fn mark_all_months(edit state: State, edit tx: Tx, permit: Permit) {
-  (first, last) = (YearMonth { year: 0, month: 1 }, YearMonth { year: 9999, month: 12 })
-  mark_months(edit state, edit tx, permit, first, last)
-}
-
-// Marks the months of new samples, and any earlier ones with a run that they may complete.
-pub fn mark_intervals(edit state: State, edit tx: Tx, permit: Permit, intervals: [Int]) {
-  calendar = permit.circuit.calendar()
-
-  // A long run can span many months, so this doesn't go back over those that it has dealt with.
-  var done_until = 0  // No sample is from before 1970.
-  for interval in intervals.sorted() {
-    if interval < done_until { continue }
-    month = calendar.month_of(interval)
-    run_start = max(interval - (permit.circuit.rule.run_length - 1), done_until)
-    mark(edit state, edit tx, permit, month)
-    mark_months(edit state, edit tx, permit, calendar.month_of(run_start), month)
-    done_until = calendar.intervals_in(month).end
-  }
-}
-
-// Returns the circuit's earliest stale month. Its report and all later ones may yet change.
-pub fn first_stale_month(state: State, permit: Permit) -> YearMonth? {
-  claim if result is some(month) { is_stale(state, permit.tenant(), permit.id, month) }
-  claim every month: YearMonth {
-    if is_stale(state, permit.tenant(), permit.id, month) {
-      result is some(first) and first <= month
-    }
-  }
-
-  state.stale.all().under((permit.tenant(), permit.id)).limit(1).keys().first()?.2
-}
 
 // `stamp` is the one that the month's mark had when the rest was worked out.
 pub data Computed { month: YearMonth, stamp: Text, report: Report, labels: Labels }
@@ -155,15 +102,6 @@ fn was_down_before(state: State, permit: Permit, month: YearMonth) -> Bool {
   permit.open(stored).ends_down
 }
 
-// Returns the months that have reports, in order. There are a few hundred at most, and a proof
-// can't follow a walk that's narrowed by month.
-fn reported_months(state: State, permit: Permit) -> List<YearMonth> {
-  claim every month: YearMonth { result.has(month) == has_report(state, permit.id, month) }
-  claim result.is_sorted()
-
-  state.reports.all().under(permit.id).keys().map(key => key.1)
-}
-
 // If the month changed while it was being worked out, it stays stale. The result is saved all the
 // same, or a circuit whose samples never stop arriving would never get a report.
 pub fn save(edit state: State, edit tx: Tx, permit: Permit, computed: Computed) {
@@ -182,6 +120,6 @@ pub fn save(edit state: State, edit tx: Tx, permit: Permit, computed: Computed) 
   later = state.reports.all().under(permit.id).after(key).limit(1).to_list()
   if later.first() is some(((_, next_month), next))
       and permit.open(next).was_down != report.ends_down {
-    mark(edit state, edit tx, permit, next_month)
+    mark(edit state, edit tx, permit, [next_month])
   }
 }

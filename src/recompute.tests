@@ -25,7 +25,7 @@ fn Bench.upload(edit self, day: Str, picture: Str) {
   })
 
   added = samples.add(edit @state, permit, batch)
-  mark_intervals(edit @state, edit @tx, permit, added)
+  staleness.mark_intervals(edit @state, edit @tx, permit, added)
 }
 
 fn Bench.compute_next(self) -> Computed? { compute(@state, @permit(), Moment.epoch()) }

@@ -4,7 +4,7 @@ import ./calendar { Calendar, Stretch }
 import ./labels { Reason }
 import ./laws
 import ./samples { sample_at }
-import ./state { Circuit, inside, Report, State }
+import ./state { Circuit, inside, Report, State, Window }
 
 pub spec fn is_stale(state: State, tenant: Str, id: Str, month: YearMonth) -> Bool {
   state.stale.row((tenant, id, month)) is not none
@@ -12,6 +12,30 @@ pub spec fn is_stale(state: State, tenant: Str, id: Str, month: YearMonth) -> Bo
 
 pub spec fn has_report(state: State, id: Str, month: YearMonth) -> Bool {
   state.reports.row((id, month)) is not none
+}
+
+pub spec fn is_tracked(state: State, tenant: Str, id: Str, month: YearMonth) -> Bool {
+  has_report(state, id, month) or is_stale(state, tenant, id, month)
+}
+
+// Whether the marks differ only in that some of this circuit's months have new ones.
+pub spec fn only_marks(before: State, after: State, tenant: Str, id: Str) -> Bool {
+  every key: (Text, Text, YearMonth) {
+    identical(after.stale.row(key), before.stale.row(key))
+      or (key.0 == tenant and key.1 == id and after.stale.row(key)?.owner == tenant)
+  }
+}
+
+// Whether an interval's sample is one of those that `is_right_report` reads for the month.
+pub spec fn depends_on(circuit: Circuit, month: YearMonth, interval: Int) -> Bool {
+  Stretch { first, end } = circuit.calendar().intervals_in(month)
+  first <= interval < end + circuit.rule.run_length - 1
+}
+
+pub spec fn touches(window: Window, calendar: Calendar, month: YearMonth) -> Bool {
+  any interval: Int {
+    calendar.is_in(interval, month) and calendar.overlaps(interval, window.start, window.end)
+  }
 }
 
 // Whether an interval overlaps any of the circuit's windows.

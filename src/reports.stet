@@ -7,8 +7,8 @@ import server/updates
 import server/verbs { Verbs }
 import ./access { Permit }
 import ./figures { Percent }
-import ./recompute
 import ./rule { Rule }
+import ./staleness
 import ./state { database, Report, State }
 
 pub fn add_routes(edit router: http.Router<Text>) {
@@ -48,7 +48,7 @@ fn view(state: State, permit: Permit, month: YearMonth, report: Report) -> Repor
     interval_seconds: permit.circuit.interval_seconds,
     rule: report.rule,
     follows_outage: report.was_down,
-    is_current: not (recompute.first_stale_month(state, permit) is some(stale) and stale <= month),
+    is_current: not (staleness.first_stale_month(state, permit) is some(stale) and stale <= month),
     computed_at: Timestamp.of(report.computed_at),
   }
 }
@@ -78,7 +78,7 @@ fn list(caller: SignedIn<Text>, request: Request, id: Str) -> ReportList {
     permit = access.to_view(state, caller, id)
     ReportList {
       reports: all(state, permit),
-      pending_months: state.stale.all().under((permit.tenant(), permit.id)).map(row => row.key().2),
+      pending_months: staleness.stale_months(state, permit),
     }
   })
 }

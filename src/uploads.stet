@@ -6,9 +6,9 @@ import server/http { Request, Response, SignedIn }
 import server/verbs { Verbs }
 import ./access
 import ./calendar { Calendar }
-import ./recompute
 import ./rule { Sample }
 import ./samples
+import ./staleness
 import ./state { database }
 
 // How many samples each tenant may store.
@@ -40,7 +40,7 @@ fn upload(caller: SignedIn<Text>, request: Request, id: Str, batch: Batch) -> Re
 
     added = samples.add(edit state, permit, checked)
     samples.charge(edit state, permit, added.size, quota)
-    recompute.mark_intervals(edit state, edit tx, permit, added)
+    staleness.mark_intervals(edit state, edit tx, permit, added)
     http.json_of(200, Receipt { added: added.size, repeated: checked.size - added.size })
   })
 }
