@@ -8,7 +8,7 @@ import ./access { Permit }
 import ./calendar { Stretch }
 import ./figures { Figures }
 import ./labels
-import ./report_laws { follows_outage, is_in_window, is_right_report, is_stale }
+import ./report_laws { are_neighbors, follows_outage, is_in_window, is_right_report, is_stale }
 import ./samples
 import ./spans
 import ./staleness { first_stale_month, mark, reported_months }
@@ -98,14 +98,39 @@ fn was_down_before(state: State, permit: Permit, month: YearMonth) -> Bool {
   claim result == follows_outage(state, permit.id, month)
 
   last = reported_months(state, permit).last_where(reported => reported < month) else return false
-  stored = state.reports.get((permit.id, last)) else panic("it was just found")
-  permit.open(stored).ends_down
+  report_for(state, permit, last).ends_down
+}
+
+fn report_for(state: State, permit: Permit, month: YearMonth) -> Report {
+  stored = state.reports.get((permit.id, month)) else panic("the month has a report")
+  permit.open(stored)
 }
 
 // If the month changed while it was being worked out, it stays stale. The result is saved all the
 // same, or a circuit whose samples never stop arriving would never get a report.
 pub fn save(edit state: State, edit tx: Tx, permit: Permit, computed: Computed) {
+  claim inside(state.reports.row((permit.id, computed.month))) == computed.report
+  claim inside(state.labels.row((permit.id, computed.month))) == computed.labels
+
+  // No mark is lost, but for the one that this was worked out for.
+  claim every month: YearMonth {
+    if inside((old state).stale.row((permit.tenant(), permit.id, month))) is some(stale) {
+      is_stale(state, permit.tenant(), permit.id, month)
+        == not (month == computed.month and stale.stamp == computed.stamp)
+    }
+  }
+
+  // If the next report assumed that this month ended the other way, it's now stale.
+  claim every next: YearMonth {
+    if are_neighbors(old state, permit.id, computed.month, next)
+        and inside((old state).reports.row((permit.id, next))) is some(report)
+        and report.was_down != computed.report.ends_down {
+      is_stale(state, permit.tenant(), permit.id, next)
+    }
+  }
+
   Computed { month, stamp, report, labels: month_labels } = computed
+  next_month = reported_months(state, permit).first_where(reported => reported > month)
   key = (permit.id, month)
   state.reports.put(key, permit.seal(report))
   state.labels.put(key, permit.seal(month_labels))
@@ -117,9 +142,7 @@ pub fn save(edit state: State, edit tx: Tx, permit: Permit, computed: Computed) 
     state.stale.remove(mark_key)
   }
 
-  later = state.reports.all().under(permit.id).after(key).limit(1).to_list()
-  if later.first() is some(((_, next_month), next))
-      and permit.open(next).was_down != report.ends_down {
-    mark(edit state, edit tx, permit, [next_month])
+  if next_month is some(next) and report_for(state, permit, next).was_down != report.ends_down {
+    mark(edit state, edit tx, permit, [next])
   }
 }

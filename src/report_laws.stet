@@ -47,13 +47,19 @@ pub spec fn is_in_window(state: State, id: Str, calendar: Calendar, interval: In
   }
 }
 
+// Whether `later` comes after `earlier`, and no month between them has a report.
+pub spec fn are_neighbors(state: State, id: Str, earlier: YearMonth, later: YearMonth) -> Bool {
+  earlier < later and every month: YearMonth {
+    not (earlier < month < later and has_report(state, id, month))
+  }
+}
+
 // Whether the circuit's last report before `month` ended in an outage.
 pub spec fn follows_outage(state: State, id: Str, month: YearMonth) -> Bool {
   any last: YearMonth {
-    last < month
+    are_neighbors(state, id, last, month)
       and inside(state.reports.row((id, last))) is some(report)
       and report.ends_down
-      and every other: YearMonth { not (last < other < month and has_report(state, id, other)) }
   }
 }
 

@@ -7,6 +7,7 @@ import server/updates
 import server/verbs { Verbs }
 import ./access { Permit }
 import ./figures { Percent }
+import ./report_laws { is_stale }
 import ./rule { Rule }
 import ./staleness
 import ./state { database, Report, State }
@@ -36,6 +37,11 @@ pub data ReportView {
 ReportView is Json { writes_null = true }
 
 fn view(state: State, permit: Permit, month: YearMonth, report: Report) -> ReportView {
+  // An earlier month that's stale may yet pass an outage on to this one.
+  claim result.is_current == every other: YearMonth {
+    other > month or not is_stale(state, permit.tenant(), permit.id, other)
+  }
+
   figures = report.figures
   ReportView {
     month,
