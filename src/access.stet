@@ -5,7 +5,7 @@ import server/api_keys
 import server/http
 import server/private_rows { Private, Reader }
 import server/saved_state { Operator, Tx }
-import ./state { Circuit, State }
+import ./state { Circuit, inside, State }
 
 // The right to work with one circuit, whose `id` begins the keys of its rows.
 pub check Permit { pub readonly id: Text, pub readonly circuit: Circuit, reader: Reader }
@@ -18,8 +18,16 @@ pub fn Permit.open<T>(self, stored: Private<T>) -> read T {
 
 pub fn Permit.seal<T>(self, take row: T) -> Private<T> { Private(@reader.owner, row) }
 
+// Whether the permit is for the circuit `id` as it's stored, and for its tenant.
+spec fn Permit.is_for(self, state: State, id: Str) -> Bool {
+  @id == id
+    and state.circuits.row(id)?.owner == @reader.owner
+    and inside(state.circuits.row(id)) == @circuit
+}
+
 fn as_tenant(state: State, tenant: Str, id: Str) -> Permit? {
-  claim if result is some(permit) { state.circuits.row(id)?.owner == tenant and permit.id == id }
+  claim (result is not none) == (state.circuits.row(id)?.owner == tenant)
+  claim if result is some(permit) { permit.is_for(state, id) }
 
   reader = private_rows.read_as(tenant)
   stored = try state.circuits.get(id)
@@ -28,16 +36,17 @@ fn as_tenant(state: State, tenant: Str, id: Str) -> Permit? {
 }
 
 pub fn to_manage(state: State, tx: Tx, id: Str) -> Permit {
-  claim if succeeds { state.circuits.row(result.id)?.owner == tx.user_id }
+  claim succeeds == (state.circuits.row(id)?.owner == tx.user_id)
+  claim if succeeds { result.is_for(state, id) }
 
   error.found(as_tenant(state, tx.user_id, id))
 }
 
 // A tenant's collectors may upload, as well as the tenant.
 pub fn to_upload(state: State, tx: Tx, caller: http.SignedIn<Text>, id: Str) -> Permit {
-  claim if succeeds {
-    state.circuits.row(result.id)?.owner == (api_keys.team_of(tx.members, caller) else tx.user_id)
-  }
+  claim succeeds
+    == (state.circuits.row(id)?.owner == (api_keys.team_of(tx.members, caller) else tx.user_id))
+  claim if succeeds { result.is_for(state, id) }
 
   tenant = api_keys.team_of(tx.members, caller) else tx.user_id
   error.found(as_tenant(state, tenant, id))
@@ -45,9 +54,10 @@ pub fn to_upload(state: State, tx: Tx, caller: http.SignedIn<Text>, id: Str) -> 
 
 // A circuit's viewers may see it, as well as its tenant.
 pub fn to_view(state: State, caller: http.SignedIn<Text>, id: Str) -> Permit {
-  claim if succeeds {
-    state.circuits.row(result.id)?.owner == caller.id or result.circuit.viewers.has(caller.id)
-  }
+  claim succeeds
+    == (state.circuits.row(id)?.owner == caller.id
+      or (inside(state.circuits.row(id)) is some(circuit) and circuit.viewers.has(caller.id)))
+  claim if succeeds { result.is_for(state, id) }
 
   stored = error.found(state.circuits.get(id))
   permit = as_tenant(state, stored.owner, id) else panic("that's its tenant")
@@ -60,13 +70,15 @@ pub fn to_view(state: State, caller: http.SignedIn<Text>, id: Str) -> Permit {
 
 // Only a circuit's tenant may list its viewers.
 pub fn viewers(state: State, caller: http.SignedIn<Text>, id: Str) -> List<Text> {
-  claim if succeeds { state.circuits.row(id)?.owner == caller.id }
+  claim succeeds == (state.circuits.row(id)?.owner == caller.id)
 
   error.found(as_tenant(state, caller.id, id)).circuit.viewers
 }
 
 // Only background work has an Operator, so no route can call this.
 pub fn for_job(state: State, _operator: Operator, id: Str) -> Permit {
+  claim result.is_for(state, id)
+
   stored = state.circuits.get(id) else panic("a circuit is never removed")
   as_tenant(state, stored.owner, id) else panic("that's its tenant")
 }

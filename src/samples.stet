@@ -31,6 +31,21 @@ spec fn fills_just(
   }
 }
 
+// Whether the blocks differ only in that this circuit's have been added to, for its tenant.
+spec fn only_adds(before: State, after: State, permit: Permit) -> Bool {
+  every key: (Text, Int) {
+    (old_row, new_row) = (before.samples.row(key), after.samples.row(key))
+    identical(new_row, old_row)
+      or (key.0 == permit.id
+        and new_row?.owner == permit.tenant()
+        and (old_row is none
+          or (old_row?.owner == permit.tenant()
+            and inside(old_row) is some(earlier)
+            and inside(new_row) is some(later)
+            and later.has_all_of(earlier))))
+  }
+}
+
 // Whether the batch gives an interval two different samples, or one that isn't the stored one.
 spec fn has_conflict(state: State, permit: Permit, batch: [(Int, Sample)]) -> Bool {
   any (interval, sample) in batch {
@@ -42,6 +57,7 @@ spec fn has_conflict(state: State, permit: Permit, batch: [(Int, Sample)]) -> Bo
 // Saves the samples by interval, and returns the intervals that had none. A sample that's already
 // there is skipped, so a batch can be sent again, but one that differs fails with 409.
 pub fn add(edit state: State, permit: Permit, batch: [(Int, Sample)]) -> List<Int> {
+  claim only_adds(old state, state, permit)
   claim fails == has_conflict(old state, permit, batch)
   claim if succeeds { fills_just(old state, state, permit, batch, result) }
   claim if succeeds {
@@ -56,6 +72,7 @@ pub fn add(edit state: State, permit: Permit, batch: [(Int, Sample)]) -> List<In
         or sample_at(state, permit.id, interval) == some(sample)
     }
 
+    invariant only_adds(old state, state, permit)
     invariant fills_just(old state, state, permit, batch, added)
 
     invariant every interval in added { not _rest.has(interval.floor_div(block_size)) }
@@ -79,6 +96,7 @@ fn add_to_block(
   }
 
   claim if succeeds { fills_just(old state, state, permit, group, result) }
+  claim only_adds(old state, state, permit)
   claim if fails { has_conflict(old state, permit, group) }
 
   var block = Block {}, added = List<Int>()
@@ -96,6 +114,7 @@ fn add_to_block(
       in_block(block, item.0.floor_mod(block_size)) == some(item.1)
     }
 
+    invariant block.has_all_of(before)
     invariant every filled in added {
       in_block(before, filled.floor_mod(block_size)) is none
         and any item in group { item.0 == filled }

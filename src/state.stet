@@ -42,7 +42,7 @@ pub const block_size = 256
 // The slots after the last sample are left out.
 pub data Block { slots: List<Sample?> = [] } where slots.size <= block_size
 
-fn Block.has_all_of(self, other: Block) -> Bool {
+pub fn Block.has_all_of(self, other: Block) -> Bool {
   @slots.size >= other.slots.size
     and every at, sample in other.slots { sample is none or @slots[at] == sample }
 }
@@ -96,6 +96,17 @@ pub spec fn inside<T>(row: Private<T>?) -> T? {
   stored.read(private_rows.read_as(stored.owner))
 }
 
+// Whether each report belongs to its circuit's tenant.
+spec fn State.is_valid(self) -> Bool {
+  every key: (Text, YearMonth) {
+    owner = @circuits.row(key.0)?.owner
+    (@reports.row(key) is none or @reports.row(key)?.owner == owner)
+      and (@labels.row(key) is none or @labels.row(key)?.owner == owner)
+  }
+}
+
+pub proof fn new_state_is_valid() { claim State {}.is_valid() }
+
 pub const database = saved_state.Database<State>.new()
 
 pub State is saved_state.Stored {
@@ -126,7 +137,8 @@ pub State is saved_state.Stored {
         ((tenant, id, _), _, row) => belongs(after, id, row)
           and (row is none or row?.owner == tenant),
       )
-    tx.guard_rule("a circuit's rows belong to its tenant", rows_belong)
+    kept_rows_belong = tx.keeps_rule("a circuit's rows belong to its tenant", rows_belong)
+    proved require kept_rows_belong
 
     // Samples are stored by the number of their interval, so a new length would move them all. So
     // would removing the circuit and adding it again.
@@ -139,10 +151,11 @@ pub State is saved_state.Stored {
         and later.interval_seconds == earlier.interval_seconds
     })
 
-    tx.guard_rule(
+    kept_circuits_last = tx.keeps_rule(
       "a circuit is never removed, and keeps its tenant and its interval",
       circuits_last,
     )
+    proved require kept_circuits_last
 
     samples_are_kept = samples.all_changes(before.samples, (_, old_row, new_row) => {
       old_block = old_row else return true
@@ -153,7 +166,8 @@ pub State is saved_state.Stored {
         and later.has_all_of(earlier)
     })
 
-    tx.guard_rule("a sample is never changed or removed", samples_are_kept)
+    kept_samples_are_kept = tx.keeps_rule("a sample is never changed or removed", samples_are_kept)
+    proved require kept_samples_are_kept
 
     within_quota = circuits.all_new_values(
       before.circuits,
@@ -173,6 +187,12 @@ pub State is saved_state.Stored {
       few_windows,
       message: "That circuit has too many maintenance windows.",
     )
+
+    // Only tests that break a rule on purpose skip these, as package.stet sees to.
+    if not tx.skips_proof {
+      proved require if before.is_valid() { after.is_valid() }
+      proved require if before.is_valid() { by_tenant }
+    }
   }
 }
 
