@@ -3,10 +3,12 @@
 // What must never happen, and what stops it:
 // - Someone changes another tenant's rows. `State.rules` refuses that, whichever route tries.
 // - Someone reads another tenant's rows. The claim below and those in access.stet refuse that.
-// - A stored sample is changed or lost. `State.rules` refuses that.
-// - An interval gets the wrong label. labels.stet is proved against laws.stet.
-// - A report misses a change. Each change marks its months as stale in the same save
-//   (staleness.stet), and history.tests compares the reports with a plain model.
+// - A stored sample is changed, lost, or misplaced by a new interval length. `State.rules` refuses
+//   that, and it's proved that no route tries.
+// - An interval gets the wrong label or reason. recompute.stet is proved against report_laws.stet,
+//   and labels.stet against laws.stet.
+// - A report misses a change. Every route has to prove that it marks the months that it affects
+//   (`State.rules`), and history.tests compares the reports with a plain model.
 // - One tenant's backlog holds up another's report. background.stet gives each one job at a time.
 
 import cores

@@ -94,3 +94,37 @@ pub spec fn is_right_report(
       )
     }
 }
+
+// Whether a change gives a month new samples, or alters anything that its report was worked out
+// from.
+spec fn affects(before: State, after: State, id: Str, circuit: Circuit, month: YearMonth) -> Bool {
+  calendar = circuit.calendar()
+  is_reported = has_report(before, id, month)
+  has_new_rule = inside(before.circuits.row(id)) is some(earlier) and earlier.rule != circuit.rule
+  has_new_sample = any interval: Int {
+    sample_at(after, id, interval) != sample_at(before, id, interval)
+      and (calendar.is_in(interval, month)
+        or (is_reported and depends_on(circuit, month, interval)))
+  }
+
+  has_new_window = any interval: Int {
+    calendar.is_in(interval, month)
+      and is_in_window(after, id, calendar, interval)
+        != is_in_window(before, id, calendar, interval)
+  }
+
+  has_new_sample or (is_reported and (has_new_rule or has_new_window))
+}
+
+// Whether every month that a change affects is stale after it.
+pub spec fn marks_all_it_affects(before: State, after: State) -> Bool {
+  every id: Text {
+    every month: YearMonth {
+      if after.circuits.row(id) is some(stored)
+          and inside(some(stored)) is some(circuit)
+          and affects(before, after, id, circuit, month) {
+        is_stale(after, stored.owner, id, month)
+      }
+    }
+  }
+}

@@ -6,6 +6,7 @@ import server/saved_state { Tx }
 import server/store
 import ./calendar { Calendar, IntervalSeconds }
 import ./figures { Figures }
+import ./report_laws
 import ./rule { Rule, Sample }
 import ./spans { Span }
 
@@ -192,6 +193,7 @@ pub State is saved_state.Stored {
     if not tx.skips_proof {
       proved require if before.is_valid() { after.is_valid() }
       proved require if before.is_valid() { by_tenant }
+      proved require report_laws.marks_all_it_affects(before, after)
     }
   }
 }
