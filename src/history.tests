@@ -1,99 +1,100 @@
-// Whatever order things happen in, the server's reports have to end up as a plain model says. The
-// model labels a whole history at once, from the spec's words, and uses none of the server's code.
+// Whatever order things happen in, the server's reports have to be as model.tests says.
+import json { Json }
 import random
 import tasks
-import server/scenarios { TestClient, kill, start, wait }
-import ./scenes { circuit_json, declare_window, moment, report, sign_up, upload, with_server }
-
-// Intervals are days. Day 0 is 2026-11-01, and day 119 is the last of February.
-const months: List<(Text, Int, Int)> = [
-  ("2026-11", 0, 30),
-  ("2026-12", 30, 61),
-  ("2027-01", 61, 92),
-  ("2027-02", 92, 120),
-]
-
-fn day(number: Int) -> Text { "{moment("2026-11-01T00:00:00Z") + 24h * number}" }
-
-// `days` has . for a clean day, x for a lossy one, and ? for one with no sample.
-type Model {
-  days: List<u8> = List.filled(120, u8('?')),
-  windows: List<(Text, Int, Int)> = [],  // the id, the first day and the end
-  run_length: Int,
+import time { Timestamp }
+import server/scenarios { TestClient, becomes_true, kill, start, wait }
+import ./model { Change, Model, Month, at_second, interval_lengths }
+import ./scenes {
+  batch_json, circuit_json, declare_window, is_caught_up, reading_json, sign_up, upload,
+  with_server,
 }
 
-fn Model.labels(self) -> List<Text> {
-  var labels = List<Text>(), label = "available"
-  for at, mark in @days {
-    run = @days[at..].first_items(@run_length)
-    if run.count(each => each == 'x') == @run_length { label = "unavailable" }
-    if run.count(each => each == '.') == @run_length { label = "available" }
-    is_left_out = mark == '?' or @windows.any(((_, first, end)) => first <= at < end)
-    labels.push(if is_left_out { "excluded" } else { label })
+// A circuit on the server, and the same one in the model.
+type Twins { tenant: TestClient, path: Text, model: Model, window_ids: List<Text> = [] }
+
+fn Twins.new(tenant: TestClient, interval_seconds: Int) -> Twins {
+  id = tenant.post("/circuits", circuit_json("a", interval_seconds, "0.1", 3)).text_at("id")
+  Twins { tenant, path: "/circuits/{id}", model: Model(interval_seconds) }
+}
+
+fn Twins.apply(edit self, change: Change) {
+  match change {
+    :send(batch) => {
+      readings = batch.map(((interval, lost)) => reading_json(@model.start_of(interval), 100, lost))
+      expect @tenant.post("{@path}/samples", batch_json(readings)).status() == 200
+    }
+    :declare(first, end) => {
+      window = declare_window(@tenant, @path, "{at_second(first)}", "{at_second(end)}")
+      @window_ids.push(window.text_at("id"))
+    }
+    :withdraw_latest => {
+      id = @window_ids.pop() else panic("the model has a window")
+      expect @tenant.delete("{@path}/maintenance/{id}").status() == 204
+    }
+    :set_rule(threshold, run_length) => {
+      rule = "\{\"loss_threshold\":0.{threshold.zero_pad(2)},\"run_length\":{run_length}}"
+      expect @tenant.put("{@path}/rule", rule).status() == 200
+    }
   }
 
-  labels
+  @model.apply(change)
 }
 
-fn expect_reports(tenant: TestClient, circuit: Str, model: Model) {
-  for (month, first, end) in months {
-    figures = report(tenant, circuit, month)
-    if model.days[first..end].all(mark => mark == '?') {
-      expect figures.status() == 404
-      continue
-    }
+data Period is Json { start: Moment, end: Moment, intervals: Int, label: Text, reason: Text }
+data Periods is Json { periods: List<Period> }
 
-    expected = copy model.labels()[first..end]
-    shown = tenant.get("{circuit}/reports/{month}/intervals")
-    labels =
-      List.filled_by(shown.int_at("intervals.size"), at => shown.text_at("intervals.{at}.label"))
-    expect labels == expected
-    for label in ["available", "unavailable", "excluded"] {
-      expect figures.int_at(label) == expected.count(each => each == label)
+fn Twins.expect_month(self, month: Month) {
+  report = @tenant.get("{@path}/reports/{month.name}")
+  for label in ["available", "unavailable", "excluded"] {
+    expect report.int_at(label) == month.count(label)
+  }
+
+  for reason in ["maintenance", "no_sample"] {
+    expect report.int_at(reason) == month.count("excluded,{reason}")
+  }
+
+  shown = @tenant.get("{@path}/reports/{month.name}/periods?limit=1000")
+  var verdicts = List<Text>()
+  for period in json.decode<Periods>(shown.body).periods {
+    expect period.start == @model.start_of(month.first + verdicts.size)
+    verdicts.grow_by(period.intervals, "{period.label},{period.reason}")
+    expect period.end == @model.start_of(month.first + verdicts.size)
+  }
+
+  expect verdicts == month.verdicts
+}
+
+// Waits for the background to catch up, and then compares every month.
+fn Twins.expect_reports(self) {
+  expect becomes_true(1m, () => is_caught_up(@tenant, @path))
+  expected = @model.reports()
+  for (name, _, _) in model.months {
+    if expected.first_where(month => month.name == name) is some(month) {
+      @expect_month(month)
+    } else {
+      expect @tenant.get("{@path}/reports/{name}").status() == 404
     }
   }
 }
 
-fn add_daily_circuit(tenant: TestClient, run_length: Int) -> Text {
-  "/circuits/{tenant.post("/circuits", circuit_json("a", 86_400, "0.1", run_length)).text_at("id")}"
-}
+data Interval is Json { start: Moment, label: Text, reason: Text, sent: Int?, lost: Int? }
+data Intervals is Json { intervals: List<Interval> }
 
-// Sends the days of this stretch that have no sample yet.
-fn send(tenant: TestClient, circuit: Str, edit model: Model, first: Int, size: Int, mark: u8) {
-  var picture = ""
-  for at in first..min(first + size, 120) {
-    picture.add(if model.days[at] == '?' { "{Char(mark)}" } else { "?" })
-    if model.days[at] == '?' { model.days[at] = mark }
-  }
-
-  expect upload(tenant, circuit, day(first), picture, step: 24h).status() == 200
-}
-
-fn take_random_step(tenant: TestClient, circuit: Str, edit model: Model, edit rng: random.Rng) {
-  // The days are near the end of a month, where one report depends on another.
-  first = months[1 + rng.below(3)].1 - 3 + rng.below(5)
-  size = 1 + rng.below(3)
-  match rng.below(40) {
-    0..=15 => send(tenant, circuit, edit model, first, size, 'x')
-    16..=22 => send(tenant, circuit, edit model, first, size, '.')
-    23 => send(tenant, circuit, edit model, first, 36, 'x')
-    24 | 25 => {
-      id = declare_window(tenant, circuit, day(first), day(first + size)).text_at("id")
-      model.windows.push((id, first, first + size))
+// Each interval has to be shown at its own time and with its own sample, as JSON and as CSV.
+fn Twins.expect_intervals(self) {
+  for month in @model.reports() {
+    path = "{@path}/reports/{month.name}/intervals"
+    listed = json.decode<Intervals>(@tenant.get("{path}?limit=1000").body).intervals
+    lines = @tenant.get("{path}.csv").body.lines().map(line => "{line}")
+    expect listed.size == month.verdicts.size and lines.size == 1 + listed.size
+    for at, shown in listed {
+      (began, lost) = (@model.start_of(month.first + at), @model.lost[month.first + at])
+      expect "{shown.label},{shown.reason}" == month.verdicts[at]
+      expect shown.start == began and shown.lost == lost and shown.sent == lost.map(_ => 100)
+      frames = if lost is some(count) { "100,{count}" } else { "," }
+      expect lines[1 + at] == "{Timestamp.of(began)},{month.verdicts[at]},{frames}"
     }
-    26 | 27 => if model.windows.pop() is some((id, _, _)) {
-      expect tenant.delete("{circuit}/maintenance/{id}").status() == 204
-    }
-    28 | 29 => {
-      model.run_length = [1, 2, 3, 4, 35][rng.below(5)]
-      rule = "\{\"loss_threshold\":0.1,\"run_length\":{model.run_length}}"
-      expect tenant.put("{circuit}/rule", rule).status() == 200
-    }
-    30 => {
-      kill()
-      start([])
-    }
-    else => expect_reports(tenant, circuit, model)
   }
 }
 
@@ -103,10 +104,20 @@ test "reports match a plain model after any steps" (seed: u64) with scenarios {
     ann = sign_up("ann")
     var rng = random.new(seed)
     for _ in 0..8 {
-      circuit = add_daily_circuit(ann, 3)
-      var model = Model { run_length: 3 }
-      for _ in 0..24 { take_random_step(ann, circuit, edit model, edit rng) }
-      expect_reports(ann, circuit, model)
+      var twins = Twins(ann, interval_lengths[rng.below(interval_lengths.size)])
+      for _ in 0..24 {
+        match rng.below(40) {
+          0 => {
+            kill()
+            start([])
+          }
+          1..=9 => twins.expect_reports()
+          else => twins.apply(twins.model.random_change(edit rng))
+        }
+      }
+
+      twins.expect_reports()
+      twins.expect_intervals()
     }
   })
 }
@@ -114,30 +125,32 @@ test "reports match a plain model after any steps" (seed: u64) with scenarios {
 // Together these make a run across the end of November, and an outage that lasts into January.
 const batches: List<(Int, Text)> = [(28, "xx"), (30, "x."), (61, ".x...")]
 
+fn Twins.upload_days(self, first: Int, picture: Str) -> scenarios.Reply {
+  upload(@tenant, @path, "{@model.start_of(first)}", picture, step: 24h)
+}
+
 test "whatever fails, each acknowledged batch reaches the reports" with scenarios {
   set_time_limit(5m)
   with_server(() => {
-    ann = sign_up("ann")
-    circuit = add_daily_circuit(ann, 3)
+    var twins = Twins(sign_up("ann"), 86_400)
     replies = simulate(() => {
-      sent = tasks.map(
-        batches,
-        ((first, picture)) => upload(ann, circuit, day(first), picture, step: 24h),
-      )
+      sent = tasks.map(batches, ((first, picture)) => twins.upload_days(first, picture))
       wait(1s)  // so that the recomputations meet faults too
       sent
     })
 
     // A collector sends a batch again only if it wasn't acknowledged.
-    var model = Model { run_length: 3 }
     for at, (first, picture) in batches {
       if replies[at].end is not :status(200) {
-        expect upload(ann, circuit, day(first), picture, step: 24h).status() == 200
+        expect twins.upload_days(first, picture).status() == 200
       }
 
-      for offset, mark in picture.bytes { model.days[first + offset] = mark }
+      for offset, mark in picture.bytes {
+        twins.model.lost[first + offset] = if mark == 'x' { 60 } else { 0 }
+      }
     }
 
-    expect_reports(ann, circuit, model)
+    twins.expect_reports()
+    twins.expect_intervals()
   })
 }
