@@ -3,7 +3,7 @@ import json { Json }
 import random
 import tasks
 import time { Timestamp }
-import server/scenarios { TestClient, becomes_true, kill, start, wait }
+import server/scenarios { TestClient, becomes_true, kill, set_disk_fault, start, wait }
 import ./model { Change, Model, Month, at_second, interval_lengths }
 import ./scenes {
   batch_json, circuit_json, declare_window, is_caught_up, reading_json, sign_up, upload,
@@ -44,14 +44,27 @@ fn Twins.apply(edit self, change: Change) {
 data Period is Json { start: Moment, end: Moment, intervals: Int, label: Text, reason: Text }
 data Periods is Json { periods: List<Period> }
 
-fn Twins.expect_month(self, month: Month) {
-  report = @tenant.get("{@path}/reports/{month.name}")
-  for label in ["available", "unavailable", "excluded"] {
-    expect report.int_at(label) == month.count(label)
-  }
+data Report is Json {
+  month: Text,
+  is_current: Bool,
+  available: Int,
+  unavailable: Int,
+  excluded: Int,
+  maintenance: Int,
+  no_sample: Int,
+}
 
-  for reason in ["maintenance", "no_sample"] {
-    expect report.int_at(reason) == month.count("excluded,{reason}")
+data Reports is Json { reports: List<Report>, pending_months: List<Text> }
+
+fn Twins.expect_month(self, month: Month, report: Report) {
+  expect report == Report {
+    month: month.name,
+    is_current: true,
+    available: month.count("available"),
+    unavailable: month.count("unavailable"),
+    excluded: month.count("excluded"),
+    maintenance: month.count("excluded,maintenance"),
+    no_sample: month.count("excluded,no_sample"),
   }
 
   shown = @tenant.get("{@path}/reports/{month.name}/periods?limit=1000")
@@ -71,11 +84,26 @@ fn Twins.expect_reports(self) {
   expected = @model.reports()
   for (name, _, _) in model.months {
     if expected.first_where(month => month.name == name) is some(month) {
-      @expect_month(month)
+      @expect_month(month, json.decode<Report>(@tenant.get("{@path}/reports/{name}").body))
     } else {
       expect @tenant.get("{@path}/reports/{name}").status() == 404
     }
   }
+}
+
+// Compares the reports that say they're current, without waiting. Returns whether there were some
+// while another month was still stale.
+fn Twins.expect_current_reports(self) -> Bool {
+  Reports { reports, pending_months } = json.decode<Reports>(@tenant.get("{@path}/reports").body)
+  for month in @model.reports() {
+    if reports.first_where(report => report.month == month.name) is some(report) {
+      if report.is_current { @expect_month(month, report) }
+    } else {
+      expect pending_months.has(month.name)
+    }
+  }
+
+  not pending_months.is_empty() and reports.any(report => report.is_current)
 }
 
 data Interval is Json { start: Moment, label: Text, reason: Text, sent: Int?, lost: Int? }
@@ -122,6 +150,34 @@ test "reports match a plain model after any steps" (seed: u64) with scenarios {
   })
 }
 
+test "a report that says it's current is right, while other months still wait" (seed: u64)
+    with scenarios {
+  set_time_limit(5m)
+  with_server(() => {
+    ann = sign_up("ann")
+    var rng = random.new(seed), times_behind = 0
+
+    // Computing takes no simulated time, so a slow disk keeps the background behind.
+    set_disk_fault(:slow(1s))
+    for _ in 0..8 {
+      var twins = Twins(ann, interval_lengths[rng.below(interval_lengths.size)])
+      for _ in 0..24 {
+        if rng.below(3) == 0 {
+          wait(500ms * rng.below(6))
+        } else {
+          twins.apply(twins.model.random_change(edit rng))
+        }
+
+        if twins.expect_current_reports() { times_behind += 1 }
+      }
+
+      twins.expect_reports()
+    }
+
+    expect times_behind >= 10  // Otherwise this test has stopped trying what it's for.
+  })
+}
+
 // Together these make a run across the end of November, and an outage that lasts into January.
 const batches: List<(Int, Text)> = [(28, "xx"), (30, "x."), (61, ".x...")]
 
@@ -152,5 +208,22 @@ test "whatever fails, each acknowledged batch reaches the reports" with scenario
 
     twins.expect_reports()
     twins.expect_intervals()
+  })
+}
+
+test "collectors that upload at once each find their batch in a current report" with scenarios {
+  with_server(() => {
+    twins = Twins(sign_up("ann"), 86_400)
+    _ = twins.upload_days(29, ".")
+    expect becomes_true(1m, () => is_caught_up(twins.tenant, twins.path))
+    simulate(only: [], () => tasks.each_index(3, day => {
+      wait(20ms * day)
+      expect twins.upload_days(day, ".").status() == 200
+      november = "{twins.path}/reports/2023-11"
+      expect becomes_true(1m, () => twins.tenant.get(november).json_at("is_current") == "true")
+      expect twins.tenant.get("{november}/intervals").text_at("intervals.{day}.reason") == "clean"
+    }))
+
+    expect twins.tenant.get("{twins.path}/reports/2023-11").int_at("available") == 4
   })
 }

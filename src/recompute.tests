@@ -1,16 +1,19 @@
+import random
 import server/private_rows { Private }
 import server/saved_state
-import ./rule { Rule, Sample }
+import ./model { at_second, Change, interval_lengths, Model }
+import ./reports
+import ./rule { Ratio, Rule, Sample }
 import ./scenes { moment }
-import ./state { Circuit }
+import ./state { Circuit, Window }
 
-// One circuit, with daily intervals and runs of three.
+// One circuit, with runs of three. Its intervals are days, unless a test says otherwise.
 type Bench { state: State, tx: Tx }
 
-fn Bench.new() -> Bench {
+fn Bench.new(interval_seconds: Int = 86_400) -> Bench {
   rule = Rule { loss_threshold: 0.1, run_length: 3 }
   var state = State {}
-  state.circuits.put("c", Private("ann", Circuit { name: "c", interval_seconds: 86_400, rule }))
+  state.circuits.put("c", Private("ann", Circuit { name: "c", interval_seconds, rule }))
   Bench { state, tx: saved_state.fake_tx("ann", Moment.epoch()) }
 }
 
@@ -81,4 +84,76 @@ test "a batch that arrives during a recomputation isn't missed" {
   bench.upload("2027-02-01", "x")
   bench.finish(computed)
   expect bench.catch_up() == ["2027-01: 2", "2027-02: 1"]
+}
+
+// Makes the change as its route would.
+fn Bench.apply(edit self, model: Model, change: Change) {
+  permit = @permit()
+  match change {
+    :send(sent) => {
+      first = permit.circuit.calendar().interval_at(model.start_of(0))
+      batch = sent.map(((at, lost)) => (first + at, Sample { sent: 100, lost: u32(lost) }))
+      added = samples.add(edit @state, permit, batch)
+      staleness.mark_intervals(edit @state, edit @tx, permit, added)
+    }
+    :declare(start, end) => {
+      window = Window {
+        start: at_second(start),
+        end: at_second(end),
+        note: "",
+        declared_at: @tx.now,
+      }
+
+      @state.windows.insert(("c", "{model.windows.size}"), permit.seal(window))
+      staleness.mark_window(edit @state, edit @tx, permit, window)
+    }
+    :withdraw_latest => {
+      key = ("c", "{model.windows.size - 1}")
+      stored = @state.windows.get(key) else panic("the model has a window")
+      @state.windows.remove(key)
+      staleness.mark_window(edit @state, edit @tx, permit, permit.open(stored))
+    }
+    :set_rule(threshold, run_length) => {
+      rule = Rule { loss_threshold: Ratio.units(threshold * 10_000), run_length }
+      @state.circuits.put("c", permit.seal(Circuit { ..permit.circuit, rule }))
+      staleness.mark_all_months(edit @state, edit @tx, permit)
+    }
+  }
+}
+
+fn Bench.expect_current_reports(self, model: Model) {
+  permit = @permit()
+  expected = model.reports()
+  for report in reports.all(@state, permit).filter(report => report.is_current) {
+    stored = @state.labels.get(("c", report.month)) else panic("a report is saved with its labels")
+    verdicts =
+      spans.unpack(permit.open(stored).spans).map(reason => "{reason.label.name},{reason.name}")
+    expect verdicts == expected.first_where(month => month.name == "{report.month}")?.verdicts
+  }
+}
+
+// A job reads the state, and saves later. Any changes may come in between, which a server's timing
+// seldom arranges.
+test "a report that says it's current is right, however jobs and changes interleave" (seed: u64) {
+  var rng = random.new(seed)
+  var model = Model(interval_lengths[rng.below(2)])
+  var bench = Bench(model.interval_seconds), job: Computed? = none
+  for _ in 0..80 {
+    if rng.below(5) < 2 {
+      change = model.random_change(edit rng)
+      bench.apply(model, change)
+      model.apply(change)
+    } else if job.take() is some(computed) {
+      bench.finish(computed)
+    } else {
+      job = bench.compute_next()
+    }
+
+    bench.expect_current_reports(model)
+  }
+
+  _ = bench.catch_up()
+  bench.expect_current_reports(model)
+  expect reports.all(bench.state, bench.permit()).count(report => report.is_current)
+    == model.reports().size
 }
