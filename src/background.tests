@@ -1,6 +1,10 @@
 import tasks
-import server/scenarios { becomes_true, power_loss, set_disk_fault, start, wait }
+import server/scenarios { TestClient, becomes_true, power_loss, set_disk_fault, start, wait }
 import ./scenes { add_circuit, is_caught_up, report, sign_up, upload, with_server }
+
+fn months_left(tenant: TestClient, circuit: Str) -> Int {
+  tenant.get("{circuit}/reports").int_at("pending_months.size")
+}
 
 test "a carrier that's reprocessing a year doesn't hold up a small tenant" with scenarios {
   with_server(() => {
@@ -21,14 +25,43 @@ test "a carrier that's reprocessing a year doesn't hold up a small tenant" with 
 
     _ = upload(small, only_circuit, "2027-02-01T00:00:00Z", "xxx")
     expect becomes_true(5s, () => is_caught_up(small, only_circuit))
-    pending =
-      circuits.map(circuit => carrier.get("{circuit}/reports").int_at("pending_months.size"))
+    pending = circuits.map(circuit => months_left(carrier, circuit))
     expect pending.sum() >= 85
 
     // The carrier's own circuits take turns too.
     wait(30s)
-    left = circuits.map(circuit => carrier.get("{circuit}/reports").int_at("pending_months.size"))
+    left = circuits.map(circuit => months_left(carrier, circuit))
     expect left.all(count => 0 < count < 12)
+  })
+}
+
+test "more carriers than workers take even turns, and a small tenant waits for one round"
+    with scenarios {
+  with_server(() => {
+    // Tenants are scanned in the order that they signed up, so the small one tries both ends.
+    tenants = List.filled_by(3 * workers + 1, at => sign_up("tenant{at}"))
+    var carriers = tenants.map(tenant => (tenant, add_circuit(tenant)))
+    (small, only_circuit) = carriers.remove(each(0, 3 * workers))
+
+    set_disk_fault(:slow(1s))
+    _ = tasks.map(carriers, ((carrier, circuit)) => {
+      upload(carrier, circuit, "2025-01-15T00:00:00Z", ".".repeat(24), step: 720h).status()
+    })
+
+    wait(5s)
+    expect upload(small, only_circuit, "2027-02-01T00:00:00Z", "xxx").status() == 200
+    before = carriers.map(((carrier, circuit)) => months_left(carrier, circuit))
+    expect becomes_true(20s, () => is_caught_up(small, only_circuit))
+    after = carriers.map(((carrier, circuit)) => months_left(carrier, circuit))
+
+    // A carrier may finish the month that it was on, and one more.
+    for at in 0..carriers.size { expect after[at] >= 15 and before[at] - after[at] <= 2 }
+
+    wait(30s)
+    left = carriers.map(((carrier, circuit)) => months_left(carrier, circuit))
+    for at, count in left {
+      expect 0 < count < after[at] and left.all(other => count <= other + 1)
+    }
   })
 }
 

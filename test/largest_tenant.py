@@ -1,6 +1,6 @@
 #!/usr/bin/env python3
 """Runs a large carrier through the built server: the most windows, the longest history, and a year
-of reprocessing beside a small tenant."""
+of reprocessing beside a small tenant. Then it adds more carriers than there are workers."""
 from concurrent.futures import ThreadPoolExecutor
 
 from support.api import *
@@ -28,6 +28,23 @@ def check_turns(carrier):
     timed("small tenant's report", lambda: catch_up(small, small_circuit))
     left = sum(pending(carrier, circuit) for circuit in circuits)
     assert left > 240, f"the small tenant waited until only {left} of the carrier's 480 months were left"
+
+
+def check_many_carriers():
+    """Twice as many carriers as workers, each with ten years of one-second intervals to work out."""
+    carriers = [sign_up(f"carrier{number}") for number in range(8)]
+    backlogs = [(carrier, add_circuit(carrier, 1)) for carrier in carriers]
+    small = sign_up("newcomer")
+    small_circuit = add_circuit(small, 60)
+
+    decade = range(JULY - 3650 * 86_400, JULY, 20 * 86_400)
+    for carrier, circuit in backlogs:
+        upload(carrier, circuit, decade, lambda _: False)
+
+    upload(small, small_circuit, range(JULY, JULY + 600, 60), lambda _: True)
+    timed("small tenant's report among 8 carriers", lambda: catch_up(small, small_circuit))
+    left = [pending(*backlog) for backlog in backlogs]
+    assert min(left) > 60, f"the small tenant waited until the carriers had {left} of 120 months left"
 
 
 def check_longest_history(token):
@@ -61,6 +78,7 @@ try:
     timed("10,000 windows", lambda: check_most_windows(carrier))
     check_longest_history(carrier)
     check_turns(carrier)
+    check_many_carriers()
     stop_server(server)
 finally:
     server.kill()
