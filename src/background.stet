@@ -39,9 +39,28 @@ shared port Turns = Rota { begin_jobs, end_job }
 
 // Returns a job for each tenant that has stale months and is free to start another.
 fn Rota.begin_jobs(edit self, state: State, now: MonotonicTime) -> List<Job> {
+  // No tenant gets a second job until `end_job` is called for its first.
+  claim every job in result { not (old @busy).has(job.tenant) }
+  claim every i in 0..result.size {
+    every j in 0..i { result[i].tenant != result[j].tenant }
+  }
+
+  claim every tenant: Text {
+    @busy.has(tenant) == ((old @busy).has(tenant) or result.any(job => job.tenant == tenant))
+  }
+
   @paused_until.retain((_, until) => now < until)
   var jobs = List<Job>()
   for tenant in tenants_with_backlog(state) {
+    invariant every other: Text {
+      @busy.has(other) == ((old @busy).has(other) or jobs.any(job => job.tenant == other))
+    }
+
+    invariant every job in jobs { not (old @busy).has(job.tenant) }
+    invariant every i in 0..jobs.size {
+      every j in 0..i { jobs[i].tenant != jobs[j].tenant }
+    }
+
     if @busy.has(tenant) or @paused_until.has(tenant) { continue }
     circuit = next_circuit(state, tenant, @latest.get(tenant) else "")
     @busy.add(tenant)
