@@ -3,6 +3,7 @@
 // What must never happen, and what stops it:
 // - Someone changes another tenant's rows. `State.rules` refuses that, whichever route tries.
 // - Someone reads another tenant's rows. The claim below and those in access.stet refuse that.
+// - An outsider learns of a circuit from a refusal. privacy.stet proves that they're all alike.
 // - A stored sample is changed, lost, or misplaced by a new interval length. `State.rules` refuses
 //   that, and it's proved that no route tries.
 // - An interval gets the wrong label or reason. recompute.stet is proved against report_laws.stet,
@@ -29,6 +30,7 @@ import ./downloads
 import ./intervals
 import ./keys
 import ./maintenance
+import ./privacy
 import ./reports
 import ./sharing
 import ./state { database }

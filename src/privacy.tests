@@ -1,0 +1,69 @@
+// Each test plays a scene with a secret and without it. Outsiders then try every route, and have to
+// be sent the same in both.
+import server/scenarios { Reply, TestClient, anonymous }
+import server/two_worlds
+import ./scenes {
+  add_circuit, add_collector, circuit_json, declare_window, report, sign_up, upload, with_server,
+}
+
+const february = "2027-02-01T00:00:00Z"
+
+// Adds a circuit that has a report, and returns its path.
+fn add_reported_circuit(tenant: TestClient) -> Text {
+  circuit = add_circuit(tenant)
+  _ = upload(tenant, circuit, february, "...")
+  _ = report(tenant, circuit, "2027-02")
+  circuit
+}
+
+// Returns another tenant and its collector, a viewer of another of Ann's circuits, and a stranger.
+fn add_outsiders(ann: TestClient) -> List<TestClient> {
+  (bo, eve) = (sign_up("bo"), sign_up("eve"))
+  _ = add_reported_circuit(bo)
+  _ = ann.put("{add_reported_circuit(ann)}/viewers/eve", "")
+  [bo, add_collector(bo).0, eve, anonymous()]
+}
+
+test "outsiders can't tell that a circuit exists" with scenarios {
+  set_time_limit(5m)
+  two_worlds.run(with_server, worlds => {
+    ann = sign_up("ann")
+    outsiders = add_outsiders(ann)
+    _ = worlds.secretly(
+      ann,
+      outsiders,
+      () => ann.post("/circuits", circuit_json("secret", 60, "0.1", 3)),
+    )
+    worlds.also_get(["/circuits?limit=1"])
+  })
+}
+
+test "outsiders can't tell that a circuit had an outage, or maintenance" with scenarios {
+  set_time_limit(5m)
+  two_worlds.run(with_server, worlds => {
+    ann = sign_up("ann")
+    (circuit, outsiders) = (add_reported_circuit(ann), add_outsiders(ann))
+    _ = worlds.secretly(ann, outsiders, () => {
+      _ = upload(ann, circuit, "2027-01-31T21:00:00Z", "xxx")
+      window = declare_window(ann, circuit, february, "2027-02-01T01:00:00Z")
+      _ = report(ann, circuit, "2027-02")
+      window
+    })
+
+    for month in ["2027-01", "2027-02"] {
+      pages = ["", "/periods", "/intervals", "/intervals.csv"]
+      worlds.also_get(pages.map(page => "{circuit}/reports/{month}{page}"))
+    }
+  })
+}
+
+test "a viewer can't tell who else a circuit is shared with" with scenarios {
+  set_time_limit(5m)
+  two_worlds.run(with_server, worlds => {
+    (ann, eve, _) = (sign_up("ann"), sign_up("eve"), sign_up("bo"))
+    circuit = add_reported_circuit(ann)
+    _ = ann.put("{circuit}/viewers/eve", "")
+    _ = worlds.secretly(ann, [eve], () => ann.put("{circuit}/viewers/bo", ""))
+    _ = add_collector(eve)  // The test can't make up a request for a key by itself.
+  })
+}
