@@ -121,6 +121,15 @@ fn Bench.apply(edit self, model: Model, change: Change) {
   }
 }
 
+test "a window that's declared during a month's first computation isn't missed" {
+  var bench = Bench()
+  bench.upload("2023-11-01", "xxx")
+  computed = bench.compute_next() else panic("November is stale")
+  bench.apply(Model(86_400), :declare(0, 1))
+  bench.finish(computed)
+  expect bench.catch_up() == ["2023-11: 2"]
+}
+
 fn Bench.expect_current_reports(self, model: Model) {
   permit = @permit()
   expected = model.reports()
