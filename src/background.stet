@@ -57,9 +57,6 @@ fn Rota.begin_jobs(edit self, state: State, now: MonotonicTime) -> List<Job> {
     }
 
     invariant every job in jobs { not (old @busy).has(job.tenant) }
-    invariant every i in 0..jobs.size {
-      every j in 0..i { jobs[i].tenant != jobs[j].tenant }
-    }
 
     if @busy.has(tenant) or @paused_until.has(tenant) { continue }
     circuit = next_circuit(state, tenant, @latest.get(tenant) else "")

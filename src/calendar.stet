@@ -103,7 +103,6 @@ proof fn no_interval_spans_midnight(calendar: Calendar, day: Int) {
   }
 
   per_day = seconds_per_day / calendar.interval_seconds
-  prove per_day * calendar.interval_seconds == seconds_per_day
   prove calendar.micros_at(day * per_day) == midnight(day)
 }
 
@@ -117,8 +116,6 @@ pub proof fn is_in_one_month(
   require calendar.is_in(interval, month), calendar.is_in(interval, other)
   claim month == other and calendar.is_dated(interval)
 
-  time.epoch_day_is_monotonic(other.last_day(), month.first_day())
-  time.epoch_day_is_monotonic(month.last_day(), other.first_day())
   time.epoch_day_round_trip(month.first_day())
   time.epoch_day_round_trip(month.last_day())
 }

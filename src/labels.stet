@@ -32,6 +32,7 @@ fn downtime(qualities: [Quality], run_length: RunLength, was_down: Bool) -> List
 
   var states = List<Bool>(), is_down = was_down
   while states.size < qualities.size {
+    // `is_down` is for the last interval that has been decided.
     invariant is_down == laws.is_down(qualities, run_length, was_down, states.size - 1)
 
     start = states.size

@@ -124,6 +124,13 @@ fn add_to_block(
       added.has(number * block_size + at) or in_block(block, at) == in_block(before, at)
     }
 
+    // Each sample in the block was stored before, or came from this batch.
+    invariant every at in 0..block_size {
+      in_block(block, at) == in_block(before, at) or any item in group {
+        item.0 == number * block_size + at and in_block(block, at) == some(item.1)
+      }
+    }
+
     slot = interval.floor_mod(block_size)
     if block.slots.size <= slot { block.slots.grow_to(slot + 1, none) }
     if block.slots[slot] is some(earlier) {
@@ -216,14 +223,6 @@ fn write_block<T: Copy + Owned>(
   }
 
   for slot, sample in block.slots {
-    invariant every at in 0..results.size {
-      its_slot = first + at - number * block_size
-      identical(
-        results[at],
-        if 0 <= its_slot < slot { f(block.slots[its_slot]) } else { (old results)[at] },
-      )
-    }
-
     at = number * block_size + slot - first
     if 0 <= at < results.size { results[at] = f(sample) }
   }

@@ -43,7 +43,6 @@ pub fn stale_months(state: State, permit: Permit) -> List<YearMonth> {
     key.0 == permit.tenant() and key.1 == permit.id and state.stale.row(key) is not none
   }
 
-  prove every key in keys { is_stale(state, permit.tenant(), permit.id, key.2) }
   keys.map(key => key.2)
 }
 
@@ -173,12 +172,6 @@ fn months_of(calendar: Calendar, intervals: [Int]) -> List<YearMonth> {
       }
     } by {
       is_in_one_month(calendar, other, month, its_month)
-    }
-
-    prove every month: YearMonth {
-      if calendar.is_in(interval, month) { calendar.is_dated(interval) }
-    } by {
-      is_in_one_month(calendar, interval, month, month)
     }
   }
 

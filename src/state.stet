@@ -189,7 +189,7 @@ pub State is saved_state.Stored {
       message: "That circuit has too many maintenance windows.",
     )
 
-    // Only tests that break a rule on purpose skip these, as package.stet sees to.
+    // Tests that break a rule on purpose skip these. package.stet doesn't let a route do that.
     if not tx.skips_proof {
       proved require if before.is_valid() { after.is_valid() }
       proved require if before.is_valid() { by_tenant }
