@@ -10,16 +10,17 @@
 
 ## Rules that must always hold
 1. My circuit is unavailable from the first interval of a long enough lossy run until the first interval of an equally long clean run, even if a month ends in between.
-2. Every interval of my month has exactly one label, and the percentage is the available ones over those that aren't excluded. It's never rounded up.
+2. Every interval of my month has exactly one label, with a reason that's true of it, and the percentage is the available ones over those that aren't excluded. It's never rounded up.
 3. A late batch changes no label earlier than the start of the run that it completes, and never replaces a sample that's already there.
 4. Maintenance takes out only the intervals that its window touches.
 5. A batch that was acknowledged reaches my report, even after a crash, and a report that says it's current has everything that was acknowledged.
 6. Another tenant's backlog doesn't hold up my report.
 7. Only a circuit's tenant, and the people that it's shared with, can see it. Only that tenant and its collectors can change it.
+8. My samples stay at the times when they were measured, so a circuit's interval never changes.
 
 ## Other rules
 - A circuit starts out available. A run that's still too short at the newest sample counts as too short, until more samples come.
-- A circuit's interval is a whole number of seconds that divides a day, and can't be changed. Intervals are counted from midnight UTC.
+- A circuit's interval is a whole number of seconds that divides a day. Intervals are counted from midnight UTC.
 - The threshold is a ratio from 0 up to but not including 1, with at most six decimal places. The run length is from 1 to 10,000.
 - A new rule applies to the circuit's whole history. Each report shows the rule that it was computed by, and earlier versions aren't kept.
 - A sample has to start on an interval, no earlier than 1970 and at most five minutes ahead of the server's clock. It has to have sent a frame, so a collector leaves out an interval in which none was sent.
@@ -28,7 +29,7 @@
 - A month with no samples has no report (404), and an outage carries on across it. A month whose first report isn't ready gets 409.
 - In the current month, the intervals still to come count as having no sample. If every interval is excluded, the percentage is null.
 - While a month waits to be recomputed, its last report is served, and so are that report's labels.
-- A tenant's months are recomputed one at a time. Its circuits take turns, and each goes from its earliest month.
+- A tenant's months are recomputed one at a time, and tenants take turns, so a report waits for about one month of each other tenant that has a backlog. A tenant's circuits take turns, and each goes from its earliest month.
 - A collector's key can only upload, to any of its tenant's circuits. Making one takes the tenant's password, and it works until it's revoked.
 - Anyone can sign up. A viewer sees all of a shared circuit's months, but not who else it's shared with.
 - Accounts, circuits and samples can't be deleted.

@@ -70,16 +70,35 @@ A long list takes a `limit` of up to 1,000 and returns `next`. Pass that as `fro
 
 ## How sure it is
 
-**Proved,** for the functions that compute a month:
-- An interval is lossy exactly when its loss ratio exceeds the threshold.
-- Each interval gets one label. It's excluded if it's in maintenance or has no sample. Otherwise it's unavailable from the start of a long enough lossy run until the start of a long enough clean one.
-- Its reason is the one in the table above.
+The proofs take the word of Stet's store and calendar, and say nothing of a call that panics.
+
+**Proved for every route and job,** including those added later:
+- A stored sample is never changed or removed. A circuit is never removed, and keeps its tenant and its interval.
+- A circuit's rows belong to its tenant, and only that tenant changes the circuit, its windows and its reports.
+- A change marks as stale each month that it gives a sample. It also marks each reported month whose rule or maintenance it changes, or that has a run which the new sample could complete.
+
+**Proved for the functions that take a batch:**
+- A sample is valid exactly when it meets the rules in NOTES.md, and is filed under the interval that it starts.
+- Saving a batch fails exactly when it contradicts a stored sample or itself. Otherwise each of its samples reads back, and no other interval changes.
+
+**Proved for the functions that compute a report:**
+- The month has just the intervals of that calendar month in UTC, and is worked out from the stored samples and windows, and from how the circuit's last report ended.
+- An interval is lossy exactly when its loss ratio exceeds the threshold, and is in maintenance exactly when a window overlaps it.
+- Each interval gets one label. It's excluded if it's in maintenance or has no sample. Otherwise it's unavailable from the start of a long enough lossy run until the start of a long enough clean one. Its reason is the one in the table above.
 - Filling gaps changes no other interval's label before the start of the first run that it completes.
 - A month that's given how the last one ended, and the intervals just after it, has the same downtime as in the circuit's whole history.
-- An interval is in maintenance exactly when one of the windows' ranges of intervals has it.
 - The figures count every interval once. The percentage is rounded down, and is 100 only if no interval is unavailable.
 - Labels read back the same from the packed form in which they're stored.
+- A circuit's earliest stale month goes first. Saving its report clears its mark only if that still has the stamp that the job read, and marks the next report if that assumed another ending.
+- A report says that it's current exactly when neither its month nor an earlier one is marked.
 
-**Checked on every change:** only a tenant and its collectors change its rows, and a stored sample is never changed or removed.
+**Proved for the functions that grant access:** a circuit's tenant and viewers may see it, its tenant may change it, its tenant's collectors may upload, and nobody else may. An outsider gets the same answers whether or not the circuit exists. This trusts sign-in, and stops at the permit. The compiler checks that a route needs one to look inside a row, though not to read keys or counts.
 
-**Only tested:** feeding those functions, which means turning times into intervals and months, reading the right samples and windows, and recomputing every month that a change affects. A plain model checks that through the whole server, with crashes and disk faults. Also only tested are turns among tenants, who may see what on each route, the JSON and CSV, and live events.
+**Checked at run time, on every change:** only a tenant and its collectors change its samples, marks and usage, and the limits on circuits and windows hold.
+
+**Only tested:**
+- That a current report has everything that was acknowledged. The steps above are proved one at a time, but not that they add up to this. That also takes a new stamp on each mark, nothing else clearing one, and a tenant's jobs never overlapping, of which only handing them out is proved. A plain model judges each report that says it's current while other months wait, with jobs and changes interleaved. It also judges the final reports after crashes and disk faults.
+- That each route passes the right values to the proved functions, and what it sends: the JSON, the CSV and live events.
+- That no route's reply tells an outsider about a circuit, or tells a viewer who else has it. How long a reply takes isn't tested.
+- Turns among tenants, with one large carrier and with more carriers than there are workers.
+- The limits on samples, viewers and exports.
