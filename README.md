@@ -79,7 +79,7 @@ The proofs take the word of Stet's store and calendar, and say nothing of a call
 
 **Proved for the functions that take a batch:**
 - A sample is valid exactly when it meets the rules in NOTES.md, and is filed under the interval that it starts.
-- Saving a batch fails exactly when it contradicts a stored sample or itself. Otherwise each of its samples reads back, and no other interval changes.
+- Storing a batch's samples fails exactly when they contradict a stored one or each other. Otherwise each of them reads back, and no other interval changes. The quota is applied after that, and is only tested.
 
 **Proved for the functions that compute a report:**
 - The month has just the intervals of that calendar month in UTC, and is worked out from the stored samples and windows, and from how the circuit's last report ended.

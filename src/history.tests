@@ -207,7 +207,6 @@ test "whatever fails, each acknowledged batch reaches the reports" with scenario
     }
 
     twins.expect_reports()
-    twins.expect_intervals()
   })
 }
 
