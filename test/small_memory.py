@@ -1,0 +1,43 @@
+#!/usr/bin/env python3
+"""Gives the built server little memory, and a carrier more stale months and more windows than would
+fit in it. Another tenant's batches still have to be taken and reported."""
+from concurrent.futures import ThreadPoolExecutor
+
+from support.api import *
+
+
+def add_backlog(carrier):
+    """Each circuit gets a sample in each of 666 months, far faster than they can be worked out."""
+    def add(_):
+        upload(carrier, add_circuit(carrier, 1), range(0, JULY, 28 * 86_400), lambda _: False)
+
+    with ThreadPoolExecutor(4) as pool:
+        list(pool.map(add, range(800)))
+
+
+def add_windows(carrier):
+    window = {"start": stamp(JULY), "end": stamp(JULY + 60), "note": "\N{CONSTRUCTION SIGN}" * 500}
+    for _ in range(3):
+        path = add_circuit(carrier, 60) + "/maintenance"
+        with ThreadPoolExecutor(16) as pool:
+            list(pool.map(lambda _: call(carrier, "POST", path, window), range(8000)))
+
+
+def check_small_tenant(name):
+    small = sign_up(name)
+    circuit = add_circuit(small, 60)
+    upload(small, circuit, range(JULY, JULY + 600, 60), lambda _: True)
+    catch_up(small, circuit)
+    assert call(small, "GET", circuit + "/reports/2025-07")["unavailable"] == 10
+
+
+os.environ["STET_MEMORY"] = "64M"
+server = start_server()
+try:
+    carrier = sign_up("carrier")
+    for add in [add_windows, add_backlog]:
+        timed(add.__name__, lambda: add(carrier))
+        timed("small tenant's report", lambda: check_small_tenant(f"after_{add.__name__}"))
+    stop_server(server)
+finally:
+    server.kill()
