@@ -126,3 +126,21 @@ test "nobody adds a row of their own to another's circuit, or to one that doesn'
   // A mark under another tenant would take that tenant's turns.
   expect not is_allowed(user, state => state.stale.put(("cy", id, month), stale))
 }
+
+fn is_on_disk<K: store.SavedKey, V: Copy + Owned, In: store.Place<V>>(
+  _table: store.Table<K, V, In>,
+) -> Bool {
+  In.is_on_disk
+}
+
+// Tenants share the memory, and once it's full nobody can upload.
+test "a circuit takes the same memory, however much is stored for it" {
+  // A new table won't compile until it's listed here. Leave it in memory only if it has at most one
+  // row for each circuit or tenant, as the first two do.
+  State { circuits: _, usage: _, samples, windows, stale, reports, labels } = State {}
+  expect is_on_disk(samples)
+  expect is_on_disk(windows)
+  expect is_on_disk(stale)
+  expect is_on_disk(reports)
+  expect is_on_disk(labels)
+}
