@@ -27,18 +27,17 @@ data Job { tenant: Text, circuit: Text }
 
 locked port Jobs = work_queue.Queue<Job, ()>
 
-// Whose turn it is. `latest` is each tenant's last circuit, so that its circuits take turns too.
+// Whose turn it is.
 type Rota {
   busy: Set<Text> = Set(),
-  latest: Map<Text, Text> = Map(),
   paused_until: Map<Text, MonotonicTime> = Map(),
   job_ended: tasks.Notify,
 }
 
 shared port Turns = Rota { begin_jobs, end_job }
 
-// Returns a job for each tenant that has stale months and is free to start another.
-fn Rota.begin_jobs(edit self, state: State, now: MonotonicTime) -> List<Job> {
+// Returns those of the waiting jobs whose tenants are free to start another.
+fn Rota.begin_jobs(edit self, waiting: [Job], now: MonotonicTime) -> List<Job> {
   // No tenant gets a second job until `end_job` is called for its first.
   claim every job in result { not (old @busy).has(job.tenant) }
   claim every i in 0..result.size {
@@ -51,18 +50,16 @@ fn Rota.begin_jobs(edit self, state: State, now: MonotonicTime) -> List<Job> {
 
   @paused_until.retain((_, until) => now < until)
   var jobs = List<Job>()
-  for tenant in tenants_with_backlog(state) {
+  for next in waiting {
     invariant every other: Text {
       @busy.has(other) == ((old @busy).has(other) or jobs.any(job => job.tenant == other))
     }
 
     invariant every job in jobs { not (old @busy).has(job.tenant) }
 
-    if @busy.has(tenant) or @paused_until.has(tenant) { continue }
-    circuit = next_circuit(state, tenant, @latest.get(tenant) else "")
-    @busy.add(tenant)
-    @latest[tenant] = circuit
-    jobs.push(Job { tenant, circuit })
+    if @busy.has(next.tenant) or @paused_until.has(next.tenant) { continue }
+    @busy.add(next.tenant)
+    jobs.push(next)
   }
 
   jobs
@@ -74,22 +71,17 @@ fn Rota.end_job(edit self, tenant: Str, pause_until: MonotonicTime?) {
   @job_ended.wake_all()
 }
 
-// This reads one row for each tenant, however many marks it has.
-fn tenants_with_backlog(state: State) -> List<Text> {
-  var tenants = List<Text>()
+// Returns a job for each tenant that has stale months. It's for the next such circuit after the
+// tenant's `latest`, or else its first. This reads two rows a tenant, however many marks it has.
+fn waiting_jobs(state: State, latest: Map<Text, Text>) -> List<Job> {
+  var jobs = List<Job>()
   loop {
-    last = tenants.last() else ""
-    [(tenant, _, _)] = state.stale.all().after(last).limit(1).keys() else return tenants
-    tenants.push(tenant)
+    last_tenant = jobs.last()?.tenant else ""
+    [(tenant, first, _)] = state.stale.all().after(last_tenant).limit(1).keys() else return jobs
+    last_circuit = latest.get(tenant) else ""
+    later = state.stale.all().under(tenant).after((tenant, last_circuit)).limit(1).keys()
+    jobs.push(Job { tenant, circuit: later.first()?.1 else first })
   }
-}
-
-// Returns the tenant's next circuit after `last` that has a stale month, or else its first.
-fn next_circuit(state: State, tenant: Str, last: Str) -> Text {
-  later = state.stale.all().under(tenant).after((tenant, last)).limit(1).keys()
-  first = state.stale.all().under(tenant).limit(1).keys()
-  (_, circuit, _) = (later + first).first() else panic("the tenant has a backlog")
-  circuit
 }
 
 pub fn add_task(edit router: http.Router<Text>) {
@@ -105,10 +97,13 @@ pub fn add_task(edit router: http.Router<Text>) {
 }
 
 fn dispatch(job_ended: tasks.Notify) {
+  var latest = Map<Text, Text>()  // each tenant's last circuit, so that its circuits take turns too
   while not tasks.is_canceled() {
     backlog = database.watch(state => not state.stale.all().limit(1).keys().is_empty())
     _ = backlog.key.wait_until(forever, () => backlog.is_due())
-    for job in Turns.begin_jobs(database.state(), Clock.monotonic()) {
+    waiting = store.read_state(database.state(), state => waiting_jobs(state, latest))
+    for job in Turns.begin_jobs(waiting, Clock.monotonic()) {
+      latest[job.tenant] = job.circuit
       runtime.set_tenant(tenant_number(job.tenant))
       work_queue.add(Jobs, job)
     }

@@ -69,6 +69,7 @@ pub data Report {
 pub data Labels { spans: List<Span> }
 
 // Each `Private` row's owner is its tenant. It takes a Permit from access.stet to look inside one.
+// Tenants share the memory, so a table that can have many rows for each circuit is on disk.
 pub type State {
   pub circuits: store.Table<Text, Private<Circuit>, store.InMemory, CircuitIndexes> = store.Table(),
 
@@ -79,10 +80,10 @@ pub type State {
   pub usage: store.Table<Text, Private<Usage>> = store.Table(),
 
   // Maintenance windows, by circuit and id.
-  pub windows: store.Table<(Text, Text), Private<Window>> = store.Table(),
+  pub windows: store.Table<(Text, Text), Private<Window>, store.OnDisk> = store.Table(),
 
   // By tenant, circuit and month.
-  pub stale: store.Table<(Text, Text, YearMonth), Private<Stale>> = store.Table(),
+  pub stale: store.Table<(Text, Text, YearMonth), Private<Stale>, store.OnDisk> = store.Table(),
 
   // These two are by circuit and month, and are saved together. Labels can be large.
   pub reports: store.Table<(Text, YearMonth), Private<Report>, store.OnDisk> = store.Table(),
