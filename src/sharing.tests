@@ -1,4 +1,5 @@
-import server/scenarios
+import json
+import server/scenarios { anonymous }
 import ./scenes { add_circuit, declare_window, report, sign_up, upload, with_server }
 
 test "an engineer sees a circuit only while it's shared, and none of the tenant's others"
@@ -52,5 +53,18 @@ test "a circuit is shared with accounts that exist, and at most 100" with scenar
       _ = sign_up("eve{i}")
       expect ann.put("{circuit}/viewers/eve{i}", "").status() == if i < 100 { 204 } else { 409 }
     }
+  })
+}
+
+fn join_as(name: Str) -> scenarios.Reply {
+  anonymous().post("/join", json.object().put("name", name).put("password", "a long one").finish())
+}
+
+test "an engineer who tries an email address as a name is told to choose another" with scenarios {
+  with_server(() => {
+    refused = join_as("eve@example.com")
+    expect refused.status() == 400 and refused.text_at("error") == "bad_name"
+    expect anonymous().post("/login", `{"name":"eve@example.com","password":"a long one"}`).status()
+      == 401
   })
 }
