@@ -1,5 +1,5 @@
 import json
-import server/scenarios { anonymous }
+import server/scenarios { anonymous, as_user }
 import ./scenes { add_circuit, declare_window, report, sign_up, upload, with_server }
 
 test "an engineer sees a circuit only while it's shared, and none of the tenant's others"
@@ -66,5 +66,27 @@ test "an engineer who tries an email address as a name is told to choose another
     expect refused.status() == 400 and refused.text_at("error") == "bad_name"
     expect anonymous().post("/login", `{"name":"eve@example.com","password":"a long one"}`).status()
       == 401
+  })
+}
+
+test "a circuit can be shared with any account, whatever its name" with scenarios {
+  with_server(() => {
+    ann = sign_up("ann")
+    circuit = add_circuit(ann)
+    var joined = 0
+    for mark in ` !"#$%&'()*+,-./:;<=>?@[\]^_{|}~éß東`.char_list() {
+      for name in ["{mark}", "{mark}{mark}", "{mark}Eve", "Eve{mark}", "eve{mark}example.com"] {
+        reply = join_as(name)
+        if reply.status() == 400 { continue }
+
+        joined += 1
+        eve = as_user("eve{joined}").with_login(reply)
+        path = "{circuit}/viewers/{name.percent_encode()}"
+        expect ann.put(path, "").status() == 204 and eve.get(circuit).status() == 200
+        expect ann.delete(path).status() == 204 and eve.get(circuit).status() == 404
+      }
+    }
+
+    expect joined >= 150  // Refusing the odd names isn't the answer.
   })
 }
