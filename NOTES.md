@@ -31,6 +31,7 @@
 - While a month waits to be recomputed, its last report is served, and so are that report's labels.
 - A tenant's months are recomputed one at a time, and tenants take turns, so a report waits for about one month of each other tenant that has a backlog. A tenant's circuits take turns, and each goes from its earliest month.
 - A collector's key can only upload, to any of its tenant's circuits. Making one takes the tenant's password, and it works until it's revoked.
-- Anyone can sign up. A viewer sees all of a shared circuit's months, but not who else it's shared with.
+- Anyone can sign up, but not under an email address, since nothing here could confirm whose it is. A name can't have an @ after its first character.
+- A viewer sees all of a shared circuit's months, but not who else it's shared with.
 - Accounts, circuits and samples can't be deleted.
 - A batch has at most 10,000 samples. A tenant has at most 100,000 circuits and 100 keys, and a circuit at most 10,000 windows and 100 viewers. An account may have eight exports of intervals under way at once.

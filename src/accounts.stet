@@ -1,4 +1,5 @@
 // Signing up and logging in. An account is a tenant of the circuits that it creates.
+import error
 import server/http { Anyone, NoLimit, Request, Response, SignedIn }
 import server/members
 import server/verbs { Verbs }
@@ -16,7 +17,15 @@ pub fn add_routes(edit router: http.Router<Text>) {
 
 // server/members limits the rate of these two itself.
 fn join(_: Anyone<NoLimit>, request: Request) -> Response {
-  members.sign_up_by_name(request, database)
+  members.sign_up_and_log_in(request, members.login_in(request, "name"), database, (_, member) => {
+    // A tenant can't share with an address until it's confirmed, and this service sends no mail.
+    error.check(
+      not member.unconfirmed,
+      "A name can't be an email address, or have an @ after its first character.",
+      code: "bad_name",
+    )
+    member.to_member().to_response()
+  })
 }
 
 fn log_in(_: Anyone<NoLimit>, request: Request) -> Response {
