@@ -37,7 +37,7 @@ Times are RFC 3339, and a month is written 2026-12. A *viewer* is a circuit's te
 
 | Route | Who | What it does |
 |-|-|-|
-| `POST /join`, `/login` | anyone | Takes a `name` and a `password`, and returns a bearer `token`. `POST /logout` ends it |
+| `POST /join`, `/login` | anyone | Takes a `name` (not an email address) and a `password`, and returns a bearer `token`. `POST /logout` ends it |
 | `POST /keys`, `GET /keys`, `DELETE /keys/:id` | tenant | Collectors' keys |
 | `POST /circuits` | tenant | Adds a circuit |
 | `GET /circuits`, `/circuits/:id` | viewer | The circuits that the caller may see |
@@ -86,19 +86,20 @@ The proofs take the word of Stet's store and calendar, and say nothing of a call
 - An interval is lossy exactly when its loss ratio exceeds the threshold, and is in maintenance exactly when a window overlaps it.
 - Each interval gets one label. It's excluded if it's in maintenance or has no sample. Otherwise it's unavailable from the start of a long enough lossy run until the start of a long enough clean one. Its reason is the one in the table above.
 - Filling gaps changes no other interval's label before the start of the first run that it completes.
-- A month that's given how the last one ended, and the intervals just after it, has the same downtime as in the circuit's whole history.
+- A month that's given how the last one ended, and the intervals just after it, has the same downtime as in the circuit's whole history. Carrying an outage across a month with no samples is only tested.
 - The figures count every interval once. The percentage is rounded down, and is 100 only if no interval is unavailable.
 - Labels read back the same from the packed form in which they're stored.
 - A circuit's earliest stale month goes first. Saving its report clears its mark only if that still has the stamp that the job read, and marks the next report if that assumed another ending.
 - A report says that it's current exactly when neither its month nor an earlier one is marked.
 
-**Proved for the functions that grant access:** a circuit's tenant and viewers may see it, its tenant may change it, its tenant's collectors may upload, and nobody else may. An outsider gets the same answers whether or not the circuit exists. This trusts sign-in, and stops at the permit. The compiler checks that a route needs one to look inside a row, though not to read keys or counts.
+**Proved for the functions that grant access:** only a circuit's tenant and viewers may see it, only its tenant may change it, and only its tenant and that tenant's collectors may upload to it. An outsider gets the same answers whether or not the circuit exists. This trusts sign-in, and stops at the permit. The compiler checks that a route needs one to look inside a row, though not to read keys or counts.
 
 **Checked at run time, on every change:** only a tenant and its collectors change its samples, marks and usage, and the limits on circuits and windows hold.
 
 **Only tested:**
 - That a current report has everything that was acknowledged. The steps above are proved one at a time, but not that they add up to this. That also takes a new stamp on each mark, nothing else clearing one, and a tenant's jobs never overlapping, of which only handing them out is proved. A plain model judges each report that says it's current while other months wait, with jobs and changes interleaved. It also judges the final reports after crashes and disk faults.
 - That each route passes the right values to the proved functions, and what it sends: the JSON, the CSV and live events.
+- That sharing and unsharing add and remove the account that's named.
 - That no route's reply tells an outsider about a circuit, or tells a viewer who else has it. How long a reply takes isn't tested.
-- Turns among tenants, with one large carrier and with more carriers than there are workers.
+- Turns among tenants, with one large carrier and with more carriers than there are workers, and that a carrier's backlog and windows don't use up the memory.
 - The limits on samples, viewers and exports.

@@ -11,6 +11,7 @@
 // - A report misses a change. Every route has to prove that it marks the months that it affects
 //   (`State.rules`), and history.tests compares the reports with a plain model.
 // - One tenant's backlog holds up another's report. background.stet gives each one job at a time.
+// - One tenant's history fills the memory. It's kept on disk, and state.tests lists every table.
 
 import cores
 import settings
