@@ -1,0 +1,81 @@
+// Whatever shows a report's figures or labels has to say when they're out of date.
+import server/scenarios { TestClient, set_disk_fault }
+import ./scenes {
+  batch_json, circuit_json, moment, reading_json, report, sign_up, upload, with_server,
+}
+
+// Adds a circuit whose June begins with three hours of 50% loss. Returns its path once June is
+// computed. From then on the disk is slow, so each recomputation takes 2 s.
+fn add_lossy_june(tenant: TestClient) -> Text {
+  circuit = "/circuits/{tenant.post("/circuits", circuit_json("a", 3600, "0.1", 2)).text_at("id")}"
+  readings = List.filled_by(3, at => reading_json(moment("2026-06-01T00:00:00Z") + 1h * at, 10, 5))
+  _ = tenant.post("{circuit}/samples", batch_json(readings))
+  _ = report(tenant, circuit, "2026-06")
+  set_disk_fault(:slow(2s))
+  circuit
+}
+
+fn raise_threshold(tenant: TestClient, circuit: Str) {
+  expect tenant.put("{circuit}/rule", `{"loss_threshold":0.9,"run_length":2}`).status() == 200
+}
+
+// June's report, periods, intervals and export all have to say this. `verdict` is the first hour's.
+fn expect_june(client: TestClient, circuit: Str, verdict: Str, is_current: Bool, computed_at: Str) {
+  june = "{circuit}/reports/2026-06"
+  lines = client.get("{june}/intervals.csv").body.lines().map(line => "{line}")
+  expect lines[0] == "start,label,reason,sent,lost,is_current"
+  expect lines[1] == "2026-06-01T00:00:00Z,{verdict},10,5,{is_current}"
+  expect lines.size == 1 + 720 and lines[1..].all(line => line.ends_with(",{is_current}"))
+
+  for kind in ["periods", "intervals"] {
+    page = client.get("{june}/{kind}")
+    expect "{page.text_at("{kind}.0.label")},{page.text_at("{kind}.0.reason")}" == verdict
+  }
+
+  for page in ["", "/periods", "/intervals"] {
+    reply = client.get("{june}{page}")
+    expect reply.json_at("is_current") == "{is_current}"
+    expect reply.text_at("computed_at") == computed_at
+  }
+}
+
+test "labels say that they're out of date from a new rule until their month is recomputed"
+    with scenarios {
+  with_server(() => {
+    ann = sign_up("ann")
+    circuit = add_lossy_june(ann)
+    first = report(ann, circuit, "2026-06").text_at("computed_at")
+    expect_june(ann, circuit, "unavailable,lossy", is_current: true, computed_at: first)
+
+    raise_threshold(ann, circuit)
+    expect_june(ann, circuit, "unavailable,lossy", is_current: false, computed_at: first)
+
+    second = report(ann, circuit, "2026-06").text_at("computed_at")
+    expect second != first
+    expect_june(ann, circuit, "available,clean", is_current: true, computed_at: second)
+  })
+}
+
+test "a month that waits for its first report is exported, and later labels aren't current"
+    with scenarios {
+  with_server(() => {
+    ann = sign_up("ann")
+    circuit = add_lossy_june(ann)
+    raise_threshold(ann, circuit)
+    computed_at = report(ann, circuit, "2026-06").text_at("computed_at")
+
+    _ = upload(ann, circuit, "2026-04-10T00:00:00Z", ".")
+    expect ann.get("{circuit}/reports.csv").body.lines()[1..] == [
+      "2026-04,,,,,,,,,,,false,",
+      "2026-06,100.000000,3,0,717,0,717,3600,0.900000,2,false,false,{computed_at}",
+    ]
+    for page in ["periods", "intervals", "intervals.csv"] {
+      expect ann.get("{circuit}/reports/2026-04/{page}").status() == 409
+    }
+
+    expect_june(ann, circuit, "available,clean", is_current: false, computed_at: computed_at)
+
+    _ = report(ann, circuit, "2026-04")
+    expect_june(ann, circuit, "available,clean", is_current: true, computed_at: computed_at)
+  })
+}
