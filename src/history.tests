@@ -110,20 +110,41 @@ data Interval is Json { start: Moment, label: Text, reason: Text, sent: Int?, lo
 data Intervals is Json { intervals: List<Interval> }
 
 // Each interval has to be shown at its own time and with its own sample, as JSON and as CSV.
-fn Twins.expect_intervals(self) {
-  for month in @model.reports() {
-    path = "{@path}/reports/{month.name}/intervals"
-    listed = json.decode<Intervals>(@tenant.get("{path}?limit=1000").body).intervals
-    lines = @tenant.get("{path}.csv").body.lines().map(line => "{line}")
-    expect listed.size == month.verdicts.size and lines.size == 1 + listed.size
-    for at, shown in listed {
-      (began, lost) = (@model.start_of(month.first + at), @model.lost[month.first + at])
-      expect "{shown.label},{shown.reason}" == month.verdicts[at]
-      expect shown.start == began and shown.lost == lost and shown.sent == lost.map(_ => 100)
-      frames = if lost is some(count) { "100,{count}" } else { "," }
-      expect lines[1 + at] == "{Timestamp.of(began)},{month.verdicts[at]},{frames}"
-    }
+fn Twins.expect_intervals(self, month: Month) {
+  path = "{@path}/reports/{month.name}/intervals"
+  listed = json.decode<Intervals>(@tenant.get("{path}?limit=1000").body).intervals
+  lines = @tenant.get("{path}.csv").body.lines().map(line => "{line}")
+  expect listed.size == month.verdicts.size and lines.size == 1 + listed.size
+  for at, shown in listed {
+    (began, lost) = (@model.start_of(month.first + at), @model.lost[month.first + at])
+    expect "{shown.label},{shown.reason}" == month.verdicts[at]
+    expect shown.start == began and shown.lost == lost and shown.sent == lost.map(_ => 100)
+    frames = if lost is some(count) { "100,{count}" } else { "," }
+    expect lines[1 + at] == "{Timestamp.of(began)},{month.verdicts[at]},{frames},true"
   }
+}
+
+data Status is Json { is_current: Bool, computed_at: Moment }
+
+// Without waiting, the month's labels have to say what its report does, and be right if that's
+// current. A job may end between two requests, so the report is read before and after.
+fn Twins.expect_status(self, month: Month) {
+  path = "{@path}/reports/{month.name}"
+  report = @tenant.get(path)
+  if report.status() == 409 { return }
+
+  pages = ["periods", "intervals"].map(kind => @tenant.get("{path}/{kind}?limit=1").body)
+  sheet = @tenant.get("{path}/intervals.csv").body
+  allowed = [report, @tenant.get(path)].map(reply => json.decode<Status>(reply.body))
+  for page in pages { expect allowed.has(json.decode<Status>(page)) }
+  expect allowed.any(status => sheet.count(",{status.is_current}\r\n") == month.verdicts.size)
+  if allowed[1].is_current { @expect_intervals(month) }
+}
+
+// Without waiting, the export has to list just the months that have samples, in order.
+fn Twins.expect_exported_months(self) {
+  exported = @tenant.get("{@path}/reports.csv").body.lines()[1..].map(row => "{row.cut(',').0}")
+  expect exported == @model.reports().map(month => month.name)
 }
 
 test "reports match a plain model after any steps" (seed: u64) with scenarios {
@@ -145,7 +166,7 @@ test "reports match a plain model after any steps" (seed: u64) with scenarios {
       }
 
       twins.expect_reports()
-      twins.expect_intervals()
+      for month in twins.model.reports() { twins.expect_intervals(month) }
     }
   })
 }
@@ -169,6 +190,8 @@ test "a report that says it's current is right, while other months still wait" (
         }
 
         if twins.expect_current_reports() { times_behind += 1 }
+        twins.expect_exported_months()
+        if rng.choice(twins.model.reports()) is some(month) { twins.expect_status(month) }
       }
 
       twins.expect_reports()

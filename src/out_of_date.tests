@@ -79,3 +79,34 @@ test "a month that waits for its first report is exported, and later labels aren
     expect_june(ann, circuit, "available,clean", is_current: true, computed_at: computed_at)
   })
 }
+
+// This finds a new route by itself.
+test "any page that a recomputation is going to change says that it isn't current" with scenarios {
+  with_server(() => {
+    ann = sign_up("ann")
+    circuit = add_lossy_june(ann)
+    paths = scenarios.served_routes().filter_map(((method, pattern)) => {
+      if method != "GET" or pattern.ends_with("/events") { return none }  // A stream has no end.
+      pattern.replace("/circuits/:id", circuit).replace(":month", "2026-06")
+    })
+
+    raise_threshold(ann, circuit)
+    waiting = paths.map(path => ann.get(path).body)
+    _ = report(ann, circuit, "2026-06")
+    var changed = 0
+    for at, path in paths {
+      if ann.get(path).body == waiting[at] { continue }
+      changed += 1
+      expect says_out_of_date(waiting[at])
+    }
+
+    expect changed >= 6  // Otherwise this test has stopped trying what it's for.
+  })
+}
+
+fn says_out_of_date(body: Str) -> Bool {
+  if body.starts_with("\{") { return body.contains(`"is_current":false`) }
+  rows = body.lines()
+  column = rows[0].split(',').list().find("is_current") else return false
+  rows[1..].all(row => row.split(',').get(column) == "false")
+}
