@@ -4,7 +4,6 @@
 - **What is an interval with no sample?** Here it's excluded, with the reason `no_sample`. It ends any run, and the circuit stays as it was across it. So a carrier that holds back lossy samples gets a better percentage, which is why a report counts these apart from maintenance. With a run length of 10, a circuit that loses every frame is 100% available if every tenth sample is missing. The alternatives are to let a run go on across a gap, or to count a gap as lossy.
 - **Does loss during maintenance count toward a run?** Here it does: a window excludes its own intervals and changes no others. Otherwise a few short windows could cut a long outage into runs too short to count. The price is that an outage that starts in a window goes on after it, until there's a clean run.
 - **May a carrier rewrite a past month?** Here it may declare a window after the fact, and customers see when each was declared. It may also set a new rule, which can take a month from 0% to 100%, and a customer can't see the old rule or report. The alternative is for a rule to apply from a date, or to keep each version.
-- **Should labels and exports say that they're out of date?** Here only a report's figures do. Its periods, its intervals and their CSV don't, and reports.csv leaves out a month whose first report isn't ready. The alternative is to flag them, or to refuse them until they're current.
 - **May an interval be sent before it ends?** Here it may, and that sample is final, so a collector that sends today's count at noon gets 409 for the whole day's.
 - **May late samples hold up a circuit's later months?** Here they do, for as long as they keep coming faster than their month is worked out. The alternative is to compute the later months meanwhile, and mark them as not current.
 - **Should anyone be able to sign up?** Here they can, and the limits are for each account. So someone with many accounts gets many turns, and can fill the disk, or the memory with circuits. Anyone can also put circuits in another account's list by sharing them, under a name that looks like its carrier's. The alternative is for the operator to invite tenants.
@@ -21,6 +20,7 @@
 6. Another tenant's backlog doesn't hold up my report.
 7. Only a circuit's tenant, and the people that it's shared with, can see it. Only that tenant and its collectors can change it.
 8. My samples stay at the times when they were measured, so a circuit's interval never changes.
+9. Labels that say they're current have everything that was acknowledged before I asked for them, and reports.csv leaves out no month with an acknowledged sample.
 
 ## Other rules
 - A circuit starts out available. A run that's still too short at the newest sample counts as too short, until more samples come.
@@ -32,7 +32,7 @@
 - A window runs up to its `end`, and excludes every interval that it overlaps at all. An interval in a window counts as maintenance even if it has no sample.
 - A month with no samples has no report (404), and an outage carries on across it. A month whose first report isn't ready gets 409.
 - In the current month, the intervals still to come count as having no sample. If every interval is excluded, the percentage is null.
-- While a month waits to be recomputed, its last report is served, and so are that report's labels.
+- While a month waits to be recomputed, its last report is served, and so are that report's labels, which say that they aren't current.
 - A tenant's months are recomputed one at a time, and tenants take turns, so a report waits for about one month of each other tenant that has a backlog. A tenant's circuits take turns, and each goes from its earliest month.
 - A collector's key can only upload, to any of its tenant's circuits. Making one takes the tenant's password, and it works until it's revoked.
 - Anyone can sign up, but not under an email address, since nothing here could confirm whose it is. A name can't have an @ after its first character.

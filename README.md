@@ -52,12 +52,14 @@ These are under `/circuits/:id`:
 | `GET /viewers`, `PUT` and `DELETE /viewers/:name` | tenant | Shares the circuit |
 | `POST /maintenance`, `DELETE /maintenance/:window_id` | tenant | Declares a window (`start`, `end` and a `note`), or withdraws it |
 | `GET /maintenance` | viewer | The windows, and when each was declared |
-| `GET /reports`, `/reports/:month`, `/reports.csv` | viewer | Monthly figures. `is_current` is false while a recomputation may still change them |
+| `GET /reports`, `/reports/:month`, `/reports.csv` | viewer | Monthly figures. `is_current` is false while a recomputation may still change them. In the CSV, a month that's waiting for its first report has only its `month`, and `false` |
 | `GET /reports/:month/periods` | viewer | Stretches of intervals with the same reason. `?label=unavailable` filters them |
 | `GET /reports/:month/intervals`, `…/intervals.csv` | viewer | Each interval's label, reason and frames |
 | `GET /events` | viewer | Server-sent events: `changed` at once, and when a recomputation finishes |
 
 A long list takes a `limit` of up to 1,000 and returns `next`. Pass that as `from` for periods and intervals, and as `cursor` for circuits and windows.
+
+Each page of periods or intervals has its report's `is_current` and `computed_at`. If `computed_at` differs between pages, the month was recomputed in between. Every row of intervals.csv ends with the report's `is_current` from when the export began.
 
 | Label | Reason | The interval |
 |-|-|-|

@@ -46,15 +46,25 @@ fn figure_cells(report: ReportView) -> List<Text> {
   ]
 }
 
-const interval_columns: List<Text> = ["start", "label", "reason", "sent", "lost"]
+// The row of a month that's waiting for its first report.
+fn waiting_cells(month: YearMonth) -> List<Text> {
+  figure_columns.map(column => match column {
+    "month" => "{month}"
+    "is_current" => "false"
+    else => ""
+  })
+}
 
-fn interval_cells(interval: IntervalView) -> List<Text> {
+const interval_columns: List<Text> = ["start", "label", "reason", "sent", "lost", "is_current"]
+
+fn interval_cells(interval: IntervalView, is_current: Bool) -> List<Text> {
   [
     "{interval.start}",
     interval.label.name,
     interval.reason.name,
     cell(interval.sent),
     cell(interval.lost),
+    "{is_current}",
   ]
 }
 
@@ -63,10 +73,14 @@ fn cell<T: Shown>(value: T?) -> Text {
 }
 
 fn export_figures(caller: SignedIn<Text>, request: Request, id: Str) -> Response {
-  months = database.read(request, state => reports.all(state, access.to_view(state, caller, id)))
+  months =
+    database.read(request, state => reports.by_month(state, access.to_view(state, caller, id)))
   var sheet = csv.Writer.for_people(',')
   sheet.write_row(figure_columns)
-  for report in months { sheet.write_row(figure_cells(report)) }
+  for (month, saved) in months {
+    sheet.write_row(if saved is some(report) { figure_cells(report) } else { waiting_cells(month) })
+  }
+
   sheets.download("availability-{id}.csv", sheet)
 }
 
@@ -85,10 +99,11 @@ fn export_intervals(caller: SignedIn<Text>, edit out: http.Stream, id: Str, mont
 }
 
 fn send_intervals(caller: SignedIn<Text>, edit out: http.Stream, id: Str, month: YearMonth) {
-  (first, reasons) = store.read_state(database.state(), state => {
+  (first, reasons, is_current) = store.read_state(database.state(), state => {
     permit = access.to_view(state, caller, id)
     first_interval = permit.circuit.calendar().intervals_in(month).first
-    (first_interval, spans.unpack(intervals.spans_in(state, permit, month)))
+    (report, month_spans) = intervals.labels_in(state, permit, month)
+    (first_interval, spans.unpack(month_spans), report.is_current)
   })
 
   response = http.bytes(200, sheets.content_type, []).as_attachment("intervals-{id}-{month}.csv")
@@ -104,7 +119,7 @@ fn send_intervals(caller: SignedIn<Text>, edit out: http.Stream, id: Str, month:
         intervals.views(state, permit, first + at, reasons[at..].first_items(batch_size))
       })
 
-      for interval in batch { sheet.write_row(interval_cells(interval)) }
+      for interval in batch { sheet.write_row(interval_cells(interval, is_current)) }
       to.add(sheet.take_text())
     }
   })

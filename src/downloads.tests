@@ -31,12 +31,12 @@ test "every interval of a month is exported once" with scenarios {
     expect sheet.header("content-type") == sheets.content_type
     lines = sheet.body.lines()
     expect lines.size == 1 + 28 * 24 * 12
-    expect sheet.body.starts_with("\u{feff}start,label,reason,sent,lost\r\n")
+    expect sheet.body.starts_with("\u{feff}start,label,reason,sent,lost,is_current\r\n")
     expect lines[batch_size - 1..batch_size + 3] == [
-      "2027-02-15T05:10:00Z,unavailable,lossy,100,60",
-      "2027-02-15T05:15:00Z,unavailable,lossy,100,60",
-      "2027-02-15T05:20:00Z,unavailable,awaiting_recovery,100,0",
-      "2027-02-15T05:25:00Z,excluded,no_sample,,",
+      "2027-02-15T05:10:00Z,unavailable,lossy,100,60,true",
+      "2027-02-15T05:15:00Z,unavailable,lossy,100,60,true",
+      "2027-02-15T05:20:00Z,unavailable,awaiting_recovery,100,0,true",
+      "2027-02-15T05:25:00Z,excluded,no_sample,,,true",
     ]
     expect ann.get("{circuit}/reports/2027-01/intervals.csv").status() == 404
   })

@@ -7,7 +7,7 @@ import ./access { Permit }
 import ./calendar { Calendar, Stretch }
 import ./labels { Label, Reason }
 import ./paging { PageSize }
-import ./reports
+import ./reports { ReportView }
 import ./samples
 import ./spans { Span }
 import ./state { database, State }
@@ -17,11 +17,12 @@ pub fn add_routes(edit router: http.Router<Text>) {
   router.read("GET /circuits/:id/reports/:month/intervals", list_intervals)
 }
 
-// Fails as `reports.find` does if the month has no report.
-pub fn spans_in(state: State, permit: Permit, month: YearMonth) -> List<Span> {
-  _ = reports.find(state, permit, month)
+// Returns a month's labels with their report, which says whether they're current. Fails as
+// `reports.find` does if the month has no report.
+pub fn labels_in(state: State, permit: Permit, month: YearMonth) -> (ReportView, List<Span>) {
+  report = reports.find(state, permit, month)
   stored = state.labels.get((permit.id, month)) else panic("a report is saved with its labels")
-  permit.open(stored).spans
+  (report, permit.open(stored).spans)
 }
 
 // Returns the interval that a page begins with, which is the month's end if `from` is after that.
@@ -39,8 +40,14 @@ data Period is Json {
   reason: Reason,
 }
 
-// `next` is the following page's `from`.
-data PeriodList { periods: List<Period>, next: Timestamp? }
+// `next` is the following page's `from`. `is_current` and `computed_at` are the report's.
+data PeriodList {
+  periods: List<Period>,
+  next: Timestamp?,
+  is_current: Bool,
+  computed_at: Timestamp,
+}
+
 PeriodList is Json { writes_null = true }
 
 data WantedPeriods is http.Query { label: Label?, from: Timestamp?, limit: PageSize = 100 }
@@ -57,13 +64,18 @@ fn list_periods(
     calendar = permit.circuit.calendar()
     whole_month = calendar.intervals_in(month)
     from = page_start(calendar, whole_month, wanted.from)
-    var periods = List<Period>(), end = whole_month.first
-    for span in spans_in(state, permit, month) {
+    (report, month_spans) = labels_in(state, permit, month)
+    var periods = List<Period>(), next: Timestamp? = none, end = whole_month.first
+    for span in month_spans {
       end += span.size
       if end <= from or (wanted.label is some(label) and span.reason.label != label) { continue }
 
       start = Timestamp.of(calendar.start_of(end - span.size))
-      if periods.size == wanted.limit { return PeriodList { periods, next: start } }
+      if periods.size == wanted.limit {
+        next = start
+        break
+      }
+
       periods.push(Period {
         start,
         end: Timestamp.of(calendar.start_of(end)),
@@ -73,7 +85,7 @@ fn list_periods(
       })
     }
 
-    PeriodList { periods, next: none }
+    PeriodList { periods, next, is_current: report.is_current, computed_at: report.computed_at }
   })
 }
 
@@ -95,7 +107,13 @@ pub fn views(state: State, permit: Permit, first: Int, reasons: [Reason]) -> Lis
   })
 }
 
-data IntervalList { intervals: List<IntervalView>, next: Timestamp? }
+data IntervalList {
+  intervals: List<IntervalView>,
+  next: Timestamp?,
+  is_current: Bool,
+  computed_at: Timestamp,
+}
+
 IntervalList is Json { writes_null = true }
 
 data WantedIntervals is http.Query { from: Timestamp?, limit: PageSize = 100 }
@@ -111,13 +129,16 @@ fn list_intervals(
     permit = access.to_view(state, caller, id)
     calendar = permit.circuit.calendar()
     whole_month = calendar.intervals_in(month)
-    reasons = spans.unpack(spans_in(state, permit, month))
+    (report, month_spans) = labels_in(state, permit, month)
+    reasons = spans.unpack(month_spans)
     first = page_start(calendar, whole_month, wanted.from)
     page = reasons[first - whole_month.first..].first_items(wanted.limit)
     end = first + page.size
     IntervalList {
       intervals: views(state, permit, first, page),
       next: if end < whole_month.end { Timestamp.of(calendar.start_of(end)) } else { none },
+      is_current: report.is_current,
+      computed_at: report.computed_at,
     }
   })
 }

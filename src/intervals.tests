@@ -40,6 +40,8 @@ test "each interval is shown with the sample behind its label" with scenarios {
 
     whole = ann.get("{path}?from=0000-01-01T00:00:00Z&limit=1000")
     expect whole.int_at("intervals.size") == 28 * 24 and whole.json_at("next") == "null"
-    expect ann.get("{path}?from=9999-01-01T00:00:00Z").body == `{"intervals":[],"next":null}`
+    expect ann.get("{path}?from=9999-01-01T00:00:00Z").body
+      == `{"intervals":[],"next":null,"is_current":true,"computed_at":`
+        + "{first.json_at("computed_at")}}"
   })
 }

@@ -67,9 +67,21 @@ pub fn all(state: State, permit: Permit) -> List<ReportView> {
     .map((((_, month), stored)) => { view(state, permit, month, permit.open(stored)) })
 }
 
+// Returns none until the month's first report is saved.
+fn saved(state: State, permit: Permit, month: YearMonth) -> ReportView? {
+  stored = try state.reports.get((permit.id, month))
+  view(state, permit, month, permit.open(stored))
+}
+
+// Returns each month that has samples, oldest first, with its report if it has one yet.
+pub fn by_month(state: State, permit: Permit) -> List<(YearMonth, ReportView?)> {
+  months = staleness.months_with_samples(state, permit).sorted()
+  months.map(month => (month, saved(state, permit, month)))
+}
+
 // Fails with 404 if the month has no samples, and with 409 if its first report isn't ready.
-pub fn find(state: State, permit: Permit, month: YearMonth) -> Report {
-  if state.reports.get((permit.id, month)) is some(stored) { return permit.open(stored) }
+pub fn find(state: State, permit: Permit, month: YearMonth) -> ReportView {
+  if saved(state, permit, month) is some(report) { return report }
   if state.stale.has((permit.tenant(), permit.id, month)) {
     fail error.conflict("That month's report is still being computed.", code: "not_ready")
   }
@@ -90,10 +102,7 @@ fn list(caller: SignedIn<Text>, request: Request, id: Str) -> ReportList {
 }
 
 fn show(caller: SignedIn<Text>, request: Request, id: Str, month: YearMonth) -> ReportView {
-  database.read(request, state => {
-    permit = access.to_view(state, caller, id)
-    view(state, permit, month, find(state, permit, month))
-  })
+  database.read(request, state => find(state, access.to_view(state, caller, id), month))
 }
 
 // Sends `changed` at once, and again when any of the circuit's months has been recomputed, since

@@ -47,7 +47,7 @@ pub fn stale_months(state: State, permit: Permit) -> List<YearMonth> {
 }
 
 // Returns the months that have samples. Each has a report, or is waiting for its first.
-fn months_with_samples(state: State, permit: Permit) -> List<YearMonth> {
+pub fn months_with_samples(state: State, permit: Permit) -> List<YearMonth> {
   claim every month: YearMonth {
     result.has(month) == is_tracked(state, permit.tenant(), permit.id, month)
   }

@@ -22,12 +22,23 @@ def check_july(token, circuit):
 
     sheet = timed("export", lambda: send(token, "GET", report + "/intervals.csv").read())
     assert sheet.count(b",unavailable,") == JULY_SECONDS == sheet.count(b"\n") - 1
+    assert sheet.count(b",true\r\n") == JULY_SECONDS
 
     # A client that doesn't read its exports can't have more than eight open.
     unread = [send(token, "GET", report + "/intervals.csv") for _ in range(8)]
     send(token, "GET", report + "/intervals.csv", refused_with=429)
     for response in unread:
         response.close()
+
+
+def check_export_under_way(token, circuit):
+    """A new rule and its recomputation change no row of an export that has already begun."""
+    export = send(token, "GET", circuit + "/reports/2025-07/intervals.csv")
+    call(token, "PUT", circuit + "/rule", {"loss_threshold": 0.1, "run_length": 11})
+    catch_up(token, circuit)
+    assert call(token, "GET", circuit + "/reports/2025-07")["unavailable"] == 0
+    sheet = export.read()
+    assert sheet.count(b",unavailable,") == JULY_SECONDS == sheet.count(b",true\r\n")
 
 
 server = start_server()
@@ -42,6 +53,7 @@ try:
     server = start_server()
     timed("recompute", lambda: catch_up(carrier, circuit))
     check_july(carrier, circuit)
+    check_export_under_way(carrier, circuit)
     stop_server(server)
 finally:
     server.kill()
