@@ -37,6 +37,10 @@ pub fn compute(state: State, permit: Permit, now: Moment) -> Computed? {
 
   month = try first_stale_month(state, permit)
   stale = state.stale.get((permit.tenant(), permit.id, month)) else panic("it was just found")
+
+  // Read this before the large lists are made. When memory is short, a read of the disk can ask for
+  // as much again as the task is using.
+  was_down = was_down_before(state, permit, month)
   rule = permit.circuit.rule
   calendar = permit.circuit.calendar()
   intervals = calendar.intervals_in(month)
@@ -46,7 +50,6 @@ pub fn compute(state: State, permit: Permit, now: Moment) -> Computed? {
   prove qualities == range_list(intervals.first, intervals.end + rule.run_length - 1)
     .map(interval => rule.quality_of(samples.sample_at(state, permit.id, interval)))
   in_maintenance = maintenance_in(state, permit, intervals)
-  was_down = was_down_before(state, permit, month)
   labeled = labels.label_month(qualities, in_maintenance, rule.run_length, was_down)
   figures = Figures.of_reasons(labeled.reasons)
   Computed {

@@ -74,4 +74,5 @@ def timed(name, step):
 def stop_server(server):
     server.terminate()
     assert server.wait(30) == 0, "the server didn't stop cleanly"
-    assert "couldn't recompute" not in open("log").read()
+    failed_jobs = [line for line in open("log") if "couldn't recompute" in line]
+    assert not failed_jobs, failed_jobs
