@@ -78,6 +78,7 @@ The proofs take the word of Stet's store and calendar, and say nothing of a call
 - A stored sample is never changed or removed. A circuit is never removed, and keeps its tenant and its interval.
 - A circuit's rows belong to its tenant, and only that tenant changes the circuit, its windows and its reports.
 - A change marks as stale each month that it gives a sample. It also marks each reported month whose rule or maintenance it changes, or that has a run which the new sample could complete.
+- A month that has a report, or is waiting for its first, is never forgotten. So every month with a sample is one or the other.
 
 **Proved for the functions that take a batch:**
 - A sample is valid exactly when it meets the rules in NOTES.md, and is filed under the interval that it starts.
@@ -93,6 +94,7 @@ The proofs take the word of Stet's store and calendar, and say nothing of a call
 - Labels read back the same from the packed form in which they're stored.
 - A circuit's earliest stale month goes first. Saving its report clears its mark only if that still has the stamp that the job read, and marks the next report if that assumed another ending.
 - A report says that it's current exactly when neither its month nor an earlier one is marked.
+- The months that are found for reports.csv are just those that have a report or are waiting for their first. Their order, and writing their rows, are only tested.
 
 **Proved for the functions that grant access:** only a circuit's tenant and viewers may see it, only its tenant may change it, and only its tenant and that tenant's collectors may upload to it. An outsider gets the same answers whether or not the circuit exists. This trusts sign-in, and stops at the permit. The compiler checks that a route needs one to look inside a row, though not to read keys or counts.
 
@@ -100,6 +102,7 @@ The proofs take the word of Stet's store and calendar, and say nothing of a call
 
 **Only tested:**
 - That a current report has everything that was acknowledged. The steps above are proved one at a time, but not that they add up to this. That also takes a new stamp on each mark, nothing else clearing one, and a tenant's jobs never overlapping, of which only handing them out is proved. A plain model judges each report that says it's current while other months wait, with jobs and changes interleaved. It also judges the final reports after crashes and disk faults.
+- That periods, intervals and intervals.csv give their report's `is_current`. The model judges those labels too.
 - That each route passes the right values to the proved functions, and what it sends: the JSON, the CSV and live events.
 - That sharing and unsharing add and remove the account that's named.
 - That no route's reply tells an outsider about a circuit, or tells a viewer who else has it. How long a reply takes isn't tested.

@@ -11,6 +11,8 @@
 // - A report misses a change. Every route has to prove that it marks the months that it affects
 //   (`State.rules`), and history.tests compares the reports with a plain model.
 // - Out-of-date labels pass for current ones. out_of_date.tests tries every route for that.
+// - An export leaves out a month. No route may forget one (`State.rules`), and `reports.by_month` is
+//   proved to find them all.
 // - One tenant's backlog holds up another's report. background.stet gives each one job at a time.
 // - One tenant's history fills the memory. It's kept on disk, and state.tests lists every table.
 

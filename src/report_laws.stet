@@ -128,3 +128,10 @@ pub spec fn marks_all_it_affects(before: State, after: State) -> Bool {
     }
   }
 }
+
+// Whether each month that had a report, or was waiting for its first, still has one or is waiting.
+pub spec fn forgets_no_month(before: State, after: State) -> Bool {
+  every key: (Text, Text, YearMonth) {
+    if is_tracked(before, key.0, key.1, key.2) { is_tracked(after, key.0, key.1, key.2) }
+  }
+}

@@ -7,7 +7,7 @@ import server/updates
 import server/verbs { Verbs }
 import ./access { Permit }
 import ./figures { Percent }
-import ./report_laws { is_stale }
+import ./report_laws { has_report, is_stale, is_tracked }
 import ./rule { Rule }
 import ./staleness
 import ./state { database, Report, State }
@@ -69,12 +69,22 @@ pub fn all(state: State, permit: Permit) -> List<ReportView> {
 
 // Returns none until the month's first report is saved.
 fn saved(state: State, permit: Permit, month: YearMonth) -> ReportView? {
+  claim (result is not none) == has_report(state, permit.id, month)
+
   stored = try state.reports.get((permit.id, month))
   view(state, permit, month, permit.open(stored))
 }
 
 // Returns each month that has samples, oldest first, with its report if it has one yet.
 pub fn by_month(state: State, permit: Permit) -> List<(YearMonth, ReportView?)> {
+  claim every month: YearMonth {
+    result.any(row => row.0 == month) == is_tracked(state, permit.tenant(), permit.id, month)
+  }
+
+  claim every (month, report) in result {
+    (report is not none) == has_report(state, permit.id, month)
+  }
+
   months = staleness.months_with_samples(state, permit).sorted()
   months.map(month => (month, saved(state, permit, month)))
 }

@@ -195,6 +195,7 @@ pub State is saved_state.Stored {
       proved require if before.is_valid() { after.is_valid() }
       proved require if before.is_valid() { by_tenant }
       proved require report_laws.marks_all_it_affects(before, after)
+      proved require report_laws.forgets_no_month(before, after)
     }
   }
 }
