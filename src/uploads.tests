@@ -1,7 +1,9 @@
 import tasks
-import server/scenarios { power_loss, start }
+import server/scenarios { Reply, TestClient, checkpoint, move_clock, power_loss, start }
 import ./main
-import ./scenes { add_circuit, batch_json, moment, reading_json, sign_up, with_server }
+import ./scenes {
+  add_circuit, batch_json, circuit_json, moment, reading_json, sign_up, with_server,
+}
 
 const february = "2027-02-01T00:00:00Z"
 
@@ -60,6 +62,46 @@ test "a sample has to be a real measurement of a real interval" with scenarios {
 
     expect scenes.upload(ann, circuit, "1970-01-01T00:00:00Z", ".").status() == 200
     expect scenes.upload(ann, circuit, "2027-03-01T10:00:00+01:00", ".").status() == 200
+  })
+}
+
+fn set_clock(to: Moment) { move_clock(to - Moment.from_ms(checkpoint().at)) }
+
+fn add_circuit_of(tenant: TestClient, interval_seconds: Int) -> Text {
+  "/circuits/{tenant.post("/circuits", circuit_json("a", interval_seconds, "0.1", 1)).text_at("id")}"
+}
+
+fn is_too_early(reply: Reply, at: Int) -> Bool {
+  reply.status() == 400
+    and reply.text_at("error") == "bad_start"
+    and reply.contains("samples[{at}]")
+    and reply.contains("its interval hasn't ended")
+}
+
+test "part of a day isn't taken for the whole, so the day's outage is reported" with scenarios {
+  with_server(() => {
+    set_clock(moment("2027-03-10T12:00:00Z"))
+    ann = sign_up("ann")
+    circuit = add_circuit_of(ann, 86_400)
+    (ninth, tenth) = ("2027-03-09T00:00:00Z", "2027-03-10T00:00:00Z")
+    expect is_too_early(scenes.upload(ann, circuit, ninth, "..", step: 24h), at: 1)
+    expect scenes.upload(ann, circuit, ninth, ".").int_at("added") == 1
+
+    set_clock(moment("2027-03-10T23:54:59Z"))
+    expect is_too_early(scenes.upload(ann, circuit, tenth, "."), at: 0)
+    set_clock(moment("2027-03-10T23:55:00Z"))
+    expect scenes.upload(ann, circuit, tenth, "x").int_at("added") == 1
+    expect scenes.report(ann, circuit, "2027-03").int_at("unavailable") == 1
+  })
+}
+
+test "a probe's clock may be five minutes ahead, and no more" with scenarios {
+  with_server(() => {
+    set_clock(moment("2027-03-10T12:00:00Z"))
+    ann = sign_up("ann")
+    circuit = add_circuit_of(ann, 60)
+    expect scenes.upload(ann, circuit, "2027-03-10T12:04:00Z", ".").int_at("added") == 1
+    expect is_too_early(scenes.upload(ann, circuit, "2027-03-10T12:05:00Z", "."), at: 0)
   })
 }
 
