@@ -135,3 +135,15 @@ pub spec fn forgets_no_month(before: State, after: State) -> Bool {
     if is_tracked(before, key.0, key.1, key.2) { is_tracked(after, key.0, key.1, key.2) }
   }
 }
+
+// Whether each sample that a change adds is for an interval that ends by `deadline`.
+pub spec fn adds_only_ended(before: State, after: State, deadline: Moment) -> Bool {
+  every id: Text {
+    every interval: Int {
+      if inside(after.circuits.row(id)) is some(circuit)
+          and sample_at(after, id, interval) != sample_at(before, id, interval) {
+        circuit.calendar().micros_at(interval + 1) <= deadline.micros()
+      }
+    }
+  }
+}

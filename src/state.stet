@@ -196,6 +196,9 @@ pub State is saved_state.Stored {
       proved require if before.is_valid() { by_tenant }
       proved require report_laws.marks_all_it_affects(before, after)
       proved require report_laws.forgets_no_month(before, after)
+
+      // A sample is final, so one for part of an interval would keep out the whole one.
+      proved require report_laws.adds_only_ended(before, after, tx.now + 5m)
     }
   }
 }

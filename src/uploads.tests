@@ -1,3 +1,4 @@
+import random
 import tasks
 import server/scenarios { Reply, TestClient, checkpoint, move_clock, power_loss, start }
 import ./main
@@ -102,6 +103,24 @@ test "a probe's clock may be five minutes ahead, and no more" with scenarios {
     circuit = add_circuit_of(ann, 60)
     expect scenes.upload(ann, circuit, "2027-03-10T12:04:00Z", ".").int_at("added") == 1
     expect is_too_early(scenes.upload(ann, circuit, "2027-03-10T12:05:00Z", "."), at: 0)
+  })
+}
+
+test "whatever its length, an interval is taken from five minutes before it ends" (seed: u64)
+    with scenarios {
+  with_server(() => {
+    ann = sign_up("ann")
+    var rng = random.new(seed)
+    for seconds in 1..=86_400 {
+      if 86_400 % seconds != 0 { continue }
+      circuit = add_circuit_of(ann, seconds)
+      began = moment("2027-03-02T00:00:00Z") + 1s * seconds * rng.below(86_400 / seconds)
+      due = began + 1s * seconds - 5m
+      set_clock(due - 1s * (1 + rng.below(seconds)))
+      expect is_too_early(scenes.upload(ann, circuit, "{began}", "."), at: 0)
+      set_clock(due)
+      expect scenes.upload(ann, circuit, "{began}", "x").int_at("added") == 1
+    }
   })
 }
 
