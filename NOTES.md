@@ -4,7 +4,6 @@
 - **What is an interval with no sample?** Here it's excluded, with the reason `no_sample`. It ends any run, and the circuit stays as it was across it. So a carrier that holds back lossy samples gets a better percentage, which is why a report counts these apart from maintenance. With a run length of 10, a circuit that loses every frame is 100% available if every tenth sample is missing. The alternatives are to let a run go on across a gap, or to count a gap as lossy.
 - **Does loss during maintenance count toward a run?** Here it does: a window excludes its own intervals and changes no others. Otherwise a few short windows could cut a long outage into runs too short to count. The price is that an outage that starts in a window goes on after it, until there's a clean run.
 - **May a carrier rewrite a past month?** Here it may declare a window after the fact, and customers see when each was declared. It may also set a new rule, which can take a month from 0% to 100%, and a customer can't see the old rule or report. The alternative is for a rule to apply from a date, or to keep each version.
-- **May an interval be sent before it ends?** Here it may, and that sample is final, so a collector that sends today's count at noon gets 409 for the whole day's.
 - **May late samples hold up a circuit's later months?** Here they do, for as long as they keep coming faster than their month is worked out. The alternative is to compute the later months meanwhile, and mark them as not current.
 - **Should anyone be able to sign up?** Here they can, and the limits are for each account. So someone with many accounts gets many turns, and can fill the disk, or the memory with circuits. Anyone can also put circuits in another account's list by sharing them, under a name that looks like its carrier's. The alternative is for the operator to invite tenants.
 - **Whose months?** They're calendar months in UTC.
@@ -21,14 +20,15 @@
 7. Only a circuit's tenant, and the people that it's shared with, can see it. Only that tenant and its collectors can change it.
 8. My samples stay at the times when they were measured, so a circuit's interval never changes.
 9. Labels that say they're current have everything that was acknowledged before I asked for them, and reports.csv leaves out no month with an acknowledged sample.
+10. No sample is taken more than five minutes before its interval ends.
 
 ## Other rules
 - A circuit starts out available. A run that's still too short at the newest sample counts as too short, until more samples come.
 - A circuit's interval is a whole number of seconds that divides a day. Intervals are counted from midnight UTC.
 - The threshold is a ratio from 0 up to but not including 1, with at most six decimal places. The run length is from 1 to 10,000.
 - A new rule applies to the circuit's whole history. Each report shows the rule that it was computed by, and earlier versions aren't kept.
-- A sample has to start on an interval, no earlier than 1970 and at most five minutes ahead of the server's clock. It has to have sent from 1 to 4,294,967,295 frames and lost no more than that, so a collector leaves out an interval in which none was sent.
-- A batch is saved whole or not at all. A sample that's sent again is skipped, and one that differs from the stored one gets 409.
+- A sample has to start on an interval, no earlier than 1970, and that interval has to end at most five minutes after the server's clock. It has to have sent from 1 to 4,294,967,295 frames and lost no more than that, so a collector leaves out an interval in which none was sent.
+- A batch is saved whole or not at all. A sample that's sent again is skipped, and one that differs from the stored one gets 409. Either gets 400 `bad_start` if it's too early, as any other would, and the stored one stays.
 - A window runs up to its `end`, and excludes every interval that it overlaps at all. An interval in a window counts as maintenance even if it has no sample.
 - A month with no samples has no report (404), and an outage carries on across it. A month whose first report isn't ready gets 409.
 - In the current month, the intervals still to come count as having no sample. If every interval is excluded, the percentage is null.

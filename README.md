@@ -47,7 +47,7 @@ These are under `/circuits/:id`:
 
 | Route | Who | What it does |
 |-|-|-|
-| `POST /samples` | tenant, collector | Saves a batch |
+| `POST /samples` | tenant, collector | Saves a batch. Send a sample once its interval has ended, since one that's over five minutes early gets the batch a 400 |
 | `PUT /rule` | tenant | Sets `loss_threshold` and `run_length`, and reprocesses every month |
 | `GET /viewers`, `PUT` and `DELETE /viewers/:name` | tenant | Shares the circuit |
 | `POST /maintenance`, `DELETE /maintenance/:window_id` | tenant | Declares a window (`start`, `end` and a `note`), or withdraws it |
@@ -76,6 +76,7 @@ The proofs take the word of Stet's store and calendar, and say nothing of a call
 
 **Proved for every route and job,** including those added later:
 - A stored sample is never changed or removed. A circuit is never removed, and keeps its tenant and its interval.
+- No sample is added more than five minutes before its interval ends, by the server's clock.
 - A circuit's rows belong to its tenant, and only that tenant changes the circuit, its windows and its reports.
 - A change marks as stale each month that it gives a sample. It also marks each reported month whose rule or maintenance it changes, or that has a run which the new sample could complete.
 - A month that has a report, or is waiting for its first, is never forgotten. So every month with a sample is one or the other.

@@ -6,6 +6,8 @@
 // - An outsider learns of a circuit from a refusal. privacy.stet proves that they're all alike.
 // - A stored sample is changed, lost, or misplaced by a new interval length. `State.rules` refuses
 //   that, and it's proved that no route tries.
+// - Part of an interval is taken for the whole. Every route has to prove that a new sample's interval
+//   has ended, give or take a probe's clock (`State.rules`).
 // - An interval gets the wrong label or reason. recompute.stet is proved against report_laws.stet,
 //   and labels.stet against laws.stet.
 // - A report misses a change. Every route has to prove that it marks the months that it affects

@@ -14,8 +14,8 @@ import ./state { database }
 // How many samples each tenant may store.
 pub data Quota { samples: Int }
 
-// How far ahead of ours a probe's clock may be. A sample can't be replaced, so one from further in
-// the future would keep out the real one.
+// How far ahead of ours a probe's clock may be. A sample can't be replaced, so one that's sent any
+// sooner before its interval ends would keep out the whole interval's.
 const clock_tolerance = 5m
 
 pub fn add_routes(edit router: http.Router<Text>) {
@@ -56,7 +56,8 @@ fn check_reading(reading: Reading, at: Int, calendar: Calendar, now: Moment) -> 
 
   // Every real measurement of a real interval is taken, and nothing else is.
   claim succeeds
-    == (Moment.epoch() <= reading.start <= now + 5m
+    == (Moment.epoch() <= reading.start
+      and reading.start + 1s * calendar.interval_seconds <= now + 5m
       and reading.start.micros() % (calendar.interval_seconds * 1_000_000) == 0
       and 1 <= reading.sent
       and reading.lost <= reading.sent)
@@ -64,7 +65,11 @@ fn check_reading(reading: Reading, at: Int, calendar: Calendar, now: Moment) -> 
   Reading { start, sent, lost } = reading
   interval = calendar.interval_at(start)
   error.check(start >= Moment.epoch(), "samples[{at}] is from before 1970.", code: "bad_start")
-  error.check(start <= now + clock_tolerance, "samples[{at}] is in the future.", code: "bad_start")
+  error.check(
+    calendar.start_of(interval + 1) <= now + clock_tolerance,
+    "samples[{at}] is too early, since its interval hasn't ended.",
+    code: "bad_start",
+  )
   error.check(
     calendar.start_of(interval) == start,
     "samples[{at}] isn't at the start of an interval.",

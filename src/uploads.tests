@@ -55,6 +55,7 @@ test "a sample has to be a real measurement of a real interval" with scenarios {
       reading_json(moment(february), 5, -1),
       reading_json(moment(february) + 1ms, 5, 0),
       reading_json(moment("1969-12-31T23:00:00Z"), 5, 0),
+      reading_json(moment("2027-03-01T09:00:00Z"), 5, 0),
       reading_json(moment("2027-03-01T10:00:00Z"), 5, 0),
       reading_json(moment("9999-12-31T23:00:00Z"), 5, 0),
     ] {
@@ -62,7 +63,7 @@ test "a sample has to be a real measurement of a real interval" with scenarios {
     }
 
     expect scenes.upload(ann, circuit, "1970-01-01T00:00:00Z", ".").status() == 200
-    expect scenes.upload(ann, circuit, "2027-03-01T10:00:00+01:00", ".").status() == 200
+    expect scenes.upload(ann, circuit, "2027-03-01T09:00:00+01:00", ".").status() == 200
   })
 }
 
@@ -121,6 +122,21 @@ test "whatever its length, an interval is taken from five minutes before it ends
       set_clock(due)
       expect scenes.upload(ann, circuit, "{began}", "x").int_at("added") == 1
     }
+  })
+}
+
+test "a stored sample whose interval hasn't ended stays, and keeps no others out" with scenarios {
+  with_server(() => {
+    ann = sign_up("ann")
+    circuit = add_circuit_of(ann, 86_400)
+    set_clock(moment("2027-03-11T00:00:00Z"))
+    expect scenes.upload(ann, circuit, "2027-03-10T00:00:00Z", "x").status() == 200
+
+    set_clock(moment("2027-03-10T12:00:00Z"))
+    start([])
+    expect is_too_early(scenes.upload(ann, circuit, "2027-03-10T00:00:00Z", "x"), at: 0)
+    expect scenes.upload(ann, circuit, "2027-03-09T00:00:00Z", "x").int_at("added") == 1
+    expect scenes.report(ann, circuit, "2027-03").int_at("unavailable") == 2
   })
 }
 
