@@ -1,11 +1,22 @@
 // Who may do what. Other modules look inside rows only with a Permit, and don't test the caller
 // themselves. A circuit that the caller may not see gets 404, as if it didn't exist.
 import error
+import settings
 import server/api_keys
 import server/http
+import server/members { Members }
 import server/private_rows { Private, Reader }
 import server/saved_state { Operator, Tx }
 import ./state { Circuit, inside, State }
+
+// The names of the accounts that may add circuits, or none if any account may.
+pub data Tenants { names: List<Text>? }
+
+// Names are looked up as they are at login, which finds an old account that's named by an address.
+pub fn may_add_circuits(everyone: Members, user_id: Str) -> Bool {
+  names = settings.Given<Tenants>.get().names else return true
+  names.any(name => everyone.any_by_name(name)?.id == user_id)
+}
 
 // The right to work with one circuit, whose `id` begins the keys of its rows.
 pub check Permit { pub readonly id: Text, pub readonly circuit: Circuit, reader: Reader }

@@ -70,16 +70,23 @@ fn sign_in(request: http.SignInRequest) -> auth.SignIn<Text> {
   members.identify_caller(request, database.members())
 }
 
+// `settings` takes an empty variable for one that isn't set, which would let anyone in.
+fn read_tenants() -> access.Tenants {
+  if Env.get("TENANTS") is none { return access.Tenants { names: none } }
+  access.Tenants { names: settings.list("TENANTS") else [] }
+}
+
 pub fn main() {
   system.private_file_modes()  // so that this machine's other users can't read what it saves
   host = settings.host("HOST") else "127.0.0.1"
   port = settings.port("PORT") else 8080
   quota = uploads.Quota { samples: settings.int("MAX_SAMPLES", 0) else 10_000_000_000 }
+  tenants = read_tenants()
   http_config = http.Config { max_body: 65_536, calls_per_tenant: 200, logged_params: ["id"] }
 
   // Check the settings first, since opening the data may upgrade it, and that can't be undone.
   http_config.validate(host)
-  with saved_state.Store = saved_state_disk.open(database), settings.Given = settings.give(quota) {
+  with saved_state.Store = saved_state_disk.open(database), settings.Given = settings.give(quota), settings.Given = settings.give(tenants) {
     cores.each(config.core_count(port), _ => {
       http.serve(
         host,

@@ -4,6 +4,7 @@ import server/api_keys
 import server/private_rows { Private }
 import server/saved_state { Tx }
 import server/store
+import ./access
 import ./calendar { Calendar, IntervalSeconds }
 import ./figures { Figures }
 import ./report_laws
@@ -128,6 +129,14 @@ pub State is saved_state.Stored {
       and all_owners(before.usage, usage, tenant => uploads_for(tx, tenant))
       and all_owners(before.stale, stale, tenant => uploads_for(tx, tenant))
     tx.guard_rule("only a tenant and its collectors add its samples", by_uploader)
+
+    by_named_tenant = circuits.all_changes(before.circuits, (_, old_row, _) => {
+      old_row is not none or access.may_add_circuits(tx.members, tx.user_id)
+    })
+
+    kept_by_named_tenant =
+      tx.keeps_rule("only the operator's tenants add circuits", by_named_tenant)
+    proved require kept_by_named_tenant
 
     // A row's owner says who may change it, so it has to be the owner of its circuit too.
     rows_belong = samples.all_changes(before.samples, ((id, _), _, row) => belongs(after, id, row))

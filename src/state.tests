@@ -1,6 +1,11 @@
 // These tests break each rule in `State.rules` on purpose. The routes never do, so nothing else
 // would notice if a rule were weakened or removed.
 
+import settings
+import ./access { Tenants }
+
+with settings.Given = settings.give(Tenants { names: none })
+
 const circuit = Circuit {
   name: "Leeds to York",
   interval_seconds: 60,
@@ -42,6 +47,14 @@ test "a circuit is never removed, and keeps its tenant and its interval" {
   expect not is_allowed("ann", state => state.circuits.put("a", Private("ann", new_interval)))
   expect not is_allowed("ann", state => state.circuits.put("a", Private("bo", circuit)))
   expect not is_allowed("ann", state => state.circuits.remove("a"))
+}
+
+test "once the operator names the tenants, nobody else adds a circuit" {
+  with settings.Given = settings.give(Tenants { names: some(["bo"]) }) {
+    expect not is_allowed("ann", state => state.circuits.put("b", Private("ann", circuit)))
+    renamed = Private("ann", Circuit { ..circuit, name: "York to Leeds" })
+    expect is_allowed("ann", state => state.circuits.put("a", renamed))
+  }
 }
 
 test "only a tenant adds samples" {

@@ -1,6 +1,14 @@
 // The operator may say who can add circuits.
-import server/scenarios { TestClient, start }
+import json
+import settings
+import server/members
+import server/rules
+import server/saved_state
+import server/saved_state_disk
+import server/scenarios { Reply, TestClient, anonymous, as_user, start }
+import ./access { Tenants }
 import ./main
+import ./state { database }
 import ./scenes { add_circuit, circuit_json, declare_window, report, sign_up, upload }
 
 const february = "2027-02-01T00:00:00Z"
@@ -59,5 +67,78 @@ test "a carrier that's no longer listed adds no circuits, and its old ones work 
 
     start(["TENANTS="])  // In a scene, this unsets it.
     expect can_add_circuit(north) and can_add_circuit(eve)
+  })
+}
+
+// test/strangers.py tries a TENANTS that's empty, which a scene can't set.
+test "if TENANTS names nobody, nobody adds a circuit" with scenarios {
+  with_tenants(each(" ", ",", " , ,"), () => { expect not can_add_circuit(sign_up("northline")) })
+}
+
+fn send_name(path: Str, name: Str) -> Reply {
+  anonymous().post(path, json.object().put("name", name).put("password", "a long one").finish())
+}
+
+// Some of these are one name, and others only look alike. The last few have no account.
+const spellings: List<Text> = [
+  "northline",
+  "NorthLine",
+  "northIine",
+  "north",
+  "north line",
+  "north  line",
+  " northline",
+  "northline ",
+  "northline,north",
+  "Ωmega",
+  "ωMEGA",
+  "straße",
+  "STRASSE",
+  "İpek",
+  "ipek",
+  "caf\u{e9}",
+  "cafe\u{301}",
+  "line",
+  "*",
+]
+
+test "a name in TENANTS lets in the account that it would log in to, and no other" with scenarios {
+  with_tenants("nobody", () => {
+    var accounts = List<(Text, TestClient)>()
+    for at, name in spellings[..spellings.size - 2] {
+      reply = send_name("/join", name)
+      if reply.status() != 200 { continue }
+      accounts.push((reply.text_at("id"), as_user("account{at}").with_login(reply)))
+    }
+
+    expect accounts.size >= 10
+    for spelling in spellings {
+      start(["TENANTS=nobody ,  {spelling} ,"])
+      logins = spelling.split(',').map(name => send_name("/login", name.trim()))
+      listed = logins.filter(login => login.status() == 200).map(login => login.text_at("id"))
+      for (id, client) in accounts { expect can_add_circuit(client) == listed.has(id) }
+    }
+  })
+}
+
+// Sign-up refuses an email address as a name, but an older store may have one.
+fn add_old_account() {
+  with saved_state.Store = saved_state_disk.open(database),
+      settings.Given = settings.give(Tenants { names: none }) {
+    password = members.hash_password("a long one", database)
+    database.change(rules.no_caller(), (_, tx) => {
+      _ = members.add_account(edit tx, "noc@north.example", password, database)
+    })
+  }
+}
+
+fn main_with_old_account() -> u8 {
+  add_old_account() catch _ { return 1 }
+  main.main()
+}
+
+test "the operator can name an account whose name is an email address" with scenarios {
+  scenarios.run(main_with_old_account, settings: ["TENANTS=NOC@north.example"], () => {
+    expect can_add_circuit(as_user("north").with_login(send_name("/login", "noc@north.example")))
   })
 }
