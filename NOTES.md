@@ -5,7 +5,6 @@
 - **Does loss during maintenance count toward a run?** Here it does: a window excludes its own intervals and changes no others. Otherwise a few short windows could cut a long outage into runs too short to count. The price is that an outage that starts in a window goes on after it, until there's a clean run.
 - **May a carrier rewrite a past month?** Here it may declare a window after the fact, and customers see when each was declared. It may also set a new rule, which can take a month from 0% to 100%, and a customer can't see the old rule or report. The alternative is for a rule to apply from a date, or to keep each version.
 - **May late samples hold up a circuit's later months?** Here they do, for as long as they keep coming faster than their month is worked out. The alternative is to compute the later months meanwhile, and mark them as not current.
-- **Should anyone be able to sign up?** Here they can, and the limits are for each account. So someone with many accounts gets many turns, and can fill the disk, or the memory with circuits. Anyone can also put circuits in another account's list by sharing them, under a name that looks like its carrier's. The alternative is for the operator to invite tenants.
 - **Whose months?** They're calendar months in UTC.
 - **Who is a tenant?** One account. It shares each circuit with the accounts of that customer's engineers.
 - **What's a report page?** The spec asks for an HTTP service, so this one has no HTML. It serves a page's data, and an event stream that tells the page when to read it again.
@@ -21,6 +20,7 @@
 8. My samples stay at the times when they were measured, so a circuit's interval never changes.
 9. Labels that say they're current have everything that was acknowledged before I asked for them, and reports.csv leaves out no month with an acknowledged sample.
 10. No sample is taken more than five minutes before its interval ends.
+11. When the operator has named the tenants, nobody else adds a circuit.
 
 ## Other rules
 - A circuit starts out available. A run that's still too short at the newest sample counts as too short, until more samples come.
@@ -36,6 +36,7 @@
 - A tenant's months are recomputed one at a time, and tenants take turns, so a report waits for about one month of each other tenant that has a backlog. A tenant's circuits take turns, and each goes from its earliest month.
 - A collector's key can only upload, to any of its tenant's circuits. Making one takes the tenant's password, and it works until it's revoked.
 - Anyone can sign up, but not under an email address, since nothing here could confirm whose it is. A name can't have an @ after its first character.
+- An account that isn't in `TENANTS` gets 403 for a new circuit even if the circuit is invalid. A listed name that has no account isn't an error, and a name with a comma can't be listed.
 - A viewer sees all of a shared circuit's months, but not who else it's shared with.
 - Accounts, circuits and samples can't be deleted.
 - A batch has at most 10,000 samples. A tenant has at most 100,000 circuits and 100 keys, and a circuit at most 10,000 windows and 100 viewers. An account may have eight exports of intervals and 100 event streams open at once.

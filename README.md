@@ -9,6 +9,18 @@ An HTTP service that turns frame-loss samples into monthly availability reports 
 
 It listens on `HOST`:`PORT` (127.0.0.1:8080) and keeps its data in the folder `DATA` (data). `MAX_SAMPLES` is how many samples each tenant may store (10 billion).
 
+**On a server that strangers can reach, set `TENANTS`** to the accounts that may add circuits, as in `TENANTS="northline, southwire"`, and restart it when the list changes. Any other account gets 403 `not_a_tenant` for a new circuit. If it names nobody, even if it's empty, nobody may add one. If it isn't set, anyone may, so strangers can fill the memory with circuits or pose as a carrier. Names match as they do at login, whatever their case, and spaces around them are ignored.
+
+**List a name only once its carrier has signed up.** Otherwise whoever signs up with it first is a tenant.
+
+`TENANTS` governs nothing else, so a stranger can still:
+- Sign up, at 600 accounts an hour from each address, and make 100 keys for each. Those are kept in memory, so in time they can fill it. Limit `POST /join` in a proxy if that matters.
+- Take a name that looks like a carrier's or an engineer's, and read any circuit that's shared with it by mistake.
+- Go on using any circuits that they added before it was set, which includes uploading to them and sharing them into anyone's list.
+- Keep the server busy with requests, and make its log grow.
+
+For example:
+
     url=http://127.0.0.1:8080
     field() { python3 -c "import json, sys; print(json.load(sys.stdin)['$1'])"; }
 
@@ -39,7 +51,7 @@ Times are RFC 3339, and a month is written 2026-12. A *viewer* is a circuit's te
 |-|-|-|
 | `POST /join`, `/login` | anyone | Takes a `name` (not an email address) and a `password`, and returns a bearer `token`. `POST /logout` ends it |
 | `POST /keys`, `GET /keys`, `DELETE /keys/:id` | tenant | Collectors' keys |
-| `POST /circuits` | tenant | Adds a circuit |
+| `POST /circuits` | anyone in `TENANTS`, or any account if that isn't set | Adds a circuit, and makes the caller its tenant |
 | `GET /circuits`, `/circuits/:id` | viewer | The circuits that the caller may see |
 | `GET /healthz` | anyone | Says that the server is up |
 
@@ -77,6 +89,7 @@ The proofs take the word of Stet's store and calendar, and say nothing of a call
 **Proved for every route and job,** including those added later:
 - A stored sample is never changed or removed. A circuit is never removed, and keeps its tenant and its interval.
 - No sample is added more than five minutes before its interval ends, by the server's clock.
+- When the operator has named the tenants, nobody else adds a circuit. Reading `TENANTS`, matching its names to accounts, and that those accounts are let in, are only tested.
 - A circuit's rows belong to its tenant, and only that tenant changes the circuit, its windows and its reports.
 - A change marks as stale each month that it gives a sample. It also marks each reported month whose rule or maintenance it changes, or that has a run which the new sample could complete.
 - A month that has a report, or is waiting for its first, is never forgotten. So every month with a sample is one or the other.

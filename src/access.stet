@@ -18,6 +18,12 @@ pub fn may_add_circuits(everyone: Members, user_id: Str) -> Bool {
   names.any(name => everyone.any_by_name(name)?.id == user_id)
 }
 
+pub fn check_may_add_circuits(tx: Tx) {
+  if not may_add_circuits(tx.members, tx.user_id) {
+    fail error.forbidden("Only this server's tenants may add circuits.", code: "not_a_tenant")
+  }
+}
+
 // The right to work with one circuit, whose `id` begins the keys of its rows.
 pub check Permit { pub readonly id: Text, pub readonly circuit: Circuit, reader: Reader }
 

@@ -53,8 +53,10 @@ fn show(caller: SignedIn<Text>, id: Str) -> CircuitView {
 
 data NewCircuit is Json { name: Name, interval_seconds: IntervalSeconds, rule: Rule }
 
-fn create(caller: SignedIn<Text>, request: Request, new: NewCircuit) -> Response {
+fn create(caller: SignedIn<Text>, request: Request, body: http.Later<NewCircuit>) -> Response {
   database.write(request, caller, (state, tx) => {
+    access.check_may_add_circuits(tx)
+    new = body.read()
     id = tx.new_id()
     circuit = Circuit { name: new.name, interval_seconds: new.interval_seconds, rule: new.rule }
     state.circuits.insert(id, Private(tx.user_id, circuit))

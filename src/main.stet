@@ -2,19 +2,21 @@
 //
 // What must never happen, and what stops it:
 // - Someone changes another tenant's rows. `State.rules` refuses that, whichever route tries.
+// - A stranger adds a circuit when the operator has named the tenants. `State.rules` refuses that,
+//   and it's proved that no route tries.
 // - Someone reads another tenant's rows. The claim below and those in access.stet refuse that.
 // - An outsider learns of a circuit from a refusal. privacy.stet proves that they're all alike.
 // - A stored sample is changed, lost, or misplaced by a new interval length. `State.rules` refuses
 //   that, and it's proved that no route tries.
-// - Part of an interval is taken for the whole. Every route has to prove that a new sample's interval
-//   has ended, give or take a probe's clock (`State.rules`).
+// - Part of an interval is taken for the whole. Every route has to prove that a new sample's
+//   interval has ended, give or take a probe's clock (`State.rules`).
 // - An interval gets the wrong label or reason. recompute.stet is proved against report_laws.stet,
 //   and labels.stet against laws.stet.
 // - A report misses a change. Every route has to prove that it marks the months that it affects
 //   (`State.rules`), and history.tests compares the reports with a plain model.
 // - Out-of-date labels pass for current ones. out_of_date.tests tries every route for that.
-// - An export leaves out a month. No route may forget one (`State.rules`), and `reports.by_month` is
-//   proved to find them all.
+// - An export leaves out a month. No route may forget one (`State.rules`), and `reports.by_month`
+//   is proved to find them all.
 // - One tenant's backlog holds up another's report. background.stet gives each one job at a time.
 // - One tenant's history fills the memory. It's kept on disk, and state.tests lists every table.
 
@@ -86,7 +88,9 @@ pub fn main() {
 
   // Check the settings first, since opening the data may upgrade it, and that can't be undone.
   http_config.validate(host)
-  with saved_state.Store = saved_state_disk.open(database), settings.Given = settings.give(quota), settings.Given = settings.give(tenants) {
+  with saved_state.Store = saved_state_disk.open(database),
+      settings.Given = settings.give(quota),
+      settings.Given = settings.give(tenants) {
     cores.each(config.core_count(port), _ => {
       http.serve(
         host,
