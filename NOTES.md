@@ -1,13 +1,7 @@
 # Notes
 
 ## Open questions about the spec
-- **What is an interval with no sample?** Here it's excluded, with the reason `no_sample`. It ends any run, and the circuit stays as it was across it. So a carrier that holds back lossy samples gets a better percentage, which is why a report counts these apart from maintenance. With a run length of 10, a circuit that loses every frame is 100% available if every tenth sample is missing. The alternatives are to let a run go on across a gap, or to count a gap as lossy.
-- **Does loss during maintenance count toward a run?** Here it does: a window excludes its own intervals and changes no others. Otherwise a few short windows could cut a long outage into runs too short to count. The price is that an outage that starts in a window goes on after it, until there's a clean run.
-- **May a carrier rewrite a past month?** Here it may declare a window after the fact, and customers see when each was declared. It may also set a new rule, which can take a month from 0% to 100%, and a customer can't see the old rule or report. The alternative is for a rule to apply from a date, or to keep each version.
-- **May late samples hold up a circuit's later months?** Here they do, for as long as they keep coming faster than their month is worked out. The alternative is to compute the later months meanwhile, and mark them as not current.
-- **Whose months?** They're calendar months in UTC.
-- **Who is a tenant?** One account. It shares each circuit with the accounts of that customer's engineers.
-- **What's a report page?** The spec asks for an HTTP service, so this one has no HTML. It serves a page's data, and an event stream that tells the page when to read it again.
+None.
 
 ## Rules that must always hold
 1. My circuit is unavailable from the first interval of a long enough lossy run until the first interval of an equally long clean run, even if a month ends in between.
@@ -23,17 +17,23 @@
 11. When the operator has named the tenants, nobody else adds a circuit.
 
 ## Other rules
+- Months are calendar months in UTC.
+- A tenant is one account. It shares each circuit with the accounts of that customer's engineers.
+- There's no HTML. The service gives a report page its data, and an event stream that says when to read it again.
+- An interval with no sample is excluded, with the reason `no_sample`, and a report counts those apart from maintenance. It ends any run, and the circuit stays as it was across it.
+- Loss during maintenance counts toward a run, since a window excludes its own intervals and changes no others. So an outage that starts in a window goes on after it, until there's a long enough clean run.
 - A circuit starts out available. A run that's still too short at the newest sample counts as too short, until more samples come.
 - A circuit's interval is a whole number of seconds that divides a day. Intervals are counted from midnight UTC.
 - The threshold is a ratio from 0 up to but not including 1, with at most six decimal places. The run length is from 1 to 10,000.
-- A new rule applies to the circuit's whole history. Each report shows the rule that it was computed by, and earlier versions aren't kept.
+- A late window changes past months, and customers see when each window was declared.
+- A new rule applies to the circuit's whole history, so it changes past months too. Each report shows the rule that it was computed by, and earlier versions aren't kept.
 - A sample has to start on an interval, no earlier than 1970, and that interval has to end at most five minutes after the server's clock. It has to have sent from 1 to 4,294,967,295 frames and lost no more than that, so a collector leaves out an interval in which none was sent.
 - A batch is saved whole or not at all. A sample that's sent again is skipped, and one that differs from the stored one gets 409. Either gets 400 `bad_start` if it's too early, as any other would, and the stored one stays.
 - A window runs up to its `end`, and excludes every interval that it overlaps at all. An interval in a window counts as maintenance even if it has no sample.
 - A month with no samples has no report (404), and an outage carries on across it. A month whose first report isn't ready gets 409.
 - In the current month, the intervals still to come count as having no sample. If every interval is excluded, the percentage is null.
 - While a month waits to be recomputed, its last report is served, and so are that report's labels, which say that they aren't current.
-- A tenant's months are recomputed one at a time, and tenants take turns, so a report waits for about one month of each other tenant that has a backlog. A tenant's circuits take turns, and each goes from its earliest month.
+- A tenant's months are recomputed one at a time, and tenants take turns, so a report waits for about one month of each other tenant that has a backlog. A tenant's circuits take turns, and each goes from its earliest month. So late samples may hold up their own circuit's later months, for as long as they keep coming.
 - A collector's key can only upload, to any of its tenant's circuits. Making one takes the tenant's password, and it works until it's revoked.
 - Anyone can sign up, but not under an email address, since nothing here could confirm whose it is. A name can't have an @ after its first character.
 - An account that isn't in `TENANTS` gets 403 for a new circuit even if the circuit is invalid. A listed name that has no account isn't an error, and a name with a comma can't be listed.
