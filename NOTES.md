@@ -36,7 +36,7 @@ None.
 - A tenant's months are recomputed one at a time, and tenants take turns, so a report waits for about one month of each other tenant that has a backlog. A tenant's circuits take turns, and each goes from its earliest month. So late samples may hold up their own circuit's later months, for as long as they keep coming.
 - A collector's key can only upload, to any of its tenant's circuits. Making one takes the tenant's password, and it works until it's revoked.
 - Anyone can sign up, but not under an email address, since nothing here could confirm whose it is. A name can't have an @ after its first character.
-- An account that isn't in `TENANTS` gets 403 for a new circuit even if the circuit is invalid. A listed name that has no account isn't an error, and a name with a comma can't be listed.
+- If `TENANTS` is set, an account that isn't in it gets 403 for a new circuit even if the circuit is invalid. A listed name that has no account isn't an error, and a name with a comma can't be listed.
 - A viewer sees all of a shared circuit's months, but not who else it's shared with.
 - Accounts, circuits and samples can't be deleted.
 - A batch has at most 10,000 samples. A tenant has at most 100,000 circuits and 100 keys, and a circuit at most 10,000 windows and 100 viewers. An account may have eight exports of intervals and 100 event streams open at once.

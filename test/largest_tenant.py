@@ -54,6 +54,8 @@ def check_longest_history(token):
     for first in [0, 86_400]:
         days = range(first, JULY, 3 * 86_400)
         timed("batch of 55 years", lambda: upload(token, circuit, days, lambda _: True))
+        sheet = timed("its export", lambda: send(token, "GET", circuit + "/reports.csv").read())
+        assert sheet.count(b"\n") == 1 + 55 * 12 + 6, "the months that are waiting have rows too"
         catch_up(token, circuit)
 
     window = {"start": stamp(0), "end": stamp(JULY), "note": "n" * 500}
