@@ -28,6 +28,7 @@ None.
 - A late window changes past months, and customers see when each window was declared.
 - A new rule applies to the circuit's whole history, so it changes past months too. Each report shows the rule that it was computed by, and earlier versions aren't kept.
 - A sample has to start on an interval, no earlier than 1970, and that interval has to end at most five minutes after the server's clock. It has to have sent from 1 to 4,294,967,295 frames and lost no more than that, so a collector leaves out an interval in which none was sent.
+- If the machine's clock is set back by up to a minute, the server's stands still until it catches up.
 - A batch is saved whole or not at all. A sample that's sent again is skipped, and one that differs from the stored one gets 409. Either gets 400 `bad_start` if it's too early, as any other would, and the stored one stays.
 - A window runs up to its `end`, and excludes every interval that it overlaps at all. An interval in a window counts as maintenance even if it has no sample.
 - A month with no samples has no report (404), and an outage carries on across it. A month whose first report isn't ready gets 409.

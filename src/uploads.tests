@@ -115,13 +115,27 @@ test "whatever its length, an interval is taken from five minutes before it ends
     for seconds in 1..=86_400 {
       if 86_400 % seconds != 0 { continue }
       circuit = add_circuit_of(ann, seconds)
-      began = moment("2027-03-02T00:00:00Z") + 1s * seconds * rng.below(86_400 / seconds)
+
+      // This one starts over five minutes from now, so the clock is only ever set forward.
+      interval = (checkpoint().at / 1000 + 301) / seconds + 1 + rng.below(3)
+      began = Moment.from_seconds(interval * seconds)
       due = began + 1s * seconds - 5m
       set_clock(due - 1s * (1 + rng.below(seconds)))
       expect is_too_early(scenes.upload(ann, circuit, "{began}", "."), at: 0)
       set_clock(due)
       expect scenes.upload(ann, circuit, "{began}", "x").int_at("added") == 1
     }
+  })
+}
+
+test "the server's clock stands still while the machine's is set back a little" with scenarios {
+  with_server(() => {
+    set_clock(moment("2027-03-10T12:00:00Z"))
+    ann = sign_up("ann")
+    circuit = add_circuit_of(ann, 1)
+    move_clock(-8s)
+    expect scenes.upload(ann, circuit, "2027-03-10T12:04:59Z", ".").int_at("added") == 1
+    expect is_too_early(scenes.upload(ann, circuit, "2027-03-10T12:05:00Z", "."), at: 0)
   })
 }
 
