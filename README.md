@@ -14,7 +14,7 @@ It listens on `HOST`:`PORT` (127.0.0.1:8080) and keeps its data in the folder `D
 **List a name only once its carrier has signed up.** Otherwise whoever signs up with it first is a tenant.
 
 `TENANTS` governs nothing else, so a stranger can still:
-- Sign up, at 600 accounts an hour from each address, and make 100 keys for each. Those are kept in memory, so in time they can fill it. Limit `POST /join` in a proxy if that matters.
+- Sign up, at 600 accounts an hour from each address, and make 100 keys for each. Those are kept in memory, and an hour's worth takes about 30 MB, so in time they can fill it. Limit `POST /join` in a proxy if that matters.
 - Take a name that looks like a carrier's or an engineer's, and read any circuit that's shared with it by mistake.
 - Go on using any circuits that they added before it was set, which includes uploading to them and sharing them into anyone's list.
 - Keep the server busy with requests, and make its log grow.
