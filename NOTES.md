@@ -1,7 +1,7 @@
 # Notes
 
 ## Open questions about the spec
-None.
+- Should a month be `met` when its gaps may hide a longer outage? The verdict counts only the silent intervals themselves against the promise, as the ticket says. But a gap also ends a run. With a run length of 2, a seven-hour cut in which every other sample is missing has four `brief_loss` hours and three silent ones, so June is `met` at a promise of 99.5. With those three samples it would be `missed`.
 
 ## Rules that must always hold
 1. My circuit is unavailable from the first interval of a long enough lossy run until the first interval of an equally long clean run, even if a month ends in between.
@@ -15,6 +15,11 @@ None.
 9. Labels that say they're current have everything that was acknowledged before I asked for them, and reports.csv leaves out no month with an acknowledged sample.
 10. No sample is taken more than five minutes before its interval ends.
 11. When the operator has named the tenants, nobody else adds a circuit.
+12. A statement that's been issued never changes or disappears, and neither do its labels and frames, whatever happens afterwards.
+13. A statement has everything that was acknowledged before I issued it, and its figures agree with its own intervals.
+14. My month is `missed` exactly when its availability is below the promise. It's `met` only if it would keep the promise with every `no_sample` interval counted as unavailable. I'm owed the largest credit whose `below` is above the availability.
+15. A current report says that its latest statement stands exactly when the rule, the promise, the credits, and every interval's reason and frames are as in that statement.
+16. A month is issued only once it has ended. A correction is a new version, with a note, and only of a statement that no longer stands.
 
 ## Other rules
 - Months are calendar months in UTC.
@@ -26,7 +31,7 @@ None.
 - A circuit's interval is a whole number of seconds that divides a day. Intervals are counted from midnight UTC.
 - The threshold is a ratio from 0 up to but not including 1, with at most six decimal places. The run length is from 1 to 10,000.
 - A late window changes past months, and customers see when each window was declared.
-- A new rule applies to the circuit's whole history, so it changes past months too. Each report shows the rule that it was computed by, and earlier versions aren't kept.
+- A new rule applies to the circuit's whole history, so it changes past months too. Each report shows the rule that it was computed by, and earlier versions are kept only in statements.
 - A sample has to start on an interval, no earlier than 1970, and that interval has to end at most five minutes after the server's clock. It has to have sent from 1 to 4,294,967,295 frames and lost no more than that, so a collector leaves out an interval in which none was sent.
 - If the machine's clock is set back by up to a minute, the server's stands still until it catches up.
 - A batch is saved whole or not at all. A sample that's sent again is skipped, and one that differs from the stored one gets 409. Either gets 400 `bad_start` if it's too early, as any other would, and the stored one stays.
@@ -35,9 +40,13 @@ None.
 - In the current month, the intervals still to come count as having no sample. If every interval is excluded, the percentage is null.
 - While a month waits to be recomputed, its last report is served, and so are that report's labels, which say that they aren't current.
 - A tenant's months are recomputed one at a time, and tenants take turns, so a report waits for about one month of each other tenant that has a backlog. A tenant's circuits take turns, and each goes from its earliest month. So late samples may hold up their own circuit's later months, for as long as they keep coming.
+- Terms may be set for any month, past or future, and change its verdict at once. A PUT has to have `credits`, even if that's empty. It returns 200 and the terms, and credits are always shown with the highest `below` first. Deleting a month that has no terms of its own gets 404.
+- The current month has a verdict too. Its intervals to come have no sample, so it's usually `unproven` or `missed` until it's nearly over.
+- A statement's `note` is "" if none was given, and the request needs no body. A note of only white space is blank. One that's too long gets 400 before the month is looked at.
+- A month that has no statements lists none, even if it has no samples.
 - A collector's key can only upload, to any of its tenant's circuits. Making one takes the tenant's password, and it works until it's revoked.
 - Anyone can sign up, but not under an email address, since nothing here could confirm whose it is. A name can't have an @ after its first character.
 - If `TENANTS` is set, an account that isn't in it gets 403 for a new circuit even if the circuit is invalid. A listed name that has no account isn't an error, and a name with a comma can't be listed.
 - A viewer sees all of a shared circuit's months, but not who else it's shared with.
 - Accounts, circuits and samples can't be deleted.
-- A batch has at most 10,000 samples. A tenant has at most 100,000 circuits and 100 keys, and a circuit at most 10,000 windows and 100 viewers. An account may have eight exports of intervals and 100 event streams open at once.
+- A batch has at most 10,000 samples. A tenant has at most 100,000 circuits and 100 keys, a circuit at most 10,000 windows, 100 viewers and 100 sets of terms, and a month at most 100 statements. One more set of terms or statement gets 409. An account may have eight exports of intervals, from reports and statements together, and 100 event streams open at once.
