@@ -42,6 +42,7 @@ import ./privacy
 import ./reports
 import ./sharing
 import ./state { database }
+import ./terms
 import ./uploads
 
 // It takes a Permit to read a row. This trusts sign-in, and doesn't hide keys or counts.
@@ -61,6 +62,7 @@ fn add_routes(edit router: http.Router<Text>) {
   keys.add_routes(edit router)
   uploads.add_routes(edit router)
   maintenance.add_routes(edit router)
+  terms.add_routes(edit router)
   reports.add_routes(edit router)
   intervals.add_routes(edit router)
   downloads.add_routes(edit router)

@@ -3,14 +3,16 @@
 import server/scenarios { Reply, TestClient, anonymous }
 import server/two_worlds
 import ./scenes {
-  add_circuit, add_collector, circuit_json, declare_window, report, sign_up, upload, with_server,
+  add_circuit, add_collector, circuit_json, declare_window, example_terms, put_terms, report,
+  sign_up, upload, with_server,
 }
 
 const february = "2027-02-01T00:00:00Z"
 
-// Adds a circuit that has a report, and returns its path.
+// Adds a circuit that has terms and a report, and returns its path.
 fn add_reported_circuit(tenant: TestClient) -> Text {
   circuit = add_circuit(tenant)
+  put_terms(tenant, circuit, "2027-02", example_terms)
   _ = upload(tenant, circuit, february, "...")
   _ = report(tenant, circuit, "2027-02")
   circuit
@@ -64,6 +66,9 @@ test "a viewer can't tell who else a circuit is shared with" with scenarios {
     circuit = add_reported_circuit(ann)
     _ = ann.put("{circuit}/viewers/eve", "")
     _ = worlds.secretly(ann, [eve], () => ann.put("{circuit}/viewers/bo", ""))
-    _ = add_collector(eve)  // The test can't make up a request for a key by itself.
+
+    // The test can't make up a request for a key, or for terms, by itself.
+    _ = add_collector(eve)
+    _ = add_reported_circuit(eve)
   })
 }

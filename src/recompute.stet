@@ -9,10 +9,11 @@ import ./calendar { Stretch }
 import ./figures { Figures }
 import ./labels
 import ./report_laws { are_neighbors, follows_outage, is_in_window, is_right_report, is_stale }
+import ./reports
 import ./samples
 import ./spans
 import ./staleness { first_stale_month, mark, reported_months }
-import ./state { Circuit, inside, Labels, Report, State }
+import ./state { inside, Labels, Report, State }
 import ./windows
 
 // `stamp` is the one that the month's mark had when the rest was worked out.
@@ -137,8 +138,7 @@ pub fn save(edit state: State, edit tx: Tx, permit: Permit, computed: Computed) 
   key = (permit.id, month)
   state.reports.put(key, permit.seal(report))
   state.labels.put(key, permit.seal(month_labels))
-  recomputations = permit.circuit.recomputations + 1
-  state.circuits.put(permit.id, permit.seal(Circuit { ..permit.circuit, recomputations }))
+  reports.tell_open_pages(edit state, permit)
 
   mark_key = (permit.tenant(), permit.id, month)
   if state.stale.get(mark_key) is some(stale) and permit.open(stale).stamp == stamp {

@@ -2,7 +2,6 @@ import random
 import server/private_rows { Private }
 import server/saved_state
 import ./model { at_second, Change, interval_lengths, Model }
-import ./reports
 import ./rule { Ratio, Rule, Sample }
 import ./scenes { moment }
 import ./state { Circuit, Window }

@@ -10,7 +10,7 @@ import ./figures { Percent }
 import ./report_laws { has_report, is_stale, is_tracked }
 import ./rule { Rule }
 import ./staleness
-import ./state { database, Report, State }
+import ./state { Circuit, database, Report, State }
 
 pub fn add_routes(edit router: http.Router<Text>) {
   router.read("GET /circuits/:id/reports", list)
@@ -116,9 +116,14 @@ fn show(caller: SignedIn<Text>, request: Request, id: Str, month: YearMonth) -> 
 }
 
 // Sends `changed` at once, and again when any of the circuit's months has been recomputed, since
-// that can make a later one current. An open page then reads its report again.
+// that can make a later one current, or its terms change. An open page then reads its report again.
 fn watch(caller: SignedIn<Text>, edit out: http.Stream, id: Str, request: Request) {
   updates.notify_on_change(request, caller.id, edit out, () => {
-    access.to_view(database.state(), caller, id).circuit.recomputations
+    access.to_view(database.state(), caller, id).circuit.updates
   })
+}
+
+pub fn tell_open_pages(edit state: State, permit: Permit) {
+  updated = Circuit { ..permit.circuit, updates: permit.circuit.updates + 1 }
+  state.circuits.put(permit.id, permit.seal(updated))
 }

@@ -70,3 +70,15 @@ pub fn declare_window(tenant: TestClient, circuit: Str, start: Str, end: Str) ->
   window = json.object().put("start", start).put("end", end).put("note", "by {tenant.name}")
   tenant.post("{circuit}/maintenance", window.finish())
 }
+
+// Each credit is its `below` and its `percent`.
+pub fn terms_json(promised_percent: Str, credits: [(Text, Text)]) -> Text {
+  listed = credits.map(((below, percent)) => "\{\"below\":{below},\"percent\":{percent}}")
+  "\{\"promised_percent\":{promised_percent},\"credits\":[{listed.join(",")}]}"
+}
+
+pub const example_terms = terms_json("99.5", [("99.5", "10"), ("99", "25")])
+
+pub fn put_terms(tenant: TestClient, circuit: Str, month: Str, terms: Str) {
+  expect tenant.put("{circuit}/terms/{month}", terms).status() == 200
+}

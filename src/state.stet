@@ -7,6 +7,7 @@ import server/store
 import ./access
 import ./calendar { Calendar, IntervalSeconds }
 import ./figures { Figures }
+import ./promise { Terms }
 import ./report_laws
 import ./rule { Rule, Sample }
 import ./spans { Span }
@@ -15,15 +16,17 @@ pub type Name = Text where 1 <= it.char_count() <= 200
 
 pub const max_viewers = 100
 
-// `viewers` has the ids of the members that it's shared with. `recomputations` counts the reports
-// that have been saved, for the pages that are watching it.
+// `viewers` has the ids of the members that it's shared with. `updates` counts the changes that
+// the pages which are watching it have to hear of.
 pub data Circuit {
   name: Name,
   interval_seconds: IntervalSeconds,
   rule: Rule,
   viewers: List<Text> = [],
-  recomputations: Int = 0,
+  updates: Int = 0,
 } where viewers.size <= max_viewers
+
+pub Circuit is store.Row { updates as "recomputations" }
 
 pub fn Circuit.calendar(self) -> Calendar { Calendar { interval_seconds: @interval_seconds } }
 
@@ -89,6 +92,9 @@ pub type State {
   // These two are by circuit and month, and are saved together. Labels can be large.
   pub reports: store.Table<(Text, YearMonth), Private<Report>, store.OnDisk> = store.Table(),
   pub labels: store.Table<(Text, YearMonth), Private<Labels>, store.OnDisk> = store.Table(),
+
+  // By circuit, and the month from which they apply.
+  pub terms: store.Table<(Text, YearMonth), Private<Terms>, store.OnDisk> = store.Table(),
 }
 
 pub State is store.Tables
@@ -99,12 +105,13 @@ pub spec fn inside<T>(row: Private<T>?) -> T? {
   stored.read(private_rows.read_as(stored.owner))
 }
 
-// Whether each report belongs to its circuit's tenant.
+// Whether each report and set of terms belongs to its circuit's tenant.
 spec fn State.is_valid(self) -> Bool {
   every key: (Text, YearMonth) {
     owner = @circuits.row(key.0)?.owner
     (@reports.row(key) is none or @reports.row(key)?.owner == owner)
       and (@labels.row(key) is none or @labels.row(key)?.owner == owner)
+      and (@terms.row(key) is none or @terms.row(key)?.owner == owner)
   }
 }
 
@@ -117,13 +124,14 @@ pub State is saved_state.Stored {
 
   fn rules(before: State, after: State, edit tx: Tx) {
     // A new table won't compile until it's listed here.
-    State { circuits, samples, usage, windows, stale, reports, labels } = after
+    State { circuits, samples, usage, windows, stale, reports, labels, terms } = after
 
     by_tenant = all_owners(before.circuits, circuits, tenant => tenant == tx.user_id)
       and all_owners(before.windows, windows, tenant => tenant == tx.user_id)
       and all_owners(before.reports, reports, tenant => tenant == tx.user_id)
       and all_owners(before.labels, labels, tenant => tenant == tx.user_id)
-    tx.guard_rule("only a tenant changes its own circuits, windows and reports", by_tenant)
+      and all_owners(before.terms, terms, tenant => tenant == tx.user_id)
+    tx.guard_rule("only a tenant changes its own circuits, windows, reports and terms", by_tenant)
 
     by_uploader = all_owners(before.samples, samples, tenant => uploads_for(tx, tenant))
       and all_owners(before.usage, usage, tenant => uploads_for(tx, tenant))
@@ -143,6 +151,7 @@ pub State is saved_state.Stored {
       and windows.all_changes(before.windows, ((id, _), _, row) => belongs(after, id, row))
       and reports.all_changes(before.reports, ((id, _), _, row) => belongs(after, id, row))
       and labels.all_changes(before.labels, ((id, _), _, row) => belongs(after, id, row))
+      and terms.all_changes(before.terms, ((id, _), _, row) => belongs(after, id, row))
       and stale.all_changes(
         before.stale,
         ((tenant, id, _), _, row) => belongs(after, id, row)
@@ -197,6 +206,13 @@ pub State is saved_state.Stored {
       "a circuit has at most 10,000 maintenance windows",
       few_windows,
       message: "That circuit has too many maintenance windows.",
+    )
+
+    few_terms = terms.all_changes(before.terms, ((id, _), _, _) => terms.count_under(id) <= 100)
+    tx.guard_rule(
+      "a circuit has at most 100 sets of terms",
+      few_terms,
+      message: "That circuit has too many sets of terms.",
     )
 
     // Tests that break a rule on purpose skip these. package.stet doesn't let a route do that.

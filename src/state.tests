@@ -102,7 +102,9 @@ const report = Report {
   computed_at: Moment.epoch(),
 }
 
-test "only a tenant changes its own reports, marks and usage" {
+const no_credits = Terms { promised_percent: 99, credits: [] }
+
+test "only a tenant changes its own reports, terms, marks and usage" {
   user = each("ann", "bo")
   for allowed in [
     is_allowed(user, state => state.reports.put(("a", month), Private("ann", report))),
@@ -110,6 +112,7 @@ test "only a tenant changes its own reports, marks and usage" {
     is_allowed(user, state => state.stale.put(("ann", "a", month), Private("ann", Stale {
       stamp: "1",
     }))),
+    is_allowed(user, state => state.terms.put(("a", month), Private("ann", no_credits))),
     is_allowed(user, state => state.usage.put("ann", Private("ann", Usage { samples: 1 }))),
   ] {
     expect allowed == (user == "ann")
@@ -131,6 +134,7 @@ test "nobody adds a row of their own to another's circuit, or to one that doesn'
     is_allowed(user, state => state.windows.put((id, "1"), Private(user, window))),
     is_allowed(user, state => state.reports.put((id, month), Private(user, report))),
     is_allowed(user, state => state.labels.put((id, month), Private(user, Labels { spans: [] }))),
+    is_allowed(user, state => state.terms.put((id, month), Private(user, no_credits))),
     is_allowed(user, state => state.stale.put((user, id, month), stale)),
   ] {
     expect allowed == (user == "ann" and id == "a")
@@ -150,10 +154,11 @@ fn is_on_disk<K: store.SavedKey, V: Copy + Owned, In: store.Place<V>>(
 test "a circuit takes the same memory, however much is stored for it" {
   // A new table won't compile until it's listed here. Leave it in memory only if it has at most one
   // row for each circuit or tenant, as the first two do.
-  State { circuits: _, usage: _, samples, windows, stale, reports, labels } = State {}
+  State { circuits: _, usage: _, samples, windows, stale, reports, labels, terms } = State {}
   expect is_on_disk(samples)
   expect is_on_disk(windows)
   expect is_on_disk(stale)
   expect is_on_disk(reports)
   expect is_on_disk(labels)
+  expect is_on_disk(terms)
 }

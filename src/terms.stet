@@ -1,0 +1,70 @@
+// The routes for a circuit's terms. Each set applies from its month until the next that has one.
+import error
+import json { Json }
+import time { YearMonth }
+import server/http { Request, Response, SignedIn }
+import server/verbs { Verbs }
+import ./access
+import ./promise { Credit, Credits, Percentage, Terms }
+import ./reports
+import ./state { database }
+
+pub fn add_routes(edit router: http.Router<Text>) {
+  router.read("GET /circuits/:id/terms", list)
+  router.write("PUT /circuits/:id/terms/:month", set)
+  router.write("DELETE /circuits/:id/terms/:month", remove)
+}
+
+data TermsView is Json { from: YearMonth, promised_percent: Percentage, credits: List<Credit> }
+
+fn view(from: YearMonth, terms: Terms) -> TermsView {
+  TermsView { from, promised_percent: terms.promised_percent, credits: terms.credits }
+}
+
+data TermsList is Json { terms: List<TermsView> }
+
+fn list(caller: SignedIn<Text>, request: Request, id: Str) -> TermsList {
+  database.read(request, state => {
+    permit = access.to_view(state, caller, id)
+    rows = state.terms.all().under(permit.id).to_list()
+    TermsList { terms: rows.map((((_, from), stored)) => view(from, permit.open(stored))) }
+  })
+}
+
+data NewTerms is Json { promised_percent: Percentage, credits: Credits }
+
+// A Decimal is read from a string too, which terms may not have.
+fn has_string(node: json.Node) -> Bool {
+  if node.as_list() is some(items) { return items.any(item => has_string(item)) }
+  if node.as_object() is some(fields) { return fields.any(field => has_string(field.value)) }
+  node.as_text() is not none
+}
+
+fn set(
+  caller: SignedIn<Text>,
+  request: Request,
+  id: Str,
+  month: YearMonth,
+  body: http.Later<NewTerms>,
+  as_sent: http.Later<json.Doc>,
+) -> Response {
+  database.write(request, caller, (state, tx) => {
+    permit = access.to_manage(state, tx, id)
+    new = body.read()
+    error.check(not has_string(as_sent.read().root()), "A number is in quotes.", code: "bad_terms")
+    terms = Terms.checked(new.promised_percent, new.credits)
+    state.terms.put((permit.id, month), permit.seal(terms))
+    reports.tell_open_pages(edit state, permit)
+    http.json_of(200, view(month, terms))
+  })
+}
+
+fn remove(caller: SignedIn<Text>, request: Request, id: Str, month: YearMonth) -> Response {
+  database.write(request, caller, (state, tx) => {
+    permit = access.to_manage(state, tx, id)
+    _ = error.found(state.terms.get((permit.id, month)))
+    state.terms.remove((permit.id, month))
+    reports.tell_open_pages(edit state, permit)
+    http.empty(204)
+  })
+}
