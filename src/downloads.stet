@@ -25,7 +25,7 @@ pub fn add_routes(edit router: http.Router<Text>) {
 const figure_columns: List<Text> = [
   "month", "availability_percent", "available", "unavailable", "excluded", "maintenance",
   "no_sample", "interval_seconds", "loss_threshold", "run_length", "follows_outage", "is_current",
-  "computed_at",
+  "computed_at", "promised_percent", "verdict", "credit_percent",
 ]
 
 fn figure_cells(report: ReportView) -> List<Text> {
@@ -43,6 +43,9 @@ fn figure_cells(report: ReportView) -> List<Text> {
     "{report.follows_outage}",
     "{report.is_current}",
     "{report.computed_at}",
+    cell(report.promised_percent),
+    cell(report.verdict?.name),
+    cell(report.credit_percent),
   ]
 }
 

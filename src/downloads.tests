@@ -1,5 +1,8 @@
 import server/scenarios
-import ./scenes { add_circuit, circuit_json, declare_window, report, sign_up, upload, with_server }
+import ./scenes {
+  add_circuit, circuit_json, declare_window, example_terms, put_terms, report, sign_up, upload,
+  with_server,
+}
 
 test "a circuit's monthly figures are exported" with scenarios {
   with_server(() => {
@@ -7,14 +10,17 @@ test "a circuit's monthly figures are exported" with scenarios {
     circuit = add_circuit(ann)
     _ = upload(ann, circuit, "2027-01-31T21:00:00Z", ".xxx")
     _ = declare_window(ann, circuit, "2027-02-01T00:00:00Z", "2027-02-01T02:00:00Z")
-    _ = report(ann, circuit, "2027-02")
+    put_terms(ann, circuit, "2027-02", example_terms)
+    computed =
+      ["2027-01", "2027-02"].map(month => report(ann, circuit, month).text_at("computed_at"))
     sheet = ann.get("{circuit}/reports.csv")
     expect sheet.header("content-type") == sheets.content_type
-    expect sheet.body.lines().map(line => line.cut_last(',').0) == [
+    expect sheet.body.lines() == [
       "month,availability_percent,available,unavailable,excluded,maintenance,no_sample,"
-        + "interval_seconds,loss_threshold,run_length,follows_outage,is_current",
-      "2027-01,33.333333,1,2,741,0,741,3600,0.100000,3,false,true",
-      "2027-02,,0,0,672,2,670,3600,0.100000,3,true,true",
+        + "interval_seconds,loss_threshold,run_length,follows_outage,is_current,computed_at,"
+        + "promised_percent,verdict,credit_percent",
+      "2027-01,33.333333,1,2,741,0,741,3600,0.100000,3,false,true,{computed[0]},,,",
+      "2027-02,,0,0,672,2,670,3600,0.100000,3,true,true,{computed[1]},99.500000,unproven,0.000000",
     ]
   })
 }

@@ -66,8 +66,8 @@ test "a month that waits for its first report is exported, and later labels aren
 
     _ = upload(ann, circuit, "2026-04-10T00:00:00Z", ".")
     expect ann.get("{circuit}/reports.csv").body.lines()[1..] == [
-      "2026-04,,,,,,,,,,,false,",
-      "2026-06,100.000000,3,0,717,0,717,3600,0.900000,2,false,false,{computed_at}",
+      "2026-04,,,,,,,,,,,false,,,,",
+      "2026-06,100.000000,3,0,717,0,717,3600,0.900000,2,false,false,{computed_at},,,",
     ]
     for page in ["periods", "intervals", "intervals.csv"] {
       expect ann.get("{circuit}/reports/2026-04/{page}").status() == 409

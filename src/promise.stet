@@ -1,7 +1,7 @@
 // What a carrier promises for a month, and what it owes if it falls short.
 import error
 import json
-import ./figures { Percent }
+import ./figures { Figures, Percent }
 
 pub type Percentage = Percent where 0 <= it <= 100, "must be from 0 to 100"
 
@@ -29,4 +29,49 @@ pub fn Terms.checked(promised_percent: Percentage, credits: Credits) -> Terms {
     code: "bad_terms",
   )
   Terms { promised_percent, credits: sorted }
+}
+
+pub type Verdict = met | missed | unproven
+
+pub data Assessment { promised_percent: Percentage, verdict: Verdict, credit_percent: Percentage }
+
+// A percentage is rounded down to the promise's six places, so it's below the promise just when the
+// exact ratio is.
+pub fn Terms.assess(self, figures: Figures) -> Assessment {
+  Assessment {
+    promised_percent: @promised_percent,
+    verdict: @verdict_on(figures),
+    credit_percent: @credit_for(figures),
+  }
+}
+
+fn Terms.verdict_on(self, figures: Figures) -> Verdict {
+  availability = figures.percent() else return :unproven
+  if availability < @promised_percent { return :missed }
+
+  worst = Figures { ..figures, unavailable: figures.unavailable + figures.no_sample, no_sample: 0 }
+  at_worst = worst.percent() else panic("it counts all that `figures` does")
+  if at_worst < @promised_percent { :unproven } else { :met }
+}
+
+fn Terms.credit_for(self, figures: Figures) -> Percentage {
+  availability = figures.percent() else return 0
+  var largest: Percentage = 0
+  for credit in @credits {
+    if availability < credit.below and credit.percent > largest { largest = credit.percent }
+  }
+
+  largest
+}
+
+test "the largest credit is owed, even if a lower one has less" {
+  terms = Terms.checked(99, [Credit { below: 90, percent: 5 }, Credit { below: 99, percent: 20 }])
+  figures = Figures { available: 1, unavailable: 1, maintenance: 0, no_sample: 0 }
+  expect terms.assess(figures).credit_percent == 20
+}
+
+test "one bad second in a month misses a promise of 100, and no month misses one of 0" {
+  figures = Figures { available: 2_678_399, unavailable: 1, maintenance: 0, no_sample: 0 }
+  expect Terms.checked(100, []).assess(figures).verdict is :missed
+  expect Terms.checked(0, []).assess(Figures { ..figures, available: 0 }).verdict is :met
 }

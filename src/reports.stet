@@ -7,10 +7,12 @@ import server/updates
 import server/verbs { Verbs }
 import ./access { Permit }
 import ./figures { Percent }
+import ./promise { Percentage, Verdict }
 import ./report_laws { has_report, is_stale, is_tracked }
 import ./rule { Rule }
 import ./staleness
 import ./state { Circuit, database, Report, State }
+import ./terms
 
 pub fn add_routes(edit router: http.Router<Text>) {
   router.read("GET /circuits/:id/reports", list)
@@ -32,6 +34,9 @@ pub data ReportView {
   follows_outage: Bool,
   is_current: Bool,
   computed_at: Timestamp,
+  promised_percent: Percentage?,
+  verdict: Verdict?,
+  credit_percent: Percentage?,
 }
 
 ReportView is Json { writes_null = true }
@@ -43,6 +48,7 @@ fn view(state: State, permit: Permit, month: YearMonth, report: Report) -> Repor
   }
 
   figures = report.figures
+  assessment = terms.in_force(state, permit, month).map(promised => promised.assess(figures))
   ReportView {
     month,
     availability_percent: figures.percent(),
@@ -56,6 +62,9 @@ fn view(state: State, permit: Permit, month: YearMonth, report: Report) -> Repor
     follows_outage: report.was_down,
     is_current: not (staleness.first_stale_month(state, permit) is some(stale) and stale <= month),
     computed_at: Timestamp.of(report.computed_at),
+    promised_percent: assessment?.promised_percent,
+    verdict: assessment?.verdict,
+    credit_percent: assessment?.credit_percent,
   }
 }
 

@@ -4,15 +4,23 @@ import json { Json }
 import time { YearMonth }
 import server/http { Request, Response, SignedIn }
 import server/verbs { Verbs }
-import ./access
+import ./access { Permit }
 import ./promise { Credit, Credits, Percentage, Terms }
 import ./reports
-import ./state { database }
+import ./state { database, State }
 
 pub fn add_routes(edit router: http.Router<Text>) {
   router.read("GET /circuits/:id/terms", list)
   router.write("PUT /circuits/:id/terms/:month", set)
   router.write("DELETE /circuits/:id/terms/:month", remove)
+}
+
+// Returns the terms that apply to a month, if any do.
+pub fn in_force(state: State, permit: Permit, month: YearMonth) -> Terms? {
+  starts = state.terms.all().under(permit.id).keys().map(key => key.1)
+  from = try starts.last_where(start => start <= month)
+  stored = state.terms.get((permit.id, from)) else panic("they were just found")
+  permit.open(stored)
 }
 
 data TermsView is Json { from: YearMonth, promised_percent: Percentage, credits: List<Credit> }

@@ -1,5 +1,8 @@
 import server/scenarios
-import ./scenes { add_circuit, example_terms, put_terms, sign_up, terms_json, with_server }
+import ./june { add_june, add_june_without_terms, excuse_hours, june_outcome, june_row }
+import ./scenes {
+  add_circuit, declare_window, example_terms, put_terms, report, sign_up, terms_json, with_server,
+}
 
 test "terms are listed in month order, until they're replaced or removed" with scenarios {
   with_server(() => {
@@ -75,5 +78,62 @@ test "an open page hears when terms are set or removed" with scenarios {
     expect page.next(2s).contains("changed")
     _ = ann.delete("{circuit}/terms/2026-01")
     expect page.next(2s).contains("changed")
+  })
+}
+
+test "a month that misses its promise is owed the largest credit that it's below" with scenarios {
+  with_server(() => {
+    ann = sign_up("ann")
+    expect june_outcome(ann, add_june(ann, "xxx")) == "99.583333 met 0"
+    expect june_outcome(ann, add_june(ann, "xxxx")) == "99.444444 missed 10"
+    circuit = add_june(ann, "x".repeat(9))
+    expect june_outcome(ann, circuit) == "98.750000 missed 25"
+    expect june_row(ann, circuit).ends_with(",99.500000,missed,25.000000")
+  })
+}
+
+test "a month is judged by the latest terms that start no later, which change no label"
+    with scenarios {
+  with_server(() => {
+    ann = sign_up("ann")
+    circuit = add_june(ann, "x".repeat(9))
+    labels = ann.get("{circuit}/reports/2026-06/periods").body
+    lenient = terms_json("98.75", [("98.75", "50")])
+    put_terms(ann, circuit, "2026-06", lenient)
+    expect june_outcome(ann, circuit) == "98.750000 met 0"
+    expect report(ann, circuit, "2026-06").json_at("promised_percent") == "98.750000"
+
+    _ = ann.delete("{circuit}/terms/2026-06")
+    expect june_outcome(ann, circuit) == "98.750000 missed 25"
+    put_terms(ann, circuit, "2026-07", lenient)
+    put_terms(ann, circuit, "2025-12", lenient)
+    expect june_outcome(ann, circuit) == "98.750000 missed 25"
+    expect ann.get("{circuit}/reports/2026-06/periods").body == labels
+  })
+}
+
+test "a month is unproven if its silent hours could have missed the promise" with scenarios {
+  with_server(() => {
+    ann = sign_up("ann")
+    expect june_outcome(ann, add_june(ann, "???")) == "100 met 0"
+    expect june_outcome(ann, add_june(ann, "xx..??")) == "99.721448 unproven 0"
+    circuit = add_june(ann, "????")
+    expect june_outcome(ann, circuit) == "100 unproven 0"
+    excuse_hours(ann, circuit, 4)
+    expect june_outcome(ann, circuit) == "100 met 0"
+    _ = declare_window(ann, circuit, "2026-06-01T00:00:00Z", "2026-07-01T00:00:00Z")
+    expect june_outcome(ann, circuit) == "null unproven 0"
+  })
+}
+
+test "a month that no terms apply to has no verdict" with scenarios {
+  with_server(() => {
+    ann = sign_up("ann")
+    circuit = add_june_without_terms(ann, "xxxx")
+    put_terms(ann, circuit, "2026-07", example_terms)
+    june = report(ann, circuit, "2026-06")
+    expect june_outcome(ann, circuit) == "99.444444 null null"
+    expect june.json_at("promised_percent") == "null"
+    expect june_row(ann, circuit).ends_with(",{june.text_at("computed_at")},,,")
   })
 }

@@ -1,0 +1,56 @@
+// The month that the tests of verdicts and statements share, which is June 2026. Its circuit has
+// hourly intervals, where two in a row that lose over 10% are an outage.
+import server/scenarios { TestClient }
+import ./scenes {
+  batch_json, circuit_json, declare_window, example_terms, moment, put_terms, reading_json, report,
+}
+
+// Uploads ten frames for each hour of a picture: . loses none, x loses all and ? is left out.
+pub fn send_hours(tenant: TestClient, circuit: Str, from: Str, picture: Str) {
+  var readings = List<Text>()
+  for at, mark in picture.bytes {
+    if mark == '?' { continue }
+    readings.push(reading_json(moment(from) + 1h * at, 10, if mark == 'x' { 10 } else { 0 }))
+  }
+
+  expect tenant.post("{circuit}/samples", batch_json(readings)).status() == 200
+}
+
+pub const tenth = "2026-06-10T00:00:00Z"
+
+// Adds a circuit whose June is clean, but for a picture that starts on the 10th. Returns its path
+// once June is computed.
+pub fn add_june_without_terms(tenant: TestClient, picture: Str) -> Text {
+  circuit = "/circuits/{tenant.post("/circuits", circuit_json("a", 3600, "0.1", 2)).text_at("id")}"
+  whole_month = "{".".repeat(9 * 24)}{picture}".pad_end(720, '.')
+  send_hours(tenant, circuit, "2026-06-01T00:00:00Z", whole_month)
+  _ = report(tenant, circuit, "2026-06")
+  circuit
+}
+
+pub fn add_june(tenant: TestClient, picture: Str) -> Text {
+  circuit = add_june_without_terms(tenant, picture)
+  put_terms(tenant, circuit, "2026-01", example_terms)
+  circuit
+}
+
+// Declares a window over the first hours of the 10th.
+pub fn excuse_hours(tenant: TestClient, circuit: Str, hours: Int) {
+  expect declare_window(tenant, circuit, tenth, "{moment(tenth) + 1h * hours}").status() == 201
+}
+
+// Returns the availability, verdict and credit of a report or a statement.
+pub fn outcome(reply: scenarios.Reply) -> Text {
+  ["availability_percent", "verdict", "credit_percent"]
+    .map(field => reply.json_at(field).replace(`"`, "").replace(".000000", ""))
+    .join(" ")
+}
+
+pub fn june_outcome(client: TestClient, circuit: Str) -> Text {
+  outcome(report(client, circuit, "2026-06"))
+}
+
+pub fn june_row(client: TestClient, circuit: Str) -> Text {
+  sheet = client.get("{circuit}/reports.csv").body
+  sheet.lines().first_where(row => row.starts_with("2026-06,")) else panic("June has samples")
+}
