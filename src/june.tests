@@ -1,6 +1,7 @@
 // The month that the tests of verdicts and statements share, which is June 2026. Its circuit has
 // hourly intervals, where two in a row that lose over 10% are an outage.
-import server/scenarios { TestClient }
+import json
+import server/scenarios { Reply, TestClient }
 import ./scenes {
   batch_json, circuit_json, declare_window, example_terms, moment, put_terms, reading_json, report,
 }
@@ -39,8 +40,15 @@ pub fn excuse_hours(tenant: TestClient, circuit: Str, hours: Int) {
   expect declare_window(tenant, circuit, tenth, "{moment(tenth) + 1h * hours}").status() == 201
 }
 
+// Asks for a statement, once the background has caught up.
+pub fn issue_june(tenant: TestClient, circuit: Str, note: Str? = none) -> Reply {
+  _ = report(tenant, circuit, "2026-06")
+  body = json.object().opt_text("note", note).finish()
+  tenant.post("{circuit}/reports/2026-06/statements", body)
+}
+
 // Returns the availability, verdict and credit of a report or a statement.
-pub fn outcome(reply: scenarios.Reply) -> Text {
+pub fn outcome(reply: Reply) -> Text {
   ["availability_percent", "verdict", "credit_percent"]
     .map(field => reply.json_at(field).replace(`"`, "").replace(".000000", ""))
     .join(" ")

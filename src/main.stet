@@ -17,6 +17,7 @@
 // - Out-of-date labels pass for current ones. out_of_date.tests tries every route for that.
 // - An export leaves out a month. No route may forget one (`State.rules`), and `reports.by_month`
 //   is proved to find them all.
+// - A statement is changed or lost. `State.rules` refuses that, and no route may try it.
 // - One tenant's backlog holds up another's report. background.stet gives each one job at a time.
 // - One tenant's history fills the memory. It's kept on disk, and state.tests lists every table.
 
@@ -42,8 +43,10 @@ import ./privacy
 import ./reports
 import ./sharing
 import ./state { database }
+import ./statements
 import ./terms
 import ./uploads
+import ./versions
 
 // It takes a Permit to read a row. This trusts sign-in, and doesn't hide keys or counts.
 claim never uses private_rows.read_as except [
@@ -55,7 +58,11 @@ claim never uses private_rows.read_as except [
   state.State.rules,
 ]
 
-fn add_routes(edit router: http.Router<Text>) {
+// privacy.tests tries every combination of values in a path, which would be too many for one with
+// three parameters. So it serves just the short routes, and tries the others by itself.
+pub type Routes = every_route | short_routes
+
+fn add_routes(edit router: http.Router<Text>, routes: Routes) {
   accounts.add_routes(edit router)
   circuits.add_routes(edit router)
   sharing.add_routes(edit router)
@@ -64,6 +71,8 @@ fn add_routes(edit router: http.Router<Text>) {
   maintenance.add_routes(edit router)
   terms.add_routes(edit router)
   reports.add_routes(edit router)
+  statements.add_routes(edit router)
+  if routes is :every_route { versions.add_routes(edit router) }
   intervals.add_routes(edit router)
   downloads.add_routes(edit router)
   background.add_task(edit router)
@@ -80,7 +89,9 @@ fn read_tenants() -> access.Tenants {
   access.Tenants { names: settings.list("TENANTS") else [] }
 }
 
-pub fn main() {
+pub fn main() { serve(:every_route) }
+
+pub fn serve(routes: Routes) {
   system.private_file_modes()  // so that this machine's other users can't read what it saves
   host = settings.host("HOST") else "127.0.0.1"
   port = settings.port("PORT") else 8080
@@ -100,7 +111,7 @@ pub fn main() {
         http_config,
         sign_in,
         http.coded_errors,
-        add_routes,
+        router => add_routes(edit router, routes),
         store: database.upkeep(),
       )
     })

@@ -24,6 +24,7 @@ fn set_up_customer(name: Str) -> Customer {
   }
 
   _ = report(tenant, circuit, "2027-02")
+  _ = tenant.post("{circuit}/reports/2027-02/statements", "\{\"note\":\"by {name}\"}")
   Customer {
     people: [tenant, engineer, collector],
     leavers: [

@@ -1,7 +1,8 @@
-// Each test plays a scene with a secret and without it. Outsiders then try every route, and have to
-// be sent the same in both.
+// Each test has outsiders try the routes with a secret and without it, and they have to be sent the
+// same both times.
 import server/scenarios { Reply, TestClient, anonymous }
 import server/two_worlds
+import ./main
 import ./scenes {
   add_circuit, add_collector, circuit_json, declare_window, example_terms, put_terms, report,
   sign_up, upload, with_server,
@@ -9,12 +10,22 @@ import ./scenes {
 
 const february = "2027-02-01T00:00:00Z"
 
-// Adds a circuit that has terms and a report, and returns its path.
+// With the longer routes too, two_worlds would send more requests than a test can hold. The last
+// test covers those.
+fn with_short_routes(scene: fn()) { scenarios.run(serve_short_routes, scene) }
+
+fn serve_short_routes() -> u8 {
+  main.serve(:short_routes) catch _ { return 1 }
+  0
+}
+
+// Adds a circuit that has terms, a report and a statement, and returns its path.
 fn add_reported_circuit(tenant: TestClient) -> Text {
   circuit = add_circuit(tenant)
   put_terms(tenant, circuit, "2027-02", example_terms)
   _ = upload(tenant, circuit, february, "...")
   _ = report(tenant, circuit, "2027-02")
+  _ = tenant.post("{circuit}/reports/2027-02/statements", `{"note":"February"}`)
   circuit
 }
 
@@ -28,7 +39,7 @@ fn add_outsiders(ann: TestClient) -> List<TestClient> {
 
 test "outsiders can't tell that a circuit exists" with scenarios {
   set_time_limit(5m)
-  two_worlds.run(with_server, worlds => {
+  two_worlds.run(with_short_routes, worlds => {
     ann = sign_up("ann")
     outsiders = add_outsiders(ann)
     _ = worlds.secretly(
@@ -42,7 +53,7 @@ test "outsiders can't tell that a circuit exists" with scenarios {
 
 test "outsiders can't tell that a circuit had an outage, or maintenance" with scenarios {
   set_time_limit(5m)
-  two_worlds.run(with_server, worlds => {
+  two_worlds.run(with_short_routes, worlds => {
     ann = sign_up("ann")
     (circuit, outsiders) = (add_reported_circuit(ann), add_outsiders(ann))
     _ = worlds.secretly(ann, outsiders, () => {
@@ -61,7 +72,7 @@ test "outsiders can't tell that a circuit had an outage, or maintenance" with sc
 
 test "a viewer can't tell who else a circuit is shared with" with scenarios {
   set_time_limit(5m)
-  two_worlds.run(with_server, worlds => {
+  two_worlds.run(with_short_routes, worlds => {
     (ann, eve, _) = (sign_up("ann"), sign_up("eve"), sign_up("bo"))
     circuit = add_reported_circuit(ann)
     _ = ann.put("{circuit}/viewers/eve", "")
@@ -70,5 +81,36 @@ test "a viewer can't tell who else a circuit is shared with" with scenarios {
     // The test can't make up a request for a key, or for terms, by itself.
     _ = add_collector(eve)
     _ = add_reported_circuit(eve)
+  })
+}
+
+test "outsiders can't tell whether a statement exists, or its month or circuit" with scenarios {
+  with_server(() => {
+    ann = sign_up("ann")
+    (circuit, outsiders) = (add_reported_circuit(ann), add_outsiders(ann))
+    var tried = 0
+    for (method, pattern) in scenarios.served_routes() {
+      if pattern.count(":") <= 2 { continue }
+      tried += 1
+      path = pattern
+        .replace("/circuits/:id", circuit)
+        .replace(":month", "2027-02")
+        .replace(":version", "1")
+      expect ann.call(method, path, "").status() == 200
+      for outsider in outsiders {
+        refused = outsider.call(method, path, "")
+        expect refused.status() is 401 | 404
+        for (real, made_up) in [
+          (circuit, "/circuits/0"),
+          ("2027-02", "2027-01"),
+          ("statements/1", "statements/2"),
+        ] {
+          other = outsider.call(method, path.replace(real, made_up), "")
+          expect other.status() == refused.status() and other.body == refused.body
+        }
+      }
+    }
+
+    expect tried >= 1  // Otherwise this test has stopped trying what it's for.
   })
 }

@@ -60,7 +60,7 @@ fn view(state: State, permit: Permit, month: YearMonth, report: Report) -> Repor
     interval_seconds: permit.circuit.interval_seconds,
     rule: report.rule,
     follows_outage: report.was_down,
-    is_current: not (staleness.first_stale_month(state, permit) is some(stale) and stale <= month),
+    is_current: staleness.is_current(state, permit, month),
     computed_at: Timestamp.of(report.computed_at),
     promised_percent: assessment?.promised_percent,
     verdict: assessment?.verdict,
@@ -101,11 +101,19 @@ pub fn by_month(state: State, permit: Permit) -> List<(YearMonth, ReportView?)> 
 // Fails with 404 if the month has no samples, and with 409 if its first report isn't ready.
 pub fn find(state: State, permit: Permit, month: YearMonth) -> ReportView {
   if saved(state, permit, month) is some(report) { return report }
-  if state.stale.has((permit.tenant(), permit.id, month)) {
-    fail error.conflict("That month's report is still being computed.", code: "not_ready")
-  }
+  check_has_samples(state, permit, month)
+  fail not_ready()
+}
 
-  fail error.new(404, "That month has no samples.", code: "no_samples")
+pub fn check_has_samples(state: State, permit: Permit, month: YearMonth) {
+  if not state.reports.has((permit.id, month))
+      and not state.stale.has((permit.tenant(), permit.id, month)) {
+    fail error.new(404, "That month has no samples.", code: "no_samples")
+  }
+}
+
+pub fn not_ready() -> error.Error {
+  error.conflict("That month's report is still being computed.", code: "not_ready")
 }
 
 data ReportList is Json { reports: List<ReportView>, pending_months: List<YearMonth> }
@@ -125,7 +133,8 @@ fn show(caller: SignedIn<Text>, request: Request, id: Str, month: YearMonth) -> 
 }
 
 // Sends `changed` at once, and again when any of the circuit's months has been recomputed, since
-// that can make a later one current, or its terms change. An open page then reads its report again.
+// that can make a later one current. It's also sent when terms change or a statement is issued. An
+// open page then reads its report again.
 fn watch(caller: SignedIn<Text>, edit out: http.Stream, id: Str, request: Request) {
   updates.notify_on_change(request, caller.id, edit out, () => {
     access.to_view(database.state(), caller, id).circuit.updates

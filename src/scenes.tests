@@ -2,7 +2,7 @@
 // clock, which starts at 2027-03-01 09:00 UTC.
 import json
 import time
-import server/scenarios { Reply, TestClient, anonymous, as_user }
+import server/scenarios { Reply, TestClient, anonymous, as_user, checkpoint, move_clock }
 import ./main
 
 pub fn with_server(scenario: fn()) { scenarios.run(main.main, scenario) }
@@ -24,6 +24,11 @@ pub fn add_circuit(tenant: TestClient) -> Text {
 }
 
 pub fn moment(text: Str) -> Moment { time.parse(text) else panic("that's a time") }
+
+pub fn set_clock(to: Moment) { move_clock(to - Moment.from_ms(checkpoint().at)) }
+
+// Returns a reply's status and error code, as in "409 not_ready".
+pub fn refusal(reply: Reply) -> Text { "{reply.status()} {reply.text_at("error")}" }
 
 pub fn reading_json(start: Moment, sent: Int, lost: Int) -> Text {
   "\{\"start\":\"{start}\",\"sent\":{sent},\"lost\":{lost}}"

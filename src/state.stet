@@ -7,7 +7,7 @@ import server/store
 import ./access
 import ./calendar { Calendar, IntervalSeconds }
 import ./figures { Figures }
-import ./promise { Terms }
+import ./promise { Assessment, Terms }
 import ./report_laws
 import ./rule { Rule, Sample }
 import ./spans { Span }
@@ -72,6 +72,19 @@ pub data Report {
 
 pub data Labels { spans: List<Span> }
 
+// A report as it was issued. The assessment is kept, and not worked out again from the terms, so
+// that a later release can't change what was owed.
+pub data Statement {
+  issued_at: Moment,
+  note: Note,
+  report: Report,
+  terms: Terms?,
+  assessment: Assessment?,
+}
+
+// A circuit, a month and a version.
+pub type StatementKey = (Text, YearMonth, Int)
+
 // Each `Private` row's owner is its tenant. It takes a Permit from access.stet to look inside one.
 // Tenants share the memory, so a table that can have many rows for each circuit is on disk.
 pub type State {
@@ -95,6 +108,8 @@ pub type State {
 
   // By circuit, and the month from which they apply.
   pub terms: store.Table<(Text, YearMonth), Private<Terms>, store.OnDisk> = store.Table(),
+
+  pub statements: store.Table<StatementKey, Private<Statement>, store.OnDisk> = store.Table(),
 }
 
 pub State is store.Tables
@@ -124,14 +139,18 @@ pub State is saved_state.Stored {
 
   fn rules(before: State, after: State, edit tx: Tx) {
     // A new table won't compile until it's listed here.
-    State { circuits, samples, usage, windows, stale, reports, labels, terms } = after
+    State { circuits, samples, usage, windows, stale, reports, labels, terms, statements } = after
 
     by_tenant = all_owners(before.circuits, circuits, tenant => tenant == tx.user_id)
       and all_owners(before.windows, windows, tenant => tenant == tx.user_id)
       and all_owners(before.reports, reports, tenant => tenant == tx.user_id)
       and all_owners(before.labels, labels, tenant => tenant == tx.user_id)
       and all_owners(before.terms, terms, tenant => tenant == tx.user_id)
-    tx.guard_rule("only a tenant changes its own circuits, windows, reports and terms", by_tenant)
+      and all_owners(before.statements, statements, tenant => tenant == tx.user_id)
+    tx.guard_rule(
+      "only a tenant changes its circuits, windows, reports, terms and statements",
+      by_tenant,
+    )
 
     by_uploader = all_owners(before.samples, samples, tenant => uploads_for(tx, tenant))
       and all_owners(before.usage, usage, tenant => uploads_for(tx, tenant))
@@ -152,6 +171,7 @@ pub State is saved_state.Stored {
       and reports.all_changes(before.reports, ((id, _), _, row) => belongs(after, id, row))
       and labels.all_changes(before.labels, ((id, _), _, row) => belongs(after, id, row))
       and terms.all_changes(before.terms, ((id, _), _, row) => belongs(after, id, row))
+      and statements.all_changes(before.statements, (key, _, row) => belongs(after, key.0, row))
       and stale.all_changes(
         before.stale,
         ((tenant, id, _), _, row) => belongs(after, id, row)
@@ -189,6 +209,16 @@ pub State is saved_state.Stored {
     kept_samples_are_kept = tx.keeps_rule("a sample is never changed or removed", samples_are_kept)
     proved require kept_samples_are_kept
 
+    statements_last = statements.all_old_rows(before.statements, _ => false)
+    kept_statements_last = tx.keeps_rule("a statement is never changed or removed", statements_last)
+    proved require kept_statements_last
+
+    versions_in_order = statements.all_changes(before.statements, ((id, month, version), _, _) => {
+      version == 1 or before.statements.has((id, month, version - 1))
+    })
+
+    tx.guard_rule("a month's versions count up from 1", versions_in_order)
+
     within_quota = circuits.all_new_values(
       before.circuits,
       row => row.owner,
@@ -213,6 +243,14 @@ pub State is saved_state.Stored {
       "a circuit has at most 100 sets of terms",
       few_terms,
       message: "That circuit has too many sets of terms.",
+    )
+
+    few_statements =
+      statements.all_changes(before.statements, ((_, _, version), _, _) => version <= 100)
+    tx.guard_rule(
+      "a month has at most 100 statements",
+      few_statements,
+      message: "That month has too many statements.",
     )
 
     // Tests that break a rule on purpose skip these. package.stet doesn't let a route do that.

@@ -19,11 +19,12 @@ fn put_block(edit state: State, slots: List<Sample?>, number: Int = 0) {
 }
 
 // Returns whether the rules let `user_id` make this edit, when Ann has a circuit called "a" with
-// one sample.
+// one sample and one statement.
 fn is_allowed(user_id: Str, make_edit: fn(edit State)) -> Bool {
   var before = State {}
   before.circuits.put("a", Private("ann", circuit))
   put_block(edit before, [none, sample])
+  put_statement(edit before, 1)
   var after = copy before, tx = saved_state.fake_tx(user_id, Moment.epoch())
   make_edit(edit after)
   saved_state.run_rules(before, after, edit tx)
@@ -119,6 +120,29 @@ test "only a tenant changes its own reports, terms, marks and usage" {
   }
 }
 
+const statement = Statement {
+  issued_at: Moment.epoch(),
+  note: "",
+  report,
+  terms: none,
+  assessment: none,
+}
+
+fn put_statement(edit state: State, version: Int, note: Note = "") {
+  state.statements.put(("a", month, version), Private("ann", Statement { ..statement, note }))
+}
+
+test "only a tenant issues its statements, each with the next version" {
+  expect is_allowed("ann", state => put_statement(edit state, 2))
+  expect not is_allowed("bo", state => put_statement(edit state, 2))
+  expect not is_allowed("ann", state => put_statement(edit state, each(-1, 0, 3)))
+}
+
+test "a statement is never changed or removed" {
+  expect not is_allowed("ann", state => put_statement(edit state, 1, note: "Sorry"))
+  expect not is_allowed("ann", state => state.statements.remove(("a", month, 1)))
+}
+
 test "nobody adds a row of their own to another's circuit, or to one that doesn't exist" {
   (user, id) = (each("ann", "bo"), each("a", "b"))
   window = Window {
@@ -128,6 +152,7 @@ test "nobody adds a row of their own to another's circuit, or to one that doesn'
     declared_at: report.computed_at,
   }
 
+  march = YearMonth { year: 2027, month: 3 }
   stale = Private(user, Stale { stamp: "1" })
   for allowed in [
     is_allowed(user, state => state.samples.put((id, 1), Private(user, Block {}))),
@@ -135,6 +160,7 @@ test "nobody adds a row of their own to another's circuit, or to one that doesn'
     is_allowed(user, state => state.reports.put((id, month), Private(user, report))),
     is_allowed(user, state => state.labels.put((id, month), Private(user, Labels { spans: [] }))),
     is_allowed(user, state => state.terms.put((id, month), Private(user, no_credits))),
+    is_allowed(user, state => state.statements.put((id, march, 1), Private(user, statement))),
     is_allowed(user, state => state.stale.put((user, id, month), stale)),
   ] {
     expect allowed == (user == "ann" and id == "a")
@@ -154,11 +180,23 @@ fn is_on_disk<K: store.SavedKey, V: Copy + Owned, In: store.Place<V>>(
 test "a circuit takes the same memory, however much is stored for it" {
   // A new table won't compile until it's listed here. Leave it in memory only if it has at most one
   // row for each circuit or tenant, as the first two do.
-  State { circuits: _, usage: _, samples, windows, stale, reports, labels, terms } = State {}
+  State {
+    circuits: _,
+    usage: _,
+    samples,
+    windows,
+    stale,
+    reports,
+    labels,
+    terms,
+    statements,
+  } = State {}
+
   expect is_on_disk(samples)
   expect is_on_disk(windows)
   expect is_on_disk(stale)
   expect is_on_disk(reports)
   expect is_on_disk(labels)
   expect is_on_disk(terms)
+  expect is_on_disk(statements)
 }

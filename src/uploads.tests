@@ -3,7 +3,7 @@ import tasks
 import server/scenarios { Reply, TestClient, checkpoint, move_clock, power_loss, start }
 import ./main
 import ./scenes {
-  add_circuit, batch_json, circuit_json, moment, reading_json, sign_up, with_server,
+  add_circuit, batch_json, circuit_json, moment, reading_json, set_clock, sign_up, with_server,
 }
 
 const february = "2027-02-01T00:00:00Z"
@@ -66,8 +66,6 @@ test "a sample has to be a real measurement of a real interval" with scenarios {
     expect scenes.upload(ann, circuit, "2027-03-01T09:00:00+01:00", ".").status() == 200
   })
 }
-
-fn set_clock(to: Moment) { move_clock(to - Moment.from_ms(checkpoint().at)) }
 
 fn add_circuit_of(tenant: TestClient, interval_seconds: Int) -> Text {
   "/circuits/{tenant.post("/circuits", circuit_json("a", interval_seconds, "0.1", 1)).text_at("id")}"

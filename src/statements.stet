@@ -1,0 +1,129 @@
+// The routes that issue a month's report as a statement, and list those that have been issued.
+import error
+import json { Json }
+import time { Timestamp, YearMonth }
+import server/http { Created, Reply, Request, Response, SignedIn }
+import server/verbs { Verbs }
+import ./access { Permit }
+import ./figures { Percent }
+import ./promise { Credit, Percentage, Verdict }
+import ./reports
+import ./rule { Rule }
+import ./staleness
+import ./state { database, Note, State, Statement }
+import ./terms
+
+pub fn add_routes(edit router: http.Router<Text>) {
+  router.read("GET /circuits/:id/reports/:month/statements", list)
+  router.write("POST /circuits/:id/reports/:month/statements", create)
+}
+
+pub data StatementView {
+  version: Int,
+  issued_at: Timestamp,
+  note: Text,
+  credits: List<Credit>?,
+  month: YearMonth,
+  availability_percent: Percent?,
+  available: Int,
+  unavailable: Int,
+  excluded: Int,
+  maintenance: Int,
+  no_sample: Int,
+  interval_seconds: Int,
+  rule: Rule,
+  follows_outage: Bool,
+  computed_at: Timestamp,
+  promised_percent: Percentage?,
+  verdict: Verdict?,
+  credit_percent: Percentage?,
+}
+
+StatementView is Json { writes_null = true }
+
+fn view(permit: Permit, month: YearMonth, version: Int, statement: Statement) -> StatementView {
+  Statement { issued_at, note, report, terms: promised, assessment } = statement
+  figures = report.figures
+  StatementView {
+    version,
+    issued_at: Timestamp.of(issued_at),
+    note,
+    credits: promised?.credits,
+    month,
+    availability_percent: figures.percent(),
+    available: figures.available,
+    unavailable: figures.unavailable,
+    excluded: figures.excluded(),
+    maintenance: figures.maintenance,
+    no_sample: figures.no_sample,
+    interval_seconds: permit.circuit.interval_seconds,
+    rule: report.rule,
+    follows_outage: report.was_down,
+    computed_at: Timestamp.of(report.computed_at),
+    promised_percent: assessment?.promised_percent,
+    verdict: assessment?.verdict,
+    credit_percent: assessment?.credit_percent,
+  }
+}
+
+// Versions count from 1, and none is ever removed.
+pub fn latest_version(state: State, permit: Permit, month: YearMonth) -> Int? {
+  count = state.statements.count_under((permit.id, month))
+  if count == 0 { none } else { count }
+}
+
+pub fn find(state: State, permit: Permit, month: YearMonth, version: Int) -> StatementView {
+  stored = error.found(state.statements.get((permit.id, month, version)))
+  view(permit, month, version, permit.open(stored))
+}
+
+data StatementList is Json { statements: List<StatementView> }
+
+fn list(caller: SignedIn<Text>, request: Request, id: Str, month: YearMonth) -> StatementList {
+  database.read(request, state => {
+    permit = access.to_view(state, caller, id)
+    rows = state.statements.all().under((permit.id, month)).to_list()
+    StatementList {
+      statements: rows.map(((key, stored)) => view(permit, month, key.2, permit.open(stored))),
+    }
+  })
+}
+
+data NewStatement is Json { note: Note? }
+
+fn create(
+  caller: SignedIn<Text>,
+  request: Request,
+  id: Str,
+  month: YearMonth,
+  as_sent: http.Body,
+  body: http.Later<NewStatement>,
+) -> Response {
+  database.write(request, caller, (state, tx) => {
+    permit = access.to_manage(state, tx, id)
+    note = if as_sent.bytes.is_empty() { none } else { body.read().note }
+    version = issue(edit state, permit, month, note else "", tx.now)
+    Created(find(state, permit, month, version)).respond()
+  })
+}
+
+// Issues the month as it's now reported, and returns the statement's version. The report is checked
+// and copied in one change, so nothing that has been acknowledged can come between the two.
+fn issue(edit state: State, permit: Permit, month: YearMonth, note: Note, now: Moment) -> Int {
+  reports.check_has_samples(state, permit, month)
+  calendar = permit.circuit.calendar()
+  if now < calendar.start_of(calendar.intervals_in(month).end) {
+    fail error.conflict("That month hasn't ended.", code: "month_open")
+  }
+
+  if not staleness.is_current(state, permit, month) { fail reports.not_ready() }
+  stored = state.reports.get((permit.id, month)) else panic("it has samples, and no mark")
+  report = permit.open(stored)
+  promised = terms.in_force(state, permit, month)
+  assessment = promised.map(it => it.assess(report.figures))
+  version = (latest_version(state, permit, month) else 0) + 1
+  statement = Statement { issued_at: now, note, report, terms: promised, assessment }
+  state.statements.insert((permit.id, month, version), permit.seal(statement))
+  reports.tell_open_pages(edit state, permit)
+  version
+}
