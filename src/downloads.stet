@@ -7,17 +7,20 @@ import server/sheets
 import server/slots
 import server/store
 import server/verbs { Verbs }
-import ./access
+import ./access { Permit }
 import ./intervals { IntervalView }
+import ./labels { Reason }
 import ./reports { ReportView }
+import ./snapshots
 import ./spans
-import ./state { database }
+import ./state { database, State }
+
+// Reading a month's labels can take longer than the default allows, if it has millions of spans.
+pub const large_month = http.Options { cpu: 5s }
 
 pub fn add_routes(edit router: http.Router<Text>) {
   router.read("GET /circuits/:id/reports.csv", export_figures)
-
-  // Reading a month's labels can take longer than the default allows, if it has millions of spans.
-  router.with(http.Options { cpu: 5s }, group => {
+  router.with(large_month, group => {
     group.stream("GET /circuits/:id/reports/:month/intervals.csv", export_intervals)
   })
 }
@@ -58,17 +61,31 @@ fn waiting_cells(month: YearMonth) -> List<Text> {
   })
 }
 
-const interval_columns: List<Text> = ["start", "label", "reason", "sent", "lost", "is_current"]
+// Whose labels are being exported. A statement knows which intervals had no sample at issue.
+type Source = report(is_current: Bool) | statement(was_missing: List<Bool>)
 
-fn interval_cells(interval: IntervalView, is_current: Bool) -> List<Text> {
-  [
-    "{interval.start}",
-    interval.label.name,
-    interval.reason.name,
-    cell(interval.sent),
-    cell(interval.lost),
-    "{is_current}",
-  ]
+fn Source.columns(self) -> List<Text> {
+  match self {
+    :report(_) => ["start", "label", "reason", "sent", "lost", "is_current"]
+    :statement(_) => ["start", "label", "reason", "sent", "lost"]
+  }
+}
+
+// `at` is the interval's place in its month.
+fn Source.cells(self, interval: IntervalView, at: Int) -> List<Text> {
+  IntervalView { start, label, reason, sent, lost } = interval
+  match self {
+    :report(is_current) => [
+      "{start}",
+      label.name,
+      reason.name,
+      cell(sent),
+      cell(lost),
+      "{is_current}",
+    ]
+    :statement(was_missing) if was_missing[at] => ["{start}", label.name, reason.name, "", ""]
+    :statement(_) => ["{start}", label.name, reason.name, cell(sent), cell(lost)]
+  }
 }
 
 fn cell<T: Shown>(value: T?) -> Text {
@@ -94,26 +111,62 @@ const batch_size = 4096
 const exports_per_caller = slots.Limit { name: "exports", max_per_key: 8 }
 
 fn export_intervals(caller: SignedIn<Text>, edit out: http.Stream, id: Str, month: YearMonth) {
+  export_labels(caller, edit out, id, month, none)
+}
+
+// Exports the intervals of one of the month's statements, or of its report if `version` is none.
+pub fn export_labels(
+  caller: SignedIn<Text>,
+  edit out: http.Stream,
+  id: Str,
+  month: YearMonth,
+  version: Int?,
+) {
   _ = slots.try_run(
     exports_per_caller,
     caller.id,
-    () => send_intervals(caller, edit out, id, month),
+    () => send_intervals(caller, edit out, id, month, version),
   ) else fail error.new(429, "You have too many exports under way.", code: "too_many")
 }
 
-fn send_intervals(caller: SignedIn<Text>, edit out: http.Stream, id: Str, month: YearMonth) {
-  (first, reasons, is_current) = store.read_state(database.state(), state => {
+fn read_labels(
+  state: State,
+  permit: Permit,
+  month: YearMonth,
+  version: Int?,
+) -> (List<Reason>, Source) {
+  if version is some(issued) {
+    snapshot = snapshots.find(state, permit, month, issued)
+    was_missing = snapshots.was_missing(snapshot, permit.circuit.calendar().intervals_in(month))
+    return (spans.unpack(snapshot.spans), :statement(was_missing))
+  }
+
+  (report, month_spans) = intervals.labels_in(state, permit, month)
+  (spans.unpack(month_spans), :report(report.is_current))
+}
+
+fn send_intervals(
+  caller: SignedIn<Text>,
+  edit out: http.Stream,
+  id: Str,
+  month: YearMonth,
+  version: Int?,
+) {
+  (first, (reasons, source)) = store.read_state(database.state(), state => {
     permit = access.to_view(state, caller, id)
-    first_interval = permit.circuit.calendar().intervals_in(month).first
-    (report, month_spans) = intervals.labels_in(state, permit, month)
-    (first_interval, spans.unpack(month_spans), report.is_current)
+    (
+      permit.circuit.calendar().intervals_in(month).first,
+      read_labels(state, permit, month, version),
+    )
   })
 
-  response = http.bytes(200, sheets.content_type, []).as_attachment("intervals-{id}-{month}.csv")
+  suffix = if version is some(issued) { "-v{issued}" } else { "" }
+  response =
+    http.bytes(200, sheets.content_type, []).as_attachment("intervals-{id}-{month}{suffix}.csv")
   out.send_with(response, to => {
     to.add("\u{feff}")  // the byte-order mark, as `sheets.download` adds
     var sheet = csv.Writer.for_people(',')
-    sheet.write_row(interval_columns)
+    sheet.write_row(source.columns())
 
     // Samples never change, so each batch can read the latest state. That checks access again too.
     for at in 0..reasons.size by batch_size {
@@ -122,7 +175,7 @@ fn send_intervals(caller: SignedIn<Text>, edit out: http.Stream, id: Str, month:
         intervals.views(state, permit, first + at, reasons[at..].first_items(batch_size))
       })
 
-      for interval in batch { sheet.write_row(interval_cells(interval, is_current)) }
+      for offset, interval in batch { sheet.write_row(source.cells(interval, at + offset)) }
       to.add(sheet.take_text())
     }
   })

@@ -32,7 +32,7 @@ fn page_start(calendar: Calendar, month: Stretch, from: Timestamp?) -> Int {
 }
 
 // Intervals in a row that have the same reason.
-data Period is Json {
+pub data Period is Json {
   start: Timestamp,
   end: Timestamp,
   intervals: Int,
@@ -50,7 +50,37 @@ data PeriodList {
 
 PeriodList is Json { writes_null = true }
 
-data WantedPeriods is http.Query { label: Label?, from: Timestamp?, limit: PageSize = 100 }
+pub data WantedPeriods { label: Label?, from: Timestamp?, limit: PageSize = 100 }
+pub WantedPeriods is http.Query
+
+// Returns a page of a month's periods, and the following page's `from`.
+pub fn page_of_periods(
+  calendar: Calendar,
+  month: YearMonth,
+  month_spans: [Span],
+  wanted: WantedPeriods,
+) -> (List<Period>, Timestamp?) {
+  whole_month = calendar.intervals_in(month)
+  from = page_start(calendar, whole_month, wanted.from)
+  var periods = List<Period>(), end = whole_month.first
+  for span in month_spans {
+    end += span.size
+    if end <= from or (wanted.label is some(label) and span.reason.label != label) { continue }
+
+    start = Timestamp.of(calendar.start_of(end - span.size))
+    if periods.size == wanted.limit { return (periods, start) }
+
+    periods.push(Period {
+      start,
+      end: Timestamp.of(calendar.start_of(end)),
+      intervals: span.size,
+      label: span.reason.label,
+      reason: span.reason,
+    })
+  }
+
+  (periods, none)
+}
 
 fn list_periods(
   caller: SignedIn<Text>,
@@ -61,30 +91,8 @@ fn list_periods(
 ) -> PeriodList {
   database.read(request, state => {
     permit = access.to_view(state, caller, id)
-    calendar = permit.circuit.calendar()
-    whole_month = calendar.intervals_in(month)
-    from = page_start(calendar, whole_month, wanted.from)
     (report, month_spans) = labels_in(state, permit, month)
-    var periods = List<Period>(), next: Timestamp? = none, end = whole_month.first
-    for span in month_spans {
-      end += span.size
-      if end <= from or (wanted.label is some(label) and span.reason.label != label) { continue }
-
-      start = Timestamp.of(calendar.start_of(end - span.size))
-      if periods.size == wanted.limit {
-        next = start
-        break
-      }
-
-      periods.push(Period {
-        start,
-        end: Timestamp.of(calendar.start_of(end)),
-        intervals: span.size,
-        label: span.reason.label,
-        reason: span.reason,
-      })
-    }
-
+    (periods, next) = page_of_periods(permit.circuit.calendar(), month, month_spans, wanted)
     PeriodList { periods, next, is_current: report.is_current, computed_at: report.computed_at }
   })
 }

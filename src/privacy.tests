@@ -111,6 +111,6 @@ test "outsiders can't tell whether a statement exists, or its month or circuit" 
       }
     }
 
-    expect tried >= 1  // Otherwise this test has stopped trying what it's for.
+    expect tried >= 3  // Otherwise this test has stopped trying what it's for.
   })
 }

@@ -5,7 +5,7 @@ import server/private_rows { Private }
 import server/saved_state { Tx }
 import server/store
 import ./access
-import ./calendar { Calendar, IntervalSeconds }
+import ./calendar { Calendar, IntervalSeconds, Stretch }
 import ./figures { Figures }
 import ./promise { Assessment, Terms }
 import ./report_laws
@@ -82,6 +82,9 @@ pub data Statement {
   assessment: Assessment?,
 }
 
+// A statement's labels. `gaps` has the intervals that had no sample when it was issued.
+pub data Snapshot { spans: List<Span>, gaps: List<Stretch> }
+
 // A circuit, a month and a version.
 pub type StatementKey = (Text, YearMonth, Int)
 
@@ -109,7 +112,9 @@ pub type State {
   // By circuit, and the month from which they apply.
   pub terms: store.Table<(Text, YearMonth), Private<Terms>, store.OnDisk> = store.Table(),
 
+  // These two are saved together as well.
   pub statements: store.Table<StatementKey, Private<Statement>, store.OnDisk> = store.Table(),
+  pub snapshots: store.Table<StatementKey, Private<Snapshot>, store.OnDisk> = store.Table(),
 }
 
 pub State is store.Tables
@@ -139,7 +144,18 @@ pub State is saved_state.Stored {
 
   fn rules(before: State, after: State, edit tx: Tx) {
     // A new table won't compile until it's listed here.
-    State { circuits, samples, usage, windows, stale, reports, labels, terms, statements } = after
+    State {
+      circuits,
+      samples,
+      usage,
+      windows,
+      stale,
+      reports,
+      labels,
+      terms,
+      statements,
+      snapshots,
+    } = after
 
     by_tenant = all_owners(before.circuits, circuits, tenant => tenant == tx.user_id)
       and all_owners(before.windows, windows, tenant => tenant == tx.user_id)
@@ -147,6 +163,7 @@ pub State is saved_state.Stored {
       and all_owners(before.labels, labels, tenant => tenant == tx.user_id)
       and all_owners(before.terms, terms, tenant => tenant == tx.user_id)
       and all_owners(before.statements, statements, tenant => tenant == tx.user_id)
+      and all_owners(before.snapshots, snapshots, tenant => tenant == tx.user_id)
     tx.guard_rule(
       "only a tenant changes its circuits, windows, reports, terms and statements",
       by_tenant,
@@ -172,6 +189,7 @@ pub State is saved_state.Stored {
       and labels.all_changes(before.labels, ((id, _), _, row) => belongs(after, id, row))
       and terms.all_changes(before.terms, ((id, _), _, row) => belongs(after, id, row))
       and statements.all_changes(before.statements, (key, _, row) => belongs(after, key.0, row))
+      and snapshots.all_changes(before.snapshots, (key, _, row) => belongs(after, key.0, row))
       and stale.all_changes(
         before.stale,
         ((tenant, id, _), _, row) => belongs(after, id, row)
@@ -210,6 +228,7 @@ pub State is saved_state.Stored {
     proved require kept_samples_are_kept
 
     statements_last = statements.all_old_rows(before.statements, _ => false)
+      and snapshots.all_old_rows(before.snapshots, _ => false)
     kept_statements_last = tx.keeps_rule("a statement is never changed or removed", statements_last)
     proved require kept_statements_last
 

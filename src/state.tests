@@ -130,17 +130,27 @@ const statement = Statement {
 
 fn put_statement(edit state: State, version: Int, note: Note = "") {
   state.statements.put(("a", month, version), Private("ann", Statement { ..statement, note }))
+  put_snapshot(edit state, version)
+}
+
+const snapshot = Snapshot { spans: [], gaps: [] }
+
+fn put_snapshot(edit state: State, version: Int, gaps: List<Stretch> = []) {
+  state.snapshots.put(("a", month, version), Private("ann", Snapshot { ..snapshot, gaps }))
 }
 
 test "only a tenant issues its statements, each with the next version" {
   expect is_allowed("ann", state => put_statement(edit state, 2))
   expect not is_allowed("bo", state => put_statement(edit state, 2))
+  expect not is_allowed("bo", state => put_snapshot(edit state, 2))
   expect not is_allowed("ann", state => put_statement(edit state, each(-1, 0, 3)))
 }
 
 test "a statement is never changed or removed" {
   expect not is_allowed("ann", state => put_statement(edit state, 1, note: "Sorry"))
   expect not is_allowed("ann", state => state.statements.remove(("a", month, 1)))
+  expect not is_allowed("ann", state => put_snapshot(edit state, 1, [Stretch { first: 0, end: 1 }]))
+  expect not is_allowed("ann", state => state.snapshots.remove(("a", month, 1)))
 }
 
 test "nobody adds a row of their own to another's circuit, or to one that doesn't exist" {
@@ -161,6 +171,7 @@ test "nobody adds a row of their own to another's circuit, or to one that doesn'
     is_allowed(user, state => state.labels.put((id, month), Private(user, Labels { spans: [] }))),
     is_allowed(user, state => state.terms.put((id, month), Private(user, no_credits))),
     is_allowed(user, state => state.statements.put((id, march, 1), Private(user, statement))),
+    is_allowed(user, state => state.snapshots.put((id, march, 1), Private(user, snapshot))),
     is_allowed(user, state => state.stale.put((user, id, month), stale)),
   ] {
     expect allowed == (user == "ann" and id == "a")
@@ -190,6 +201,7 @@ test "a circuit takes the same memory, however much is stored for it" {
     labels,
     terms,
     statements,
+    snapshots,
   } = State {}
 
   expect is_on_disk(samples)
@@ -199,4 +211,5 @@ test "a circuit takes the same memory, however much is stored for it" {
   expect is_on_disk(labels)
   expect is_on_disk(terms)
   expect is_on_disk(statements)
+  expect is_on_disk(snapshots)
 }

@@ -9,6 +9,7 @@ import ./figures { Percent }
 import ./promise { Credit, Percentage, Verdict }
 import ./reports
 import ./rule { Rule }
+import ./snapshots
 import ./staleness
 import ./state { database, Note, State, Statement }
 import ./terms
@@ -124,6 +125,8 @@ fn issue(edit state: State, permit: Permit, month: YearMonth, note: Note, now: M
   version = (latest_version(state, permit, month) else 0) + 1
   statement = Statement { issued_at: now, note, report, terms: promised, assessment }
   state.statements.insert((permit.id, month, version), permit.seal(statement))
+  snapshot = snapshots.capture(state, permit, month)
+  state.snapshots.insert((permit.id, month, version), permit.seal(snapshot))
   reports.tell_open_pages(edit state, permit)
   version
 }
