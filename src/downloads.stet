@@ -28,7 +28,8 @@ pub fn add_routes(edit router: http.Router<Text>) {
 const figure_columns: List<Text> = [
   "month", "availability_percent", "available", "unavailable", "excluded", "maintenance",
   "no_sample", "interval_seconds", "loss_threshold", "run_length", "follows_outage", "is_current",
-  "computed_at", "promised_percent", "verdict", "credit_percent",
+  "computed_at", "promised_percent", "verdict", "credit_percent", "statement_version",
+  "statement_stands",
 ]
 
 fn figure_cells(report: ReportView) -> List<Text> {
@@ -49,6 +50,8 @@ fn figure_cells(report: ReportView) -> List<Text> {
     cell(report.promised_percent),
     cell(report.verdict?.name),
     cell(report.credit_percent),
+    cell(report.statement_version),
+    cell(report.statement_stands),
   ]
 }
 
@@ -137,8 +140,8 @@ fn read_labels(
 ) -> (List<Reason>, Source) {
   if version is some(issued) {
     snapshot = snapshots.find(state, permit, month, issued)
-    was_missing = snapshots.was_missing(snapshot, permit.circuit.calendar().intervals_in(month))
-    return (spans.unpack(snapshot.spans), :statement(was_missing))
+    unpacked = snapshots.unpack(snapshot, permit.circuit.calendar().intervals_in(month))
+    return (unpacked.reasons, :statement(unpacked.was_missing))
   }
 
   (report, month_spans) = intervals.labels_in(state, permit, month)

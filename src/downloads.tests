@@ -18,9 +18,9 @@ test "a circuit's monthly figures are exported" with scenarios {
     expect sheet.body.lines() == [
       "month,availability_percent,available,unavailable,excluded,maintenance,no_sample,"
         + "interval_seconds,loss_threshold,run_length,follows_outage,is_current,computed_at,"
-        + "promised_percent,verdict,credit_percent",
-      "2027-01,33.333333,1,2,741,0,741,3600,0.100000,3,false,true,{computed[0]},,,",
-      "2027-02,,0,0,672,2,670,3600,0.100000,3,true,true,{computed[1]},99.500000,unproven,0.000000",
+        + "promised_percent,verdict,credit_percent,statement_version,statement_stands",
+      "2027-01,33.333333,1,2,741,0,741,3600,0.100000,3,false,true,{computed[0]},,,,,",
+      "2027-02,,0,0,672,2,670,3600,0.100000,3,true,true,{computed[1]},99.500000,unproven,0.000000,,",
     ]
   })
 }

@@ -66,8 +66,8 @@ test "a month that waits for its first report is exported, and later labels aren
 
     _ = upload(ann, circuit, "2026-04-10T00:00:00Z", ".")
     expect ann.get("{circuit}/reports.csv").body.lines()[1..] == [
-      "2026-04,,,,,,,,,,,false,,,,",
-      "2026-06,100.000000,3,0,717,0,717,3600,0.900000,2,false,false,{computed_at},,,",
+      "2026-04,,,,,,,,,,,false,,,,,,",
+      "2026-06,100.000000,3,0,717,0,717,3600,0.900000,2,false,false,{computed_at},,,,,",
     ]
     for page in ["periods", "intervals", "intervals.csv"] {
       expect ann.get("{circuit}/reports/2026-04/{page}").status() == 409
@@ -85,9 +85,13 @@ test "any page that a recomputation is going to change says that it isn't curren
   with_server(() => {
     ann = sign_up("ann")
     circuit = add_lossy_june(ann)
+    expect ann.post("{circuit}/reports/2026-06/statements", "").status() == 201
     paths = scenarios.served_routes().filter_map(((method, pattern)) => {
       if method != "GET" or pattern.ends_with("/events") { return none }  // A stream has no end.
-      pattern.replace("/circuits/:id", circuit).replace(":month", "2026-06")
+      pattern
+        .replace("/circuits/:id", circuit)
+        .replace(":month", "2026-06")
+        .replace(":version", "1")
     })
 
     raise_threshold(ann, circuit)

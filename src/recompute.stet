@@ -11,9 +11,11 @@ import ./labels
 import ./report_laws { are_neighbors, follows_outage, is_in_window, is_right_report, is_stale }
 import ./reports
 import ./samples
+import ./snapshots { Unpacked }
 import ./spans
 import ./staleness { first_stale_month, mark, reported_months }
 import ./state { inside, Labels, Report, State }
+import ./statements
 import ./windows
 
 // `stamp` is the one that the month's mark had when the rest was worked out.
@@ -39,9 +41,10 @@ pub fn compute(state: State, permit: Permit, now: Moment) -> Computed? {
   month = try first_stale_month(state, permit)
   stale = state.stale.get((permit.tenant(), permit.id, month)) else panic("it was just found")
 
-  // Read this before the large lists are made. When memory is short, a read of the disk can ask for
-  // as much again as the task is using.
+  // Read these before the large lists are made. When memory is short, a read of the disk can ask
+  // for as much again as the task is using.
   was_down = was_down_before(state, permit, month)
+  issued = latest_issued(state, permit, month)
   rule = permit.circuit.rule
   calendar = permit.circuit.calendar()
   intervals = calendar.intervals_in(month)
@@ -53,12 +56,32 @@ pub fn compute(state: State, permit: Permit, now: Moment) -> Computed? {
   in_maintenance = maintenance_in(state, permit, intervals)
   labeled = labels.label_month(qualities, in_maintenance, rule.run_length, was_down)
   figures = Figures.of_reasons(labeled.reasons)
+  same_intervals_as = match issued {
+    some((version, snapshot)) if snapshot.is_same_as(labeled.reasons, qualities) => some(version)
+    else => none
+  }
+
   Computed {
     month,
     stamp: permit.open(stale).stamp,
-    report: Report { rule, figures, was_down, ends_down: labeled.ends_down, computed_at: now },
+    report: Report {
+      rule,
+      figures,
+      was_down,
+      ends_down: labeled.ends_down,
+      computed_at: now,
+      same_intervals_as,
+    },
     labels: Labels { spans: spans.pack(labeled.reasons) },
   }
+}
+
+// Returns the version and the intervals of the month's latest statement, if it has one.
+fn latest_issued(state: State, permit: Permit, month: YearMonth) -> (Int, Unpacked)? {
+  version = try statements.latest_version(state, permit, month)
+  stored =
+    state.snapshots.get((permit.id, month, version)) else panic("it's saved with its statement")
+  (version, snapshots.unpack(permit.open(stored), permit.circuit.calendar().intervals_in(month)))
 }
 
 fn maintenance_in(state: State, permit: Permit, intervals: Stretch) -> List<Bool> {

@@ -12,6 +12,7 @@ import ./report_laws { has_report, is_stale, is_tracked }
 import ./rule { Rule }
 import ./staleness
 import ./state { Circuit, database, Report, State }
+import ./statements
 import ./terms
 
 pub fn add_routes(edit router: http.Router<Text>) {
@@ -37,6 +38,8 @@ pub data ReportView {
   promised_percent: Percentage?,
   verdict: Verdict?,
   credit_percent: Percentage?,
+  statement_version: Int?,
+  statement_stands: Bool?,
 }
 
 ReportView is Json { writes_null = true }
@@ -48,7 +51,16 @@ fn view(state: State, permit: Permit, month: YearMonth, report: Report) -> Repor
   }
 
   figures = report.figures
-  assessment = terms.in_force(state, permit, month).map(promised => promised.assess(figures))
+  is_current = staleness.is_current(state, permit, month)
+  promised = terms.in_force(state, permit, month)
+  assessment = promised.map(it => it.assess(figures))
+  statement_version = statements.latest_version(state, permit, month)
+  statement_stands = if is_current and statement_version is some(version) {
+    some(statements.stands(state, permit, month, version, report, promised))
+  } else {
+    none
+  }
+
   ReportView {
     month,
     availability_percent: figures.percent(),
@@ -60,11 +72,13 @@ fn view(state: State, permit: Permit, month: YearMonth, report: Report) -> Repor
     interval_seconds: permit.circuit.interval_seconds,
     rule: report.rule,
     follows_outage: report.was_down,
-    is_current: staleness.is_current(state, permit, month),
+    is_current,
     computed_at: Timestamp.of(report.computed_at),
     promised_percent: assessment?.promised_percent,
     verdict: assessment?.verdict,
     credit_percent: assessment?.credit_percent,
+    statement_version,
+    statement_stands,
   }
 }
 

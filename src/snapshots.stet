@@ -6,7 +6,10 @@ import error
 import time { YearMonth }
 import ./access { Permit }
 import ./calendar { Stretch }
+import ./labels { Reason }
+import ./rule { Quality }
 import ./samples
+import ./spans
 import ./state { Snapshot, State }
 import ./windows
 
@@ -34,9 +37,21 @@ fn gaps_in(first: Int, is_missing: [Bool]) -> List<Stretch> {
   gaps
 }
 
-// Returns whether each of the month's intervals had no sample.
-pub fn was_missing(snapshot: Snapshot, month: Stretch) -> List<Bool> {
-  windows.coverage(month, snapshot.gaps)
+// A snapshot with an item for each interval.
+pub data Unpacked { reasons: List<Reason>, was_missing: List<Bool> }
+
+pub fn unpack(snapshot: Snapshot, month: Stretch) -> Unpacked {
+  Unpacked {
+    reasons: spans.unpack(snapshot.spans),
+    was_missing: windows.coverage(month, snapshot.gaps),
+  }
+}
+
+// Whether each interval has the same reason and frames as at issue. `qualities` may go on after the
+// month.
+pub fn Unpacked.is_same_as(self, reasons: [Reason], qualities: [Quality]) -> Bool {
+  @reasons == reasons
+    and every at, was_missing in @was_missing { was_missing == (qualities[at] is :missing) }
 }
 
 // Fails with 404 if the month has no such version.
@@ -47,5 +62,5 @@ pub fn find(state: State, permit: Permit, month: YearMonth, version: Int) -> Sna
 
 test "gaps read back as they were stored" (is_missing: List<Bool>) {
   snapshot = Snapshot { spans: [], gaps: gaps_in(7, is_missing) }
-  expect was_missing(snapshot, Stretch { first: 7, end: 7 + is_missing.size }) == is_missing
+  expect unpack(snapshot, Stretch { first: 7, end: 7 + is_missing.size }).was_missing == is_missing
 }

@@ -62,12 +62,15 @@ pub data Window { start: Moment, end: Moment, note: Note, declared_at: Moment } 
 pub data Stale { stamp: Text }
 
 // `rule` is the one that it was computed by, and `was_down` is for the interval before the month.
+// `same_intervals_as` is the version of the month's latest statement, if every interval has the
+// same reason and frames as in that. There may be millions, so they aren't compared on each read.
 pub data Report {
   rule: Rule,
   figures: Figures,
   was_down: Bool,
   ends_down: Bool,
   computed_at: Moment,
+  same_intervals_as: Int? = none,
 }
 
 pub data Labels { spans: List<Span> }

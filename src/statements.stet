@@ -2,16 +2,17 @@
 import error
 import json { Json }
 import time { Timestamp, YearMonth }
+import unicode
 import server/http { Created, Reply, Request, Response, SignedIn }
 import server/verbs { Verbs }
 import ./access { Permit }
 import ./figures { Percent }
-import ./promise { Credit, Percentage, Verdict }
+import ./promise { Credit, Percentage, Terms, Verdict }
 import ./reports
 import ./rule { Rule }
 import ./snapshots
 import ./staleness
-import ./state { database, Note, State, Statement }
+import ./state { database, Note, Report, State, Statement }
 import ./terms
 
 pub fn add_routes(edit router: http.Router<Text>) {
@@ -67,10 +68,25 @@ fn view(permit: Permit, month: YearMonth, version: Int, statement: Statement) ->
   }
 }
 
-// Versions count from 1, and none is ever removed.
 pub fn latest_version(state: State, permit: Permit, month: YearMonth) -> Int? {
-  count = state.statements.count_under((permit.id, month))
-  if count == 0 { none } else { count }
+  state.statements.all().under((permit.id, month)).reversed().limit(1).keys().first()?.2
+}
+
+// Whether the month's latest statement, which is `version`, agrees with its current report and
+// terms.
+pub fn stands(
+  state: State,
+  permit: Permit,
+  month: YearMonth,
+  version: Int,
+  report: Report,
+  promised: Terms?,
+) -> Bool {
+  stored = state.statements.get((permit.id, month, version)) else panic("that's its latest")
+  statement = permit.open(stored)
+  report.same_intervals_as == version
+    and report.rule == statement.report.rule
+    and promised == statement.terms
 }
 
 pub fn find(state: State, permit: Permit, month: YearMonth, version: Int) -> StatementView {
@@ -119,10 +135,24 @@ fn issue(edit state: State, permit: Permit, month: YearMonth, note: Note, now: M
 
   if not staleness.is_current(state, permit, month) { fail reports.not_ready() }
   stored = state.reports.get((permit.id, month)) else panic("it has samples, and no mark")
-  report = permit.open(stored)
   promised = terms.in_force(state, permit, month)
+  var version = 1
+  if latest_version(state, permit, month) is some(latest) {
+    if stands(state, permit, month, latest, permit.open(stored), promised) {
+      fail error.conflict("That month's latest statement still stands.", code: "unchanged")
+    }
+
+    error.check(
+      not unicode.trim(note).is_empty(),
+      "A correction needs a note.",
+      code: "note_needed",
+    )
+    version = latest + 1
+  }
+
+  report = Report { ..permit.open(stored), same_intervals_as: version }
+  state.reports.put((permit.id, month), permit.seal(report))
   assessment = promised.map(it => it.assess(report.figures))
-  version = (latest_version(state, permit, month) else 0) + 1
   statement = Statement { issued_at: now, note, report, terms: promised, assessment }
   state.statements.insert((permit.id, month, version), permit.seal(statement))
   snapshot = snapshots.capture(state, permit, month)

@@ -19,7 +19,7 @@ test "a statement has its report's fields, and keeps them when the report change
     expect first.json_at("credits")
       == `[{"below":99.500000,"percent":10.000000},{"below":99.000000,"percent":25.000000}]`
     for field in json.parse(reported.body).root().entries() {
-      if field.name == "is_current" {
+      if field.name is "is_current" | "statement_version" | "statement_stands" {
         expect not first.contains(field.name)
       } else {
         expect first.json_at(field.name) == reported.json_at(field.name)
@@ -85,6 +85,9 @@ test "a month is issued only if it has samples, has ended and has a current repo
     hold_up_jobs(ann)
     send_hours(ann, circuit, "2026-04-10T00:00:00Z", ".")
     expect ann.get("{june}/statements/1").body == issued.body
+    expect ann.get(june).json_at("statement_stands") == "null"
+    expect ann.get(june).int_at("statement_version") == 1
+    expect ann.get("{circuit}/reports.csv").body.lines()[1] == "2026-04,,,,,,,,,,,false,,,,,,"
     for month in [april, june] {
       expect refusal(ann.post("{month}/statements", "")) == "409 not_ready"
     }

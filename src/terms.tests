@@ -88,7 +88,7 @@ test "a month that misses its promise is owed the largest credit that it's below
     expect june_outcome(ann, add_june(ann, "xxxx")) == "99.444444 missed 10"
     circuit = add_june(ann, "x".repeat(9))
     expect june_outcome(ann, circuit) == "98.750000 missed 25"
-    expect june_row(ann, circuit).ends_with(",99.500000,missed,25.000000")
+    expect june_row(ann, circuit).ends_with(",99.500000,missed,25.000000,,")
   })
 }
 
@@ -134,6 +134,6 @@ test "a month that no terms apply to has no verdict" with scenarios {
     june = report(ann, circuit, "2026-06")
     expect june_outcome(ann, circuit) == "99.444444 null null"
     expect june.json_at("promised_percent") == "null"
-    expect june_row(ann, circuit).ends_with(",{june.text_at("computed_at")},,,")
+    expect june_row(ann, circuit).ends_with(",{june.text_at("computed_at")},,,,,")
   })
 }
