@@ -64,8 +64,8 @@ fn waiting_cells(month: YearMonth) -> List<Text> {
   })
 }
 
-// Whose labels are being exported. A statement knows which intervals had no sample at issue.
-type Source = report(is_current: Bool) | statement(was_missing: List<Bool>)
+// Whose labels are being exported. A statement leaves out samples that have since filled its gaps.
+type Source = report(is_current: Bool) | statement(in_gap: List<Bool>)
 
 fn Source.columns(self) -> List<Text> {
   match self {
@@ -86,7 +86,7 @@ fn Source.cells(self, interval: IntervalView, at: Int) -> List<Text> {
       cell(lost),
       "{is_current}",
     ]
-    :statement(was_missing) if was_missing[at] => ["{start}", label.name, reason.name, "", ""]
+    :statement(in_gap) if in_gap[at] => ["{start}", label.name, reason.name, "", ""]
     :statement(_) => ["{start}", label.name, reason.name, cell(sent), cell(lost)]
   }
 }
@@ -141,7 +141,7 @@ fn read_labels(
   if version is some(issued) {
     snapshot = snapshots.find(state, permit, month, issued)
     unpacked = snapshots.unpack(snapshot, permit.circuit.calendar().intervals_in(month))
-    return (unpacked.reasons, :statement(unpacked.was_missing))
+    return (unpacked.reasons, :statement(unpacked.in_gap))
   }
 
   (report, month_spans) = intervals.labels_in(state, permit, month)

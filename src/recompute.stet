@@ -56,9 +56,16 @@ pub fn compute(state: State, permit: Permit, now: Moment) -> Computed? {
   in_maintenance = maintenance_in(state, permit, intervals)
   labeled = labels.label_month(qualities, in_maintenance, rule.run_length, was_down)
   figures = Figures.of_reasons(labeled.reasons)
-  same_intervals_as = match issued {
-    some((version, snapshot)) if snapshot.is_same_as(labeled.reasons, qualities) => some(version)
-    else => none
+  gaps = snapshots.stretches_where(intervals.first, in_maintenance.size, at => {
+    in_maintenance[at] and qualities[at] is :missing
+  })
+
+  same_intervals_as = if issued is some((version, snapshot))
+      and snapshot.reasons == labeled.reasons
+      and snapshot.in_gap == windows.coverage(intervals, gaps) {
+    some(version)
+  } else {
+    none
   }
 
   Computed {
@@ -72,7 +79,7 @@ pub fn compute(state: State, permit: Permit, now: Moment) -> Computed? {
       computed_at: now,
       same_intervals_as,
     },
-    labels: Labels { spans: spans.pack(labeled.reasons) },
+    labels: Labels { spans: spans.pack(labeled.reasons), gaps },
   }
 }
 

@@ -165,3 +165,22 @@ test "a report that says it's current is right, however jobs and changes interle
   expect reports.all(bench.state, bench.permit()).count(report => report.is_current)
     == model.reports().size
 }
+
+test "labels that were saved without their gaps give the same snapshot" (seed: u64) {
+  var rng = random.new(seed)
+  var model = Model(interval_lengths[rng.below(2)])
+  var bench = Bench(model.interval_seconds)
+  for _ in 0..40 {
+    change = model.random_change(edit rng)
+    bench.apply(model, change)
+    model.apply(change)
+  }
+
+  _ = bench.catch_up()
+  permit = bench.permit()
+  for month in reported_months(bench.state, permit) {
+    expected = snapshots.capture(bench.state, permit, month)
+    bench.state.labels.put(("c", month), permit.seal(Labels { spans: expected.spans }))
+    expect snapshots.capture(bench.state, permit, month) == expected
+  }
+}

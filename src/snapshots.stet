@@ -1,57 +1,59 @@
 // Keeps a statement's labels and frames as they were at issue.
 //
 // A sample is never changed or removed, so the frames aren't copied. It's enough to know which
-// intervals had none yet. The labels don't say that, since a window hides whether one had.
+// intervals had none yet. Their reasons say that, except under a window. So the stretches of
+// maintenance that have no samples are kept with the labels, and are called gaps here.
 import error
 import time { YearMonth }
 import ./access { Permit }
 import ./calendar { Stretch }
 import ./labels { Reason }
-import ./rule { Quality }
 import ./samples
 import ./spans
 import ./state { Snapshot, State }
 import ./windows
 
-// The month has to have a report.
+// The month has to have a current report. Other tenants' changes wait for this, so it reads no
+// samples if it can help it.
 pub fn capture(state: State, permit: Permit, month: YearMonth) -> Snapshot {
   stored = state.labels.get((permit.id, month)) else panic("a report is saved with its labels")
-  intervals = permit.circuit.calendar().intervals_in(month)
-  is_missing = samples.map(state, permit, intervals, sample => sample is none)
-  Snapshot { spans: permit.open(stored).spans, gaps: gaps_in(intervals.first, is_missing) }
+  labeled = permit.open(stored)
+  first = permit.circuit.calendar().intervals_in(month).first
+  gaps = labeled.gaps else read_gaps(state, permit, first, spans.unpack(labeled.spans))
+  Snapshot { spans: labeled.spans, gaps }
 }
 
-// `is_missing` is for the intervals from `first` on.
-fn gaps_in(first: Int, is_missing: [Bool]) -> List<Stretch> {
-  var gaps = List<Stretch>(), start = 0
-  while start < is_missing.size {
-    var end = start + 1
-    while end < is_missing.size and is_missing[end] == is_missing[start] { end += 1 }
-    if is_missing[start] {
-      gaps.push(Stretch { first: first + start, end: first + end })
-    }
-
-    start = end
+// Finds the gaps for labels that were saved without them. `reasons` starts at the interval `first`.
+fn read_gaps(state: State, permit: Permit, first: Int, reasons: [Reason]) -> List<Stretch> {
+  var gaps = List<Stretch>()
+  for window in stretches_where(first, reasons.size, at => reasons[at] is :maintenance) {
+    is_missing = samples.map(state, permit, window, sample => sample is none)
+    gaps.append(stretches_where(window.first, is_missing.size, at => is_missing[at]))
   }
 
   gaps
 }
 
-// A snapshot with an item for each interval.
-pub data Unpacked { reasons: List<Reason>, was_missing: List<Bool> }
-
-pub fn unpack(snapshot: Snapshot, month: Stretch) -> Unpacked {
-  Unpacked {
-    reasons: spans.unpack(snapshot.spans),
-    was_missing: windows.coverage(month, snapshot.gaps),
+// Returns those of `size` intervals from `first` on whose place among them passes the test.
+pub fn stretches_where(first: Int, size: Size, test: pure fn(Int) -> Bool) -> List<Stretch> {
+  var found = List<Stretch>(), at = 0
+  while at < size {
+    while at < size and not test(at) { at += 1 }
+    start = at
+    while at < size and test(at) { at += 1 }
+    if start < at {
+      found.push(Stretch { first: first + start, end: first + at })
+    }
   }
+
+  found
 }
 
-// Whether each interval has the same reason and frames as at issue. `qualities` may go on after the
-// month.
-pub fn Unpacked.is_same_as(self, reasons: [Reason], qualities: [Quality]) -> Bool {
-  @reasons == reasons
-    and every at, was_missing in @was_missing { was_missing == (qualities[at] is :missing) }
+// A snapshot with an item for each interval.
+pub data Unpacked { reasons: List<Reason>, in_gap: List<Bool> }
+
+pub fn unpack(snapshot: Snapshot, month: Stretch) -> Unpacked {
+  Unpacked { reasons: spans.unpack(snapshot.spans), in_gap: windows.coverage(month, snapshot.gaps) }
 }
 
 // Fails with 404 if the month has no such version.
@@ -60,7 +62,7 @@ pub fn find(state: State, permit: Permit, month: YearMonth, version: Int) -> Sna
   permit.open(stored)
 }
 
-test "gaps read back as they were stored" (is_missing: List<Bool>) {
-  snapshot = Snapshot { spans: [], gaps: gaps_in(7, is_missing) }
-  expect unpack(snapshot, Stretch { first: 7, end: 7 + is_missing.size }).was_missing == is_missing
+test "gaps read back as they were stored" (in_gap: List<Bool>) {
+  snapshot = Snapshot { spans: [], gaps: stretches_where(7, in_gap.size, at => in_gap[at]) }
+  expect unpack(snapshot, Stretch { first: 7, end: 7 + in_gap.size }).in_gap == in_gap
 }

@@ -63,7 +63,7 @@ pub data Stale { stamp: Text }
 
 // `rule` is the one that it was computed by, and `was_down` is for the interval before the month.
 // `same_intervals_as` is the version of the month's latest statement, if every interval has the
-// same reason and frames as in that. There may be millions, so they aren't compared on each read.
+// same reason and frames in that. There may be millions, so they aren't compared on each read.
 pub data Report {
   rule: Rule,
   figures: Figures,
@@ -73,7 +73,9 @@ pub data Report {
   same_intervals_as: Int? = none,
 }
 
-pub data Labels { spans: List<Span> }
+// `gaps` has the intervals in maintenance that have no sample. It's none in rows that were saved
+// before there were statements.
+pub data Labels { spans: List<Span>, gaps: List<Stretch>? = none }
 
 // A report as it was issued. The assessment is kept, and not worked out again from the terms, so
 // that a later release can't change what was owed.
@@ -85,7 +87,7 @@ pub data Statement {
   assessment: Assessment?,
 }
 
-// A statement's labels. `gaps` has the intervals that had no sample when it was issued.
+// A statement's copy of its report's labels.
 pub data Snapshot { spans: List<Span>, gaps: List<Stretch> }
 
 // A circuit, a month and a version.
