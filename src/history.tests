@@ -4,14 +4,21 @@ import random
 import tasks
 import time { Timestamp }
 import server/scenarios { TestClient, becomes_true, kill, set_disk_fault, start, wait }
+import ./contract { Contract, Facts, random_promise }
 import ./model { Change, Model, Month, at_second, interval_lengths }
 import ./scenes {
-  batch_json, circuit_json, declare_window, is_caught_up, reading_json, sign_up, upload,
-  with_server,
+  batch_json, circuit_json, declare_window, is_caught_up, put_terms, reading_json, refusal, sign_up,
+  terms_json, upload, with_server,
 }
 
 // A circuit on the server, and the same one in the model.
-type Twins { tenant: TestClient, path: Text, model: Model, window_ids: List<Text> = [] }
+type Twins {
+  tenant: TestClient,
+  path: Text,
+  model: Model,
+  window_ids: List<Text> = [],
+  contract: Contract = Contract {},
+}
 
 fn Twins.new(tenant: TestClient, interval_seconds: Int) -> Twins {
   id = tenant.post("/circuits", circuit_json("a", interval_seconds, "0.1", 3)).text_at("id")
@@ -198,6 +205,126 @@ test "a report that says it's current is right, while other months still wait" (
     }
 
     expect times_behind >= 10  // Otherwise this test has stopped trying what it's for.
+  })
+}
+
+fn Twins.change_terms(edit self, edit rng: random.Rng) {
+  month = model.months[rng.below(model.months.size)].0
+  if rng.below(2) == 0 and @contract.terms.swap_remove(month) is not none {
+    expect @tenant.delete("{@path}/terms/{month}").status() == 204
+    return
+  }
+
+  promise = random_promise(edit rng)
+  var credits = promise.credits.map(((below, percent)) => ("{below}", "{percent}"))
+  rng.shuffle(edit credits)
+  put_terms(@tenant, @path, month, terms_json("{promise.percent}", credits))
+  @contract.terms[month] = promise
+}
+
+fn outcome_in(reply: scenarios.Reply) -> List<Text> {
+  ["promised_percent", "verdict", "credit_percent"].map(field => reply.json_at(field))
+}
+
+// Asks for a statement without waiting, and returns how that ended.
+fn Twins.issue(edit self, month: Month) -> Text {
+  was_caught_up = is_caught_up(@tenant, @path)
+  reply = @tenant.post("{@path}/reports/{month.name}/statements", `{"note":"Late"}`)
+  if not was_caught_up and reply.contains("not_ready") { return refusal(reply) }
+
+  (facts, earlier) = (@contract.facts(@model, month), @contract.statements(month.name))
+  if earlier.last() == facts {
+    expect refusal(reply) == "409 unchanged"
+    return refusal(reply)
+  }
+
+  expect reply.status() == 201 and reply.int_at("version") == earlier.size + 1
+  @contract.issued[month.name] = earlier + [facts]
+  "201"
+}
+
+// Without waiting, a report has to know its latest statement, and be judged right if it's current.
+fn Twins.expect_standing(self, month: Month) {
+  report = @tenant.get("{@path}/reports/{month.name}")
+  if report.status() == 409 { return }
+
+  (facts, issued) = (@contract.facts(@model, month), @contract.statements(month.name))
+  is_current = report.json_at("is_current") == "true"
+  if is_current { expect outcome_in(report) == facts.outcome() }
+  expect report.json_at("statement_version")
+    == if issued.is_empty() { "null" } else { "{issued.size}" }
+  expect report.json_at("statement_stands")
+    == if is_current and not issued.is_empty() { "{issued.last() == facts}" } else { "null" }
+}
+
+fn Twins.expect_statement(self, month: Month, version: Int, facts: Facts) {
+  path = "{@path}/reports/{month.name}/statements/{version}"
+  statement = @tenant.get(path)
+  expect outcome_in(statement) == facts.outcome()
+  expect statement.int_at("rule.run_length") == facts.run_length
+  for label in ["available", "unavailable", "excluded"] {
+    expect statement.int_at(label) == facts.count(label)
+  }
+
+  for reason in ["maintenance", "no_sample"] {
+    expect statement.int_at(reason) == facts.count("excluded,{reason}")
+  }
+
+  rows = List.filled_by(
+    facts.rows.size,
+    at => "{Timestamp.of(@model.start_of(month.first + at))},{facts.rows[at]}",
+  )
+  expect @tenant.get("{path}/intervals.csv").body.lines()[1..].map(row => "{row}") == rows
+  var at = 0
+  for period in json.decode<Periods>(@tenant.get("{path}/periods?limit=1000").body).periods {
+    expect period.start == @model.start_of(month.first + at)
+    expect facts.rows[at..at + period.intervals].all(
+      row => row.starts_with("{period.label},{period.reason},")
+    )
+    at += period.intervals
+  }
+
+  expect at == facts.rows.size
+}
+
+test "a statement has all that came before it, and nothing that came after" (seed: u64)
+    with scenarios {
+  set_time_limit(5m)
+  with_server(() => {
+    ann = sign_up("ann")
+    var rng = random.new(seed), endings = Set<Text>()
+    set_disk_fault(:slow(1s))
+    for _ in 0..8 {
+      var twins = Twins(ann, interval_lengths[rng.below(2)])
+      for _ in 0..48 {
+        match rng.below(40) {
+          0 => {
+            kill()
+            set_disk_fault(:ok)  // A start takes many writes, and a scene waits only 10 s for it.
+            start([])
+            set_disk_fault(:slow(1s))
+          }
+          1..=4 => twins.change_terms(edit rng)
+          5..=8 => wait(5s)
+          9..=24 => if rng.choice(twins.model.reports()) is some(month) {
+            endings.add(twins.issue(month))
+          }
+          else => twins.apply(twins.model.random_change(edit rng))
+        }
+
+        for month in twins.model.reports() { twins.expect_standing(month) }
+      }
+
+      twins.expect_reports()
+      for month in twins.model.reports() {
+        twins.expect_standing(month)
+        for at, facts in twins.contract.statements(month.name) {
+          twins.expect_statement(month, at + 1, facts)
+        }
+      }
+    }
+
+    expect endings.size == 3  // Otherwise this test has stopped trying what it's for.
   })
 }
 

@@ -51,7 +51,8 @@ test "outsiders can't tell that a circuit exists" with scenarios {
   })
 }
 
-test "outsiders can't tell that a circuit had an outage, or maintenance" with scenarios {
+test "outsiders can't tell that a circuit had an outage, maintenance, terms or a statement"
+    with scenarios {
   set_time_limit(5m)
   two_worlds.run(with_short_routes, worlds => {
     ann = sign_up("ann")
@@ -59,12 +60,14 @@ test "outsiders can't tell that a circuit had an outage, or maintenance" with sc
     _ = worlds.secretly(ann, outsiders, () => {
       _ = upload(ann, circuit, "2027-01-31T21:00:00Z", "xxx")
       window = declare_window(ann, circuit, february, "2027-02-01T01:00:00Z")
+      put_terms(ann, circuit, "2027-01", example_terms)
       _ = report(ann, circuit, "2027-02")
+      _ = ann.post("{circuit}/reports/2027-01/statements", "")
       window
     })
 
     for month in ["2027-01", "2027-02"] {
-      pages = ["", "/periods", "/intervals", "/intervals.csv"]
+      pages = ["", "/periods", "/intervals", "/intervals.csv", "/statements"]
       worlds.also_get(pages.map(page => "{circuit}/reports/{month}{page}"))
     }
   })

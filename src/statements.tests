@@ -1,8 +1,13 @@
 import json
 import tasks
-import server/scenarios { TestClient, set_disk_fault }
-import ./june { add_june, add_june_without_terms, excuse_hours, issue_june, outcome, send_hours }
-import ./scenes { add_circuit, moment, refusal, report, set_clock, sign_up, upload, with_server }
+import server/scenarios { TestClient, becomes_true, power_loss, set_disk_fault, start, wait }
+import ./june {
+  add_june, add_june_without_terms, excuse_hours, issue_june, outcome, send_hours, tenth,
+}
+import ./scenes {
+  add_circuit, add_collector, example_terms, moment, put_terms, refusal, report, set_clock, sign_up,
+  upload, with_server,
+}
 
 test "a statement has its report's fields, and keeps them when the report changes" with scenarios {
   with_server(() => {
@@ -102,5 +107,79 @@ test "a month that's open says so, even before its first report" with scenarios 
     send_hours(ann, circuit, "2027-03-01T00:00:00Z", ".")
     expect refusal(ann.get("{circuit}/reports/2027-03")) == "409 not_ready"
     expect refusal(ann.post("{circuit}/reports/2027-03/statements", "")) == "409 month_open"
+  })
+}
+
+test "a viewer hears of terms and statements and reads them, and nobody else does" with scenarios {
+  with_server(() => {
+    (ann, eve, bo) = (sign_up("ann"), sign_up("eve"), sign_up("bo"))
+    (circuit, (collector, _)) = (add_june_without_terms(ann, "xxxx"), add_collector(ann))
+    _ = ann.put("{circuit}/viewers/eve", "")
+    page = eve.stream("{circuit}/events")
+    expect page.read_for(2s).size == 1
+    put_terms(ann, circuit, "2026-01", example_terms)
+    expect page.next(2s).contains("changed")
+    _ = issue_june(ann, circuit)
+    expect page.next(2s).contains("changed")
+
+    statements = "{circuit}/reports/2026-06/statements"
+    paths = ["", "/1", "/1/periods", "/1/intervals.csv"].map(rest => "{statements}{rest}")
+      + ["{circuit}/terms"]
+    for path in paths { expect eve.get(path).status() == 200 }
+    before = paths.map(path => eve.get(path).body)
+    power_loss()
+    start([])
+    expect paths.map(path => eve.get(path).body) == before
+
+    for (client, status) in [(eve, 404), (bo, 404), (collector, 401)] {
+      expect client.put("{circuit}/terms/2026-01", example_terms).status() == status
+      expect client.delete("{circuit}/terms/2026-01").status() == status
+      expect client.post(statements, "").status() == status
+    }
+
+    _ = ann.delete("{circuit}/viewers/eve")
+    for (client, status) in [(eve, 404), (bo, 404), (collector, 401)] {
+      for path in paths { expect client.get(path).status() == status }
+    }
+  })
+}
+
+test "whatever fails, a month that several ask for at once is issued once" with scenarios {
+  set_time_limit(5m)
+  with_server(() => {
+    ann = sign_up("ann")
+    circuit = add_june(ann, "xxxx")
+    path = "{circuit}/reports/2026-06/statements"
+    replies = simulate(() => tasks.map([1, 2, 3], n => ann.post(path, "\{\"note\":\"{n}\"}")))
+    issued = (replies + [ann.post(path, "")]).filter(reply => reply.end is :status(201))
+    expect issued.size <= 1 and issued.all(reply => reply.body == ann.get("{path}/1").body)
+    expect ann.get(path).int_at("statements.size") == 1
+    expect ann.get("{path}/1/intervals.csv").body.count(",unavailable,") == 4
+    expect refusal(ann.post(path, "")) == "409 unchanged"
+  })
+}
+
+test "those who upload and issue at once each find their sample in a statement" with scenarios {
+  with_server(() => {
+    ann = sign_up("ann")
+    circuit = add_june(ann, "???")
+    june = "{circuit}/reports/2026-06"
+    excuse_hours(ann, circuit, 1)
+    simulate(only: [], () => tasks.each_index(3, hour => {
+      wait(20ms * hour)
+      from = "{moment(tenth) + 1h * hour}"
+      send_hours(ann, circuit, from, "x")
+      expect becomes_true(1m, () => {
+        reply = ann.post("{june}/statements", `{"note":"Late"}`)
+        reply.status() == 201 or refusal(reply) == "409 unchanged"
+      })
+
+      latest = "{june}/statements/{ann.get(june).int_at("statement_version")}"
+      sheet = ann.get("{latest}/intervals.csv").body
+      expect sheet.lines()[1 + 9 * 24 + hour].ends_with(",10,10")
+      expect ann.get(latest).int_at("unavailable") == sheet.count(",unavailable,")
+    }))
+
+    expect report(ann, circuit, "2026-06").json_at("statement_stands") == "true"
   })
 }
