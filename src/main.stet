@@ -18,6 +18,11 @@
 // - An export leaves out a month. No route may forget one (`State.rules`), and `reports.by_month`
 //   is proved to find them all.
 // - A statement is changed or lost. `State.rules` refuses that, and no route may try it.
+// - A statement misses something that was acknowledged, or is of a month that hasn't ended. Every
+//   route has to prove that it only copies a current report (statement_laws.stet).
+// - A late sample gets into a statement's export. snapshots.stet keeps track of its gaps.
+// - A month gets the wrong verdict or credit. promise.stet is proved against the exact ratios.
+// - A statement is said to stand when it doesn't. history.tests compares that with contract.tests.
 // - One tenant's backlog holds up another's report. background.stet gives each one job at a time.
 // - One tenant's history fills the memory. It's kept on disk, and state.tests lists every table.
 

@@ -21,6 +21,16 @@ fn is_highest_first(credits: [Credit]) -> Bool {
 
 // Takes the credits in any order. Fails with 400 if they make no sense.
 pub fn Terms.checked(promised_percent: Percentage, credits: Credits) -> Terms {
+  claim succeeds
+    == ((every credit in credits { credit.below <= promised_percent })
+      and every i in 0..credits.size {
+        every j in 0..i { credits[i].below != credits[j].below }
+      })
+
+  claim if succeeds {
+    result.promised_percent == promised_percent and is_permutation(result.credits, credits)
+  }
+
   sorted = credits.sorted_by(credit => -credit.below.units)
   error.check(is_highest_first(sorted), "Two credits have the same `below`.", code: "bad_terms")
   error.check(
@@ -35,9 +45,47 @@ pub type Verdict = met | missed | unproven
 
 pub data Assessment { promised_percent: Percentage, verdict: Verdict, credit_percent: Percentage }
 
+// Whether `part` is less than this percentage of `whole`, with no rounding.
+spec fn is_below(part: Int, whole: Int, percent: Percentage) -> Bool {
+  100_000_000 * part < percent.units * whole
+}
+
+pub spec fn Assessment.is_right(self, terms: Terms, figures: Figures) -> Bool {
+  (up, counted) = (figures.available, figures.available + figures.unavailable)
+  verdict = if is_below(up, counted, terms.promised_percent) {
+    Verdict.missed
+  } else if counted == 0 or is_below(up, counted + figures.no_sample, terms.promised_percent) {
+    Verdict.unproven
+  } else {
+    Verdict.met
+  }
+
+  @promised_percent == terms.promised_percent
+    and @verdict == verdict
+    and (every credit in terms.credits {
+      not is_below(up, counted, credit.below) or credit.percent <= @credit_percent
+    })
+    and (@credit_percent == 0 or any credit in terms.credits {
+      is_below(up, counted, credit.below) and credit.percent == @credit_percent
+    })
+}
+
 // A percentage is rounded down to the promise's six places, so it's below the promise just when the
 // exact ratio is.
 pub fn Terms.assess(self, figures: Figures) -> Assessment {
+  claim result.is_right(self, figures)
+
+  // A carrier never pays for a month that it didn't miss, or misses one that had no downtime.
+  claim if result.credit_percent > 0 { result.verdict is :missed }
+  claim if result.verdict is :missed { figures.unavailable > 0 }
+
+  // A month that's met was seen to be available for as much of its time as was promised.
+  claim if result.verdict is :met {
+    100_000_000 * (figures.unavailable + figures.no_sample)
+      <= (100_000_000 - @promised_percent.units)
+        * (figures.available + figures.unavailable + figures.no_sample)
+  }
+
   Assessment {
     promised_percent: @promised_percent,
     verdict: @verdict_on(figures),

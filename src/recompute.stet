@@ -15,6 +15,7 @@ import ./snapshots { Unpacked }
 import ./spans
 import ./staleness { first_stale_month, mark, reported_months }
 import ./state { inside, Labels, Report, State }
+import ./statement_laws { are_gaps, is_latest, is_same }
 import ./statements
 import ./windows
 
@@ -36,6 +37,24 @@ pub fn compute(state: State, permit: Permit, now: Moment) -> Computed? {
   claim if result is some(computed) {
     reasons = spans.spelled_out(computed.labels.spans)
     is_right_report(state, permit.id, permit.circuit, computed.month, computed.report, reasons)
+  }
+
+  claim if result is some(computed) {
+    first = permit.circuit.calendar().intervals_in(computed.month).first
+    reasons = spans.spelled_out(computed.labels.spans)
+    computed.labels.gaps is some(gaps) and are_gaps(state, permit.id, first, reasons, gaps)
+  }
+
+  // It names a statement just when that's the latest, and has the same labels and gaps.
+  claim if result is some(computed) and computed.labels.gaps is some(gaps) {
+    first = permit.circuit.calendar().intervals_in(computed.month).first
+    reasons = spans.spelled_out(computed.labels.spans)
+    every version: Int {
+      (computed.report.same_intervals_as == version)
+        == (is_latest(state, permit.id, computed.month, version)
+          and inside(state.snapshots.row((permit.id, computed.month, version))) is some(snapshot)
+          and is_same(snapshot, first, reasons, gaps))
+    }
   }
 
   month = try first_stale_month(state, permit)
@@ -135,7 +154,7 @@ fn was_down_before(state: State, permit: Permit, month: YearMonth) -> Bool {
   report_for(state, permit, last).ends_down
 }
 
-fn report_for(state: State, permit: Permit, month: YearMonth) -> Report {
+pub fn report_for(state: State, permit: Permit, month: YearMonth) -> Report {
   stored = state.reports.get((permit.id, month)) else panic("the month has a report")
   permit.open(stored)
 }

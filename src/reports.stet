@@ -11,7 +11,8 @@ import ./promise { Percentage, Verdict }
 import ./report_laws { has_report, is_stale, is_tracked }
 import ./rule { Rule }
 import ./staleness
-import ./state { Circuit, database, Report, State }
+import ./state { Circuit, database, inside, Report, State }
+import ./statement_laws { is_latest }
 import ./statements
 import ./terms
 
@@ -49,6 +50,10 @@ fn view(state: State, permit: Permit, month: YearMonth, report: Report) -> Repor
   claim result.is_current == every other: YearMonth {
     other > month or not is_stale(state, permit.tenant(), permit.id, other)
   }
+
+  claim is_latest(state, permit.id, month, result.statement_version)
+  claim (result.statement_stands is none)
+    == (result.statement_version is none or not result.is_current)
 
   figures = report.figures
   is_current = staleness.is_current(state, permit, month)
@@ -156,6 +161,10 @@ fn watch(caller: SignedIn<Text>, edit out: http.Stream, id: Str, request: Reques
 }
 
 pub fn tell_open_pages(edit state: State, permit: Permit) {
+  claim state.circuits.differs_only_at((old state).circuits, permit.id)
+  claim state.circuits.row(permit.id)?.owner == permit.tenant()
+  claim inside(state.circuits.row(permit.id))?.interval_seconds == permit.circuit.interval_seconds
+
   updated = Circuit { ..permit.circuit, updates: permit.circuit.updates + 1 }
   state.circuits.put(permit.id, permit.seal(updated))
 }

@@ -10,12 +10,17 @@ import ./calendar { Stretch }
 import ./labels { Reason }
 import ./samples
 import ./spans
-import ./state { Snapshot, State }
-import ./windows
+import ./state { inside, Snapshot, State }
+import ./statement_laws { are_gaps }
+import ./windows { is_in_any }
 
 // The month has to have a current report. Other tenants' changes wait for this, so it reads no
 // samples if it can help it.
 pub fn capture(state: State, permit: Permit, month: YearMonth) -> Snapshot {
+  claim inside(state.labels.row((permit.id, month))) is some(labeled)
+    and result.spans == labeled.spans
+    and (labeled.gaps is none or labeled.gaps == result.gaps)
+
   stored = state.labels.get((permit.id, month)) else panic("a report is saved with its labels")
   labeled = permit.open(stored)
   first = permit.circuit.calendar().intervals_in(month).first
@@ -25,8 +30,17 @@ pub fn capture(state: State, permit: Permit, month: YearMonth) -> Snapshot {
 
 // Finds the gaps for labels that were saved without them. `reasons` starts at the interval `first`.
 fn read_gaps(state: State, permit: Permit, first: Int, reasons: [Reason]) -> List<Stretch> {
+  claim are_gaps(state, permit.id, first, reasons, result)
+
   var gaps = List<Stretch>()
-  for window in stretches_where(first, reasons.size, at => reasons[at] is :maintenance) {
+  excluded = stretches_where(first, reasons.size, at => reasons[at] is :maintenance)
+  for done, window in excluded {
+    invariant every at in 0..reasons.size {
+      is_in_any(gaps, first + at)
+        == (is_in_any(excluded[..done], first + at)
+          and samples.sample_at(state, permit.id, first + at) is none)
+    }
+
     is_missing = samples.map(state, permit, window, sample => sample is none)
     gaps.append(stretches_where(window.first, is_missing.size, at => is_missing[at]))
   }
@@ -36,8 +50,14 @@ fn read_gaps(state: State, permit: Permit, first: Int, reasons: [Reason]) -> Lis
 
 // Returns those of `size` intervals from `first` on whose place among them passes the test.
 pub fn stretches_where(first: Int, size: Size, test: pure fn(Int) -> Bool) -> List<Stretch> {
+  claim every stretch in result { first <= stretch.first and stretch.end <= first + size }
+  claim every at in 0..size { is_in_any(result, first + at) == test(at) }
+
   var found = List<Stretch>(), at = 0
   while at < size {
+    invariant every stretch in found { first <= stretch.first and stretch.end <= first + at }
+    invariant every done in 0..at { is_in_any(found, first + done) == test(done) }
+
     while at < size and not test(at) { at += 1 }
     start = at
     while at < size and test(at) { at += 1 }
@@ -53,6 +73,10 @@ pub fn stretches_where(first: Int, size: Size, test: pure fn(Int) -> Bool) -> Li
 pub data Unpacked { reasons: List<Reason>, in_gap: List<Bool> }
 
 pub fn unpack(snapshot: Snapshot, month: Stretch) -> Unpacked {
+  claim result.reasons == spans.spelled_out(snapshot.spans)
+  claim result.in_gap.size == month.end - month.first
+  claim every at, in_gap in result.in_gap { in_gap == is_in_any(snapshot.gaps, month.first + at) }
+
   Unpacked { reasons: spans.unpack(snapshot.spans), in_gap: windows.coverage(month, snapshot.gaps) }
 }
 

@@ -11,6 +11,7 @@ import ./promise { Assessment, Terms }
 import ./report_laws
 import ./rule { Rule, Sample }
 import ./spans { Span }
+import ./statement_laws
 
 pub type Name = Text where 1 <= it.char_count() <= 200
 
@@ -283,6 +284,7 @@ pub State is saved_state.Stored {
       proved require if before.is_valid() { by_tenant }
       proved require report_laws.marks_all_it_affects(before, after)
       proved require report_laws.forgets_no_month(before, after)
+      proved require statement_laws.issues_only_current(before, after, tx.now)
 
       // A sample is final, so one for part of an interval would keep out the whole one.
       proved require report_laws.adds_only_ended(before, after, tx.now + 5m)

@@ -8,11 +8,13 @@ import server/verbs { Verbs }
 import ./access { Permit }
 import ./figures { Percent }
 import ./promise { Credit, Percentage, Terms, Verdict }
+import ./recompute
 import ./reports
 import ./rule { Rule }
 import ./snapshots
 import ./staleness
-import ./state { database, Note, Report, State, Statement }
+import ./state { database, Note, Report, Snapshot, State, Statement }
+import ./statement_laws { is_copy, is_latest, may_issue }
 import ./terms
 
 pub fn add_routes(edit router: http.Router<Text>) {
@@ -69,6 +71,8 @@ fn view(permit: Permit, month: YearMonth, version: Int, statement: Statement) ->
 }
 
 pub fn latest_version(state: State, permit: Permit, month: YearMonth) -> Int? {
+  claim is_latest(state, permit.id, month, result)
+
   state.statements.all().under((permit.id, month)).reversed().limit(1).keys().first()?.2
 }
 
@@ -108,6 +112,7 @@ fn list(caller: SignedIn<Text>, request: Request, id: Str, month: YearMonth) -> 
 
 data NewStatement is Json { note: Note? }
 
+// The report is checked and copied in one change, so nothing can be acknowledged between the two.
 fn create(
   caller: SignedIn<Text>,
   request: Request,
@@ -119,14 +124,27 @@ fn create(
   database.write(request, caller, (state, tx) => {
     permit = access.to_manage(state, tx, id)
     note = if as_sent.bytes.is_empty() { none } else { body.read().note }
-    version = issue(edit state, permit, month, note else "", tx.now)
-    Created(find(state, permit, month, version)).respond()
+    version = next_version(state, permit, month, note else "", tx.now)
+    (statement, snapshot) = draft(state, permit, month, version, note else "", tx.now)
+    state.statements.insert((permit.id, month, version), permit.seal(statement))
+    state.snapshots.insert((permit.id, month, version), permit.seal(snapshot))
+    state.reports.put((permit.id, month), permit.seal(statement.report))
+    reports.tell_open_pages(edit state, permit)
+    Created(view(permit, month, version, statement)).respond()
   })
 }
 
-// Issues the month as it's now reported, and returns the statement's version. The report is checked
-// and copied in one change, so nothing that has been acknowledged can come between the two.
-fn issue(edit state: State, permit: Permit, month: YearMonth, note: Note, now: Moment) -> Int {
+// Returns the version that the month would be issued as, or fails with the first reason not to.
+fn next_version(state: State, permit: Permit, month: YearMonth, note: Note, now: Moment) -> Int {
+  claim if succeeds {
+    may_issue(state, permit.tenant(), permit.id, permit.circuit, month, now)
+  }
+
+  claim if succeeds {
+    (result == 1 and is_latest(state, permit.id, month, none))
+      or is_latest(state, permit.id, month, result - 1)
+  }
+
   reports.check_has_samples(state, permit, month)
   calendar = permit.circuit.calendar()
   if now < calendar.start_of(calendar.intervals_in(month).end) {
@@ -134,29 +152,31 @@ fn issue(edit state: State, permit: Permit, month: YearMonth, note: Note, now: M
   }
 
   if not staleness.is_current(state, permit, month) { fail reports.not_ready() }
-  stored = state.reports.get((permit.id, month)) else panic("it has samples, and no mark")
-  promised = terms.in_force(state, permit, month)
-  var version = 1
-  if latest_version(state, permit, month) is some(latest) {
-    if stands(state, permit, month, latest, permit.open(stored), promised) {
-      fail error.conflict("That month's latest statement still stands.", code: "unchanged")
-    }
-
-    error.check(
-      not unicode.trim(note).is_empty(),
-      "A correction needs a note.",
-      code: "note_needed",
-    )
-    version = latest + 1
+  latest = latest_version(state, permit, month) else return 1
+  report = recompute.report_for(state, permit, month)
+  if stands(state, permit, month, latest, report, terms.in_force(state, permit, month)) {
+    fail error.conflict("That month's latest statement still stands.", code: "unchanged")
   }
 
-  report = Report { ..permit.open(stored), same_intervals_as: version }
-  state.reports.put((permit.id, month), permit.seal(report))
+  error.check(not unicode.trim(note).is_empty(), "A correction needs a note.", code: "note_needed")
+  latest + 1
+}
+
+// Copies the month as it's now reported.
+fn draft(
+  state: State,
+  permit: Permit,
+  month: YearMonth,
+  version: Int,
+  note: Note,
+  now: Moment,
+) -> (Statement, Snapshot) {
+  claim is_copy(state, (permit.id, month, version), result.0, result.1)
+  claim result.0.issued_at == now and result.0.note == note
+
+  report = Report { ..recompute.report_for(state, permit, month), same_intervals_as: version }
+  promised = terms.in_force(state, permit, month)
   assessment = promised.map(it => it.assess(report.figures))
   statement = Statement { issued_at: now, note, report, terms: promised, assessment }
-  state.statements.insert((permit.id, month, version), permit.seal(statement))
-  snapshot = snapshots.capture(state, permit, month)
-  state.snapshots.insert((permit.id, month, version), permit.seal(snapshot))
-  reports.tell_open_pages(edit state, permit)
-  version
+  (statement, snapshots.capture(state, permit, month))
 }

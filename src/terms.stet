@@ -8,6 +8,7 @@ import ./access { Permit }
 import ./promise { Credit, Credits, Percentage, Terms }
 import ./reports
 import ./state { database, State }
+import ./statement_laws { is_in_force }
 
 pub fn add_routes(edit router: http.Router<Text>) {
   router.read("GET /circuits/:id/terms", list)
@@ -17,10 +18,21 @@ pub fn add_routes(edit router: http.Router<Text>) {
 
 // Returns the terms that apply to a month, if any do.
 pub fn in_force(state: State, permit: Permit, month: YearMonth) -> Terms? {
-  starts = state.terms.all().under(permit.id).keys().map(key => key.1)
-  from = try starts.last_where(start => start <= month)
+  claim is_in_force(state, permit.id, month, result)
+
+  from = try months_with_terms(state, permit).last_where(start => start <= month)
   stored = state.terms.get((permit.id, from)) else panic("they were just found")
   permit.open(stored)
+}
+
+fn months_with_terms(state: State, permit: Permit) -> List<YearMonth> {
+  claim every month: YearMonth {
+    result.has(month) == (state.terms.row((permit.id, month)) is not none)
+  }
+
+  claim result.is_sorted()
+
+  state.terms.all().under(permit.id).keys().map(key => key.1)
 }
 
 data TermsView is Json { from: YearMonth, promised_percent: Percentage, credits: List<Credit> }
@@ -42,10 +54,11 @@ fn list(caller: SignedIn<Text>, request: Request, id: Str) -> TermsList {
 data NewTerms is Json { promised_percent: Percentage, credits: Credits }
 
 // A Decimal is read from a string too, which terms may not have.
-fn has_string(node: json.Node) -> Bool {
-  if node.as_list() is some(items) { return items.any(item => has_string(item)) }
-  if node.as_object() is some(fields) { return fields.any(field => has_string(field.value)) }
-  node.as_text() is not none
+fn has_quoted_number(sent: json.Doc, new: NewTerms) -> Bool {
+  sent.at("promised_percent").as_text() is not none or any at in 0..new.credits.size {
+    credit = sent.at("credits").item(at)
+    credit.at("below").as_text() is not none or credit.at("percent").as_text() is not none
+  }
 }
 
 fn set(
@@ -59,7 +72,11 @@ fn set(
   database.write(request, caller, (state, tx) => {
     permit = access.to_manage(state, tx, id)
     new = body.read()
-    error.check(not has_string(as_sent.read().root()), "A number is in quotes.", code: "bad_terms")
+    error.check(
+      not has_quoted_number(as_sent.read(), new),
+      "A number is in quotes.",
+      code: "bad_terms",
+    )
     terms = Terms.checked(new.promised_percent, new.credits)
     state.terms.put((permit.id, month), permit.seal(terms))
     reports.tell_open_pages(edit state, permit)

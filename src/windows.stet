@@ -1,7 +1,7 @@
 // Which intervals a circuit's maintenance windows exclude.
 import ./calendar { Stretch }
 
-spec fn is_in_any(windows: [Stretch], interval: Int) -> Bool {
+pub spec fn is_in_any(windows: [Stretch], interval: Int) -> Bool {
   any window in windows { window.first <= interval < window.end }
 }
 

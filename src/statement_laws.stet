@@ -1,0 +1,104 @@
+// What terms and statements have to say, in terms of the stored rows.
+import time { YearMonth }
+import ./calendar { Stretch }
+import ./labels { Reason }
+import ./promise { Terms }
+import ./report_laws { is_stale }
+import ./samples { sample_at }
+import ./spans { spelled_out }
+import ./state { Circuit, inside, Report, Snapshot, State, Statement, StatementKey }
+import ./windows { is_in_any }
+
+// Whether `promised` is the terms of the last month up to this one that has any.
+pub spec fn is_in_force(state: State, id: Str, month: YearMonth, promised: Terms?) -> Bool {
+  if promised is none {
+    return every from: YearMonth { from > month or state.terms.row((id, from)) is none }
+  }
+
+  any from: YearMonth {
+    from <= month and inside(state.terms.row((id, from))) == promised and every later: YearMonth {
+      not (from < later <= month) or state.terms.row((id, later)) is none
+    }
+  }
+}
+
+// Whether `version` is the month's latest, or is none and the month has no statement.
+pub spec fn is_latest(state: State, id: Str, month: YearMonth, version: Int?) -> Bool {
+  (version is none
+      or (version is some(last) and state.statements.row((id, month, last)) is not none))
+    and every other: Int {
+      state.statements.row((id, month, other)) is none or (version is some(last) and other <= last)
+    }
+}
+
+// Whether `gaps` has just the intervals in maintenance that have no sample. `reasons` is for the
+// intervals from `first` on.
+pub spec fn are_gaps(
+  state: State,
+  id: Str,
+  first: Int,
+  reasons: [Reason],
+  gaps: [Stretch],
+) -> Bool {
+  every at, reason in reasons {
+    is_in_any(gaps, first + at)
+      == (reason is :maintenance and sample_at(state, id, first + at) is none)
+  }
+}
+
+// Whether two sets of labels and gaps are the same for each interval from `first` on.
+pub spec fn is_same(snapshot: Snapshot, first: Int, reasons: [Reason], gaps: [Stretch]) -> Bool {
+  spelled_out(snapshot.spans) == reasons and every at in 0..reasons.size {
+    is_in_any(snapshot.gaps, first + at) == is_in_any(gaps, first + at)
+  }
+}
+
+// Whether the month has ended, and neither it nor an earlier one is waiting to be recomputed.
+pub spec fn may_issue(
+  state: State,
+  tenant: Str,
+  id: Str,
+  circuit: Circuit,
+  month: YearMonth,
+  now: Moment,
+) -> Bool {
+  calendar = circuit.calendar()
+  calendar.micros_at(calendar.intervals_in(month).end) <= now.micros()
+    and every other: YearMonth { other > month or not is_stale(state, tenant, id, other) }
+}
+
+// Whether a statement has its month's report and labels, and is judged by the terms that apply.
+pub spec fn is_copy(
+  state: State,
+  key: StatementKey,
+  statement: Statement,
+  snapshot: Snapshot,
+) -> Bool {
+  (id, month, version) = key
+  report = inside(state.reports.row((id, month))) else return false
+  labeled = inside(state.labels.row((id, month))) else return false
+
+  statement.report == Report { ..report, same_intervals_as: version }
+    and snapshot.spans == labeled.spans
+    and (labeled.gaps is none or labeled.gaps == snapshot.gaps)
+    and is_in_force(state, id, month, statement.terms)
+    and match (statement.terms, statement.assessment) {
+      (some(promised), some(assessment)) => assessment.is_right(promised, report.figures)
+      (none, none) => true
+      else => false
+    }
+}
+
+// Whether each statement that a change adds copies a current report on a month that has ended.
+pub spec fn issues_only_current(before: State, after: State, now: Moment) -> Bool {
+  every key: StatementKey {
+    if before.statements.row(key) is none and after.statements.row(key) is not none {
+      before.circuits.row(key.0) is some(stored)
+        and inside(some(stored)) is some(circuit)
+        and may_issue(before, stored.owner, key.0, circuit, key.1, now)
+        and inside(after.statements.row(key)) is some(statement)
+        and inside(after.snapshots.row(key)) is some(snapshot)
+        and is_copy(before, key, statement, snapshot)
+    }
+  }
+}
