@@ -20,7 +20,13 @@ import ./statements
 import ./windows
 
 // `stamp` is the one that the month's mark had when the rest was worked out.
-pub data Computed { month: YearMonth, stamp: Text, report: Report, labels: Labels }
+pub type Computed {
+  pub readonly month: YearMonth,
+  pub readonly stamp: Text,
+  pub readonly report: Report,
+  pub readonly labels: Labels,
+}
+  claim @report.figures.are_of(spans.spelled_out(@labels.spans))
 
 // Works out the circuit's earliest stale month, if it has one.
 pub fn compute(state: State, permit: Permit, now: Moment) -> Computed? {

@@ -4,6 +4,7 @@ import ./calendar { Calendar, Stretch }
 import ./labels { Reason }
 import ./laws
 import ./samples { sample_at }
+import ./spans { spelled_out }
 import ./state { Circuit, inside, Report, State, Window }
 
 pub spec fn is_stale(state: State, tenant: Str, id: Str, month: YearMonth) -> Bool {
@@ -146,4 +147,11 @@ pub spec fn adds_only_ended(before: State, after: State, deadline: Moment) -> Bo
       }
     }
   }
+}
+
+// Whether a month's report, if it has one, has the figures of the labels that are stored with it.
+pub spec fn counts_its_labels(state: State, key: (Text, YearMonth)) -> Bool {
+  report = inside(state.reports.row(key)) else return true
+  labeled = inside(state.labels.row(key)) else return false
+  report.figures.are_of(spelled_out(labeled.spans))
 }

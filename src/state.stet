@@ -131,13 +131,15 @@ pub spec fn inside<T>(row: Private<T>?) -> T? {
   stored.read(private_rows.read_as(stored.owner))
 }
 
-// Whether each report and set of terms belongs to its circuit's tenant.
+// Whether each report and set of terms belongs to its circuit's tenant, and each report's figures
+// count its labels.
 spec fn State.is_valid(self) -> Bool {
   every key: (Text, YearMonth) {
     owner = @circuits.row(key.0)?.owner
     (@reports.row(key) is none or @reports.row(key)?.owner == owner)
       and (@labels.row(key) is none or @labels.row(key)?.owner == owner)
       and (@terms.row(key) is none or @terms.row(key)?.owner == owner)
+      and report_laws.counts_its_labels(self, key)
   }
 }
 
@@ -282,6 +284,7 @@ pub State is saved_state.Stored {
     if not tx.skips_proof {
       proved require if before.is_valid() { after.is_valid() }
       proved require if before.is_valid() { by_tenant }
+      proved require if before.is_valid() { statement_laws.figures_agree(before, after) }
       proved require report_laws.marks_all_it_affects(before, after)
       proved require report_laws.forgets_no_month(before, after)
       proved require statement_laws.issues_only_current(before, after, tx.now)

@@ -102,3 +102,13 @@ pub spec fn issues_only_current(before: State, after: State, now: Moment) -> Boo
     }
   }
 }
+
+// Whether each statement that a change adds has the figures of its own labels.
+pub spec fn figures_agree(before: State, after: State) -> Bool {
+  every key: StatementKey {
+    if before.statements.row(key) is none and inside(after.statements.row(key)) is some(statement) {
+      inside(after.snapshots.row(key)) is some(snapshot)
+        and statement.report.figures.are_of(spelled_out(snapshot.spans))
+    }
+  }
+}
