@@ -7,9 +7,10 @@ import server/saved_state { Tx }
 import ./access { Permit }
 import ./calendar { Stretch }
 import ./figures { Figures }
-import ./labels
+import ./labels { Reason }
 import ./report_laws { are_neighbors, follows_outage, is_in_window, is_right_report, is_stale }
 import ./reports
+import ./rule { Quality }
 import ./samples
 import ./snapshots { Unpacked }
 import ./spans
@@ -81,10 +82,7 @@ pub fn compute(state: State, permit: Permit, now: Moment) -> Computed? {
   in_maintenance = maintenance_in(state, permit, intervals)
   labeled = labels.label_month(qualities, in_maintenance, rule.run_length, was_down)
   figures = Figures.of_reasons(labeled.reasons)
-  gaps = snapshots.stretches_where(intervals.first, in_maintenance.size, at => {
-    in_maintenance[at] and qualities[at] is :missing
-  })
-
+  gaps = gaps_in(intervals.first, labeled.reasons, figures, qualities)
   same_intervals_as = if issued is some((version, snapshot))
       and snapshot.reasons == labeled.reasons
       and snapshot.in_gap == windows.coverage(intervals, gaps) {
@@ -106,6 +104,21 @@ pub fn compute(state: State, permit: Permit, now: Moment) -> Computed? {
     },
     labels: Labels { spans: spans.pack(labeled.reasons), gaps },
   }
+}
+
+// Returns the intervals in maintenance that have no sample. The lists start at interval `first`.
+fn gaps_in(first: Int, reasons: [Reason], figures: Figures, qualities: [Quality]) -> List<Stretch> {
+  proved require figures.are_of(reasons), reasons.size <= qualities.size
+  claim every at, reason in reasons {
+    windows.is_in_any(result, first + at) == (reason is :maintenance and qualities[at] is :missing)
+  }
+
+  if figures.maintenance == 0 { return [] }
+  snapshots.stretches_where(
+    first,
+    reasons.size,
+    at => reasons[at] is :maintenance and qualities[at] is :missing,
+  )
 }
 
 // Returns the version and the intervals of the month's latest statement, if it has one.

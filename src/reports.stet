@@ -45,7 +45,37 @@ pub data ReportView {
 
 ReportView is Json { writes_null = true }
 
-fn view(state: State, permit: Permit, month: YearMonth, report: Report) -> ReportView {
+// What all of a circuit's reports depend on. A list reads it once, and not again for each month.
+data Context { first_stale: YearMonth?, terms_starts: List<YearMonth> }
+
+spec fn Context.is_for(self, state: State, permit: Permit) -> Bool {
+  terms.are_starts(state, permit.id, @terms_starts)
+    and (@first_stale is none
+      or (@first_stale is some(first) and is_stale(state, permit.tenant(), permit.id, first)))
+    and every month: YearMonth {
+      not is_stale(state, permit.tenant(), permit.id, month)
+        or (@first_stale is some(first) and first <= month)
+    }
+}
+
+fn Context.new(state: State, permit: Permit) -> Context {
+  claim result.is_for(state, permit)
+
+  Context {
+    first_stale: staleness.first_stale_month(state, permit),
+    terms_starts: terms.all_starts(state, permit),
+  }
+}
+
+fn view(
+  state: State,
+  permit: Permit,
+  context: Context,
+  month: YearMonth,
+  report: Report,
+) -> ReportView {
+  proved require context.is_for(state, permit)
+
   // An earlier month that's stale may yet pass an outage on to this one.
   claim result.is_current == every other: YearMonth {
     other > month or not is_stale(state, permit.tenant(), permit.id, other)
@@ -56,8 +86,8 @@ fn view(state: State, permit: Permit, month: YearMonth, report: Report) -> Repor
     == (result.statement_version is none or not result.is_current)
 
   figures = report.figures
-  is_current = staleness.is_current(state, permit, month)
-  promised = terms.in_force(state, permit, month)
+  is_current = not (context.first_stale is some(stale) and stale <= month)
+  promised = terms.in_force_among(state, permit, context.terms_starts, month)
   assessment = promised.map(it => it.assess(figures))
   statement_version = statements.latest_version(state, permit, month)
   statement_stands = if is_current and statement_version is some(version) {
@@ -89,18 +119,20 @@ fn view(state: State, permit: Permit, month: YearMonth, report: Report) -> Repor
 
 // Returns the circuit's reports, oldest first.
 pub fn all(state: State, permit: Permit) -> List<ReportView> {
+  context = Context(state, permit)
   state.reports.all()
     .under(permit.id)
     .to_list()
-    .map((((_, month), stored)) => { view(state, permit, month, permit.open(stored)) })
+    .map((((_, month), stored)) => { view(state, permit, context, month, permit.open(stored)) })
 }
 
 // Returns none until the month's first report is saved.
-fn saved(state: State, permit: Permit, month: YearMonth) -> ReportView? {
+fn saved(state: State, permit: Permit, context: Context, month: YearMonth) -> ReportView? {
+  proved require context.is_for(state, permit)
   claim (result is not none) == has_report(state, permit.id, month)
 
   stored = try state.reports.get((permit.id, month))
-  view(state, permit, month, permit.open(stored))
+  view(state, permit, context, month, permit.open(stored))
 }
 
 // Returns each month that has samples, oldest first, with its report if it has one yet.
@@ -114,12 +146,13 @@ pub fn by_month(state: State, permit: Permit) -> List<(YearMonth, ReportView?)> 
   }
 
   months = staleness.months_with_samples(state, permit).sorted()
-  months.map(month => (month, saved(state, permit, month)))
+  context = Context(state, permit)
+  months.map(month => (month, saved(state, permit, context, month)))
 }
 
 // Fails with 404 if the month has no samples, and with 409 if its first report isn't ready.
 pub fn find(state: State, permit: Permit, month: YearMonth) -> ReportView {
-  if saved(state, permit, month) is some(report) { return report }
+  if saved(state, permit, Context(state, permit), month) is some(report) { return report }
   check_has_samples(state, permit, month)
   fail not_ready()
 }

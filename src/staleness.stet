@@ -189,8 +189,3 @@ pub fn first_stale_month(state: State, permit: Permit) -> YearMonth? {
 
   state.stale.all().under((permit.tenant(), permit.id)).limit(1).keys().first()?.2
 }
-
-// An earlier month that's stale may yet pass an outage on to this one.
-pub fn is_current(state: State, permit: Permit, month: YearMonth) -> Bool {
-  not (first_stale_month(state, permit) is some(stale) and stale <= month)
-}

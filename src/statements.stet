@@ -151,7 +151,10 @@ fn next_version(state: State, permit: Permit, month: YearMonth, note: Note, now:
     fail error.conflict("That month hasn't ended.", code: "month_open")
   }
 
-  if not staleness.is_current(state, permit, month) { fail reports.not_ready() }
+  if staleness.first_stale_month(state, permit) is some(stale) and stale <= month {
+    fail reports.not_ready()
+  }
+
   latest = latest_version(state, permit, month) else return 1
   report = recompute.report_for(state, permit, month)
   if stands(state, permit, month, latest, report, terms.in_force(state, permit, month)) {

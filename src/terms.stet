@@ -16,23 +16,38 @@ pub fn add_routes(edit router: http.Router<Text>) {
   router.write("DELETE /circuits/:id/terms/:month", remove)
 }
 
+// Whether `starts` has just the months that have terms of their own, in order.
+pub spec fn are_starts(state: State, id: Str, starts: [YearMonth]) -> Bool {
+  starts.is_sorted() and every month: YearMonth {
+    starts.has(month) == (state.terms.row((id, month)) is not none)
+  }
+}
+
+pub fn all_starts(state: State, permit: Permit) -> List<YearMonth> {
+  claim are_starts(state, permit.id, result)
+
+  state.terms.all().under(permit.id).keys().map(key => key.1)
+}
+
 // Returns the terms that apply to a month, if any do.
 pub fn in_force(state: State, permit: Permit, month: YearMonth) -> Terms? {
   claim is_in_force(state, permit.id, month, result)
 
-  from = try months_with_terms(state, permit).last_where(start => start <= month)
-  stored = state.terms.get((permit.id, from)) else panic("they were just found")
-  permit.open(stored)
+  in_force_among(state, permit, all_starts(state, permit), month)
 }
 
-fn months_with_terms(state: State, permit: Permit) -> List<YearMonth> {
-  claim every month: YearMonth {
-    result.has(month) == (state.terms.row((permit.id, month)) is not none)
-  }
+pub fn in_force_among(
+  state: State,
+  permit: Permit,
+  starts: [YearMonth],
+  month: YearMonth,
+) -> Terms? {
+  proved require are_starts(state, permit.id, starts)
+  claim is_in_force(state, permit.id, month, result)
 
-  claim result.is_sorted()
-
-  state.terms.all().under(permit.id).keys().map(key => key.1)
+  from = try starts.last_where(start => start <= month)
+  stored = state.terms.get((permit.id, from)) else panic("they were just found")
+  permit.open(stored)
 }
 
 data TermsView is Json { from: YearMonth, promised_percent: Percentage, credits: List<Credit> }
