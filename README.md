@@ -1,6 +1,6 @@
 # Ethernet availability reports
 
-An HTTP service that turns frame-loss samples into monthly availability reports for Ethernet circuits. A carrier's collectors upload samples, background jobs label each interval, and the customer's engineers read, watch and export the reports. NOTES.md has the choices that were made where SPEC.md is silent.
+An HTTP service that turns frame-loss samples into monthly availability reports for Ethernet circuits. A carrier's collectors upload samples, background jobs label each interval, and the customer's engineers read, watch and export the reports. A carrier can also set the availability that it promises, and issue each month as a statement that never changes. NOTES.md has the choices that were made where SPEC.md is silent.
 
 ## Running it
 
@@ -43,6 +43,55 @@ For example:
     curl -s "$circuit/reports/2026-12/periods?label=unavailable" --oauth2-bearer $token
     curl -s $circuit/reports.csv --oauth2-bearer $token
 
+## Closing a month
+
+This goes on from the example above, once December has ended.
+
+    # The carrier promises 99.5% from January 2026, and credits 10% below that, or 25% below 99%.
+    curl -s -X PUT $circuit/terms/2026-01 --oauth2-bearer $token --json '{"promised_percent": 99.5,
+      "credits": [{"below": 99.5, "percent": 10}, {"below": 99, "percent": 25}]}'
+
+    # December is `missed`, with a credit of 25%. It's issued as version 1.
+    december=$circuit/reports/2026-12
+    curl -s -X POST $december/statements --oauth2-bearer $token
+
+    # A late window covers the outage. The report changes, and `statement_stands` is false.
+    curl -s $circuit/maintenance --oauth2-bearer $token \
+      --json '{"start": "2026-12-01T00:01:00Z", "end": "2026-12-01T00:03:00Z"}'
+    sleep 1
+    curl -s $december --oauth2-bearer $token
+
+    # The correction is version 2. It's `unproven`, since most of the month has no samples.
+    curl -s $december/statements --oauth2-bearer $token --json '{"note": "Agreed works"}'
+
+    # Version 1 is as it was, and so are its labels and frames.
+    curl -s $december/statements/1 --oauth2-bearer $token
+    curl -s "$december/statements/1/periods?label=unavailable" --oauth2-bearer $token
+    curl -s $december/statements/1/intervals.csv --oauth2-bearer $token
+
+Every number in the terms is from 0 to 100, with at most six decimal places. There may be up to ten credits. No two have the same `below`, and none has it above the promise.
+
+Each report has these fields. The first three are null if no terms apply.
+
+| Field | What it says |
+|-|-|
+| `promised_percent` | The promise, from the latest terms that start in that month or earlier |
+| `verdict` | `missed` if availability is below the promise. Otherwise `unproven` if it's null, or would be below the promise with every `no_sample` interval counted as unavailable. Otherwise `met` |
+| `credit_percent` | The largest `percent` among the credits whose `below` is above the availability, or 0 |
+| `statement_version` | The month's latest statement, or null |
+| `statement_stands` | Whether the rule, the promise, the credits, and every interval's reason and frames are as in that statement. It's null if there's none, or the report isn't current |
+
+A statement has its `version`, `issued_at`, `note` and `credits`, and the report's fields except `is_current` and the last two above. Issuing locks nothing. It's refused by the first of these that applies:
+
+| Refusal | When |
+|-|-|
+| 404 `no_samples` | The month has no samples |
+| 409 `month_open` | The month hasn't ended |
+| 409 `not_ready` | Its report is missing, or isn't current |
+| 409 `unchanged` | Its latest statement still stands, so a retry is safe |
+| 400 `note_needed` | It's a correction, and its note is absent or blank |
+| 409 | The month already has 100 statements |
+
 ## Routes
 
 Times are RFC 3339, and a month is written 2026-12. A *viewer* is a circuit's tenant, or an account that it's shared with.
@@ -64,14 +113,19 @@ These are under `/circuits/:id`:
 | `GET /viewers`, `PUT` and `DELETE /viewers/:name` | tenant | Shares the circuit |
 | `POST /maintenance`, `DELETE /maintenance/:window_id` | tenant | Declares a window (`start`, `end` and a `note`), or withdraws it |
 | `GET /maintenance` | viewer | The windows, and when each was declared |
+| `PUT` and `DELETE /terms/:month` | tenant | Sets the `promised_percent` and `credits` that apply from that month until the next that has its own, or removes them |
+| `GET /terms` | viewer | The `terms` in month order, each with its `from` month |
 | `GET /reports`, `/reports/:month`, `/reports.csv` | viewer | Monthly figures. `is_current` is false while a recomputation may still change them. In the CSV, a month that's waiting for its first report has only its `month`, and `false` |
 | `GET /reports/:month/periods` | viewer | Stretches of intervals with the same reason. `?label=unavailable` filters them |
 | `GET /reports/:month/intervals`, `…/intervals.csv` | viewer | Each interval's label, reason and frames |
-| `GET /events` | viewer | Server-sent events: `changed` at once, and when a recomputation finishes |
+| `POST /reports/:month/statements` | tenant | Issues the month as it's now reported, with an optional `note` of up to 500 characters |
+| `GET /reports/:month/statements`, `…/statements/:version` | viewer | The month's `statements`, oldest first, or one of them |
+| `GET …/statements/:version/periods`, `…/intervals.csv` | viewer | As the report's were at issue, without `is_current` and `computed_at` |
+| `GET /events` | viewer | Server-sent events: `changed` at once, and when a recomputation finishes, terms change or a statement is issued |
 
 A long list takes a `limit` of up to 1,000 and returns `next`. Pass that as `from` for periods and intervals, and as `cursor` for circuits and windows.
 
-Each page of periods or intervals has its report's `is_current` and `computed_at`. If `computed_at` differs between pages, the month was recomputed in between. Every row of intervals.csv ends with the report's `is_current` from when the export began.
+Each page of a report's periods or intervals has its `is_current` and `computed_at`. If `computed_at` differs between pages, the month was recomputed in between. Every row of a report's intervals.csv ends with its `is_current` from when the export began.
 
 | Label | Reason | The interval |
 |-|-|-|
@@ -90,9 +144,12 @@ The proofs take the word of Stet's store and calendar, and say nothing of a call
 - A stored sample is never changed or removed. A circuit is never removed, and keeps its tenant and its interval.
 - No sample is added more than five minutes before its interval ends, by the server's clock.
 - When the operator has named the tenants, nobody else adds a circuit. Reading `TENANTS`, matching its names to accounts, and that those accounts are let in, are only tested.
-- A circuit's rows belong to its tenant, and only that tenant changes the circuit, its windows and its reports.
+- A circuit's rows belong to its tenant, and only that tenant changes the circuit, its windows, its reports, its terms and its statements.
 - A change marks as stale each month that it gives a sample. It also marks each reported month whose rule or maintenance it changes, or that has a run which the new sample could complete.
 - A month that has a report, or is waiting for its first, is never forgotten. So every month with a sample is one or the other.
+- A stored statement is never changed or removed, and nor are its labels.
+- A statement is added only once its month has ended, and while neither that month nor an earlier one is marked as stale. It has the report's figures and labels, and the right verdict and credit for the terms that then apply.
+- A statement's figures count its own labels. For a report that an earlier release saved, this takes it that the report's did.
 
 **Proved for the functions that take a batch:**
 - A sample is valid exactly when it meets the rules in NOTES.md, and is filed under the interval that it starts.
@@ -110,12 +167,22 @@ The proofs take the word of Stet's store and calendar, and say nothing of a call
 - A report says that it's current exactly when neither its month nor an earlier one is marked.
 - The months that are found for reports.csv are just those that have a report or are waiting for their first. Their order, and writing their rows, are only tested.
 
+**Proved for the functions that judge a month, and compare it with its statement:**
+- Credits are taken exactly when no two have the same `below` and none is above the promise, and are kept as they were given.
+- The terms that are found for a month are the latest that start no later.
+- The verdict and credit are those in the table above, by the exact ratios. A month that isn't missed is owed nothing, and one with no unavailable interval isn't missed.
+- A job records just which intervals under a window have no sample, which is how a statement keeps out later ones. It says that the intervals are as in the latest statement exactly when those and all the reasons are the same.
+- A report gives its month's latest version. `statement_stands` is null exactly when there's none, or the report isn't current.
+
 **Proved for the functions that grant access:** only a circuit's tenant and viewers may see it, only its tenant may change it, and only its tenant and that tenant's collectors may upload to it. An outsider gets the same answers whether or not the circuit exists. This trusts sign-in, and stops at the permit. The compiler checks that a route needs one to look inside a row, though not to read keys or counts.
 
-**Checked at run time, on every change:** only a tenant and its collectors change its samples, marks and usage, and the limits on circuits and windows hold.
+**Checked at run time, on every change:** only a tenant and its collectors change its samples, marks and usage, a month's versions count up from 1, and the limits on circuits, windows, terms and statements hold.
 
 **Only tested:**
 - That a current report has everything that was acknowledged. The steps above are proved one at a time, but not that they add up to this. That also takes a new stamp on each mark, nothing else clearing one, and a tenant's jobs never overlapping, of which only handing them out is proved. A plain model judges each report that says it's current while other months wait, with jobs and changes interleaved. It also judges the final reports after crashes and disk faults.
+- That a statement has everything that was acknowledged, which rests on that too. The same goes for `statement_stands` being true at just the right times. A plain model judges both through changes and restarts, and other tests issue from several clients at once, and under disk faults.
+- That a statement's export has the frames as they were at issue. They aren't copied, but read from the samples, leaving out those that came later.
+- The order of the refusals to issue, that a correction needs a note, and the ranges of the numbers in terms.
 - That periods, intervals and intervals.csv give their report's `is_current`. The model judges those labels too.
 - That each route passes the right values to the proved functions, and what it sends: the JSON, the CSV and live events.
 - That sharing and unsharing add and remove the account that's named.
