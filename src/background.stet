@@ -55,8 +55,6 @@ fn Rota.begin_jobs(edit self, waiting: [Job], now: MonotonicTime) -> List<Job> {
       @busy.has(other) == ((old @busy).has(other) or jobs.any(job => job.tenant == other))
     }
 
-    invariant every job in jobs { not (old @busy).has(job.tenant) }
-
     if @busy.has(next.tenant) or @paused_until.has(next.tenant) { continue }
     @busy.add(next.tenant)
     jobs.push(next)

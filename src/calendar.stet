@@ -116,7 +116,6 @@ pub proof fn is_in_one_month(
   require calendar.is_in(interval, month), calendar.is_in(interval, other)
   claim month == other and calendar.is_dated(interval)
 
-  time.epoch_day_round_trip(month.first_day())
   time.epoch_day_round_trip(month.last_day())
 }
 

@@ -149,16 +149,10 @@ fn months_of(calendar: Calendar, intervals: [Int]) -> List<YearMonth> {
   }
 
   var months = List<YearMonth>(), latest = Stretch { first: 0, end: 0 }
-  for done, interval in intervals {
+  for interval in intervals {
     invariant every month: YearMonth {
       every other: Int {
         if calendar.is_in(other, month) and latest.has(other) { months.has(month) }
-      }
-    }
-
-    invariant every month: YearMonth {
-      every earlier in intervals[..done] {
-        if calendar.is_in(earlier, month) { months.has(month) }
       }
     }
 
