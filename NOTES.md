@@ -43,6 +43,7 @@
 - Terms may be set for any month, past or future, and change its verdict at once. A PUT has to have `credits`, even if that's empty. It returns 200 and the terms, and credits are always shown with the highest `below` first. Deleting a month that has no terms of its own gets 404.
 - The current month has a verdict too. Its intervals to come have no sample, so it's usually `unproven` or `missed` until it's nearly over.
 - A statement's `note` is "" if none was given, and the request needs no body. A note of only white space is blank. One that's too long gets 400 before the month is looked at.
+- A number in terms can't be sent in quotes.
 - A month that has no statements lists none, even if it has no samples.
 - A collector's key can only upload, to any of its tenant's circuits. Making one takes the tenant's password, and it works until it's revoked.
 - Anyone can sign up, but not under an email address, since nothing here could confirm whose it is. A name can't have an @ after its first character.
