@@ -1,14 +1,14 @@
 # Notes
 
 ## Open questions about the spec
-- Should a month be `met` when its gaps may hide a longer outage? The verdict counts only the silent intervals themselves against the promise, as the ticket says. But a gap also ends a run. With a run length of 2, a seven-hour cut in which every other sample is missing has four `brief_loss` hours and three silent ones, so June is `met` at a promise of 99.5. With those three samples it would be `missed`.
+None.
 
 ## Rules that must always hold
 1. My circuit is unavailable from the first interval of a long enough lossy run until the first interval of an equally long clean run, even if a month ends in between.
 2. Every interval of my month has exactly one label, with a reason that's true of it, and the percentage is the available ones over those that aren't excluded. It's never rounded up.
 3. A late batch changes no label earlier than the start of the run that it completes, and never replaces a sample that's already there.
 4. Maintenance takes out only the intervals that its window touches.
-5. A batch that was acknowledged reaches my report, even after a crash, and a report that says it's current has everything that was acknowledged.
+5. A batch or a withdrawal that was acknowledged reaches my report, even after a crash, and a report that says it's current has everything that was acknowledged.
 6. Another tenant's backlog doesn't hold up my report.
 7. Only a circuit's tenant, and the people that it's shared with, can see it. Only that tenant and its collectors can change it.
 8. My samples stay at the times when they were measured, so a circuit's interval never changes.
@@ -20,6 +20,8 @@
 14. My month is `missed` exactly when its availability is below the promise. It's `met` only if it would keep the promise with every `no_sample` interval counted as unavailable. I'm owed the largest credit whose `below` is above the availability.
 15. A current report says that its latest statement stands exactly when the rule, the promise, the credits, and every interval's reason and frames are as in that statement.
 16. A month is issued only once it has ended. A correction is a new version, with a note, and only of a statement that no longer stands.
+17. Only the tenant's withdrawal takes a sample away, only within its range, and viewers can always see that it happened.
+18. A current report has the labels that it would have if the withdrawn samples had never been sent, even after a crash.
 
 ## Other rules
 - Months are calendar months in UTC.
@@ -36,9 +38,9 @@
 - If the machine's clock is set back by up to a minute, the server's stands still until it catches up.
 - A batch is saved whole or not at all. A sample that's sent again is skipped, and one that differs from the stored one gets 409. Either gets 400 `bad_start` if it's too early, as any other would, and the stored one stays.
 - A window runs up to its `end`, and excludes every interval that it overlaps at all. An interval in a window counts as maintenance even if it has no sample.
-- A month with no samples has no report (404), and an outage carries on across it. A month whose first report isn't ready gets 409.
+- A month that has never had a sample has no report (404), and an outage carries on across it. One whose samples were all withdrawn has a report, even if that was before its first, and can be issued. A month whose first report isn't ready gets 409.
 - In the current month, the intervals still to come count as having no sample. If every interval is excluded, the percentage is null.
-- While a month waits to be recomputed, its last report is served, and so are that report's labels, which say that they aren't current.
+- While a month waits to be recomputed, its last report is served, and so are that report's labels, which say that they aren't current. They keep the frames that they were computed from, even if those have been withdrawn, and so does an export that's under way.
 - A tenant's months are recomputed one at a time, and tenants take turns, so a report waits for about one month of each other tenant that has a backlog. A tenant's circuits take turns, and each goes from its earliest month. So late samples may hold up their own circuit's later months, for as long as they keep coming.
 - Terms may be set for any month, past or future, and change its verdict at once. A PUT has to have `credits`, even if that's empty. It returns 200 and the terms, and credits are always shown with the highest `below` first. Deleting a month that has no terms of its own gets 404.
 - The current month has a verdict too. Its intervals to come have no sample, so it's usually `unproven` or `missed` until it's nearly over.
@@ -49,5 +51,9 @@
 - Anyone can sign up, but not under an email address, since nothing here could confirm whose it is. A name can't have an @ after its first character.
 - If `TENANTS` is set, an account that isn't in it gets 403 for a new circuit even if the circuit is invalid. A listed name that has no account isn't an error, and a name with a comma can't be listed.
 - A viewer sees all of a shared circuit's months, but not who else it's shared with.
-- Accounts, circuits and samples can't be deleted.
-- A batch has at most 10,000 samples. A tenant has at most 100,000 circuits and 100 keys, a circuit at most 10,000 windows, 100 viewers and 100 sets of terms, and a month at most 100 statements. One more set of terms or statement gets 409. An account may have eight exports of intervals, from reports and statements together, and 100 event streams open at once.
+- A withdrawal takes the samples that start in its range, so unlike a window it leaves an interval that it only overlaps. Its `end` is after its `start` by at most 10,000 intervals, and it needs a note that isn't blank.
+- Anyone but the tenant gets 404 for a withdrawal before its body is looked at. Open pages hear of one when a recomputation finishes.
+- A statement keeps frames that are withdrawn later. It stands again if the same figures are sent again, but not if others are, even with the same reasons.
+- Withdrawn samples still count toward `MAX_SAMPLES`, and a sample that fills their interval counts too, even if it has the same figures.
+- Accounts, circuits and withdrawals can't be deleted. Withdrawn samples stay on the disk.
+- A batch has at most 10,000 samples. A tenant has at most 100,000 circuits and 100 keys, a circuit at most 10,000 windows, 10,000 withdrawals, 100 viewers and 100 sets of terms, and a month at most 100 statements. One more withdrawal, set of terms or statement gets 409. An account may have eight exports of intervals, from reports and statements together, and 100 event streams open at once.

@@ -81,6 +81,8 @@ Each report has these fields. The first three are null if no terms apply.
 | `statement_version` | The month's latest statement, or null |
 | `statement_stands` | Whether the rule, the promise, the credits, and every interval's reason and frames are as in that statement. It's null if there's none, or the report isn't current |
 
+Gaps break up a run, so a month can be `met` though they hide a longer outage. With a run length of 2, a seven-hour cut in which every other hourly sample is missing has four `brief_loss` hours and three silent ones. June is then `met` at a promise of 99.5, and would be `missed` with those three samples.
+
 A statement has its `version`, `issued_at`, `note` and `credits`, and the report's fields except `is_current` and the last two above. Issuing locks nothing. It's refused by the first of these that applies:
 
 | Refusal | When |
