@@ -65,6 +65,17 @@ pub fn Calendar.touched_by(self, start: Moment, end: Moment) -> Stretch {
   Stretch { first: @interval_at(start), end: @interval_at(end - 1us) + 1 }
 }
 
+// Returns the intervals that start at or after `start`, and before `end`.
+pub fn Calendar.starting_in(self, start: Moment, end: Moment) -> Stretch {
+  require start < end
+  claim every interval: Int {
+    result.has(interval) == (start.micros() <= @micros_at(interval) < end.micros())
+  }
+
+  length = @interval_seconds * 1_000_000
+  Stretch { first: start.micros().ceil_div(length), end: end.micros().ceil_div(length) }
+}
+
 // An interval from before the year 0 or after 9999 gets the nearest month.
 pub fn Calendar.month_of(self, interval: Int) -> YearMonth {
   claim if @is_dated(interval) { @is_in(interval, result) }
@@ -122,6 +133,14 @@ pub proof fn is_in_one_month(
 test "a leap February has 29 days of intervals" {
   february = YearMonth { year: 2028, month: 2 }
   expect Calendar { interval_seconds: 60 }.intervals_in(february).size() == 29 * 24 * 60
+}
+
+test "a range has the intervals that start in it" {
+  (calendar, epoch) = (Calendar { interval_seconds: 60 }, Moment.epoch())
+  expect calendar.starting_in(epoch, epoch + 2m) == Stretch { first: 0, end: 2 }
+  expect calendar.starting_in(epoch + 1us, epoch + 2m + 1us) == Stretch { first: 1, end: 3 }
+  expect calendar.starting_in(epoch - 90s, epoch - 1s) == Stretch { first: -1, end: 0 }
+  expect calendar.starting_in(epoch + 1s, epoch + 59s).size() == 0
 }
 
 test "each interval is in just one month" (month: YearMonth) {

@@ -18,13 +18,14 @@ pub type Name = Text where 1 <= it.char_count() <= 200
 pub const max_viewers = 100
 
 // `viewers` has the ids of the members that it's shared with. `updates` counts the changes that
-// the pages which are watching it have to hear of.
+// the pages which are watching it have to hear of. `withdrawals` is how many it has had.
 pub data Circuit {
   name: Name,
   interval_seconds: IntervalSeconds,
   rule: Rule,
   viewers: List<Text> = [],
   updates: Int = 0,
+  withdrawals: Size = 0,
 } where viewers.size <= max_viewers
 
 pub Circuit is store.Row { updates as "recomputations" }
@@ -45,7 +46,7 @@ pub CircuitIndexes is store.Indexes<Text, Private<Circuit>> {
 // every sample that's stored.
 pub const block_size = 256
 
-// The slots after the last sample are left out.
+// The slots after the last that has ever had a sample are left out.
 pub data Block { slots: List<Sample?> = [] } where slots.size <= block_size
 
 pub fn Block.has_all_of(self, other: Block) -> Bool {
@@ -58,6 +59,15 @@ pub data Usage { samples: Size }
 pub type Note = Text where it.char_count() <= 500
 
 pub data Window { start: Moment, end: Moment, note: Note, declared_at: Moment } where start < end
+
+// It took away the samples that started from `start` up to `end`, and `withdrawn` counts them.
+pub data Withdrawal {
+  start: Moment,
+  end: Moment,
+  note: Note,
+  withdrawn_at: Moment,
+  withdrawn: Size,
+} where start < end
 
 // The mark on a month whose report is out of date. Each change gives it a new stamp.
 pub data Stale { stamp: Text }
@@ -101,6 +111,12 @@ pub type State {
 
   // By circuit and block.
   pub samples: store.Table<(Text, Int), Private<Block>, store.OnDisk> = store.Table(),
+
+  // By circuit and number. A circuit's are numbered from 1.
+  pub withdrawals: store.Table<(Text, Int), Private<Withdrawal>, store.OnDisk> = store.Table(),
+
+  // Each block as it was just before a withdrawal changed it, by circuit, block and withdrawal.
+  pub archive: store.Table<(Text, Int, Int), Private<Block>, store.OnDisk> = store.Table(),
 
   // By tenant.
   pub usage: store.Table<Text, Private<Usage>> = store.Table(),
@@ -155,6 +171,8 @@ pub State is saved_state.Stored {
     State {
       circuits,
       samples,
+      withdrawals,
+      archive,
       usage,
       windows,
       stale,
@@ -166,6 +184,8 @@ pub State is saved_state.Stored {
     } = after
 
     by_tenant = all_owners(before.circuits, circuits, tenant => tenant == tx.user_id)
+      and all_owners(before.withdrawals, withdrawals, tenant => tenant == tx.user_id)
+      and all_owners(before.archive, archive, tenant => tenant == tx.user_id)
       and all_owners(before.windows, windows, tenant => tenant == tx.user_id)
       and all_owners(before.reports, reports, tenant => tenant == tx.user_id)
       and all_owners(before.labels, labels, tenant => tenant == tx.user_id)
@@ -173,7 +193,7 @@ pub State is saved_state.Stored {
       and all_owners(before.statements, statements, tenant => tenant == tx.user_id)
       and all_owners(before.snapshots, snapshots, tenant => tenant == tx.user_id)
     tx.guard_rule(
-      "only a tenant changes its circuits, windows, reports, terms and statements",
+      "only a tenant changes its circuits, withdrawals, windows, reports, terms and statements",
       by_tenant,
     )
 
@@ -192,6 +212,8 @@ pub State is saved_state.Stored {
 
     // A row's owner says who may change it, so it has to be the owner of its circuit too.
     rows_belong = samples.all_changes(before.samples, ((id, _), _, row) => belongs(after, id, row))
+      and withdrawals.all_changes(before.withdrawals, (key, _, row) => belongs(after, key.0, row))
+      and archive.all_changes(before.archive, (key, _, row) => belongs(after, key.0, row))
       and windows.all_changes(before.windows, ((id, _), _, row) => belongs(after, id, row))
       and reports.all_changes(before.reports, ((id, _), _, row) => belongs(after, id, row))
       and labels.all_changes(before.labels, ((id, _), _, row) => belongs(after, id, row))
@@ -223,17 +245,40 @@ pub State is saved_state.Stored {
     )
     proved require kept_circuits_last
 
-    samples_are_kept = samples.all_changes(before.samples, (_, old_row, new_row) => {
+    samples_are_kept = samples.all_changes(before.samples, ((id, number), old_row, new_row) => {
       old_block = old_row else return true
       new_block = new_row else return false
       reader = private_rows.read_as(old_block.owner)
       old_block.read(reader) is some(earlier)
         and new_block.read(reader) is some(later)
-        and later.has_all_of(earlier)
+        and (later.has_all_of(earlier) or is_withdrawn(before, after, id, number, earlier, later))
     })
 
-    kept_samples_are_kept = tx.keeps_rule("a sample is never changed or removed", samples_are_kept)
+    kept_samples_are_kept =
+      tx.keeps_rule("a sample is never changed, and only a withdrawal removes it", samples_are_kept)
     proved require kept_samples_are_kept
+
+    withdrawals_last = withdrawals.all_old_rows(before.withdrawals, _ => false)
+      and archive.all_old_rows(before.archive, _ => false)
+    kept_withdrawals_last =
+      tx.keeps_rule("a withdrawal is never changed or removed", withdrawals_last)
+    proved require kept_withdrawals_last
+
+    withdrawals_in_order = circuits.all_changes(before.circuits, (id, _, _) => {
+      count = withdrawal_count(after, id)
+      count == withdrawal_count(before, id)
+        or (is_next_withdrawal(before, after, id, count) and withdrawals.has((id, count)))
+    })
+      and withdrawals.all_changes(before.withdrawals, ((id, serial), _, _) => {
+        is_next_withdrawal(before, after, id, serial)
+      })
+      and archive.all_changes(before.archive, ((id, _, serial), _, _) => {
+        is_next_withdrawal(before, after, id, serial)
+      })
+
+    kept_withdrawals_in_order =
+      tx.keeps_rule("a circuit counts its withdrawals, from 1", withdrawals_in_order)
+    proved require kept_withdrawals_in_order
 
     statements_last = statements.all_old_rows(before.statements, _ => false)
       and snapshots.all_old_rows(before.snapshots, _ => false)
@@ -265,6 +310,14 @@ pub State is saved_state.Stored {
       message: "That circuit has too many maintenance windows.",
     )
 
+    few_withdrawals =
+      withdrawals.all_changes(before.withdrawals, ((_, serial), _, _) => serial <= 10_000)
+    tx.guard_rule(
+      "a circuit has at most 10,000 withdrawals",
+      few_withdrawals,
+      message: "That circuit has too many withdrawals.",
+    )
+
     few_terms = terms.all_changes(before.terms, ((id, _), _, _) => terms.count_under(id) <= 100)
     tx.guard_rule(
       "a circuit has at most 100 sets of terms",
@@ -289,7 +342,8 @@ pub State is saved_state.Stored {
       proved require report_laws.forgets_no_month(before, after)
       proved require statement_laws.issues_only_current(before, after, tx.now)
 
-      // A sample is final, so one for part of an interval would keep out the whole one.
+      // A batch can't replace a sample, so one for part of an interval would keep out the whole
+      // one.
       proved require report_laws.adds_only_ended(before, after, tx.now + 5m)
     }
   }
@@ -309,6 +363,43 @@ fn all_owners<K: store.SavedKey, V: Copy + Owned + Equal, In: store.Place<Privat
 fn belongs<T>(state: State, id: Str, row: Private<T>?) -> Bool {
   stored = row else return true
   state.circuits.read(id, circuit => circuit.owner == stored.owner) else false
+}
+
+// Returns what's inside a row, if there is one. This is for the rules, which need no Permit.
+fn opened<T: Copy + Owned>(row: Private<T>?) -> T? {
+  stored = try row
+  stored.read(private_rows.read_as(stored.owner))
+}
+
+fn withdrawal_count(state: State, id: Str) -> Size {
+  opened(state.circuits.get(id))?.withdrawals else 0
+}
+
+// Whether the change adds 1 to the circuit's count of withdrawals, which makes it `serial`.
+fn is_next_withdrawal(before: State, after: State, id: Str, serial: Int) -> Bool {
+  serial == withdrawal_count(after, id) and serial == withdrawal_count(before, id) + 1
+}
+
+// Whether the change has a new withdrawal, which archives block `number` as it was, and whose range
+// has each sample that the block lost.
+fn is_withdrawn(
+  before: State,
+  after: State,
+  id: Str,
+  number: Int,
+  earlier: Block,
+  later: Block,
+) -> Bool {
+  circuit = opened(after.circuits.get(id)) else return false
+  withdrawal = opened(after.withdrawals.get((id, circuit.withdrawals))) else return false
+  range = circuit.calendar().starting_in(withdrawal.start, withdrawal.end)
+  is_next_withdrawal(before, after, id, circuit.withdrawals)
+    and opened(after.archive.get((id, number, circuit.withdrawals))) == earlier
+    and later.slots.size == earlier.slots.size
+    and every at, sample in later.slots {
+      sample == earlier.slots[at]
+        or (sample is none and range.first <= number * block_size + at < range.end)
+    }
 }
 
 // Whether the change is made by this tenant, or by one of its collectors.

@@ -25,6 +25,10 @@ fn is_allowed(user_id: Str, make_edit: fn(edit State)) -> Bool {
   before.circuits.put("a", Private("ann", circuit))
   put_block(edit before, [none, sample])
   put_statement(edit before, 1)
+  is_allowed_from(before, user_id, make_edit)
+}
+
+fn is_allowed_from(before: State, user_id: Str, make_edit: fn(edit State)) -> Bool {
   var after = copy before, tx = saved_state.fake_tx(user_id, Moment.epoch())
   make_edit(edit after)
   saved_state.run_rules(before, after, edit tx)
@@ -64,12 +68,80 @@ test "only a tenant adds samples" {
   expect not is_allowed("key:1", state => put_block(edit state, [sample], number: 1))
 }
 
-test "a sample is never changed or removed" {
+test "without a withdrawal, a sample is never changed or removed" {
   expect is_allowed("ann", state => put_block(edit state, [sample, sample, sample]))
   expect not is_allowed("ann", state => put_block(edit state, [none, Sample { sent: 10, lost: 0 }]))
   expect not is_allowed("ann", state => put_block(edit state, [sample, none]))
   expect not is_allowed("ann", state => put_block(edit state, [sample]))
   expect not is_allowed("ann", state => state.samples.remove(("a", 0)))
+}
+
+fn count_withdrawals(edit state: State, withdrawals: Size) {
+  state.circuits.put("a", Private("ann", Circuit { ..circuit, withdrawals }))
+}
+
+// Its range is one minute, so it has just that interval.
+fn put_withdrawal(edit state: State, serial: Int, minute: Int = 1, owner: Str = "ann") {
+  start = Moment.epoch() + 1m * minute
+  withdrawal = Withdrawal { start, end: start + 1m, note: "", withdrawn_at: start, withdrawn: 1 }
+  state.withdrawals.put(("a", serial), Private(owner, withdrawal))
+}
+
+fn archive_block(edit state: State, serial: Int, slots: List<Sample?>, owner: Str = "ann") {
+  state.archive.put(("a", 0, serial), Private(owner, Block { slots }))
+}
+
+// Withdraws Ann's one sample, as the route would.
+fn withdraw(edit state: State, serial: Size = 1) {
+  count_withdrawals(edit state, serial)
+  put_withdrawal(edit state, serial)
+  archive_block(edit state, serial, [none, sample])
+  put_block(edit state, [none, none])
+}
+
+fn is_allowed_with_withdrawal(make_edit: fn(edit State)) -> Bool {
+  is_allowed("ann", state => {
+    withdraw(edit state)
+    make_edit(edit state)
+  })
+}
+
+test "only a tenant's withdrawal removes a sample, which has to be in its range and archived" {
+  expect is_allowed("ann", state => withdraw(edit state))
+  expect not is_allowed(each("bo", "key:1"), state => withdraw(edit state))
+  expect not is_allowed_with_withdrawal(state => put_withdrawal(edit state, 1, minute: each(0, 2)))
+  expect not is_allowed_with_withdrawal(state => put_withdrawal(edit state, 1, owner: "bo"))
+  expect not is_allowed_with_withdrawal(state => state.withdrawals.remove(("a", 1)))
+  expect not is_allowed_with_withdrawal(state => state.archive.remove(("a", 0, 1)))
+  expect not is_allowed_with_withdrawal(state => archive_block(edit state, 1, [none, none]))
+  expect not is_allowed_with_withdrawal(state => archive_block(edit state, 1, [none, sample], "bo"))
+  other = Sample { sent: 10, lost: 0 }
+  expect not is_allowed_with_withdrawal(state => put_block(edit state, [none, other]))
+}
+
+// Returns whether Ann may make this edit, when her sample has been withdrawn and sent again.
+fn is_allowed_after_withdrawal(serial: Size, make_edit: fn(edit State)) -> Bool {
+  var before = State {}
+  withdraw(edit before, serial)
+  put_block(edit before, [none, sample])
+  is_allowed_from(before, "ann", make_edit)
+}
+
+test "a withdrawal is never changed or removed, and can't be used again" {
+  expect not is_allowed_after_withdrawal(1, state => put_withdrawal(edit state, 1, minute: 2))
+  expect not is_allowed_after_withdrawal(1, state => state.withdrawals.remove(("a", 1)))
+  expect not is_allowed_after_withdrawal(1, state => archive_block(edit state, 1, []))
+  expect not is_allowed_after_withdrawal(1, state => state.archive.remove(("a", 0, 1)))
+  expect not is_allowed_after_withdrawal(1, state => put_block(edit state, [none, none]))
+}
+
+test "a circuit counts its withdrawals from 1, and has at most 10,000" {
+  expect not is_allowed("ann", state => withdraw(edit state, each(0, 2)))
+  expect not is_allowed("ann", state => put_withdrawal(edit state, 1))
+  expect not is_allowed("ann", state => archive_block(edit state, 1, []))
+  expect not is_allowed_after_withdrawal(1, state => count_withdrawals(edit state, each(0, 2)))
+  expect is_allowed_after_withdrawal(9999, state => withdraw(edit state, 10_000))
+  expect not is_allowed_after_withdrawal(10_000, state => withdraw(edit state, 10_001))
 }
 
 fn add_circuits(edit state: State, count: Int) {
@@ -195,6 +267,8 @@ test "a circuit takes the same memory, however much is stored for it" {
     circuits: _,
     usage: _,
     samples,
+    withdrawals,
+    archive,
     windows,
     stale,
     reports,
@@ -205,6 +279,8 @@ test "a circuit takes the same memory, however much is stored for it" {
   } = State {}
 
   expect is_on_disk(samples)
+  expect is_on_disk(withdrawals)
+  expect is_on_disk(archive)
   expect is_on_disk(windows)
   expect is_on_disk(stale)
   expect is_on_disk(reports)
