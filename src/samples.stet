@@ -207,7 +207,7 @@ pub fn map<T: Copy + Owned>(
 }
 
 // Puts `f` of each of a block's slots in `results`, which are for the intervals from `first` on.
-fn write_block<T: Copy + Owned>(
+pub fn write_block<T: Copy + Owned>(
   edit results: [T],
   first: Int,
   number: Int,

@@ -1,0 +1,84 @@
+// Takes withdrawn samples out of their blocks, and keeps each block as it was just before.
+//
+// Labels don't copy their frames, but say how many withdrawals the circuit had had, which is called
+// `since` here. A block's first copy after that has all that the block had then, and so does the
+// block itself if there's no such copy. Either may also have samples that came later.
+import ./access { Permit }
+import ./calendar { Stretch }
+import ./rule { Sample }
+import ./samples
+import ./state { Block, block_size, State }
+
+// Removes the samples in `range` for the circuit's next withdrawal, and returns their intervals.
+pub fn withdraw(edit state: State, permit: Permit, range: Stretch) -> List<Int> {
+  var removed = List<Int>()
+  for number in range.first.floor_div(block_size)..range.end.ceil_div(block_size) {
+    removed.append(withdraw_from_block(edit state, permit, number, range))
+  }
+
+  removed
+}
+
+fn withdraw_from_block(
+  edit state: State,
+  permit: Permit,
+  number: Int,
+  range: Stretch,
+) -> List<Int> {
+  stored = state.samples.get((permit.id, number)) else return []
+  earlier = permit.open(stored)
+  var later = copy earlier, removed = List<Int>()
+  for slot, sample in earlier.slots {
+    interval = number * block_size + slot
+    if sample is not none and range.first <= interval < range.end {
+      later.slots[slot] = none
+      removed.push(interval)
+    }
+  }
+
+  if removed.is_empty() { return [] }
+  state.archive.insert((permit.id, number, permit.circuit.withdrawals + 1), permit.seal(earlier))
+  state.samples.put((permit.id, number), permit.seal(later))
+  removed
+}
+
+// This reads one row, however many withdrawals there have been.
+fn first_copy(state: State, permit: Permit, number: Int, since: Int) -> Block? {
+  copies = state.archive.all().under((permit.id, number)).after((permit.id, number, since))
+  stored = try copies.limit(1).values().first()
+  permit.open(stored)
+}
+
+// Returns the samples that were stored when the circuit had had `since` withdrawals. An interval
+// that had none then may be given a later one, which the caller has to leave out.
+pub fn samples_as_of(state: State, permit: Permit, stretch: Stretch, since: Int) -> List<Sample?> {
+  var found = samples.map(state, permit, stretch, sample => sample)
+  if since == permit.circuit.withdrawals { return found }
+  for number in stretch.first.floor_div(block_size)..stretch.end.ceil_div(block_size) {
+    if first_copy(state, permit, number, since) is some(block) {
+      samples.write_block(edit found, stretch.first, number, block, sample => sample)
+    }
+  }
+
+  found
+}
+
+// Whether an interval's sample has been withdrawn since then, and it now has one that differs.
+pub fn has_replacement(state: State, permit: Permit, stretch: Stretch, since: Int) -> Bool {
+  if since == permit.circuit.withdrawals { return false }
+  for number in stretch.first.floor_div(block_size)..stretch.end.ceil_div(block_size) {
+    earlier = first_copy(state, permit, number, since) else continue
+    stored = state.samples.get((permit.id, number)) else panic("a block is never removed")
+    later = permit.open(stored)
+    for slot, sample in earlier.slots {
+      if stretch.first <= number * block_size + slot < stretch.end
+          and sample is not none
+          and later.slots[slot] is some(latest)
+          and sample != latest {
+        return true
+      }
+    }
+  }
+
+  false
+}

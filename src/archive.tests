@@ -1,0 +1,58 @@
+import random
+import server/private_rows { Private }
+import server/saved_state
+import ./rule { Rule }
+import ./state { Circuit }
+
+fn permit_for(state: State) -> Permit {
+  access.to_manage(state, saved_state.fake_tx("ann", Moment.epoch()), "c")
+}
+
+// It's short, and near the edge of one of the first three blocks.
+fn random_stretch(edit rng: random.Rng) -> Stretch {
+  first = block_size * (1 + rng.below(2)) - 3 + rng.below(5)
+  Stretch { first, end: first + [0, 1, 2, 3, block_size - 2][rng.below(5)] }
+}
+
+const three_blocks = Stretch { first: 0, end: 3 * block_size }
+
+test "samples read back as they were at any time, whatever has been withdrawn since" (seed: u64) {
+  rule = Rule { loss_threshold: 0.1, run_length: 3 }
+  var state = State {}, rng = random.new(seed)
+  state.circuits.put("c", Private("ann", Circuit { name: "c", interval_seconds: 60, rule }))
+
+  // `past` has the count of withdrawals and the samples after each step.
+  var stored: List<Sample?> = List.filled(three_blocks.end, none)
+  var past = List<(Int, List<Sample?>)>()
+  for _ in 0..20 {
+    (permit, range) = (permit_for(state), random_stretch(edit rng))
+    intervals = List.filled_by(range.size(), at => range.first + at)
+    if rng.below(2) == 0 {
+      sample = Sample { sent: 10, lost: u32(rng.below(2)) }
+      batch = intervals.map(interval => (interval, stored[interval] else sample))
+      _ = samples.add(edit state, permit, batch)
+      for (interval, sent) in batch { stored[interval] = sent }
+    } else {
+      expect withdraw(edit state, permit, range) == intervals.filter(at => stored[at] is not none)
+      counted = Circuit { ..permit.circuit, withdrawals: permit.circuit.withdrawals + 1 }
+      state.circuits.put("c", permit.seal(counted))
+      for interval in intervals { stored[interval] = none }
+    }
+
+    expect samples.map(state, permit, three_blocks, sample => sample) == stored
+    past.push((permit_for(state).circuit.withdrawals, stored))
+  }
+
+  for (since, earlier) in past {
+    stretch = random_stretch(edit rng)
+    for at, sample in samples_as_of(state, permit_for(state), stretch, since) {
+      if earlier[stretch.first + at] is some(had) { expect sample == had }
+    }
+
+    // An interval that had no sample then may or may not count as replaced.
+    (was, now) = (earlier[stretch.first..stretch.end], stored[stretch.first..stretch.end])
+    if was.map(sample => sample is none) == now.map(sample => sample is none) {
+      expect has_replacement(state, permit_for(state), stretch, since) == (was != now)
+    }
+  }
+}
