@@ -132,20 +132,21 @@ pub fn export_labels(
   ) else fail error.new(429, "You have too many exports under way.", code: "too_many")
 }
 
+// Returns the reasons, whose they are, and how many withdrawals the circuit had had by then.
 fn read_labels(
   state: State,
   permit: Permit,
   month: YearMonth,
   version: Int?,
-) -> (List<Reason>, Source) {
+) -> (List<Reason>, Source, Size) {
   if version is some(issued) {
     snapshot = snapshots.find(state, permit, month, issued)
     unpacked = snapshots.unpack(snapshot, permit.circuit.calendar().intervals_in(month))
-    return (unpacked.reasons, :statement(unpacked.in_gap))
+    return (unpacked.reasons, :statement(unpacked.in_gap), snapshot.withdrawals)
   }
 
-  (report, month_spans) = intervals.labels_in(state, permit, month)
-  (spans.unpack(month_spans), :report(report.is_current))
+  (report, labeled) = intervals.labels_in(state, permit, month)
+  (spans.unpack(labeled.spans), :report(report.is_current), labeled.withdrawals)
 }
 
 fn send_intervals(
@@ -155,7 +156,7 @@ fn send_intervals(
   month: YearMonth,
   version: Int?,
 ) {
-  (first, (reasons, source)) = store.read_state(database.state(), state => {
+  (first, (reasons, source, withdrawals)) = store.read_state(database.state(), state => {
     permit = access.to_view(state, caller, id)
     (
       permit.circuit.calendar().intervals_in(month).first,
@@ -171,11 +172,18 @@ fn send_intervals(
     var sheet = csv.Writer.for_people(',')
     sheet.write_row(source.columns())
 
-    // Samples never change, so each batch can read the latest state. That checks access again too.
+    // Withdrawn samples are archived, so each batch can read the latest state. That checks access
+    // again too.
     for at in 0..reasons.size by batch_size {
       batch = store.read_state(database.state(), state => {
         permit = access.to_view(state, caller, id)
-        intervals.views(state, permit, first + at, reasons[at..].first_items(batch_size))
+        intervals.views(
+          state,
+          permit,
+          first + at,
+          reasons[at..].first_items(batch_size),
+          withdrawals,
+        )
       })
 
       for offset, interval in batch { sheet.write_row(source.cells(interval, at + offset)) }

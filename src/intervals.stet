@@ -4,13 +4,13 @@ import time { Timestamp, YearMonth }
 import server/http { Request, SignedIn }
 import server/verbs { Verbs }
 import ./access { Permit }
+import ./archive
 import ./calendar { Calendar, Stretch }
 import ./labels { Label, Reason }
 import ./paging { PageSize }
 import ./reports { ReportView }
-import ./samples
 import ./spans { Span }
-import ./state { database, State }
+import ./state { database, Labels, State }
 
 pub fn add_routes(edit router: http.Router<Text>) {
   router.read("GET /circuits/:id/reports/:month/periods", list_periods)
@@ -19,10 +19,10 @@ pub fn add_routes(edit router: http.Router<Text>) {
 
 // Returns a month's labels with their report, which says whether they're current. Fails as
 // `reports.find` does if the month has no report.
-pub fn labels_in(state: State, permit: Permit, month: YearMonth) -> (ReportView, List<Span>) {
+pub fn labels_in(state: State, permit: Permit, month: YearMonth) -> (ReportView, Labels) {
   report = reports.find(state, permit, month)
   stored = state.labels.get((permit.id, month)) else panic("a report is saved with its labels")
-  (report, permit.open(stored).spans)
+  (report, permit.open(stored))
 }
 
 // Returns the interval that a page begins with, which is the month's end if `from` is after that.
@@ -91,8 +91,8 @@ fn list_periods(
 ) -> PeriodList {
   database.read(request, state => {
     permit = access.to_view(state, caller, id)
-    (report, month_spans) = labels_in(state, permit, month)
-    (periods, next) = page_of_periods(permit.circuit.calendar(), month, month_spans, wanted)
+    (report, labeled) = labels_in(state, permit, month)
+    (periods, next) = page_of_periods(permit.circuit.calendar(), month, labeled.spans, wanted)
     PeriodList { periods, next, is_current: report.is_current, computed_at: report.computed_at }
   })
 }
@@ -100,11 +100,18 @@ fn list_periods(
 pub data IntervalView { start: Timestamp, label: Label, reason: Reason, sent: u32?, lost: u32? }
 IntervalView is Json { writes_null = true }
 
-// Puts the samples beside `reasons`, which are for the intervals from `first` on.
-pub fn views(state: State, permit: Permit, first: Int, reasons: [Reason]) -> List<IntervalView> {
+// Puts the samples beside `reasons`, which are for the intervals from `first` on, and were
+// worked out when the circuit had had that many `withdrawals`.
+pub fn views(
+  state: State,
+  permit: Permit,
+  first: Int,
+  reasons: [Reason],
+  withdrawals: Size,
+) -> List<IntervalView> {
   calendar = permit.circuit.calendar()
-  stored =
-    samples.map(state, permit, Stretch { first, end: first + reasons.size }, sample => sample)
+  stretch = Stretch { first, end: first + reasons.size }
+  stored = archive.samples_as_of(state, permit, stretch, withdrawals)
   List.filled_by(reasons.size, at => {
     reason = reasons[at]
 
@@ -137,13 +144,13 @@ fn list_intervals(
     permit = access.to_view(state, caller, id)
     calendar = permit.circuit.calendar()
     whole_month = calendar.intervals_in(month)
-    (report, month_spans) = labels_in(state, permit, month)
-    reasons = spans.unpack(month_spans)
+    (report, labeled) = labels_in(state, permit, month)
+    reasons = spans.unpack(labeled.spans)
     first = page_start(calendar, whole_month, wanted.from)
     page = reasons[first - whole_month.first..].first_items(wanted.limit)
     end = first + page.size
     IntervalList {
-      intervals: views(state, permit, first, page),
+      intervals: views(state, permit, first, page, labeled.withdrawals),
       next: if end < whole_month.end { Timestamp.of(calendar.start_of(end)) } else { none },
       is_current: report.is_current,
       computed_at: report.computed_at,

@@ -5,6 +5,7 @@
 import time { YearMonth }
 import server/saved_state { Tx }
 import ./access { Permit }
+import ./archive
 import ./calendar { Stretch }
 import ./figures { Figures }
 import ./labels { Reason }
@@ -102,7 +103,11 @@ pub fn compute(state: State, permit: Permit, now: Moment) -> Computed? {
       computed_at: now,
       same_intervals_as,
     },
-    labels: Labels { spans: spans.pack(labeled.reasons), gaps },
+    labels: Labels {
+      spans: spans.pack(labeled.reasons),
+      gaps,
+      withdrawals: permit.circuit.withdrawals,
+    },
   }
 }
 
@@ -121,12 +126,16 @@ fn gaps_in(first: Int, reasons: [Reason], figures: Figures, qualities: [Quality]
   )
 }
 
-// Returns the version and the intervals of the month's latest statement, if it has one.
+// Returns the version and the intervals of the month's latest statement, if it has one, and none of
+// its frames have been withdrawn and replaced by others.
 fn latest_issued(state: State, permit: Permit, month: YearMonth) -> (Int, Unpacked)? {
   version = try statements.latest_version(state, permit, month)
   stored =
     state.snapshots.get((permit.id, month, version)) else panic("it's saved with its statement")
-  (version, snapshots.unpack(permit.open(stored), permit.circuit.calendar().intervals_in(month)))
+  snapshot = permit.open(stored)
+  intervals = permit.circuit.calendar().intervals_in(month)
+  if archive.has_replacement(state, permit, intervals, snapshot.withdrawals) { return none }
+  (version, snapshots.unpack(snapshot, intervals))
 }
 
 fn maintenance_in(state: State, permit: Permit, intervals: Stretch) -> List<Bool> {

@@ -1,6 +1,7 @@
 import random
 import server/private_rows { Private }
 import server/saved_state
+import ./intervals
 import ./model { at_second, Change, interval_lengths, Model }
 import ./rule { Ratio, Rule, Sample }
 import ./scenes { moment }
@@ -28,6 +29,14 @@ fn Bench.upload(edit self, day: Str, picture: Str) {
 
   added = samples.add(edit @state, permit, batch)
   staleness.mark_intervals(edit @state, edit @tx, permit, added)
+}
+
+fn Bench.withdraw(edit self, range: Stretch) {
+  permit = @permit()
+  removed = archive.withdraw(edit @state, permit, range)
+  counted = Circuit { ..permit.circuit, withdrawals: permit.circuit.withdrawals + 1 }
+  @state.circuits.put("c", permit.seal(counted))
+  staleness.mark_intervals(edit @state, edit @tx, permit, removed)
 }
 
 fn Bench.compute_next(self) -> Computed? { compute(@state, @permit(), Moment.epoch()) }
@@ -83,6 +92,22 @@ test "a batch that arrives during a recomputation isn't missed" {
   bench.upload("2027-02-01", "x")
   bench.finish(computed)
   expect bench.catch_up() == ["2027-01: 2", "2027-02: 1"]
+}
+
+test "labels keep the frames that they were worked out from, until they're worked out again" {
+  var bench = Bench()
+  bench.upload("1970-01-01", "x")
+  computed = bench.compute_next() else panic("January is stale")
+  bench.withdraw(Stretch { first: 0, end: 1 })
+  bench.upload("1970-01-01", ".")
+  bench.finish(computed)
+  for (reason, lost) in [(Reason.brief_loss, 1), (Reason.clean, 0)] {
+    (_, labeled) = intervals.labels_in(bench.state, bench.permit(), computed.month)
+    reasons = spans.unpack(labeled.spans)
+    shown = intervals.views(bench.state, bench.permit(), 0, reasons, labeled.withdrawals)[0]
+    expect shown.reason == reason and shown.lost == u32(lost)
+    _ = bench.catch_up()
+  }
 }
 
 // Makes the change as its route would.

@@ -1,8 +1,9 @@
 // Keeps a statement's labels and frames as they were at issue.
 //
-// A sample is never changed or removed, so the frames aren't copied. It's enough to know which
-// intervals had none yet. Their reasons say that, except under a window. So the stretches of
-// maintenance that have no samples are kept with the labels, and are called gaps here.
+// A sample is never changed, and archive.stet keeps one that's withdrawn, so the frames aren't
+// copied. It's enough to know how many withdrawals there had been, and which intervals had no
+// sample. Their reasons say that, except under a window. So the stretches of maintenance that have
+// no samples are kept with the labels, and are called gaps here.
 import error
 import time { YearMonth }
 import ./access { Permit }
@@ -20,12 +21,13 @@ pub fn capture(state: State, permit: Permit, month: YearMonth) -> Snapshot {
   claim inside(state.labels.row((permit.id, month))) is some(labeled)
     and result.spans == labeled.spans
     and (labeled.gaps is none or labeled.gaps == result.gaps)
+  claim result.withdrawals == permit.circuit.withdrawals
 
   stored = state.labels.get((permit.id, month)) else panic("a report is saved with its labels")
   labeled = permit.open(stored)
   first = permit.circuit.calendar().intervals_in(month).first
   gaps = labeled.gaps else read_gaps(state, permit, first, spans.unpack(labeled.spans))
-  Snapshot { spans: labeled.spans, gaps }
+  Snapshot { spans: labeled.spans, gaps, withdrawals: permit.circuit.withdrawals }
 }
 
 // Finds the gaps for labels that were saved without them. `reasons` starts at the interval `first`.

@@ -85,8 +85,9 @@ pub data Report {
 }
 
 // `gaps` has the intervals in maintenance that have no sample. It's none in rows that were saved
-// before there were statements.
-pub data Labels { spans: List<Span>, gaps: List<Stretch>? = none }
+// before there were statements. `withdrawals` is the circuit's count when they were worked out, by
+// which archive.stet finds their frames.
+pub data Labels { spans: List<Span>, gaps: List<Stretch>? = none, withdrawals: Size = 0 }
 
 // A report as it was issued. The assessment is kept, and not worked out again from the terms, so
 // that a later release can't change what was owed.
@@ -98,8 +99,8 @@ pub data Statement {
   assessment: Assessment?,
 }
 
-// A statement's copy of its report's labels.
-pub data Snapshot { spans: List<Span>, gaps: List<Stretch> }
+// A statement's copy of its report's labels. `withdrawals` is the circuit's count at issue.
+pub data Snapshot { spans: List<Span>, gaps: List<Stretch>, withdrawals: Size = 0 }
 
 // A circuit, a month and a version.
 pub type StatementKey = (Text, YearMonth, Int)
