@@ -4,17 +4,22 @@ import json
 import server/scenarios { Reply, TestClient }
 import ./scenes {
   batch_json, circuit_json, declare_window, example_terms, moment, put_terms, reading_json, report,
+  withdraw,
 }
 
 // Uploads ten frames for each hour of a picture: . loses none, x loses all and ? is left out.
-pub fn send_hours(tenant: TestClient, circuit: Str, from: Str, picture: Str) {
+pub fn post_hours(tenant: TestClient, circuit: Str, from: Str, picture: Str) -> Reply {
   var readings = List<Text>()
   for at, mark in picture.bytes {
     if mark == '?' { continue }
     readings.push(reading_json(moment(from) + 1h * at, 10, if mark == 'x' { 10 } else { 0 }))
   }
 
-  expect tenant.post("{circuit}/samples", batch_json(readings)).status() == 200
+  tenant.post("{circuit}/samples", batch_json(readings))
+}
+
+pub fn send_hours(tenant: TestClient, circuit: Str, from: Str, picture: Str) {
+  expect post_hours(tenant, circuit, from, picture).status() == 200
 }
 
 pub const tenth = "2026-06-10T00:00:00Z"
@@ -38,6 +43,11 @@ pub fn add_june(tenant: TestClient, picture: Str) -> Text {
 // Declares a window over the first hours of the 10th.
 pub fn excuse_hours(tenant: TestClient, circuit: Str, hours: Int) {
   expect declare_window(tenant, circuit, tenth, "{moment(tenth) + 1h * hours}").status() == 201
+}
+
+// Withdraws the samples of the first hours of the 10th.
+pub fn withdraw_hours(tenant: TestClient, circuit: Str, hours: Int) {
+  expect withdraw(tenant, circuit, tenth, "{moment(tenth) + 1h * hours}").status() == 201
 }
 
 // Asks for a statement, once the background has caught up.

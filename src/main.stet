@@ -52,6 +52,7 @@ import ./statements
 import ./terms
 import ./uploads
 import ./versions
+import ./withdrawals
 
 // It takes a Permit to read a row. This trusts sign-in, and doesn't hide keys or counts.
 claim never uses private_rows.read_as except [
@@ -73,6 +74,7 @@ fn add_routes(edit router: http.Router<Text>, routes: Routes) {
   sharing.add_routes(edit router)
   keys.add_routes(edit router)
   uploads.add_routes(edit router)
+  withdrawals.add_routes(edit router)
   maintenance.add_routes(edit router)
   terms.add_routes(edit router)
   reports.add_routes(edit router)

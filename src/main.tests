@@ -5,7 +5,7 @@ import server/request_search
 import server/scenarios { anonymous, as_user }
 import ./scenes {
   add_circuit, add_collector, declare_window, example_terms, put_terms, report, sign_up, upload,
-  with_server,
+  with_server, withdraw,
 }
 
 fn set_up_customer(name: Str) -> Customer {
@@ -16,6 +16,7 @@ fn set_up_customer(name: Str) -> Customer {
   (collector, _) = add_collector(tenant)
   _ = upload(collector, circuit, "2027-02-01T00:00:00Z", "..xxx...")
   _ = declare_window(tenant, circuit, "2027-02-01T00:00:00Z", "2027-02-01T01:00:00Z")
+  _ = withdraw(tenant, circuit, "2027-02-01T07:00:00Z", "2027-02-01T08:00:00Z")
   put_terms(tenant, circuit, "2027-02", example_terms)
   engineer = sign_up("{name}_engineer")
   former_engineer = sign_up("{name}_former")

@@ -5,7 +5,7 @@ import server/two_worlds
 import ./main
 import ./scenes {
   add_circuit, add_collector, circuit_json, declare_window, example_terms, put_terms, report,
-  sign_up, upload, with_server,
+  sign_up, upload, with_server, withdraw,
 }
 
 const february = "2027-02-01T00:00:00Z"
@@ -19,11 +19,12 @@ fn serve_short_routes() -> u8 {
   0
 }
 
-// Adds a circuit that has terms, a report and a statement, and returns its path.
+// Adds a circuit that has terms, a withdrawal, a report and a statement, and returns its path.
 fn add_reported_circuit(tenant: TestClient) -> Text {
   circuit = add_circuit(tenant)
   put_terms(tenant, circuit, "2027-02", example_terms)
-  _ = upload(tenant, circuit, february, "...")
+  _ = upload(tenant, circuit, february, "....")
+  _ = withdraw(tenant, circuit, "2027-02-01T03:00:00Z", "2027-02-01T04:00:00Z")
   _ = report(tenant, circuit, "2027-02")
   _ = tenant.post("{circuit}/reports/2027-02/statements", `{"note":"February"}`)
   circuit
@@ -60,6 +61,7 @@ test "outsiders can't tell that a circuit had an outage, maintenance, terms or a
     _ = worlds.secretly(ann, outsiders, () => {
       _ = upload(ann, circuit, "2027-01-31T21:00:00Z", "xxx")
       window = declare_window(ann, circuit, february, "2027-02-01T01:00:00Z")
+      _ = withdraw(ann, circuit, "2027-02-01T02:00:00Z", "2027-02-01T03:00:00Z")
       put_terms(ann, circuit, "2027-01", example_terms)
       _ = report(ann, circuit, "2027-02")
       _ = ann.post("{circuit}/reports/2027-01/statements", "")

@@ -174,7 +174,7 @@ fn maintenance_in(state: State, permit: Permit, intervals: Stretch) -> List<Bool
   windows.coverage(intervals, declared)
 }
 
-// A month with no samples has no report, and leaves the circuit as it was.
+// A month that never had samples has no report, and leaves the circuit as it was.
 fn was_down_before(state: State, permit: Permit, month: YearMonth) -> Bool {
   claim result == follows_outage(state, permit.id, month)
 

@@ -6,6 +6,7 @@ import ./model { at_second, Change, interval_lengths, Model }
 import ./rule { Ratio, Rule, Sample }
 import ./scenes { moment }
 import ./state { Circuit, Window }
+import ./withdrawals
 
 // One circuit, with runs of three. Its intervals are days, unless a test says otherwise.
 type Bench { state: State, tx: Tx }
@@ -31,12 +32,9 @@ fn Bench.upload(edit self, day: Str, picture: Str) {
   staleness.mark_intervals(edit @state, edit @tx, permit, added)
 }
 
-fn Bench.withdraw(edit self, range: Stretch) {
+fn Bench.withdraw(edit self, start: Moment, end: Moment) {
   permit = @permit()
-  removed = archive.withdraw(edit @state, permit, range)
-  counted = Circuit { ..permit.circuit, withdrawals: permit.circuit.withdrawals + 1 }
-  @state.circuits.put("c", permit.seal(counted))
-  staleness.mark_intervals(edit @state, edit @tx, permit, removed)
+  _ = withdrawals.record(edit @state, edit @tx, permit, start, end, "Faulty probe")
 }
 
 fn Bench.compute_next(self) -> Computed? { compute(@state, @permit(), Moment.epoch()) }
@@ -98,7 +96,7 @@ test "labels keep the frames that they were worked out from, until they're worke
   var bench = Bench()
   bench.upload("1970-01-01", "x")
   computed = bench.compute_next() else panic("January is stale")
-  bench.withdraw(Stretch { first: 0, end: 1 })
+  bench.withdraw(Moment.epoch(), Moment.epoch() + 24h)
   bench.upload("1970-01-01", ".")
   bench.finish(computed)
   for (reason, lost) in [(Reason.brief_loss, 1), (Reason.clean, 0)] {

@@ -96,8 +96,8 @@ pub spec fn is_right_report(
     }
 }
 
-// Whether a change gives a month new samples, or alters anything that its report was worked out
-// from.
+// Whether a change gives a month new samples or takes some away, or alters anything that its report
+// was worked out from.
 spec fn affects(before: State, after: State, id: Str, circuit: Circuit, month: YearMonth) -> Bool {
   calendar = circuit.calendar()
   is_reported = has_report(before, id, month)
@@ -142,6 +142,7 @@ pub spec fn adds_only_ended(before: State, after: State, deadline: Moment) -> Bo
   every id: Text {
     every interval: Int {
       if inside(after.circuits.row(id)) is some(circuit)
+          and sample_at(after, id, interval) is not none
           and sample_at(after, id, interval) != sample_at(before, id, interval) {
         circuit.calendar().micros_at(interval + 1) <= deadline.micros()
       }

@@ -135,7 +135,7 @@ fn saved(state: State, permit: Permit, context: Context, month: YearMonth) -> Re
   view(state, permit, context, month, permit.open(stored))
 }
 
-// Returns each month that has samples, oldest first, with its report if it has one yet.
+// Returns each month that has had samples, oldest first, with its report if it has one yet.
 pub fn by_month(state: State, permit: Permit) -> List<(YearMonth, ReportView?)> {
   claim every month: YearMonth {
     result.any(row => row.0 == month) == is_tracked(state, permit.tenant(), permit.id, month)
@@ -150,7 +150,7 @@ pub fn by_month(state: State, permit: Permit) -> List<(YearMonth, ReportView?)> 
   months.map(month => (month, saved(state, permit, context, month)))
 }
 
-// Fails with 404 if the month has no samples, and with 409 if its first report isn't ready.
+// Fails with 404 if the month never had samples, and with 409 if its first report isn't ready.
 pub fn find(state: State, permit: Permit, month: YearMonth) -> ReportView {
   if saved(state, permit, Context(state, permit), month) is some(report) { return report }
   check_has_samples(state, permit, month)

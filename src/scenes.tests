@@ -76,6 +76,17 @@ pub fn declare_window(tenant: TestClient, circuit: Str, start: Str, end: Str) ->
   tenant.post("{circuit}/maintenance", window.finish())
 }
 
+pub fn withdraw(
+  client: TestClient,
+  circuit: Str,
+  start: Str,
+  end: Str,
+  note: Str? = none,
+) -> Reply {
+  body = json.object().put("start", start).put("end", end).put("note", note else "by {client.name}")
+  client.post("{circuit}/withdrawals", body.finish())
+}
+
 // Each credit is its `below` and its `percent`.
 pub fn terms_json(promised_percent: Str, credits: [(Text, Text)]) -> Text {
   listed = credits.map(((below, percent)) => "\{\"below\":{below},\"percent\":{percent}}")

@@ -46,7 +46,7 @@ pub fn stale_months(state: State, permit: Permit) -> List<YearMonth> {
   keys.map(key => key.2)
 }
 
-// Returns the months that have samples. Each has a report, or is waiting for its first.
+// Returns the months that have ever had samples. Each has a report, or is waiting for its first.
 pub fn months_with_samples(state: State, permit: Permit) -> List<YearMonth> {
   claim every month: YearMonth {
     result.has(month) == is_tracked(state, permit.tenant(), permit.id, month)
@@ -66,7 +66,7 @@ pub fn mark_all_months(edit state: State, edit tx: Tx, permit: Permit) {
   mark(edit state, edit tx, permit, months_with_samples(state, permit))
 }
 
-// Marks the months that have samples, and that the window touches.
+// Marks the months that have had samples, and that the window touches.
 pub fn mark_window(edit state: State, edit tx: Tx, permit: Permit, window: Window) {
   claim only_marks(old state, state, permit.tenant(), permit.id)
   claim every month: YearMonth {
@@ -86,7 +86,8 @@ pub fn mark_window(edit state: State, edit tx: Tx, permit: Permit, window: Windo
   mark(edit state, edit tx, permit, months)
 }
 
-// Marks the months of new samples, and any earlier ones with a run that they may complete.
+// Marks the months of samples that are new or withdrawn, and any earlier ones with a run that they
+// may complete or break.
 pub fn mark_intervals(edit state: State, edit tx: Tx, permit: Permit, intervals: [Int]) {
   claim only_marks(old state, state, permit.tenant(), permit.id)
   claim every month: YearMonth {
