@@ -2,10 +2,11 @@
 import server/scenarios { TestClient }
 import ./june {
   add_june, add_june_without_terms, excuse_hours, issue_june, june_outcome, june_row, outcome,
-  send_hours, tenth,
+  send_hours, tenth, withdraw_hours,
 }
 import ./scenes {
-  declare_window, example_terms, put_terms, refusal, report, sign_up, terms_json, with_server,
+  batch_json, declare_window, example_terms, moment, put_terms, reading_json, refusal, report,
+  sign_up, terms_json, with_server, withdraw,
 }
 
 // Returns June's `statement_version` and `statement_stands`.
@@ -113,6 +114,59 @@ test "a statement stands again once what was changed is put back" with scenarios
     expect ann.get(statement).body == issued.body
     expect ann.get("{statement}/intervals.csv").body
       .ends_with("2026-06-30T23:00:00Z,available,brief_loss,10,10\r\n")
+  })
+}
+
+test "each statement keeps its own frames, however often they're withdrawn and replaced"
+    with scenarios {
+  with_server(() => {
+    ann = sign_up("ann")
+    circuit = add_june(ann, "xxxx")
+    path = "{circuit}/reports/2026-06/statements"
+    var issued = List<(Text, Text)>()
+    for picture in ["????", "..?.", "x?..", "xxxx"] {
+      statement = issue_june(ann, circuit, "Faulty probe")
+      issued.push((statement.body, ann.get("{path}/{issued.size + 1}/intervals.csv").body))
+      withdraw_hours(ann, circuit, 5 + issued.size)
+      send_hours(ann, circuit, tenth, picture)
+      expect standing(ann, circuit) == "{issued.size} false"
+    }
+
+    expect issued[0].1.count(",unavailable,lossy,10,10\r\n") == 4
+    for at, (statement, sheet) in issued {
+      expect ann.get("{path}/{at + 1}").body == statement
+      expect ann.get("{path}/{at + 1}/intervals.csv").body == sheet
+    }
+  })
+}
+
+test "a statement stands again with the same frames, but not with others that give the same reason"
+    with scenarios {
+  with_server(() => {
+    ann = sign_up("ann")
+    circuit = add_june(ann, "xxxx")
+    if each(false, true) { excuse_hours(ann, circuit, 1) }
+    _ = issue_june(ann, circuit)
+    for (sent, lost) in [(10, 9), (10, 10), (11, 10), (10, 10)] {
+      withdraw_hours(ann, circuit, 1)
+      expect standing(ann, circuit) == "1 false"
+      _ = ann.post("{circuit}/samples", batch_json([reading_json(moment(tenth), sent, lost)]))
+      expect standing(ann, circuit) == "1 {sent == 10 and lost == 10}"
+    }
+
+    expect refusal(issue_june(ann, circuit, "Again")) == "409 unchanged"
+  })
+}
+
+test "a statement stands when a sample of the next month is replaced" with scenarios {
+  with_server(() => {
+    ann = sign_up("ann")
+    circuit = add_june(ann, "")
+    send_hours(ann, circuit, "2026-07-01T00:00:00Z", ".")
+    _ = issue_june(ann, circuit)
+    expect withdraw(ann, circuit, "2026-07-01T00:00:00Z", "2026-07-01T01:00:00Z").status() == 201
+    send_hours(ann, circuit, "2026-07-01T00:00:00Z", "x")
+    expect standing(ann, circuit) == "1 true"
   })
 }
 

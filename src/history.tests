@@ -7,8 +7,8 @@ import server/scenarios { TestClient, becomes_true, kill, set_disk_fault, start,
 import ./contract { Contract, Facts, random_promise }
 import ./model { Change, Model, Month, at_second, interval_lengths }
 import ./scenes {
-  batch_json, circuit_json, declare_window, is_caught_up, put_terms, reading_json, refusal, sign_up,
-  terms_json, upload, with_server,
+  batch_json, circuit_json, declare_window, is_caught_up, moment, put_terms, reading_json, refusal,
+  sign_up, terms_json, upload, with_server, withdraw,
 }
 
 // A circuit on the server, and the same one in the model.
@@ -30,6 +30,10 @@ fn Twins.apply(edit self, change: Change) {
     :send(batch) => {
       readings = batch.map(((interval, lost)) => reading_json(@model.start_of(interval), 100, lost))
       expect @tenant.post("{@path}/samples", batch_json(readings)).status() == 200
+    }
+    :withdraw_samples(first, end) => {
+      reply = withdraw(@tenant, @path, "{at_second(first)}", "{at_second(end)}")
+      expect reply.int_at("withdrawn") == @model.samples_in(first, end).size
     }
     :declare(first, end) => {
       window = declare_window(@tenant, @path, "{at_second(first)}", "{at_second(end)}")
@@ -148,7 +152,7 @@ fn Twins.expect_status(self, month: Month) {
   if allowed[1].is_current { @expect_intervals(month) }
 }
 
-// Without waiting, the export has to list just the months that have samples, in order.
+// Without waiting, the export has to list just the months that have had samples, in order.
 fn Twins.expect_exported_months(self) {
   exported = @tenant.get("{@path}/reports.csv").body.lines()[1..].map(row => "{row.cut(',').0}")
   expect exported == @model.reports().map(month => month.name)
@@ -357,6 +361,45 @@ test "whatever fails, each acknowledged batch reaches the reports" with scenario
     }
 
     twins.expect_reports()
+  })
+}
+
+test "whatever fails, just the withdrawals that are listed reach the reports" with scenarios {
+  set_time_limit(5m)
+  with_server(() => {
+    var twins = Twins(sign_up("ann"), 86_400)
+    twins.apply(:send(List.filled_by(40, at => (25 + at, 60))))
+    twins.expect_reports()
+    november = twins.model.reports()[0]
+    expect twins.issue(november) == "201"
+
+    // The first two overlap, and the last takes all of January's samples.
+    ranges = [(28, 31), (30, 33), (61, 70)].map(((first, end)) => (first * 86_400, end * 86_400))
+    replies = simulate(() => {
+      sent = tasks.map(ranges, ((first, end)) => {
+        withdraw(twins.tenant, twins.path, "{at_second(first)}", "{at_second(end)}")
+      })
+
+      wait(1s)  // so that the recomputations meet faults too
+      sent
+    })
+
+    list = twins.tenant.get("{twins.path}/withdrawals")
+    for reply in replies {
+      if reply.end is :status(201) { expect list.contains(reply.body) }
+    }
+
+    for at in 0..list.int_at("withdrawals.size") {
+      began = moment(list.text_at("withdrawals.{at}.start"))
+      (first, end) =
+        ranges.first_where(range => at_second(range.0) == began) else panic("it was sent")
+      expect list.int_at("withdrawals.{at}.withdrawn") == twins.model.samples_in(first, end).size
+      twins.model.apply(:withdraw_samples(first, end))
+    }
+
+    twins.expect_reports()
+    twins.expect_standing(twins.model.reports()[0])
+    twins.expect_statement(november, 1, twins.contract.statements(november.name)[0])
   })
 }
 

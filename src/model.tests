@@ -28,6 +28,7 @@ pub data Model {
   run_length: Int = 3,
   lost: List<Int?>,                // by interval
   windows: List<(Int, Int)> = [],  // the first second and the end
+  withdrawn: List<Int> = [],       // the intervals that have lost a sample
 }
 
 pub fn Model.new(interval_seconds: Int) -> Model {
@@ -39,7 +40,8 @@ pub fn Model.per_day(self) -> Int { 86_400 / @interval_seconds }
 pub fn Model.start_of(self, interval: Int) -> Moment { at_second(interval * @interval_seconds) }
 
 pub type Change =
-  | send(List<(Int, Int)>)  // each interval, and the frames that it lost
+  | send(List<(Int, Int)>)      // each interval, and the frames that it lost
+  | withdraw_samples(Int, Int)  // the first second and the end
   | declare(Int, Int)
   | withdraw_latest
   | set_rule(Int, Int)  // the threshold and the run length
@@ -47,6 +49,10 @@ pub type Change =
 pub fn Model.apply(edit self, change: Change) {
   match change {
     :send(batch) => for (interval, lost) in batch { @lost[interval] = lost }
+    :withdraw_samples(start, end) => for interval in @samples_in(start, end) {
+      @lost[interval] = none
+      @withdrawn.push(interval)
+    }
     :declare(start, end) => @windows.push((start, end))
     :withdraw_latest => _ = @windows.pop()
     :set_rule(threshold, run_length) => {
@@ -56,11 +62,18 @@ pub fn Model.apply(edit self, change: Change) {
   }
 }
 
+// Returns the intervals whose samples start at or after one second, and before another.
+pub fn Model.samples_in(self, start: Int, end: Int) -> List<Int> {
+  List
+    .filled_by(@lost.size, at => at)
+    .filter(at => @lost[at] is not none and start <= at * @interval_seconds < end)
+}
+
 // Returns a change that the server has to accept.
 pub fn Model.random_change(self, edit rng: random.Rng) -> Change {
   first = busy_days[rng.below(busy_days.size)] * @per_day() - 3 + rng.below(5)
   size = 1 + rng.below(3)
-  match rng.below(30) {
+  match rng.below(40) {
     0..=15 => @send(first, size, [11, 51, 100][rng.below(3)])
     16..=22 => @send(first, size, [0, 0, 10, 50][rng.below(4)])
     23 => @send(first, 36 * @per_day(), 100)
@@ -70,6 +83,14 @@ pub fn Model.random_change(self, edit rng: random.Rng) -> Change {
       :declare(start, (first + size) * @interval_seconds - 1 + rng.below(3))
     }
     26 | 27 if not @windows.is_empty() => :withdraw_latest
+    30..=39 => {
+      // Some of these take all of a month's samples.
+      length = if rng.below(6) == 0 { 36 * @per_day() } else { size }
+      start = first * @interval_seconds - 1 + rng.below(3)
+      end = (first + length) * @interval_seconds - 1 + rng.below(3)
+      if @samples_in(start, end).is_empty() { return @send(first, size, 100) }
+      :withdraw_samples(start, end)
+    }
     else => :set_rule([0, 10, 50][rng.below(3)], [1, 2, 3, 4, 35 * @per_day()][rng.below(5)])
   }
 }
@@ -116,12 +137,15 @@ pub fn Month.count(self, start: Str) -> Int {
   @verdicts.count(verdict => verdict.starts_with(start))
 }
 
-// Returns the months that have samples.
+// Returns the months that have samples, or whose samples were withdrawn.
 pub fn Model.reports(self) -> List<Month> {
   verdicts = @verdicts()
   months.filter_map(((name, first_day, end_day)) => {
     (first, end) = (first_day * @per_day(), end_day * @per_day())
-    if @lost[first..end].all(lost => lost is none) { return none }
+    if @lost[first..end].all(lost => lost is none) and not @withdrawn.any(at => first <= at < end) {
+      return none
+    }
+
     Month { name, first, verdicts: copy verdicts[first..end] }
   })
 }

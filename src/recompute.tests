@@ -92,6 +92,16 @@ test "a batch that arrives during a recomputation isn't missed" {
   expect bench.catch_up() == ["2027-01: 2", "2027-02: 1"]
 }
 
+test "a month that's emptied before its first report gets one, and passes an outage on" {
+  var bench = Bench()
+  for (day, picture) in [("2027-01-10", "xxx"), ("2027-02-10", "..."), ("2027-03-10", ".")] {
+    bench.upload(day, picture)
+  }
+
+  bench.withdraw(moment("2027-02-01T00:00:00Z"), moment("2027-03-01T00:00:00Z"))
+  expect bench.catch_up() == ["2027-01: 3", "2027-02: 0", "2027-03: 1"]
+}
+
 test "labels keep the frames that they were worked out from, until they're worked out again" {
   var bench = Bench()
   bench.upload("1970-01-01", "x")
@@ -118,6 +128,7 @@ fn Bench.apply(edit self, model: Model, change: Change) {
       added = samples.add(edit @state, permit, batch)
       staleness.mark_intervals(edit @state, edit @tx, permit, added)
     }
+    :withdraw_samples(start, end) => @withdraw(at_second(start), at_second(end))
     :declare(start, end) => {
       window = Window {
         start: at_second(start),

@@ -1,3 +1,4 @@
+import tasks
 import server/scenarios { TestClient, kill, start }
 import ./june { add_june, june_outcome, post_hours, send_hours, tenth, withdraw_hours }
 import ./main
@@ -155,6 +156,31 @@ test "only the tenant withdraws, and viewers see it, even after a crash" with sc
     start([])
     expect eve.get("{circuit}/withdrawals").json_at("withdrawals") == "[{first.body},{second.body}]"
     expect report(eve, circuit, "2026-06").int_at("no_sample") == 5
+  })
+}
+
+test "of those who withdraw and refill the same hours at once, only one takes each sample"
+    with scenarios {
+  with_server(() => {
+    ann = sign_up("ann")
+    circuit = add_june(ann, "xxxx")
+    changes = simulate(only: [], () => tasks.map([0, 1, 2], n => {
+      if n == 1 {
+        reply = post_hours(ann, circuit, tenth, "....")
+        if reply.status() == 200 { return reply.int_at("added") }
+        expect refusal(reply) == "409 sample_differs"
+      } else {
+        reply = withdraw(ann, circuit, tenth, four_oclock)
+        if reply.status() == 201 { return -reply.int_at("withdrawn") }
+        expect refusal(reply) == "409 nothing_to_withdraw"
+      }
+
+      0
+    }))
+
+    reported = report(ann, circuit, "2026-06")
+    expect reported.int_at("no_sample") == -changes.sum() and reported.int_at("unavailable") == 0
+    expect listed(ann, circuit) == changes.count(change => change == -4)
   })
 }
 
