@@ -42,10 +42,26 @@ fn withdraw_from_block(
   removed
 }
 
-// This reads one row, however many withdrawals there have been.
-fn first_copy(state: State, permit: Permit, number: Int, since: Int) -> Block? {
-  copies = state.archive.all().under((permit.id, number)).after((permit.id, number, since))
-  stored = try copies.limit(1).values().first()
+// Returns the withdrawal that made the first copy of each of the stretch's blocks after `since`.
+// It's one walk, since starting one can read a large row of another table, and take milliseconds.
+fn first_copies(state: State, permit: Permit, stretch: Stretch, since: Int) -> Map<Int, Int> {
+  var serials = Map<Int, Int>()
+  if since == permit.circuit.withdrawals { return serials }
+  copies = state.archive.all()
+    .from((permit.id, stretch.first.floor_div(block_size)))
+    .through((permit.id, (stretch.end - 1).floor_div(block_size)))
+    .keys()
+  for (_, number, serial) in copies {
+    if since < serial and not (serials.get(number) is some(first) and first < serial) {
+      serials[number] = serial
+    }
+  }
+
+  serials
+}
+
+fn read_copy(state: State, permit: Permit, number: Int, serial: Int) -> Block {
+  stored = state.archive.get((permit.id, number, serial)) else panic("it was just found")
   permit.open(stored)
 }
 
@@ -53,11 +69,9 @@ fn first_copy(state: State, permit: Permit, number: Int, since: Int) -> Block? {
 // that had none then may be given a later one, which the caller has to leave out.
 pub fn samples_as_of(state: State, permit: Permit, stretch: Stretch, since: Int) -> List<Sample?> {
   var found = samples.map(state, permit, stretch, sample => sample)
-  if since == permit.circuit.withdrawals { return found }
-  for number in stretch.first.floor_div(block_size)..stretch.end.ceil_div(block_size) {
-    if first_copy(state, permit, number, since) is some(block) {
-      samples.write_block(edit found, stretch.first, number, block, sample => sample)
-    }
+  for number, serial in first_copies(state, permit, stretch, since) {
+    block = read_copy(state, permit, number, serial)
+    samples.write_block(edit found, stretch.first, number, block, sample => sample)
   }
 
   found
@@ -65,9 +79,8 @@ pub fn samples_as_of(state: State, permit: Permit, stretch: Stretch, since: Int)
 
 // Whether an interval's sample has been withdrawn since then, and it now has one that differs.
 pub fn has_replacement(state: State, permit: Permit, stretch: Stretch, since: Int) -> Bool {
-  if since == permit.circuit.withdrawals { return false }
-  for number in stretch.first.floor_div(block_size)..stretch.end.ceil_div(block_size) {
-    earlier = first_copy(state, permit, number, since) else continue
+  for number, serial in first_copies(state, permit, stretch, since) {
+    earlier = read_copy(state, permit, number, serial)
     stored = state.samples.get((permit.id, number)) else panic("a block is never removed")
     later = permit.open(stored)
     for slot, sample in earlier.slots {
