@@ -6,13 +6,55 @@
 import ./access { Permit }
 import ./calendar { Stretch }
 import ./rule { Sample }
-import ./samples
+import ./samples { sample_at }
 import ./state { Block, block_size, State }
+import ./withdrawal_laws { only_withdraws }
 
 // Removes the samples in `range` for the circuit's next withdrawal, and returns their intervals.
 pub fn withdraw(edit state: State, permit: Permit, range: Stretch) -> List<Int> {
+  claim only_withdraws(
+    old state,
+    state,
+    permit.tenant(),
+    permit.id,
+    permit.circuit.withdrawals + 1,
+    range,
+  )
+  claim every interval: Int {
+    result.has(interval)
+      == (range.has(interval) and sample_at(old state, permit.id, interval) is not none)
+  }
+
+  claim every interval: Int {
+    sample_at(state, permit.id, interval)
+      == if range.has(interval) { none } else { sample_at(old state, permit.id, interval) }
+  }
+
   var removed = List<Int>()
   for number in range.first.floor_div(block_size)..range.end.ceil_div(block_size) {
+    invariant only_withdraws(
+      old state,
+      state,
+      permit.tenant(),
+      permit.id,
+      permit.circuit.withdrawals + 1,
+      range,
+    )
+    invariant every later: Int {
+      later < number
+        or identical(
+          state.samples.row((permit.id, later)),
+          (old state).samples.row((permit.id, later)),
+        )
+    }
+
+    invariant every interval: Int {
+      is_done = range.has(interval) and interval.floor_div(block_size) < number
+      had = sample_at(old state, permit.id, interval)
+      removed.has(interval) == (is_done and had is not none)
+        and sample_at(state, permit.id, interval) == if is_done { none } else { had }
+    }
+
     removed.append(withdraw_from_block(edit state, permit, number, range))
   }
 
@@ -25,10 +67,36 @@ fn withdraw_from_block(
   number: Int,
   range: Stretch,
 ) -> List<Int> {
+  claim only_withdraws(
+    old state,
+    state,
+    permit.tenant(),
+    permit.id,
+    permit.circuit.withdrawals + 1,
+    range,
+  )
+  claim state.samples.differs_only_at((old state).samples, (permit.id, number))
+  claim every interval: Int {
+    is_taken = range.has(interval) and interval.floor_div(block_size) == number
+    had = sample_at(old state, permit.id, interval)
+    result.has(interval) == (is_taken and had is not none)
+      and sample_at(state, permit.id, interval) == if is_taken { none } else { had }
+  }
+
   stored = state.samples.get((permit.id, number)) else return []
   earlier = permit.open(stored)
   var later = copy earlier, removed = List<Int>()
   for slot, sample in earlier.slots {
+    invariant later.slots.size == earlier.slots.size and every at, kept in later.slots {
+      kept
+        == if at < slot and range.has(number * block_size + at) { none } else { earlier.slots[at] }
+    }
+
+    invariant every other: Int {
+      at = other - number * block_size
+      removed.has(other) == (0 <= at < slot and range.has(other) and earlier.slots[at] is not none)
+    }
+
     interval = number * block_size + slot
     if sample is not none and range.first <= interval < range.end {
       later.slots[slot] = none
@@ -44,6 +112,7 @@ fn withdraw_from_block(
 
 // Returns the withdrawal that made the first copy of each of the stretch's blocks after `since`.
 // It's one walk, since starting one can read a large row of another table, and take milliseconds.
+// A proof can't follow such a walk over keys with three parts, so archive.tests checks what's read.
 fn first_copies(state: State, permit: Permit, stretch: Stretch, since: Int) -> Map<Int, Int> {
   var serials = Map<Int, Int>()
   if since == permit.circuit.withdrawals { return serials }
@@ -79,6 +148,8 @@ pub fn samples_as_of(state: State, permit: Permit, stretch: Stretch, since: Int)
 
 // Whether an interval's sample has been withdrawn since then, and it now has one that differs.
 pub fn has_replacement(state: State, permit: Permit, stretch: Stretch, since: Int) -> Bool {
+  claim if since == permit.circuit.withdrawals { not result }
+
   for number, serial in first_copies(state, permit, stretch, since) {
     earlier = read_copy(state, permit, number, serial)
     stored = state.samples.get((permit.id, number)) else panic("a block is never removed")

@@ -4,8 +4,22 @@ import server/saved_state
 import ./rule { Rule }
 import ./state { Circuit }
 
+fn with_one_circuit() -> State {
+  rule = Rule { loss_threshold: 0.1, run_length: 3 }
+  var state = State {}
+  state.circuits.put("c", Private("ann", Circuit { name: "c", interval_seconds: 60, rule }))
+  state
+}
+
 fn permit_for(state: State) -> Permit {
   access.to_manage(state, saved_state.fake_tx("ann", Moment.epoch()), "c")
+}
+
+fn withdraw_and_count(edit state: State, range: Stretch) -> List<Int> {
+  permit = permit_for(state)
+  counted = Circuit { ..permit.circuit, withdrawals: permit.circuit.withdrawals + 1 }
+  state.circuits.put("c", permit.seal(counted))
+  withdraw(edit state, permit, range)
 }
 
 // It's short, and near the edge of one of the first three blocks.
@@ -17,9 +31,7 @@ fn random_stretch(edit rng: random.Rng) -> Stretch {
 const three_blocks = Stretch { first: 0, end: 3 * block_size }
 
 test "samples read back as they were at any time, whatever has been withdrawn since" (seed: u64) {
-  rule = Rule { loss_threshold: 0.1, run_length: 3 }
-  var state = State {}, rng = random.new(seed)
-  state.circuits.put("c", Private("ann", Circuit { name: "c", interval_seconds: 60, rule }))
+  var state = with_one_circuit(), rng = random.new(seed)
 
   // `past` has the count of withdrawals and the samples after each step.
   var stored: List<Sample?> = List.filled(three_blocks.end, none)
@@ -33,9 +45,7 @@ test "samples read back as they were at any time, whatever has been withdrawn si
       _ = samples.add(edit state, permit, batch)
       for (interval, sent) in batch { stored[interval] = sent }
     } else {
-      expect withdraw(edit state, permit, range) == intervals.filter(at => stored[at] is not none)
-      counted = Circuit { ..permit.circuit, withdrawals: permit.circuit.withdrawals + 1 }
-      state.circuits.put("c", permit.seal(counted))
+      expect withdraw_and_count(edit state, range) == intervals.filter(at => stored[at] is not none)
       for interval in intervals { stored[interval] = none }
     }
 
@@ -53,6 +63,30 @@ test "samples read back as they were at any time, whatever has been withdrawn si
     (was, now) = (earlier[stretch.first..stretch.end], stored[stretch.first..stretch.end])
     if was.map(sample => sample is none) == now.map(sample => sample is none) {
       expect has_replacement(state, permit_for(state), stretch, since) == (was != now)
+    }
+  }
+}
+
+test "only the first copy since then counts, and only within the stretch" {
+  var state = with_one_circuit()
+  interval = each(block_size - 1, block_size)
+  one = Stretch { first: interval, end: interval + 1 }
+  losses: List<u32> = [1, 2, 1, 3, 1]
+  for at, lost in losses {
+    if at > 0 { _ = withdraw_and_count(edit state, one) }
+    permit = permit_for(state)
+    _ = samples.add(edit state, permit, [(interval, Sample { sent: 10, lost })])
+  }
+
+  permit = permit_for(state)
+  for since, lost in losses {
+    expect samples_as_of(state, permit, one, since)[0]?.lost == lost
+    for stretch in [one, three_blocks] {
+      expect has_replacement(state, permit, stretch, since) == (lost != 1)
+    }
+
+    for (first, end) in [(0, one.first), (one.end, three_blocks.end)] {
+      expect not has_replacement(state, permit, Stretch { first, end }, since)
     }
   }
 }

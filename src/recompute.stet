@@ -53,17 +53,24 @@ pub fn compute(state: State, permit: Permit, now: Moment) -> Computed? {
     computed.labels.gaps is some(gaps) and are_gaps(state, permit.id, first, reasons, gaps)
   }
 
-  // It names a statement just when that's the latest, and has the same labels and gaps.
+  // It names a statement only when that's the latest, and has the same labels and gaps. It always
+  // does then, unless there has been a withdrawal since, after which the frames may differ.
   claim if result is some(computed) and computed.labels.gaps is some(gaps) {
     first = permit.circuit.calendar().intervals_in(computed.month).first
     reasons = spans.spelled_out(computed.labels.spans)
     every version: Int {
-      (computed.report.same_intervals_as == version)
-        == (is_latest(state, permit.id, computed.month, version)
+      if is_latest(state, permit.id, computed.month, version)
           and inside(state.snapshots.row((permit.id, computed.month, version))) is some(snapshot)
-          and is_same(snapshot, first, reasons, gaps))
+          and is_same(snapshot, first, reasons, gaps) {
+        computed.report.same_intervals_as == version
+          or snapshot.withdrawals != permit.circuit.withdrawals
+      } else {
+        computed.report.same_intervals_as != version
+      }
     }
   }
+
+  claim if result is some(computed) { computed.labels.withdrawals == permit.circuit.withdrawals }
 
   month = try first_stale_month(state, permit)
   stale = state.stale.get((permit.tenant(), permit.id, month)) else panic("it was just found")

@@ -197,6 +197,7 @@ pub fn tell_open_pages(edit state: State, permit: Permit) {
   claim state.circuits.differs_only_at((old state).circuits, permit.id)
   claim state.circuits.row(permit.id)?.owner == permit.tenant()
   claim inside(state.circuits.row(permit.id))?.interval_seconds == permit.circuit.interval_seconds
+  claim inside(state.circuits.row(permit.id))?.withdrawals == permit.circuit.withdrawals
 
   updated = Circuit { ..permit.circuit, updates: permit.circuit.updates + 1 }
   state.circuits.put(permit.id, permit.seal(updated))

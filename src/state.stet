@@ -12,6 +12,7 @@ import ./report_laws
 import ./rule { Rule, Sample }
 import ./spans { Span }
 import ./statement_laws
+import ./withdrawal_laws
 
 pub type Name = Text where 1 <= it.char_count() <= 200
 
@@ -148,10 +149,10 @@ pub spec fn inside<T>(row: Private<T>?) -> T? {
   stored.read(private_rows.read_as(stored.owner))
 }
 
-// Whether each report and set of terms belongs to its circuit's tenant, and each report's figures
-// count its labels.
+// Whether each report and set of terms belongs to its circuit's tenant, each report's figures
+// count its labels, and each archived block is from a withdrawal that's been counted.
 spec fn State.is_valid(self) -> Bool {
-  every key: (Text, YearMonth) {
+  withdrawal_laws.copies_are_counted(self) and every key: (Text, YearMonth) {
     owner = @circuits.row(key.0)?.owner
     (@reports.row(key) is none or @reports.row(key)?.owner == owner)
       and (@labels.row(key) is none or @labels.row(key)?.owner == owner)
@@ -339,6 +340,7 @@ pub State is saved_state.Stored {
       proved require if before.is_valid() { after.is_valid() }
       proved require if before.is_valid() { by_tenant }
       proved require if before.is_valid() { statement_laws.figures_agree(before, after) }
+      proved require if before.is_valid() { withdrawal_laws.keeps_frames(before, after) }
       proved require report_laws.marks_all_it_affects(before, after)
       proved require report_laws.forgets_no_month(before, after)
       proved require statement_laws.issues_only_current(before, after, tx.now)

@@ -99,6 +99,7 @@ pub spec fn issues_only_current(before: State, after: State, now: Moment) -> Boo
         and inside(after.statements.row(key)) is some(statement)
         and inside(after.snapshots.row(key)) is some(snapshot)
         and is_copy(before, key, statement, snapshot)
+        and snapshot.withdrawals == circuit.withdrawals
     }
   }
 }

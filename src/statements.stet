@@ -176,6 +176,7 @@ fn draft(
 ) -> (Statement, Snapshot) {
   claim is_copy(state, (permit.id, month, version), result.0, result.1)
   claim result.0.issued_at == now and result.0.note == note
+  claim result.1.withdrawals == permit.circuit.withdrawals
 
   report = Report { ..recompute.report_for(state, permit, month), same_intervals_as: version }
   promised = terms.in_force(state, permit, month)
