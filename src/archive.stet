@@ -32,22 +32,6 @@ pub fn withdraw(edit state: State, permit: Permit, range: Stretch) -> List<Int> 
 
   var removed = List<Int>()
   for number in range.first.floor_div(block_size)..range.end.ceil_div(block_size) {
-    invariant only_withdraws(
-      old state,
-      state,
-      permit.tenant(),
-      permit.id,
-      permit.circuit.withdrawals + 1,
-      range,
-    )
-    invariant every later: Int {
-      later < number
-        or identical(
-          state.samples.row((permit.id, later)),
-          (old state).samples.row((permit.id, later)),
-        )
-    }
-
     invariant every interval: Int {
       is_done = range.has(interval) and interval.floor_div(block_size) < number
       had = sample_at(old state, permit.id, interval)
