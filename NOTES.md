@@ -51,8 +51,8 @@ None.
 - Anyone can sign up, but not under an email address, since nothing here could confirm whose it is. A name can't have an @ after its first character.
 - If `TENANTS` is set, an account that isn't in it gets 403 for a new circuit even if the circuit is invalid. A listed name that has no account isn't an error, and a name with a comma can't be listed.
 - A viewer sees all of a shared circuit's months, but not who else it's shared with.
-- A withdrawal takes the samples that start in its range, so unlike a window it leaves an interval that it only overlaps. Its `end` is after its `start` by at most 10,000 intervals, and it needs a note that isn't blank.
-- Anyone but the tenant gets 404 for a withdrawal before its body is looked at. Open pages hear of one when a recomputation finishes.
+- A withdrawal takes the samples that start in its range, so unlike a window it leaves an interval that it only overlaps. Its times are read to the microsecond, as a window's are, and further digits are dropped.
+- An account that isn't the tenant gets 404 for a withdrawal before its body is looked at. Open pages hear of one when a recomputation finishes.
 - A statement keeps frames that are withdrawn later. It stands again if the same figures are sent again, but not if others are, even with the same reasons.
 - Withdrawn samples still count toward `MAX_SAMPLES`, and a sample that fills their interval counts too, even if it has the same figures.
 - Accounts, circuits and withdrawals can't be deleted. Withdrawn samples stay on the disk.

@@ -7,7 +7,7 @@ An HTTP service that turns frame-loss samples into monthly availability reports 
     stet build
     tmp/main
 
-It listens on `HOST`:`PORT` (127.0.0.1:8080) and keeps its data in the folder `DATA` (data). `MAX_SAMPLES` is how many samples each tenant may store (10 billion).
+It listens on `HOST`:`PORT` (127.0.0.1:8080) and keeps its data in the folder `DATA` (data). `MAX_SAMPLES` is how many samples each tenant may store (10 billion), counting those that it has withdrawn.
 
 **On a server that strangers can reach, set `TENANTS`** to the accounts that may add circuits, as in `TENANTS="northline, southwire"`, and restart it when the list changes. Any other account gets 403 `not_a_tenant` for a new circuit. If it names nobody, even if it's empty, nobody may add one. If it isn't set, anyone may, so strangers can fill the memory with circuits or pose as a carrier. Names match as they do at login, whatever their case, and spaces around them are ignored.
 
@@ -87,12 +87,45 @@ A statement has its `version`, `issued_at`, `note` and `credits`, and the report
 
 | Refusal | When |
 |-|-|
-| 404 `no_samples` | The month has no samples |
+| 404 `no_samples` | The month has never had a sample |
 | 409 `month_open` | The month hasn't ended |
 | 409 `not_ready` | Its report is missing, or isn't current |
 | 409 `unchanged` | Its latest statement still stands, so a retry is safe |
 | 400 `note_needed` | It's a correction, and its note is absent or blank |
 | 409 | The month already has 100 statements |
+
+## Withdrawing a faulty probe's samples
+
+A batch never replaces a sample, so the tenant withdraws the wrong ones first. This goes on from the examples above.
+
+    # A faulty probe reports every frame lost for two minutes, so they're unavailable.
+    curl -s $circuit/samples --oauth2-bearer $key --json '{"samples": [
+      {"start": "2026-12-02T00:00:00Z", "sent": 600, "lost": 600},
+      {"start": "2026-12-02T00:01:00Z", "sent": 600, "lost": 600}]}'
+
+    # The carrier withdraws them, which its collector can't do. `withdrawn` is 2.
+    curl -s $circuit/withdrawals --oauth2-bearer $token --json '{"start": "2026-12-02T00:00:00Z",
+      "end": "2026-12-02T00:02:00Z", "note": "Faulty probe"}'
+
+    # Those minutes now have no sample, so the right figures are taken. `added` is 2.
+    curl -s $circuit/samples --oauth2-bearer $key --json '{"samples": [
+      {"start": "2026-12-02T00:00:00Z", "sent": 600, "lost": 0},
+      {"start": "2026-12-02T00:01:00Z", "sent": 600, "lost": 0}]}'
+
+    # December is recomputed, and every viewer can see the withdrawal.
+    sleep 1
+    curl -s $december --oauth2-bearer $token
+    curl -s $circuit/withdrawals --oauth2-bearer $token
+
+It takes each sample that starts at or after `start` and before `end`, and returns those with the `note`, `withdrawn_at` and the count as `withdrawn`. A statement that's already issued keeps its frames, so issue a correction if it no longer stands.
+
+Stop a collector from sending the faulty batch again, since that would now be taken. If a withdrawal's reply is lost, look at the list before you repeat it, or it may take the right figures too.
+
+| Refusal | When |
+|-|-|
+| 400 | `end` isn't after `start`, or is over 10,000 intervals after it. Or the note is absent, blank or over 500 characters |
+| 409 `nothing_to_withdraw` | The range has no samples. Nothing is recorded |
+| 409 | The circuit already has 10,000 withdrawals |
 
 ## Routes
 
@@ -111,6 +144,8 @@ These are under `/circuits/:id`:
 | Route | Who | What it does |
 |-|-|-|
 | `POST /samples` | tenant, collector | Saves a batch. Send a sample once its interval has ended, since one that's over five minutes early gets the batch a 400 |
+| `POST /withdrawals` | tenant | Withdraws the samples from `start` up to `end`, with a `note` |
+| `GET /withdrawals` | viewer | The `withdrawals`, oldest first |
 | `PUT /rule` | tenant | Sets `loss_threshold` and `run_length`, and reprocesses every month |
 | `GET /viewers`, `PUT` and `DELETE /viewers/:name` | tenant | Shares the circuit |
 | `POST /maintenance`, `DELETE /maintenance/:window_id` | tenant | Declares a window (`start`, `end` and a `note`), or withdraws it |
@@ -125,7 +160,7 @@ These are under `/circuits/:id`:
 | `GET …/statements/:version/periods`, `…/intervals.csv` | viewer | As the report's were at issue, without `is_current` and `computed_at` |
 | `GET /events` | viewer | Server-sent events: `changed` at once, and when a recomputation finishes, terms change or a statement is issued |
 
-A long list takes a `limit` of up to 1,000 and returns `next`. Pass that as `from` for periods and intervals, and as `cursor` for circuits and windows.
+A long list takes a `limit` of up to 1,000 and returns `next`. Pass that as `from` for periods and intervals, and as `cursor` for circuits, windows and withdrawals.
 
 Each page of a report's periods or intervals has its `is_current` and `computed_at`. If `computed_at` differs between pages, the month was recomputed in between. Every row of a report's intervals.csv ends with its `is_current` from when the export began.
 
@@ -143,11 +178,13 @@ Each page of a report's periods or intervals has its `is_current` and `computed_
 The proofs take the word of Stet's store and calendar, and say nothing of a call that panics.
 
 **Proved for every route and job,** including those added later:
-- A stored sample is never changed or removed. A circuit is never removed, and keeps its tenant and its interval.
+- A stored sample is never changed. It's removed only by a withdrawal that's recorded in the same change, and whose range it starts in. A withdrawal is never changed or removed.
+- The frames that were stored when a statement was issued stay on the disk, whatever is withdrawn. Reading them back is only tested.
+- A circuit is never removed, and keeps its tenant and its interval.
 - No sample is added more than five minutes before its interval ends, by the server's clock.
 - When the operator has named the tenants, nobody else adds a circuit. Reading `TENANTS`, matching its names to accounts, and that those accounts are let in, are only tested.
-- A circuit's rows belong to its tenant, and only that tenant changes the circuit, its windows, its reports, its terms and its statements.
-- A change marks as stale each month that it gives a sample. It also marks each reported month whose rule or maintenance it changes, or that has a run which the new sample could complete.
+- A circuit's rows belong to its tenant, and only that tenant changes the circuit, its withdrawals, its windows, its reports, its terms and its statements.
+- A change marks as stale each month that gains or loses a sample. It also marks each reported month whose rule or maintenance it changes, or that has a run which that sample could complete or break.
 - A month that has a report, or is waiting for its first, is never forgotten. So every month with a sample is one or the other.
 - A stored statement is never changed or removed, and nor are its labels.
 - A statement is added only once its month has ended, and while neither that month nor an earlier one is marked as stale. It has the report's figures and labels, and the right verdict and credit for the terms that then apply.
@@ -156,6 +193,10 @@ The proofs take the word of Stet's store and calendar, and say nothing of a call
 **Proved for the functions that take a batch:**
 - A sample is valid exactly when it meets the rules in NOTES.md, and is filed under the interval that it starts.
 - Storing a batch's samples fails exactly when they contradict a stored one or each other. Otherwise each of them reads back, and no other interval changes. The quota is applied after that, and is only tested.
+
+**Proved for the functions that withdraw samples:**
+- A range is taken exactly when its end is after its start, by at most 10,000 intervals.
+- A withdrawal fails exactly when no sample starts in its range. Otherwise each interval that starts in it has no sample, and the circuit's other samples are as they were. Its count, and the rules for its note, are only tested.
 
 **Proved for the functions that compute a report:**
 - The month has just the intervals of that calendar month in UTC, and is worked out from the stored samples and windows, and from how the circuit's last report ended.
@@ -173,21 +214,21 @@ The proofs take the word of Stet's store and calendar, and say nothing of a call
 - Credits are taken exactly when no two have the same `below` and none is above the promise, and are kept as they were given.
 - The terms that are found for a month are the latest that start no later.
 - The verdict and credit are those in the table above, by the exact ratios. A month that isn't missed is owed nothing, and one with no unavailable interval isn't missed.
-- A job records just which intervals under a window have no sample, which is how a statement keeps out later ones. It says that the intervals are as in the latest statement exactly when those and all the reasons are the same.
+- A job records just which intervals under a window have no sample, which is how a statement keeps out later ones. It says that the intervals are as in the latest statement only when those and all the reasons are the same, and always does then if the circuit has had no withdrawal since. Comparing the frames after a withdrawal is only tested.
 - A report gives its month's latest version. `statement_stands` is null exactly when there's none, or the report isn't current.
 
 **Proved for the functions that grant access:** only a circuit's tenant and viewers may see it, only its tenant may change it, and only its tenant and that tenant's collectors may upload to it. An outsider gets the same answers whether or not the circuit exists. This trusts sign-in, and stops at the permit. The compiler checks that a route needs one to look inside a row, though not to read keys or counts.
 
-**Checked at run time, on every change:** only a tenant and its collectors change its samples, marks and usage, a month's versions count up from 1, and the limits on circuits, windows, terms and statements hold.
+**Checked at run time, on every change:** only a tenant and its collectors change its samples, marks and usage, a month's versions count up from 1, and the limits on circuits, windows, withdrawals, terms and statements hold.
 
 **Only tested:**
-- That a current report has everything that was acknowledged. The steps above are proved one at a time, but not that they add up to this. That also takes a new stamp on each mark, nothing else clearing one, and a tenant's jobs never overlapping, of which only handing them out is proved. A plain model judges each report that says it's current while other months wait, with jobs and changes interleaved. It also judges the final reports after crashes and disk faults.
+- That a current report has everything that was acknowledged, and is as if withdrawn samples had never been sent. The steps above are proved one at a time, but not that they add up to this. That also takes a new stamp on each mark, nothing else clearing one, and a tenant's jobs never overlapping, of which only handing them out is proved. A plain model judges each report that says it's current while other months wait, with jobs and changes interleaved. It also judges the final reports after crashes and disk faults.
 - That a statement has everything that was acknowledged, which rests on that too. The same goes for `statement_stands` being true at just the right times. A plain model judges both through changes and restarts, and other tests issue from several clients at once, and under disk faults.
-- That a statement's export has the frames as they were at issue. They aren't copied, but read from the samples, leaving out those that came later.
+- That a statement's export has the frames as they were at issue. They aren't copied, but read from the samples and from an archive of those that were withdrawn, leaving out those that came later. The same goes for a report that's out of date, and for an export that's under way.
 - The order of the refusals to issue, that a correction needs a note, and the ranges of the numbers in terms.
 - That periods, intervals and intervals.csv give their report's `is_current`. The model judges those labels too.
 - That each route passes the right values to the proved functions, and what it sends: the JSON, the CSV and live events.
 - That sharing and unsharing add and remove the account that's named.
 - That no route's reply tells an outsider about a circuit, or tells a viewer who else has it. How long a reply takes isn't tested.
 - Turns among tenants, with one large carrier and with more carriers than there are workers, and that a carrier's backlog and windows don't use up the memory.
-- The limits on samples, viewers and exports.
+- The limits on samples, viewers and exports, and that withdrawn samples still count.

@@ -8,6 +8,8 @@
 // - An outsider learns of a circuit from a refusal. privacy.stet proves that they're all alike.
 // - A stored sample is changed, lost, or misplaced by a new interval length. `State.rules` refuses
 //   that, and it's proved that no route tries.
+// - A sample is taken away without a withdrawal by its tenant that covers it, or that withdrawal is
+//   lost. `State.rules` refuses that, and it's proved that no route tries.
 // - Part of an interval is taken for the whole. Every route has to prove that a new sample's
 //   interval has ended, give or take a probe's clock (`State.rules`).
 // - An interval gets the wrong label or reason. recompute.stet is proved against report_laws.stet,
@@ -21,6 +23,8 @@
 // - A statement misses something that was acknowledged, or is of a month that hasn't ended. Every
 //   route has to prove that it only copies a current report (statement_laws.stet).
 // - A late sample gets into a statement's export. snapshots.stet keeps track of its gaps.
+// - A withdrawal changes a statement's frames. Every route has to prove that the archive keeps them
+//   (withdrawal_laws.stet), and history.tests reads them back.
 // - A month gets the wrong verdict or credit. promise.stet is proved against the exact ratios.
 // - A statement is said to stand when it doesn't. history.tests compares that with contract.tests.
 // - One tenant's backlog holds up another's report. background.stet gives each one job at a time.
