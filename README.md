@@ -175,7 +175,9 @@ Each page of a report's periods or intervals has its `is_current` and `computed_
 
 ## How sure it is
 
-The proofs take the word of Stet's store and calendar, and say nothing of a call that panics.
+The proofs take the word of Stet's store and calendar, and say nothing of a call that panics. A proof about a function doesn't show that a route passes it the right values, or sends its answer. That's only tested.
+
+Below, a *stale* month is one that's waiting for a background job to recompute it.
 
 **Proved for every route and job,** including those added later:
 - A stored sample is never changed. It's removed only by a withdrawal that's recorded in the same change, and whose range it starts in. A withdrawal is never changed or removed.
@@ -184,10 +186,10 @@ The proofs take the word of Stet's store and calendar, and say nothing of a call
 - No sample is added more than five minutes before its interval ends, by the server's clock.
 - When the operator has named the tenants, nobody else adds a circuit. Reading `TENANTS`, matching its names to accounts, and that those accounts are let in, are only tested.
 - A circuit's rows belong to its tenant, and only that tenant changes the circuit, its withdrawals, its windows, its reports, its terms and its statements.
-- A change marks as stale each month that gains or loses a sample. It also marks each reported month whose rule or maintenance it changes, or that has a run which that sample could complete or break.
+- A month becomes stale when it gains or loses a sample. A month that has a report also does when its rule or its maintenance changes, or when a later sample that could complete or break one of its runs is added or withdrawn.
 - A month that has a report, or is waiting for its first, is never forgotten. So every month with a sample is one or the other.
 - A stored statement is never changed or removed, and nor are its labels.
-- A statement is added only once its month has ended, and while neither that month nor an earlier one is marked as stale. It has the report's figures and labels, and the right verdict and credit for the terms that then apply.
+- A statement is added only once its month has ended, and while neither that month nor an earlier one is stale. It has the report's figures and labels, and the right verdict and credit for the terms that then apply.
 - A statement's figures count its own labels. For a report that an earlier release saved, this takes it that the report's did.
 
 **Proved for the functions that take a batch:**
@@ -196,38 +198,40 @@ The proofs take the word of Stet's store and calendar, and say nothing of a call
 
 **Proved for the functions that withdraw samples:**
 - A range is taken exactly when its end is after its start, by at most 10,000 intervals.
-- A withdrawal fails exactly when no sample starts in its range. Otherwise each interval that starts in it has no sample, and the circuit's other samples are as they were. Its count, and the rules for its note, are only tested.
+- A withdrawal is refused if no sample starts in its range. Otherwise it removes every sample that does, and no other. Its note and the limit of 10,000 withdrawals can still refuse it. The rules for its note and its `withdrawn` count are only tested.
 
 **Proved for the functions that compute a report:**
 - The month has just the intervals of that calendar month in UTC, and is worked out from the stored samples and windows, and from how the circuit's last report ended.
 - An interval is lossy exactly when its loss ratio exceeds the threshold, and is in maintenance exactly when a window overlaps it.
 - Each interval gets one label. It's excluded if it's in maintenance or has no sample. Otherwise it's unavailable from the start of a long enough lossy run until the start of a long enough clean one. Its reason is the one in the table above.
 - Filling gaps changes no other interval's label before the start of the first run that it completes.
-- A month that's given how the last one ended, and the intervals just after it, has the same downtime as in the circuit's whole history. Carrying an outage across a month with no samples is only tested.
+- Working out one month at a time gives the same downtime as working out the circuit's whole history, if each is told correctly how the last one ended. Carrying an outage across a month with no samples is only tested.
 - The figures count every interval once. The percentage is rounded down, and is 100 only if no interval is unavailable.
 - Labels read back the same from the packed form in which they're stored.
-- A circuit's earliest stale month goes first. Saving its report clears its mark only if that still has the stamp that the job read, and marks the next report if that assumed another ending.
-- A report says that it's current exactly when neither its month nor an earlier one is marked.
+- A circuit's earliest stale month is recomputed first. If a job finds that the month has changed while it ran, the month stays stale. That it notices every such change is only tested.
+- If a month's new report changes whether the next one begins in an outage, that one becomes stale.
+- A report says that it's current exactly when neither its month nor an earlier one is stale.
 - The months that are found for reports.csv are just those that have a report or are waiting for their first. Their order, and writing their rows, are only tested.
 
 **Proved for the functions that judge a month, and compare it with its statement:**
 - Credits are taken exactly when no two have the same `below` and none is above the promise, and are kept as they were given.
 - The terms that are found for a month are the latest that start no later.
 - The verdict and credit are those in the table above, by the exact ratios. A month that isn't missed is owed nothing, and one with no unavailable interval isn't missed.
-- A job records just which intervals under a window have no sample, which is how a statement keeps out later ones. It says that the intervals are as in the latest statement only when those and all the reasons are the same, and always does then if the circuit has had no withdrawal since. Comparing the frames after a withdrawal is only tested.
+- A job records exactly which intervals under a window have no sample, so that a statement can leave out samples that come later.
+- A job finds that a month's intervals match its latest statement only if they have the same reasons, and the same ones have no sample. If the circuit has had no withdrawal since, it always finds a match then. Comparing the frames after a withdrawal is only tested.
 - A report gives its month's latest version. `statement_stands` is null exactly when there's none, or the report isn't current.
 
-**Proved for the functions that grant access:** only a circuit's tenant and viewers may see it, only its tenant may change it, and only its tenant and that tenant's collectors may upload to it. An outsider gets the same answers whether or not the circuit exists. This trusts sign-in, and stops at the permit. The compiler checks that a route needs one to look inside a row, though not to read keys or counts.
+**Proved for the functions that grant access:** only a circuit's tenant and viewers may see it, only its tenant may change it, and only its tenant and that tenant's collectors may upload to it. An outsider gets the same answers whether or not the circuit exists. This trusts sign-in. The compiler checks that a route has to pass one of these functions to look inside a stored row, though not to count rows or read their ids.
 
-**Checked at run time, on every change:** only a tenant and its collectors change its samples, marks and usage, a month's versions count up from 1, and the limits on circuits, windows, withdrawals, terms and statements hold.
+**Checked at run time, on every change:** only a tenant and its collectors change its samples, its use of the quota and which of its months are stale, a month's versions count up from 1, and the limits on circuits, windows, withdrawals, terms and statements hold.
 
 **Only tested:**
-- That a current report has everything that was acknowledged, and is as if withdrawn samples had never been sent. The steps above are proved one at a time, but not that they add up to this. That also takes a new stamp on each mark, nothing else clearing one, and a tenant's jobs never overlapping, of which only handing them out is proved. A plain model judges each report that says it's current while other months wait, with jobs and changes interleaved. It also judges the final reports after crashes and disk faults.
+- That a current report has everything that was acknowledged, and is as if withdrawn samples had never been sent. The steps above are proved one at a time, but not that they add up to this. It also depends on a month staying stale until it's recomputed, and on a tenant's jobs never overlapping. A plain model judges each report that says it's current while other months wait, with jobs and changes interleaved. It also judges the final reports after crashes and disk faults.
 - That a statement has everything that was acknowledged, which rests on that too. The same goes for `statement_stands` being true at just the right times. A plain model judges both through changes and restarts, and other tests issue from several clients at once, and under disk faults.
-- That a statement's export has the frames as they were at issue. They aren't copied, but read from the samples and from an archive of those that were withdrawn, leaving out those that came later. The same goes for a report that's out of date, and for an export that's under way.
+- That a statement's export has the frames as they were at issue. They aren't copied, but read from the samples and from an archive of those that were withdrawn, leaving out those that came later. A report that's out of date and a report's export that's under way keep withdrawn frames too. But under a window they can show a sample that came later, which is a known bug (REVIEWS.md).
 - The order of the refusals to issue, that a correction needs a note, and the ranges of the numbers in terms.
 - That periods, intervals and intervals.csv give their report's `is_current`. The model judges those labels too.
-- That each route passes the right values to the proved functions, and what it sends: the JSON, the CSV and live events.
+- What each route sends: the JSON, the CSV and live events. That includes showing viewers every withdrawal.
 - That sharing and unsharing add and remove the account that's named.
 - That no route's reply tells an outsider about a circuit, or tells a viewer who else has it. How long a reply takes isn't tested.
 - Turns among tenants, with one large carrier and with more carriers than there are workers, and that a carrier's backlog and windows don't use up the memory.
