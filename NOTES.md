@@ -22,6 +22,7 @@ None.
 16. A month is issued only once it has ended. A correction is a new version, with a note, and only of a statement that no longer stands.
 17. Only the tenant's withdrawal takes a sample away, only within its range, and viewers can always see that it happened.
 18. A current report has the labels that it would have if the withdrawn samples had never been sent, even after a crash.
+19. Once I've changed my password, neither the old one nor any earlier session gets into my account, even after a crash.
 
 ## Other rules
 - Months are calendar months in UTC.
@@ -49,6 +50,7 @@ None.
 - A month that has no statements lists none, even if it has no samples.
 - A collector's key can only upload, to any of its tenant's circuits. Making one takes the tenant's password, and it works until it's revoked.
 - Anyone can sign up, but not under an email address, since nothing here could confirm whose it is. A name can't have an @ after its first character.
+- A change of password that leaves out `password` gets 403. The new password may be the same as the old, which then keeps working, but the earlier sessions still end. After several wrong passwords, an account gets one try every 30 s.
 - If `TENANTS` is set, an account that isn't in it gets 403 for a new circuit even if the circuit is invalid. A listed name that has no account isn't an error, and a name with a comma can't be listed.
 - A viewer sees all of a shared circuit's months, but not who else it's shared with.
 - A withdrawal takes the samples that start in its range, so unlike a window it leaves an interval that it only overlaps. Its times are read to the microsecond, as a window's are, and further digits are dropped.

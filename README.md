@@ -127,6 +127,17 @@ Stop a collector from sending the faulty batch again, since that would now be ta
 | 409 `nothing_to_withdraw` | The range has no samples. Nothing is recorded |
 | 409 | The circuit already has 10,000 withdrawals |
 
+## After a password leaks
+
+    token=$(curl -s $url/password --oauth2-bearer $token \
+      --json '{"password": "a long password", "new_password": "a better secret"}' | field token)
+
+The old password stops working, and all of the account's earlier sessions end, as if they had logged out. As after a logout, an event stream or an export that's already open may go on for up to 30 s. A wrong `password` gets 403, and a `new_password` that signing up would refuse gets 400. Neither changes anything.
+
+**Collectors' keys keep working, and circuits stay shared, so check both.** Whoever had the password could have made a key or added a viewer. Look at `GET /keys`, and at `GET /circuits/:id/viewers` for each circuit, and delete any that you don't know.
+
+**There's no reset for someone who's locked out,** whether they've forgotten the password or someone else has changed it.
+
 ## Routes
 
 Times are RFC 3339, and a month is written 2026-12. A *viewer* is a circuit's tenant, or an account that it's shared with.
@@ -134,6 +145,7 @@ Times are RFC 3339, and a month is written 2026-12. A *viewer* is a circuit's te
 | Route | Who | What it does |
 |-|-|-|
 | `POST /join`, `/login` | anyone | Takes a `name` (not an email address) and a `password`, and returns a bearer `token`. `POST /logout` ends it |
+| `POST /password` | any account | Takes its `password` and a `new_password`, ends all of its sessions, and returns a new `token` |
 | `POST /keys`, `GET /keys`, `DELETE /keys/:id` | tenant | Collectors' keys |
 | `POST /circuits` | anyone in `TENANTS`, or any account if that isn't set | Adds a circuit, and makes the caller its tenant |
 | `GET /circuits`, `/circuits/:id` | viewer | The circuits that the caller may see |
@@ -232,6 +244,7 @@ Below, a *stale* month is one that's waiting for a background job to recompute i
 - The order of the refusals to issue, that a correction needs a note, and the ranges of the numbers in terms.
 - That periods, intervals and intervals.csv give their report's `is_current`. The model judges those labels too.
 - What each route sends: the JSON, the CSV and live events. That includes showing viewers every withdrawal.
+- That a new password shuts out the old one and every earlier session, through crashes, disk faults and logins at the same moment.
 - That sharing and unsharing add and remove the account that's named.
 - That no route's reply tells an outsider about a circuit, or tells a viewer who else has it. How long a reply takes isn't tested.
 - Turns among tenants, with one large carrier and with more carriers than there are workers, and that a carrier's backlog and windows don't use up the memory.

@@ -1,5 +1,8 @@
-// Signing up and logging in. An account is a tenant of the circuits that it creates.
+// Signing up, logging in and changing a password. An account is a tenant of the circuits that it
+// creates.
 import error
+import unicode
+import server/account
 import server/http { Anyone, NoLimit, Request, Response, SignedIn }
 import server/members
 import server/verbs { Verbs }
@@ -12,6 +15,7 @@ pub fn add_routes(edit router: http.Router<Text>) {
   router.with(members.slow, group => {
     group.write("POST /join", join)
     group.write("POST /login", log_in)
+    group.write("POST /password", change_password)
   })
 }
 
@@ -34,6 +38,25 @@ fn log_in(_: Anyone<NoLimit>, request: Request) -> Response {
 
 fn log_out(caller: SignedIn<Text>, request: Request) -> Response {
   members.log_out(request, caller, database)
+}
+
+// This ends all of the account's sessions, and begins a new one. Collectors' keys belong to the
+// tenant's team, so they keep working.
+fn change_password(caller: SignedIn<Text>, request: Request) -> Response {
+  old_password = account.password_if_sent(request)
+  new_password = account.password_in(request, "new_password")
+
+  // server/members checks this only at sign-up. `text_in` refuses only what can't be a name.
+  as_name = unicode.name_key(account.text_in(request, "new_password") catch _ { "" })
+  error.check(
+    as_name != unicode.name_key(name_of(database.members(), caller.id)),
+    "The password can't be the name that you sign in with.",
+    code: "bad_password",
+  )
+
+  members.new_password(request, caller, old_password, new_password, database, (_, member) => {
+    member.to_response()
+  })
 }
 
 pub fn name_of(everyone: members.Members, id: Str) -> Text {

@@ -4,6 +4,7 @@
 // - Someone changes another tenant's rows. `State.rules` refuses that, whichever route tries.
 // - A stranger adds a circuit when the operator has named the tenants. `State.rules` refuses that,
 //   and it's proved that no route tries.
+// - An old password or session outlasts a new password. server/members ends them in one change.
 // - Someone reads another tenant's rows. The claim below and those in access.stet refuse that.
 // - An outsider learns of a circuit from a refusal. privacy.stet proves that they're all alike.
 // - A stored sample is changed, lost, or misplaced by a new interval length. `State.rules` refuses

@@ -4,12 +4,12 @@ import server/access_test { Customer }
 import server/request_search
 import server/scenarios { anonymous, as_user }
 import ./scenes {
-  add_circuit, add_collector, declare_window, example_terms, put_terms, report, sign_up, upload,
-  with_server, withdraw,
+  add_circuit, add_collector, declare_window, example_terms, put_terms, renew_session, report,
+  sign_up, upload, with_server, withdraw,
 }
 
 fn set_up_customer(name: Str) -> Customer {
-  tenant = sign_up(name)
+  tenant = renew_session(sign_up(name))
   spare = as_user(name)
     .with_login(anonymous().post("/login", "name={name}&password={name}+password", :form))
   circuit = add_circuit(tenant)

@@ -4,8 +4,8 @@ import server/scenarios { Reply, TestClient, anonymous }
 import server/two_worlds
 import ./main
 import ./scenes {
-  add_circuit, add_collector, circuit_json, declare_window, example_terms, put_terms, report,
-  sign_up, upload, with_server, withdraw,
+  add_circuit, add_collector, circuit_json, declare_window, example_terms, put_terms, renew_session,
+  report, sign_up, upload, with_server, withdraw,
 }
 
 const february = "2027-02-01T00:00:00Z"
@@ -32,7 +32,7 @@ fn add_reported_circuit(tenant: TestClient) -> Text {
 
 // Returns another tenant and its collector, a viewer of another of Ann's circuits, and a stranger.
 fn add_outsiders(ann: TestClient) -> List<TestClient> {
-  (bo, eve) = (sign_up("bo"), sign_up("eve"))
+  (bo, eve) = (renew_session(sign_up("bo")), sign_up("eve"))
   _ = add_reported_circuit(bo)
   _ = ann.put("{add_reported_circuit(ann)}/viewers/eve", "")
   [bo, add_collector(bo).0, eve, anonymous()]
@@ -78,7 +78,7 @@ test "outsiders can't tell that a circuit had an outage, maintenance, terms or a
 test "a viewer can't tell who else a circuit is shared with" with scenarios {
   set_time_limit(5m)
   two_worlds.run(with_short_routes, worlds => {
-    (ann, eve, _) = (sign_up("ann"), sign_up("eve"), sign_up("bo"))
+    (ann, eve, _) = (sign_up("ann"), renew_session(sign_up("eve")), sign_up("bo"))
     circuit = add_reported_circuit(ann)
     _ = ann.put("{circuit}/viewers/eve", "")
     _ = worlds.secretly(ann, [eve], () => ann.put("{circuit}/viewers/bo", ""))

@@ -11,6 +11,12 @@ pub fn sign_up(name: Str) -> TestClient {
   as_user(name).with_login(anonymous().post("/join", "name={name}&password={name}+password", :form))
 }
 
+// Changes the password to what it already is, so that a test which copies requests has one to copy.
+pub fn renew_session(client: TestClient) -> TestClient {
+  form = "password={client.name}+password&new_password={client.name}+password"
+  as_user(client.name).with_login(client.post("/password", form, :form))
+}
+
 pub fn circuit_json(name: Str, interval_seconds: Int, threshold: Str, run_length: Int) -> Text {
   rule = "\{\"loss_threshold\":{threshold},\"run_length\":{run_length}}"
   "\{\"name\":\"{name}\",\"interval_seconds\":{interval_seconds},\"rule\":{rule}}"
