@@ -23,6 +23,7 @@ None.
 17. Only the tenant's withdrawal takes a sample away, only within its range, and viewers can always see that it happened.
 18. A current report has the labels that it would have if the withdrawn samples had never been sent, even after a crash.
 19. Once I've changed my password, neither the old one nor any earlier session gets into my account, even after a crash.
+20. A month that can't be recomputed holds up no other circuit's report.
 
 ## Other rules
 - Months are calendar months in UTC.
@@ -43,6 +44,7 @@ None.
 - In the current month, the intervals still to come count as having no sample. If every interval is excluded, the percentage is null.
 - While a month waits to be recomputed, its last report is served, and so are that report's labels, which say that they aren't current. They keep the frames that they were computed from, even if those have been withdrawn, and so does an export that's under way.
 - A tenant's months are recomputed one at a time, and tenants take turns, so a report waits for about one month of each other tenant that has a backlog. A tenant's circuits take turns, and each goes from its earliest month. So late samples may hold up their own circuit's later months, for as long as they keep coming.
+- A month that can't be recomputed stays out of date, and so do its circuit's later months. A tenant's circuits that have failed are tried again one at a time, each at least 5 s after that tenant's last failure. One that has failed only once goes first, and the others take turns, so each of ten that keep failing is tried every 50 s. A try takes an ordinary turn among the tenant's months.
 - Terms may be set for any month, past or future, and change its verdict at once. A PUT has to have `credits`, even if that's empty. It returns 200 and the terms, and credits are always shown with the highest `below` first. Deleting a month that has no terms of its own gets 404.
 - The current month has a verdict too. Its intervals to come have no sample, so it's usually `unproven` or `missed` until it's nearly over.
 - A statement's `note` is "" if none was given, and the request needs no body. A note of only white space is blank. One that's too long gets 400 before the month is looked at.

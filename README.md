@@ -248,4 +248,5 @@ Below, a *stale* month is one that's waiting for a background job to recompute i
 - That sharing and unsharing add and remove the account that's named.
 - That no route's reply tells an outsider about a circuit, or tells a viewer who else has it. How long a reply takes isn't tested.
 - Turns among tenants, with one large carrier and with more carriers than there are workers, and that a carrier's backlog and windows don't use up the memory.
+- That a month which keeps failing holds up only its own circuit, and is tried again, with up to 200 such circuits.
 - The limits on samples, viewers and exports, and that withdrawn samples still count.

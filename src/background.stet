@@ -14,6 +14,7 @@ import server/store
 import server/work_queue
 import ./access
 import ./recompute
+import ./retries { pause_after_failure, Retries }
 import ./state { database, State }
 
 const workers = 4
@@ -21,20 +22,23 @@ const workers = 4
 // While there's a backlog, this is the longest that a newcomer goes unnoticed.
 const scan_interval = 50ms
 
-const pause_after_failure = 5s
+// How many marks are read at a time, when looking for a circuit that hasn't failed.
+const marks_per_read = 100
 
-data Job { tenant: Text, circuit: Text }
+data Job { tenant: Text }
 
 locked port Jobs = work_queue.Queue<Job, ()>
 
-// Whose turn it is.
+// Whose turn it is. `latest` has each tenant's last circuit, so that its circuits take turns too.
 type Rota {
   busy: Set<Text> = Set(),
   paused_until: Map<Text, MonotonicTime> = Map(),
+  latest: Map<Text, Text> = Map(),
+  retries: Map<Text, Retries> = Map(),
   job_ended: tasks.Notify,
 }
 
-shared port Turns = Rota { begin_jobs, end_job }
+shared port Turns = Rota { begin_jobs, end_job, latest_circuit, due_retry, first_sound, record }
 
 // Returns those of the waiting jobs whose tenants are free to start another.
 fn Rota.begin_jobs(edit self, waiting: [Job], now: MonotonicTime) -> List<Job> {
@@ -69,16 +73,32 @@ fn Rota.end_job(edit self, tenant: Str, pause_until: MonotonicTime?) {
   @job_ended.wake_all()
 }
 
-// Returns a job for each tenant that has stale months. It's for the next such circuit after the
-// tenant's `latest`, or else its first. This reads two rows a tenant, however many marks it has.
-fn waiting_jobs(state: State, latest: Map<Text, Text>) -> List<Job> {
+fn Rota.latest_circuit(self, tenant: Str) -> Text { @latest.get(tenant) else "" }
+
+fn Rota.due_retry(self, tenant: Str, now: MonotonicTime) -> Text? {
+  (try @retries.get(tenant)).due(now)
+}
+
+// Returns the first of the circuits whose last job didn't fail.
+fn Rota.first_sound(self, tenant: Str, circuits: [Text]) -> Text? {
+  failed = @retries.get(tenant) else return circuits.first()
+  circuits.first_where(circuit => not failed.has(circuit))
+}
+
+fn Rota.record(edit self, tenant: Str, circuit: Str, has_failed: Bool, now: MonotonicTime) {
+  edit failed = @retries.get_or_insert(tenant, Retries())
+  if not failed.has(circuit) { @latest[tenant] = circuit }
+  failed.record(circuit, has_failed, now)
+}
+
+// Returns a job for each tenant that has stale months. This reads one row a tenant, however many
+// marks it has.
+fn waiting_jobs(state: State) -> List<Job> {
   var jobs = List<Job>()
   loop {
     last_tenant = jobs.last()?.tenant else ""
-    [(tenant, first, _)] = state.stale.all().after(last_tenant).limit(1).keys() else return jobs
-    last_circuit = latest.get(tenant) else ""
-    later = state.stale.all().under(tenant).after((tenant, last_circuit)).limit(1).keys()
-    jobs.push(Job { tenant, circuit: later.first()?.1 else first })
+    [(tenant, _, _)] = state.stale.all().after(last_tenant).limit(1).keys() else return jobs
+    jobs.push(Job { tenant })
   }
 }
 
@@ -95,13 +115,11 @@ pub fn add_task(edit router: http.Router<Text>) {
 }
 
 fn dispatch(job_ended: tasks.Notify) {
-  var latest = Map<Text, Text>()  // each tenant's last circuit, so that its circuits take turns too
   while not tasks.is_canceled() {
     backlog = database.watch(state => not state.stale.all().limit(1).keys().is_empty())
     _ = backlog.key.wait_until(forever, () => backlog.is_due())
-    waiting = store.read_state(database.state(), state => waiting_jobs(state, latest))
+    waiting = store.read_state(database.state(), state => waiting_jobs(state))
     for job in Turns.begin_jobs(waiting, Clock.monotonic()) {
-      latest[job.tenant] = job.circuit
       runtime.set_tenant(tenant_number(job.tenant))
       work_queue.add(Jobs, job)
     }
@@ -115,25 +133,58 @@ fn tenant_number(tenant: Str) -> Int {
   1 + Int(sha256.sha256(tenant).be32(0) else panic("a hash has 32 bytes"))
 }
 
-// A job that fails leaves its month stale, so it's tried again after a pause.
+// A month that fails stays stale, and its circuit waits for a retry. The job finds its own circuit,
+// so that passing over those that have failed takes only this tenant's turn.
 fn run(operator: Operator, job: Job) {
-  tasks.isolated(() => recompute_one_month(operator, job)) catch e {
-    if not tasks.is_canceled() { Log.line("couldn't recompute circuit {job.circuit}: {e}") }
+  found = tasks.isolated(() => next_circuit(job.tenant)) catch e {
+    if not tasks.is_canceled() {
+      Log.line("couldn't read tenant {job.tenant}'s stale months: {e}")
+    }
+
     return Turns.end_job(job.tenant, Clock.monotonic() + pause_after_failure)
   }
 
+  circuit = found else return Turns.end_job(job.tenant, Clock.monotonic() + scan_interval)
+  var has_failed = false
+  tasks.isolated(() => recompute_one_month(operator, job.tenant, circuit)) catch e {
+    if not tasks.is_canceled() { Log.line("couldn't recompute circuit {circuit}: {e}") }
+    has_failed = true
+  }
+
+  Turns.record(job.tenant, circuit, has_failed, Clock.monotonic())
   Turns.end_job(job.tenant, none)
 }
 
-fn recompute_one_month(operator: Operator, job: Job) {
+// Returns none if all of the tenant's stale circuits have failed, and it's too soon for a retry.
+fn next_circuit(tenant: Str) -> Text? {
+  Turns.due_retry(tenant, Clock.monotonic())
+    else sound_circuit_after(tenant, Turns.latest_circuit(tenant))
+    else sound_circuit_after(tenant, "")
+}
+
+// Returns the tenant's next circuit after `start` that has a stale month, and hasn't failed.
+fn sound_circuit_after(tenant: Str, start: Str) -> Text? {
+  var last: Text = start
+  loop {
+    marked = store.read_state(database.state(), state => {
+      marks = state.stale.all().under(tenant).after((tenant, last))
+      marks.limit(marks_per_read).keys().map(key => key.1)
+    })
+
+    if Turns.first_sound(tenant, marked) is some(circuit) { return circuit }
+    last = try marked.last()
+  }
+}
+
+fn recompute_one_month(operator: Operator, tenant: Str, circuit: Str) {
   now = Clock.now()
   computed = store.read_state(database.state(), state => {
-    recompute.compute(state, access.for_job(state, operator, job.circuit), now)
+    recompute.compute(state, access.for_job(state, operator, circuit), now)
   }) else return
 
   database.change(rules.no_caller(), (state, tx) => {
-    tx.act_for(operator, job.tenant)
-    permit = access.to_manage(state, tx, job.circuit)
+    tx.act_for(operator, tenant)
+    permit = access.to_manage(state, tx, circuit)
     recompute.save(edit state, edit tx, permit, computed)
   })
 }

@@ -180,8 +180,10 @@ test "a circuit that fails once isn't kept behind those that always do" with sce
     ann = sign_up("ann")
     for _ in 0..8 { _ = add_failing(ann) }
     wait(1m)
+    since = checkpoint()
     circuit = add_failing(ann)
-    expect watch_failures(1).any(failure => failure.1 == circuit)
+    wait(1s)
+    expect since.was_logged("couldn't recompute circuit {circuit.trim_prefix("/circuits/")}")
     expect ann.delete("{circuit}/damage/2025-01").status() == 204
     expect becomes_true(6s, () => is_caught_up(ann, circuit))
   })
