@@ -1,7 +1,8 @@
 // Whatever shows a report's figures or labels has to say when they're out of date.
-import server/scenarios { TestClient, set_disk_fault }
+import server/scenarios { Reply, TestClient, set_disk_fault }
 import ./scenes {
-  batch_json, circuit_json, moment, reading_json, report, sign_up, upload, with_server,
+  batch_json, circuit_json, declare_window, moment, reading_json, report, sign_up, upload,
+  with_server,
 }
 
 // Adds a circuit whose June begins with three hours of 50% loss. Returns its path once June is
@@ -77,6 +78,37 @@ test "a month that waits for its first report is exported, and later labels aren
 
     _ = report(ann, circuit, "2026-04")
     expect_june(ann, circuit, "available,clean", is_current: true, computed_at: computed_at)
+  })
+}
+
+// Returns the reason and frames of June's second and third days.
+fn early_june(page: Reply) -> List<Text> {
+  [1, 2].map(day => {
+    ["reason", "sent", "lost"].map(field => page.json_at("intervals.{day}.{field}")).join(" ")
+  })
+}
+
+test "out-of-date labels leave out a later batch, under a window too" with scenarios {
+  with_server(() => {
+    ann = sign_up("ann")
+    circuit = "/circuits/{ann.post("/circuits", circuit_json("a", 86_400, "0.1", 2)).text_at("id")}"
+    june = moment("2026-06-01T00:00:00Z")
+    history = List.filled_by(10_000, day => reading_json(june - 24h * day, 10, 0))
+    _ = ann.post("{circuit}/samples", batch_json(history))
+    _ = declare_window(ann, circuit, "2026-06-03T00:00:00Z", "2026-06-04T00:00:00Z")
+    computed_at = report(ann, circuit, "2026-06").text_at("computed_at")
+
+    set_disk_fault(:slow(2s))
+    _ = ann.put("{circuit}/rule", `{"loss_threshold":0.1,"run_length":2}`)
+    late = [1, 2].map(day => reading_json(june + 24h * day, 7, 7))
+    expect ann.post("{circuit}/samples", batch_json(late)).int_at("added") == 2
+    path = "{circuit}/reports/2026-06/intervals"
+    expect ann.get(path).text_at("computed_at") == computed_at
+    expect early_june(ann.get(path)) == [`"no_sample" null null`, `"maintenance" null null`]
+
+    set_disk_fault(:ok)
+    _ = report(ann, circuit, "2026-06")
+    expect early_june(ann.get(path)) == [`"lossy" 7 7`, `"maintenance" 7 7`]
   })
 }
 

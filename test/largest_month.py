@@ -41,6 +41,30 @@ def check_export_under_way(token, circuit):
     assert sheet.count(b",unavailable,") == JULY_SECONDS == sheet.count(b",true\r\n")
 
 
+def check_batch_during_export(token):
+    """An export that has begun shows none of a later batch, under a window or outside it."""
+    circuit = add_circuit(token, 1)
+    call(token, "PUT", circuit + "/rule", {"loss_threshold": 0.1, "run_length": 2})
+    upload(token, circuit, [JULY], lambda _: False)
+    end = JULY + JULY_SECONDS
+    call(token, "POST", circuit + "/maintenance", {"start": stamp(end - 1), "end": stamp(end)})
+    catch_up(token, circuit)
+
+    path = circuit + "/reports/2025-07/intervals.csv"
+    export = send(token, "GET", path)
+    late = [{"start": stamp(second), "sent": 7, "lost": 7} for second in [end - 2, end - 1]]
+    call(token, "POST", circuit + "/samples", {"samples": late})
+    assert export.read().endswith(
+        b"2025-07-31T23:59:58Z,excluded,no_sample,,,true\r\n"
+        b"2025-07-31T23:59:59Z,excluded,maintenance,,,true\r\n"
+    )
+    catch_up(token, circuit)
+    assert send(token, "GET", path).read().endswith(
+        b"2025-07-31T23:59:58Z,unavailable,lossy,7,7,true\r\n"
+        b"2025-07-31T23:59:59Z,excluded,maintenance,7,7,true\r\n"
+    )
+
+
 server = start_server()
 try:
     carrier = sign_up("carrier")
@@ -54,6 +78,7 @@ try:
     timed("recompute", lambda: catch_up(carrier, circuit))
     check_july(carrier, circuit)
     check_export_under_way(carrier, circuit)
+    check_batch_during_export(carrier)
     stop_server(server)
 finally:
     server.kill()
