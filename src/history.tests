@@ -212,6 +212,66 @@ test "a report that says it's current is right, while other months still wait" (
   })
 }
 
+// Without waiting, returns when a month's labels were computed, and each interval's label, reason
+// and frames. They're read in pages, or as an export. It's none if a job ended meanwhile.
+fn Twins.read_rows(self, month: Month, is_export: Bool) -> (Moment, List<Text>)? {
+  path = "{@path}/reports/{month.name}"
+  report = @tenant.get(path)
+  if report.status() == 409 { return none }
+
+  var rows = List<Text>()
+  if is_export {
+    for line in @tenant.get("{path}/intervals.csv").body.lines()[1..] {
+      rows.push(line.split(',').list()[1..5].join(","))
+    }
+  } else {
+    while rows.size < month.verdicts.size {
+      from = Timestamp.of(@model.start_of(month.first + rows.size))
+      page = @tenant.get("{path}/intervals?limit=19&from={from}")
+      for shown in json.decode<Intervals>(page.body).intervals {
+        frames = [shown.sent, shown.lost].map(count => count.map(it => "{it}") else "")
+        rows.push("{shown.label},{shown.reason},{frames.join(",")}")
+      }
+    }
+  }
+
+  computed_at = json.decode<Status>(report.body).computed_at
+  if json.decode<Status>(@tenant.get(path).body).computed_at != computed_at { return none }
+  (computed_at, rows)
+}
+
+test "labels always come with the frames that they were computed from" (seed: u64) with scenarios {
+  set_time_limit(5m)
+  with_server(() => {
+    ann = sign_up("ann")
+    var rng = random.new(seed), times_behind = 0
+    set_disk_fault(:slow(1s))
+    for _ in 0..4 {
+      var twins = Twins(ann, interval_lengths[rng.below(2)])
+      var past = Set<List<Text>>(), seen = Map<(Text, Moment), List<Text>>()
+
+      // About half of the changes fall under this window.
+      twins.apply(:declare(30 * 86_400, 61 * 86_400))
+      for _ in 0..24 {
+        if rng.below(4) == 0 { wait(2s) }
+        twins.apply(twins.model.random_change(edit rng))
+        for month in twins.model.reports() {
+          latest = twins.contract.facts(twins.model, month).rows
+          past.add(latest)
+          (computed_at, rows) = twins.read_rows(month, is_export: rng.below(2) == 0) else continue
+
+          // The month was once like that, and those labels have never been shown any other way.
+          expect past.has(rows)
+          expect seen.get_or_insert((month.name, computed_at), rows) == rows
+          if rows != latest { times_behind += 1 }
+        }
+      }
+    }
+
+    expect times_behind >= 10  // Otherwise this test has stopped trying what it's for.
+  })
+}
+
 fn Twins.change_terms(edit self, edit rng: random.Rng) {
   month = model.months[rng.below(model.months.size)].0
   if rng.below(2) == 0 and @contract.terms.swap_remove(month) is not none {
