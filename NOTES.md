@@ -24,6 +24,7 @@ None.
 18. A current report has the labels that it would have if the withdrawn samples had never been sent, even after a crash.
 19. Once I've changed my password, neither the old one nor any earlier session gets into my account, even after a crash.
 20. A month that can't be recomputed holds up no other circuit's report.
+21. A report's intervals, in a page or an export, never show frames that came after their labels were computed.
 
 ## Other rules
 - Months are calendar months in UTC.

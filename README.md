@@ -176,6 +176,8 @@ A long list takes a `limit` of up to 1,000 and returns `next`. Pass that as `fro
 
 Each page of a report's periods or intervals has its `is_current` and `computed_at`. If `computed_at` differs between pages, the month was recomputed in between. Every row of a report's intervals.csv ends with its `is_current` from when the export began.
 
+Labels come with just the frames that they were computed from. There's one limit: labels that were saved by a release from before statements don't record which intervals under a window had a sample. So while such a month is waiting to be recomputed, its `maintenance` intervals are shown with no frames.
+
 | Label | Reason | The interval |
 |-|-|-|
 | available | `clean` | isn't lossy |
@@ -240,7 +242,7 @@ Below, a *stale* month is one that's waiting for a background job to recompute i
 **Only tested:**
 - That a current report has everything that was acknowledged, and is as if withdrawn samples had never been sent. The steps above are proved one at a time, but not that they add up to this. It also depends on a month staying stale until it's recomputed, and on a tenant's jobs never overlapping. A plain model judges each report that says it's current while other months wait, with jobs and changes interleaved. It also judges the final reports after crashes and disk faults.
 - That a statement has everything that was acknowledged, which rests on that too. The same goes for `statement_stands` being true at just the right times. A plain model judges both through changes and restarts, and other tests issue from several clients at once, and under disk faults.
-- That a statement's export has the frames as they were at issue. They aren't copied, but read from the samples and from an archive of those that were withdrawn, leaving out those that came later. A report that's out of date and a report's export that's under way keep withdrawn frames too. But under a window they can show a sample that came later, which is a known bug (REVIEWS.md).
+- That a statement's export has the frames as they were at issue. They aren't copied, but read from the samples and from an archive of those that were withdrawn, leaving out those that came later. The same goes for a report's intervals, even when it's out of date or its export is under way.
 - The order of the refusals to issue, that a correction needs a note, and the ranges of the numbers in terms.
 - That periods, intervals and intervals.csv give their report's `is_current`. The model judges those labels too.
 - What each route sends: the JSON, the CSV and live events. That includes showing viewers every withdrawal.

@@ -9,9 +9,8 @@ import server/store
 import server/verbs { Verbs }
 import ./access { Permit }
 import ./intervals { IntervalView }
-import ./labels { Reason }
 import ./reports { ReportView }
-import ./snapshots
+import ./snapshots { Unpacked }
 import ./spans
 import ./state { database, State }
 
@@ -64,18 +63,17 @@ fn waiting_cells(month: YearMonth) -> List<Text> {
   })
 }
 
-// Whose labels are being exported. A statement leaves out samples that have since filled its gaps.
-type Source = report(is_current: Bool) | statement(in_gap: List<Bool>)
+// Whose labels are being exported.
+type Source = report(is_current: Bool) | statement
 
 fn Source.columns(self) -> List<Text> {
   match self {
     :report(_) => ["start", "label", "reason", "sent", "lost", "is_current"]
-    :statement(_) => ["start", "label", "reason", "sent", "lost"]
+    :statement => ["start", "label", "reason", "sent", "lost"]
   }
 }
 
-// `at` is the interval's place in its month.
-fn Source.cells(self, interval: IntervalView, at: Int) -> List<Text> {
+fn Source.cells(self, interval: IntervalView) -> List<Text> {
   IntervalView { start, label, reason, sent, lost } = interval
   match self {
     :report(is_current) => [
@@ -86,8 +84,7 @@ fn Source.cells(self, interval: IntervalView, at: Int) -> List<Text> {
       cell(lost),
       "{is_current}",
     ]
-    :statement(in_gap) if in_gap[at] => ["{start}", label.name, reason.name, "", ""]
-    :statement(_) => ["{start}", label.name, reason.name, cell(sent), cell(lost)]
+    :statement => ["{start}", label.name, reason.name, cell(sent), cell(lost)]
   }
 }
 
@@ -132,21 +129,23 @@ pub fn export_labels(
   ) else fail error.new(429, "You have too many exports under way.", code: "too_many")
 }
 
-// Returns the reasons, whose they are, and how many withdrawals the circuit had had by then.
+// Returns the labels, whose they are, and how many withdrawals the circuit had had by then.
 fn read_labels(
   state: State,
   permit: Permit,
   month: YearMonth,
   version: Int?,
-) -> (List<Reason>, Source, Size) {
+) -> (Unpacked, Source, Size) {
+  whole_month = permit.circuit.calendar().intervals_in(month)
   if version is some(issued) {
     snapshot = snapshots.find(state, permit, month, issued)
-    unpacked = snapshots.unpack(snapshot, permit.circuit.calendar().intervals_in(month))
-    return (unpacked.reasons, :statement(unpacked.in_gap), snapshot.withdrawals)
+    return (snapshots.unpack(snapshot, whole_month), :statement, snapshot.withdrawals)
   }
 
   (report, labeled) = intervals.labels_in(state, permit, month)
-  (spans.unpack(labeled.spans), :report(report.is_current), labeled.withdrawals)
+  reasons = spans.unpack(labeled.spans)
+  in_gap = snapshots.in_report_gaps(state, permit, month, labeled, whole_month.first, reasons)
+  (Unpacked { reasons, in_gap }, :report(report.is_current), labeled.withdrawals)
 }
 
 fn send_intervals(
@@ -156,7 +155,7 @@ fn send_intervals(
   month: YearMonth,
   version: Int?,
 ) {
-  (first, (reasons, source, withdrawals)) = store.read_state(database.state(), state => {
+  (first, (unpacked, source, withdrawals)) = store.read_state(database.state(), state => {
     permit = access.to_view(state, caller, id)
     (
       permit.circuit.calendar().intervals_in(month).first,
@@ -174,19 +173,20 @@ fn send_intervals(
 
     // Withdrawn samples are archived, so each batch can read the latest state. That checks access
     // again too.
-    for at in 0..reasons.size by batch_size {
+    for at in 0..unpacked.reasons.size by batch_size {
       batch = store.read_state(database.state(), state => {
         permit = access.to_view(state, caller, id)
         intervals.views(
           state,
           permit,
           first + at,
-          reasons[at..].first_items(batch_size),
+          unpacked.reasons[at..].first_items(batch_size),
+          unpacked.in_gap[at..].first_items(batch_size),
           withdrawals,
         )
       })
 
-      for offset, interval in batch { sheet.write_row(source.cells(interval, at + offset)) }
+      for interval in batch { sheet.write_row(source.cells(interval)) }
       to.add(sheet.take_text())
     }
   })

@@ -9,6 +9,7 @@ import ./calendar { Calendar, Stretch }
 import ./labels { Label, Reason }
 import ./paging { PageSize }
 import ./reports { ReportView }
+import ./snapshots
 import ./spans { Span }
 import ./state { database, Labels, State }
 
@@ -101,14 +102,18 @@ pub data IntervalView { start: Timestamp, label: Label, reason: Reason, sent: u3
 IntervalView is Json { writes_null = true }
 
 // Puts the samples beside `reasons`, which are for the intervals from `first` on, and were
-// worked out when the circuit had had that many `withdrawals`.
+// worked out when the circuit had had that many `withdrawals`. `in_gap` says which of them were
+// under a window and had no sample then.
 pub fn views(
   state: State,
   permit: Permit,
   first: Int,
   reasons: [Reason],
+  in_gap: [Bool],
   withdrawals: Size,
 ) -> List<IntervalView> {
+  require in_gap.size == reasons.size
+
   calendar = permit.circuit.calendar()
   stretch = Stretch { first, end: first + reasons.size }
   stored = archive.samples_as_of(state, permit, stretch, withdrawals)
@@ -116,7 +121,7 @@ pub fn views(
     reason = reasons[at]
 
     // A sample that came after the report was computed had no part in this label.
-    sample = if reason is :no_sample { none } else { stored[at] }
+    sample = if reason is :no_sample or in_gap[at] { none } else { stored[at] }
     start = Timestamp.of(calendar.start_of(first + at))
     IntervalView { start, label: reason.label, reason, sent: sample?.sent, lost: sample?.lost }
   })
@@ -149,8 +154,9 @@ fn list_intervals(
     first = page_start(calendar, whole_month, wanted.from)
     page = reasons[first - whole_month.first..].first_items(wanted.limit)
     end = first + page.size
+    in_gap = snapshots.in_report_gaps(state, permit, month, labeled, first, page)
     IntervalList {
-      intervals: views(state, permit, first, page, labeled.withdrawals),
+      intervals: views(state, permit, first, page, in_gap, labeled.withdrawals),
       next: if end < whole_month.end { Timestamp.of(calendar.start_of(end)) } else { none },
       is_current: report.is_current,
       computed_at: report.computed_at,

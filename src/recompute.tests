@@ -102,6 +102,16 @@ test "a month that's emptied before its first report gets one, and passes an out
   expect bench.catch_up() == ["2027-01: 3", "2027-02: 0", "2027-03: 1"]
 }
 
+// Returns the month's intervals as a route would show them.
+fn Bench.views(self, month: YearMonth) -> List<intervals.IntervalView> {
+  permit = @permit()
+  (_, labeled) = intervals.labels_in(@state, permit, month)
+  reasons = spans.unpack(labeled.spans)
+  first = permit.circuit.calendar().intervals_in(month).first
+  in_gap = snapshots.in_report_gaps(@state, permit, month, labeled, first, reasons)
+  intervals.views(@state, permit, first, reasons, in_gap, labeled.withdrawals)
+}
+
 test "labels keep the frames that they were worked out from, until they're worked out again" {
   var bench = Bench()
   bench.upload("1970-01-01", "x")
@@ -110,9 +120,7 @@ test "labels keep the frames that they were worked out from, until they're worke
   bench.upload("1970-01-01", ".")
   bench.finish(computed)
   for (reason, lost) in [(Reason.brief_loss, 1), (Reason.clean, 0)] {
-    (_, labeled) = intervals.labels_in(bench.state, bench.permit(), computed.month)
-    reasons = spans.unpack(labeled.spans)
-    shown = intervals.views(bench.state, bench.permit(), 0, reasons, labeled.withdrawals)[0]
+    shown = bench.views(computed.month)[0]
     expect shown.reason == reason and shown.lost == u32(lost)
     _ = bench.catch_up()
   }
@@ -216,5 +224,43 @@ test "labels that were saved without their gaps give the same snapshot" (seed: u
     expected = snapshots.capture(bench.state, permit, month)
     bench.state.labels.put(("c", month), permit.seal(Labels { spans: expected.spans }))
     expect snapshots.capture(bench.state, permit, month) == expected
+  }
+}
+
+test "labels that were saved without their gaps never show frames that came later" (seed: u64) {
+  var rng = random.new(seed)
+  var model = Model(interval_lengths[rng.below(2)])
+  var bench = Bench(model.interval_seconds)
+  for step in 0..40 {
+    change = if step == 0 {
+      :declare(30 * 86_400, 61 * 86_400)
+    } else {
+      model.random_change(edit rng)
+    }
+
+    bench.apply(model, change)
+    model.apply(change)
+  }
+
+  _ = bench.catch_up()
+  permit = bench.permit()
+  computed = reported_months(bench.state, permit).map(month => (month, bench.views(month)))
+  for (month, _) in computed {
+    (_, labeled) = intervals.labels_in(bench.state, permit, month)
+    bench.state.labels.put(("c", month), permit.seal(Labels { ..labeled, gaps: none }))
+  }
+
+  for _ in 0..10 {
+    for (month, expected) in computed {
+      has_changed = staleness.stale_months(bench.state, permit).has(month)
+      expect bench.views(month) == expected.map(view => {
+        if not has_changed or view.reason is not :maintenance { return view }
+        intervals.IntervalView { ..view, sent: none, lost: none }
+      })
+    }
+
+    change = model.random_change(edit rng)
+    bench.apply(model, change)
+    model.apply(change)
   }
 }

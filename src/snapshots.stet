@@ -1,4 +1,4 @@
-// Keeps a statement's labels and frames as they were at issue.
+// Keeps labels and their frames as they were when a statement was issued, or a report computed.
 //
 // A sample is never changed, and archive.stet keeps one that's withdrawn, so the frames aren't
 // copied. It's enough to know how many withdrawals there had been, and which intervals had no
@@ -11,7 +11,7 @@ import ./calendar { Stretch }
 import ./labels { Reason }
 import ./samples
 import ./spans
-import ./state { inside, Snapshot, State }
+import ./state { inside, Labels, Snapshot, State }
 import ./statement_laws { are_gaps }
 import ./windows { is_in_any }
 
@@ -28,6 +28,28 @@ pub fn capture(state: State, permit: Permit, month: YearMonth) -> Snapshot {
   first = permit.circuit.calendar().intervals_in(month).first
   gaps = labeled.gaps else read_gaps(state, permit, first, spans.unpack(labeled.spans))
   Snapshot { spans: labeled.spans, gaps, withdrawals: permit.circuit.withdrawals }
+}
+
+// Returns whether each interval that `reasons` is for, from `first` on, is to be shown without
+// frames because it was in a gap when the month's labels were computed.
+pub fn in_report_gaps(
+  state: State,
+  permit: Permit,
+  month: YearMonth,
+  labeled: Labels,
+  first: Int,
+  reasons: [Reason],
+) -> List<Bool> {
+  stretch = Stretch { first, end: first + reasons.size }
+  if labeled.gaps is some(gaps) { return windows.coverage(stretch, gaps) }
+
+  // These were saved without their gaps. The samples still show them, unless the month has changed,
+  // and then any sample under a window may have come later.
+  if state.stale.has((permit.tenant(), permit.id, month)) {
+    return reasons.map(reason => reason is :maintenance)
+  }
+
+  windows.coverage(stretch, read_gaps(state, permit, first, reasons))
 }
 
 // Finds the gaps for labels that were saved without them. `reasons` starts at the interval `first`.
