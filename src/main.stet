@@ -5,7 +5,8 @@
 // - A stranger adds a circuit when the operator has named the tenants. `State.rules` refuses that,
 //   and it's proved that no route tries.
 // - An old password or session outlasts a new password. server/members ends them in one change.
-// - Someone reads another tenant's rows. The claim below and those in access.stet refuse that.
+// - Someone reads another tenant's rows. The first claim below and those in access.stet refuse
+//   that.
 // - An outsider learns of a circuit from a refusal. privacy.stet proves that they're all alike.
 // - A stored sample is changed, lost, or misplaced by a new interval length. `State.rules` refuses
 //   that, and it's proved that no route tries.
@@ -27,6 +28,8 @@
 //   of their gaps, and history.tests reads them while the jobs are behind.
 // - A withdrawal changes a statement's frames. Every route has to prove that the archive keeps them
 //   (withdrawal_laws.stet), and history.tests reads them back.
+// - A month is refused a statement for its size. The second claim below keeps its samples from
+//   being read in that change.
 // - A month gets the wrong verdict or credit. promise.stet is proved against the exact ratios.
 // - A statement is said to stand when it doesn't. history.tests compares that with contract.tests.
 // - One tenant's backlog holds up another's report. background.stet gives each one job at a time.
@@ -43,6 +46,7 @@ import server/members
 import server/private_rows
 import server/saved_state
 import server/saved_state_disk
+import server/store
 import ./access
 import ./accounts
 import ./background
@@ -53,6 +57,7 @@ import ./keys
 import ./maintenance
 import ./privacy
 import ./reports
+import ./samples
 import ./sharing
 import ./state { database }
 import ./statements
@@ -70,6 +75,10 @@ claim never uses private_rows.read_as except [
   access.for_job,
   state.State.rules,
 ]
+
+// A change gets about a second, and other tenants' changes wait for it. That's too little for a
+// month's samples, so stretches of them are only read outside one.
+claim before samples.map(_, _, _, _) inside store.read_state, saved_state.Database.read { true }
 
 // privacy.tests tries every combination of values in a path, which would be too many for one with
 // three parameters. So it serves just the short routes, and tries the others by itself.
