@@ -221,9 +221,10 @@ test "labels that were saved without their gaps give the same snapshot" (seed: u
   _ = bench.catch_up()
   permit = bench.permit()
   for month in reported_months(bench.state, permit) {
-    expected = snapshots.capture(bench.state, permit, month)
+    expected = snapshots.capture(bench.state, permit, month, none)
     bench.state.labels.put(("c", month), permit.seal(Labels { spans: expected.spans }))
-    expect snapshots.capture(bench.state, permit, month) == expected
+    old_gaps = snapshots.read_old_gaps(bench.state, permit, month)
+    expect snapshots.capture(bench.state, permit, month, old_gaps) == expected
   }
 }
 

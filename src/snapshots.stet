@@ -15,9 +15,13 @@ import ./state { inside, Labels, Snapshot, State }
 import ./statement_laws { are_gaps }
 import ./windows { is_in_any }
 
-// The month has to have a current report. Other tenants' changes wait for this, so it reads no
-// samples if it can help it.
-pub fn capture(state: State, permit: Permit, month: YearMonth) -> Snapshot {
+// The month has to have a current report. `old_gaps` is from `read_old_gaps`, at any earlier time.
+pub fn capture(
+  state: State,
+  permit: Permit,
+  month: YearMonth,
+  old_gaps: List<Stretch>?,
+) -> Snapshot {
   claim inside(state.labels.row((permit.id, month))) is some(labeled)
     and result.spans == labeled.spans
     and (labeled.gaps is none or labeled.gaps == result.gaps)
@@ -25,9 +29,23 @@ pub fn capture(state: State, permit: Permit, month: YearMonth) -> Snapshot {
 
   stored = state.labels.get((permit.id, month)) else panic("a report is saved with its labels")
   labeled = permit.open(stored)
-  first = permit.circuit.calendar().intervals_in(month).first
-  gaps = labeled.gaps else read_gaps(state, permit, first, spans.unpack(labeled.spans))
+  gaps = labeled.gaps else old_gaps else panic("labels that have no gaps were read earlier")
   Snapshot { spans: labeled.spans, gaps, withdrawals: permit.circuit.withdrawals }
+}
+
+// Finds the month's gaps, if it isn't stale and its labels were saved without them. They hold for
+// as long as `capture` needs them: a change to its samples makes the month stale, and the job that
+// ends that saves labels with gaps of their own.
+pub fn read_old_gaps(state: State, permit: Permit, month: YearMonth) -> List<Stretch>? {
+  if state.stale.has((permit.tenant(), permit.id, month)) { return none }
+  report = try state.reports.get((permit.id, month))
+  if permit.open(report).figures.maintenance == 0 { return some([]) }
+
+  stored = state.labels.get((permit.id, month)) else panic("a report is saved with its labels")
+  labeled = permit.open(stored)
+  if labeled.gaps is not none { return none }
+  first = permit.circuit.calendar().intervals_in(month).first
+  read_gaps(state, permit, first, spans.unpack(labeled.spans))
 }
 
 // Returns whether each interval that `reasons` is for, from `first` on, is to be shown without
@@ -56,20 +74,12 @@ pub fn in_report_gaps(
 fn read_gaps(state: State, permit: Permit, first: Int, reasons: [Reason]) -> List<Stretch> {
   claim are_gaps(state, permit.id, first, reasons, result)
 
-  var gaps = List<Stretch>()
-  excluded = stretches_where(first, reasons.size, at => reasons[at] is :maintenance)
-  for done, window in excluded {
-    invariant every at in 0..reasons.size {
-      is_in_any(gaps, first + at)
-        == (is_in_any(excluded[..done], first + at)
-          and samples.sample_at(state, permit.id, first + at) is none)
-    }
+  if not reasons.has(:maintenance) { return [] }
 
-    is_missing = samples.map(state, permit, window, sample => sample is none)
-    gaps.append(stretches_where(window.first, is_missing.size, at => is_missing[at]))
-  }
-
-  gaps
+  // It's one walk, and not one for each window, since starting one can take milliseconds.
+  stretch = Stretch { first, end: first + reasons.size }
+  is_missing = samples.map(state, permit, stretch, sample => sample is none)
+  stretches_where(first, reasons.size, at => reasons[at] is :maintenance and is_missing[at])
 }
 
 // Returns those of `size` intervals from `first` on whose place among them passes the test.

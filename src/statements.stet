@@ -6,6 +6,8 @@ import unicode
 import server/http { Created, Reply, Request, Response, SignedIn }
 import server/verbs { Verbs }
 import ./access { Permit }
+import ./calendar { Stretch }
+import ./downloads
 import ./figures { Percent }
 import ./promise { Credit, Percentage, Terms, Verdict }
 import ./recompute
@@ -19,7 +21,9 @@ import ./terms
 
 pub fn add_routes(edit router: http.Router<Text>) {
   router.read("GET /circuits/:id/reports/:month/statements", list)
-  router.write("POST /circuits/:id/reports/:month/statements", create)
+  router.with(downloads.large_month, group => {
+    group.write("POST /circuits/:id/reports/:month/statements", create)
+  })
 }
 
 pub data StatementView {
@@ -121,11 +125,16 @@ fn create(
   as_sent: http.Body,
   body: http.Later<NewStatement>,
 ) -> Response {
+  // This may read all of the month's samples, which is too much for a change.
+  old_gaps = database.read(request, state => {
+    snapshots.read_old_gaps(state, access.to_view(state, caller, id), month)
+  })
+
   database.write(request, caller, (state, tx) => {
     permit = access.to_manage(state, tx, id)
     note = if as_sent.bytes.is_empty() { none } else { body.read().note }
     version = next_version(state, permit, month, note else "", tx.now)
-    (statement, snapshot) = draft(state, permit, month, version, note else "", tx.now)
+    (statement, snapshot) = draft(state, permit, month, version, note else "", tx.now, old_gaps)
     state.statements.insert((permit.id, month, version), permit.seal(statement))
     state.snapshots.insert((permit.id, month, version), permit.seal(snapshot))
     state.reports.put((permit.id, month), permit.seal(statement.report))
@@ -173,6 +182,7 @@ fn draft(
   version: Int,
   note: Note,
   now: Moment,
+  old_gaps: List<Stretch>?,
 ) -> (Statement, Snapshot) {
   claim is_copy(state, (permit.id, month, version), result.0, result.1)
   claim result.0.issued_at == now and result.0.note == note
@@ -182,5 +192,5 @@ fn draft(
   promised = terms.in_force(state, permit, month)
   assessment = promised.map(it => it.assess(report.figures))
   statement = Statement { issued_at: now, note, report, terms: promised, assessment }
-  (statement, snapshots.capture(state, permit, month))
+  (statement, snapshots.capture(state, permit, month, old_gaps))
 }
