@@ -1,86 +1,13 @@
 // However many months can't be recomputed, only their own circuits may wait.
 import random
-import settings
 import sim
-import time { YearMonth }
-import server/http { Request, Response, SignedIn }
-import server/members
-import server/saved_state
-import server/saved_state_disk
 import server/scenarios { TestClient, becomes_true, checkpoint, set_disk_fault, wait }
-import server/verbs { Verbs }
-import ./access
-import ./accounts
-import ./background
-import ./circuits
-import ./figures { Figures }
-import ./reports
 import ./scenes { add_circuit, is_caught_up, sign_up, upload }
-import ./state { database, Report, Snapshot, Statement }
-import ./uploads
-
-// Serves the routes that these tests use, and two that damage a month and mend it.
-fn serve() -> u8 {
-  {
-    with saved_state.Store = saved_state_disk.open(database),
-        settings.Given = settings.give(uploads.Quota { samples: 1_000_000 }),
-        settings.Given = settings.give(access.Tenants { names: none }) {
-      http.serve(
-        "127.0.0.1",
-        scenarios.port,
-        http.Config {},
-        request => members.identify_caller(request, database.members()),
-        http.coded_errors,
-        router => {
-          accounts.add_routes(edit router)
-          circuits.add_routes(edit router)
-          uploads.add_routes(edit router)
-          reports.add_routes(edit router)
-          background.add_task(edit router)
-          router.write("PUT /circuits/:id/damage/:month", damage)
-          router.write("DELETE /circuits/:id/damage/:month", mend)
-        },
-        store: database.upkeep(),
-      )
-    }
-  } catch _ {
-    return 1
-  }
-
-  0
-}
-
-// Gives the month a statement without its labels, so that its job panics.
-fn damage(caller: SignedIn<Text>, request: Request, id: Str, month: YearMonth) -> Response {
-  database.write(request, caller, (state, tx) => {
-    tx.skip_proof()
-    permit = access.to_manage(state, tx, id)
-    report = Report {
-      rule: permit.circuit.rule,
-      figures: Figures.of_reasons([]),
-      was_down: false,
-      ends_down: false,
-      computed_at: tx.now,
-    }
-
-    statement = Statement { issued_at: tx.now, note: "", report, terms: none, assessment: none }
-    state.statements.insert((permit.id, month, 1), permit.seal(statement))
-    http.empty(204)
-  })
-}
-
-fn mend(caller: SignedIn<Text>, request: Request, id: Str, month: YearMonth) -> Response {
-  database.write(request, caller, (state, tx) => {
-    tx.skip_proof()
-    permit = access.to_manage(state, tx, id)
-    state.snapshots.insert((permit.id, month, 1), permit.seal(Snapshot { spans: [], gaps: [] }))
-    http.empty(204)
-  })
-}
+import ./tampering
 
 fn with_damage(scene: fn()) {
   sim.allow_panics(1000)
-  scenarios.run(serve, scene)
+  scenarios.run(tampering.serve, scene)
 }
 
 // Uploads a sample for each of that many months, from January 2025 on.

@@ -1,0 +1,97 @@
+// A server for tests of rows that today's code never saves. It has most of the real routes, and
+// some that tamper with a month.
+import settings
+import time { YearMonth }
+import server/http { Request, Response, SignedIn }
+import server/members
+import server/saved_state
+import server/saved_state_disk
+import server/scenarios
+import server/verbs { Verbs }
+import ./access
+import ./accounts
+import ./background
+import ./circuits
+import ./downloads
+import ./figures { Figures }
+import ./intervals
+import ./maintenance
+import ./reports
+import ./state { database, Labels, Report, Snapshot, Statement }
+import ./statements
+import ./uploads
+import ./versions
+
+pub fn serve() -> u8 {
+  {
+    with saved_state.Store = saved_state_disk.open(database),
+        settings.Given = settings.give(uploads.Quota { samples: 1_000_000 }),
+        settings.Given = settings.give(access.Tenants { names: none }) {
+      http.serve(
+        "127.0.0.1",
+        scenarios.port,
+        http.Config {},
+        request => members.identify_caller(request, database.members()),
+        http.coded_errors,
+        router => {
+          accounts.add_routes(edit router)
+          circuits.add_routes(edit router)
+          uploads.add_routes(edit router)
+          maintenance.add_routes(edit router)
+          reports.add_routes(edit router)
+          statements.add_routes(edit router)
+          versions.add_routes(edit router)
+          downloads.add_routes(edit router)
+          background.add_task(edit router)
+          router.write("PUT /circuits/:id/damage/:month", damage)
+          router.write("DELETE /circuits/:id/damage/:month", mend)
+          router.write("DELETE /circuits/:id/gaps/:month", forget_gaps)
+        },
+        store: database.upkeep(),
+      )
+    }
+  } catch _ {
+    return 1
+  }
+
+  0
+}
+
+// Gives the month a statement without its labels, so that its job panics.
+fn damage(caller: SignedIn<Text>, request: Request, id: Str, month: YearMonth) -> Response {
+  database.write(request, caller, (state, tx) => {
+    tx.skip_proof()
+    permit = access.to_manage(state, tx, id)
+    report = Report {
+      rule: permit.circuit.rule,
+      figures: Figures.of_reasons([]),
+      was_down: false,
+      ends_down: false,
+      computed_at: tx.now,
+    }
+
+    statement = Statement { issued_at: tx.now, note: "", report, terms: none, assessment: none }
+    state.statements.insert((permit.id, month, 1), permit.seal(statement))
+    http.empty(204)
+  })
+}
+
+fn mend(caller: SignedIn<Text>, request: Request, id: Str, month: YearMonth) -> Response {
+  database.write(request, caller, (state, tx) => {
+    tx.skip_proof()
+    permit = access.to_manage(state, tx, id)
+    state.snapshots.insert((permit.id, month, 1), permit.seal(Snapshot { spans: [], gaps: [] }))
+    http.empty(204)
+  })
+}
+
+// Leaves the month's labels as a release from before statements would have.
+fn forget_gaps(caller: SignedIn<Text>, request: Request, id: Str, month: YearMonth) -> Response {
+  database.write(request, caller, (state, tx) => {
+    tx.skip_proof()
+    permit = access.to_manage(state, tx, id)
+    (_, labeled) = intervals.labels_in(state, permit, month)
+    state.labels.put((permit.id, month), permit.seal(Labels { spans: labeled.spans }))
+    http.empty(204)
+  })
+}
