@@ -83,6 +83,8 @@ Each report has these fields. The first three are null if no terms apply.
 
 Gaps break up a run, so a month can be `met` though they hide a longer outage. With a run length of 2, a seven-hour cut in which every other hourly sample is missing has four `brief_loss` hours and three silent ones. June is then `met` at a promise of 99.5, and would be `missed` with those three samples.
 
+Gaps can prolong an outage as well as hide one, since they break up the clean run that would end it. With a run length of 10, if every tenth sample is missing after an outage, the circuit stays unavailable for as long as that goes on. Whole months can then be 0%, though no more frames are lost. This shows as `awaiting_recovery` in the periods and intervals. Sending the missing samples mends it, from the start of the first long enough clean run that they complete.
+
 A statement has its `version`, `issued_at`, `note` and `credits`, and the report's fields except `is_current` and the last two above. Issuing locks nothing. It's refused by the first of these that applies:
 
 | Refusal | When |

@@ -1,5 +1,5 @@
 import server/scenarios { set_disk_fault }
-import ./scenes { add_circuit, report, sign_up, upload, with_server }
+import ./scenes { add_circuit, circuit_json, moment, report, sign_up, upload, with_server }
 
 test "a month's report has its figures" with scenarios {
   with_server(() => {
@@ -65,5 +65,30 @@ test "an open page hears of each recomputation, until it loses access" with scen
 
     _ = ann.delete("{circuit}/viewers/eve")
     _ = page.wait_for_close(2s)
+  })
+}
+
+test "gaps keep an outage going, until a missing sample is sent" with scenarios {
+  with_server(() => {
+    ann = sign_up("ann")
+    circuit = "/circuits/{ann.post("/circuits", circuit_json("a", 60, "0.1", 10)).text_at("id")}"
+    june = moment("2026-06-01T00:00:00Z")
+    picture = "x".repeat(10) + "?.........".repeat(4319)
+    for at in 0..picture.size by 7200 {
+      expect upload(ann, circuit, "{june + 1m * at}", picture[at..at + 7200], step: 1m).status()
+        == 200
+    }
+
+    down = report(ann, circuit, "2026-06")
+    expect down.json_at("availability_percent") == "0.000000" and down.int_at("no_sample") == 4319
+    periods = ann.get("{circuit}/reports/2026-06/periods?label=unavailable")
+    expect periods.text_at("periods.1.reason") == "awaiting_recovery"
+
+    _ = upload(ann, circuit, "{june + 20m}", ".")
+    mended = report(ann, circuit, "2026-06")
+    counts = ["unavailable", "available", "no_sample"].map(field => mended.int_at(field))
+    expect counts == [10, 38_872, 4318]
+    first = ann.get("{circuit}/reports/2026-06/periods?label=available")
+    expect first.text_at("periods.0.start") == "2026-06-01T00:11:00Z"
   })
 }
