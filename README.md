@@ -234,7 +234,7 @@ Below, a *stale* month is one that's waiting for a background job to recompute i
 - The terms that are found for a month are the latest that start no later.
 - The verdict and credit are those in the table above, by the exact ratios. A month that isn't missed is owed nothing, and one with no unavailable interval isn't missed.
 - A job records exactly which intervals under a window have no sample, so that a statement can leave out samples that come later.
-- A job finds that a month's intervals match its latest statement only if they have the same reasons, and the same ones have no sample. If the circuit has had no withdrawal since, it always finds a match then. Comparing the frames after a withdrawal is only tested.
+- A job finds that a month's intervals match its latest statement only if they have the same reasons, and the same ones have no sample. It always finds a match then, if each of the month's samples has the frames that were kept for that statement, whatever has been withdrawn or sent again since, in any month. That it finds no match when a sample has been replaced by one with other frames is only tested.
 - A report gives its month's latest version. `statement_stands` is null exactly when there's none, or the report isn't current.
 
 **Proved for the functions that grant access:** only a circuit's tenant and viewers may see it, only its tenant may change it, and only its tenant and that tenant's collectors may upload to it. An outsider gets the same answers whether or not the circuit exists. This trusts sign-in. The compiler checks that a route has to pass one of these functions to look inside a stored row, though not to count rows or read their ids.

@@ -8,7 +8,7 @@ import ./calendar { Stretch }
 import ./rule { Sample }
 import ./samples { sample_at }
 import ./state { Block, block_size, State }
-import ./withdrawal_laws { only_withdraws }
+import ./withdrawal_laws { copied_at, has_same_frames, is_first_copy, only_withdraws }
 
 // Removes the samples in `range` for the circuit's next withdrawal, and returns their intervals.
 pub fn withdraw(edit state: State, permit: Permit, range: Stretch) -> List<Int> {
@@ -133,20 +133,54 @@ pub fn samples_as_of(state: State, permit: Permit, stretch: Stretch, since: Int)
 // Whether an interval's sample has been withdrawn since then, and it now has one that differs.
 pub fn has_replacement(state: State, permit: Permit, stretch: Stretch, since: Int) -> Bool {
   claim if since == permit.circuit.withdrawals { not result }
+  claim if has_same_frames(state, permit.id, since, stretch) { not result }
 
+  // A walk for each block would be slow. So the one walk picks a block that seems to differ, and
+  // only that block gets its own, which a proof can follow.
   for number, serial in first_copies(state, permit, stretch, since) {
-    earlier = read_copy(state, permit, number, serial)
-    stored = state.samples.get((permit.id, number)) else panic("a block is never removed")
-    later = permit.open(stored)
-    for slot, sample in earlier.slots {
-      if stretch.first <= number * block_size + slot < stretch.end
-          and sample is not none
-          and later.slots[slot] is some(latest)
-          and sample != latest {
-        return true
-      }
-    }
+    if first_replaced(state, permit, stretch, number, serial) is none { continue }
+    first = first_copy(state, permit, number, since) else panic("the block has a copy")
+    if first_replaced(state, permit, stretch, number, first) is not none { return true }
   }
 
   false
+}
+
+// Returns the first withdrawal after `since` that copied block `number`.
+fn first_copy(state: State, permit: Permit, number: Int, since: Int) -> Int? {
+  claim if result is some(serial) { is_first_copy(state, permit.id, number, since, serial) }
+
+  state.archive.all().under((permit.id, number)).keys().first_where(key => since < key.2)?.2
+}
+
+// Returns an interval of the stretch that has one sample in a block's copy, and another now.
+fn first_replaced(
+  state: State,
+  permit: Permit,
+  stretch: Stretch,
+  number: Int,
+  serial: Int,
+) -> Int? {
+  claim if result is some(interval) {
+    stretch.has(interval)
+      and interval.floor_div(block_size) == number
+      and copied_at(state, permit.id, serial, interval) is some(copied)
+      and sample_at(state, permit.id, interval) is some(latest)
+      and copied != latest
+  }
+
+  earlier = read_copy(state, permit, number, serial)
+  stored = state.samples.get((permit.id, number)) else panic("a block is never removed")
+  later = permit.open(stored)
+  for slot, sample in earlier.slots {
+    interval = number * block_size + slot
+    if stretch.first <= interval < stretch.end
+        and sample is not none
+        and later.slots[slot] is some(latest)
+        and sample != latest {
+      return interval
+    }
+  }
+
+  none
 }

@@ -170,6 +170,27 @@ test "a statement stands when a sample of the next month is replaced" with scena
   })
 }
 
+test "a statement stands after another month's withdrawal, and once its own frames are back"
+    with scenarios {
+  with_server(() => {
+    ann = sign_up("ann")
+    circuit = add_june(ann, "xxxx")
+    send_hours(ann, circuit, "2026-07-15T00:00:00Z", ".")
+    expect issue_june(ann, circuit).status() == 201
+    expect withdraw(ann, circuit, "2026-07-15T00:00:00Z", "2026-07-15T01:00:00Z").status() == 201
+    set_rule(ann, circuit, "0.1", 2)
+    expect standing(ann, circuit) == "1 true"
+    expect refusal(issue_june(ann, circuit)) == "409 unchanged"
+
+    for lost in [9, 10] {
+      withdraw_hours(ann, circuit, 4)
+      readings = List.filled_by(4, hour => reading_json(moment(tenth) + 1h * hour, 10, lost))
+      expect ann.post("{circuit}/samples", batch_json(readings)).int_at("added") == 4
+      expect standing(ann, circuit) == "1 {lost == 10}"
+    }
+  })
+}
+
 test "only the latest statement can stand" with scenarios {
   with_server(() => {
     ann = sign_up("ann")

@@ -20,6 +20,7 @@ import ./state { inside, Labels, Report, State }
 import ./statement_laws { are_gaps, is_latest, is_same }
 import ./statements
 import ./windows
+import ./withdrawal_laws { has_same_frames }
 
 // `stamp` is the one that the month's mark had when the rest was worked out.
 pub type Computed {
@@ -54,16 +55,17 @@ pub fn compute(state: State, permit: Permit, now: Moment) -> Computed? {
   }
 
   // It names a statement only when that's the latest, and has the same labels and gaps. It always
-  // does then, unless there has been a withdrawal since, after which the frames may differ.
+  // does then, unless a withdrawal since has let one of the month's own samples get other frames.
   claim if result is some(computed) and computed.labels.gaps is some(gaps) {
-    first = permit.circuit.calendar().intervals_in(computed.month).first
+    intervals = permit.circuit.calendar().intervals_in(computed.month)
     reasons = spans.spelled_out(computed.labels.spans)
     every version: Int {
       if is_latest(state, permit.id, computed.month, version)
           and inside(state.snapshots.row((permit.id, computed.month, version))) is some(snapshot)
-          and is_same(snapshot, first, reasons, gaps) {
+          and is_same(snapshot, intervals.first, reasons, gaps) {
         computed.report.same_intervals_as == version
-          or snapshot.withdrawals != permit.circuit.withdrawals
+          or (snapshot.withdrawals != permit.circuit.withdrawals
+            and not has_same_frames(state, permit.id, snapshot.withdrawals, intervals))
       } else {
         computed.report.same_intervals_as != version
       }

@@ -52,7 +52,7 @@ pub spec fn copies_are_counted(state: State) -> Bool {
 }
 
 // Whether `serial` is the first withdrawal after `since` that copied block `number`.
-spec fn is_first_copy(state: State, id: Str, number: Int, since: Int, serial: Int) -> Bool {
+pub spec fn is_first_copy(state: State, id: Str, number: Int, since: Int, serial: Int) -> Bool {
   since < serial and state.archive.row((id, number, serial)) is not none and every other: Int {
     not (since < other < serial) or state.archive.row((id, number, other)) is none
   }
@@ -65,7 +65,7 @@ spec fn is_uncopied(state: State, id: Str, number: Int, since: Int) -> Bool {
 }
 
 // The sample that an interval has in the copy that the withdrawal `serial` made.
-spec fn copied_at(state: State, id: Str, serial: Int, interval: Int) -> Sample? {
+pub spec fn copied_at(state: State, id: Str, serial: Int, interval: Int) -> Sample? {
   block = try inside(state.archive.row((id, interval.floor_div(256), serial)))
   try block.slots.get(interval.floor_mod(256))
 }
@@ -78,6 +78,18 @@ pub spec fn is_kept(state: State, id: Str, since: Int, interval: Int, sample: Sa
       is_first_copy(state, id, number, since, serial)
         and copied_at(state, id, serial, interval) == sample
     }
+}
+
+// Whether each sample that's stored in `stretch` has the frames that are kept for its interval from
+// when there had been `since` withdrawals, if any are.
+pub spec fn has_same_frames(state: State, id: Str, since: Int, stretch: Stretch) -> Bool {
+  every interval: Int {
+    every kept: Sample {
+      if stretch.has(interval) and is_kept(state, id, since, interval, kept) {
+        sample_at(state, id, interval) is none or sample_at(state, id, interval) == kept
+      }
+    }
+  }
 }
 
 // Whether a change keeps each sample that there was at any earlier time.
