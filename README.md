@@ -233,7 +233,7 @@ Below, a *stale* month is one that's waiting for a background job to recompute i
 - Credits are taken exactly when no two have the same `below` and none is above the promise, and are kept as they were given.
 - The terms that are found for a month are the latest that start no later.
 - The verdict and credit are those in the table above, by the exact ratios. A month that isn't missed is owed nothing, and one with no unavailable interval isn't missed.
-- A job records exactly which intervals under a window have no sample, so that a statement can leave out samples that come later.
+- A job records exactly which intervals under a window have no sample, so that a statement can leave out samples that come later. For a month that was computed before there were statements, they're found just before it's issued, and that they're still right by then is only tested.
 - A job finds that a month's intervals match its latest statement only if they have the same reasons, and the same ones have no sample. It always finds a match then, if each of the month's samples has the frames that were kept for that statement, whatever has been withdrawn or sent again since, in any month. That it finds no match when a sample has been replaced by one with other frames is only tested.
 - A report gives its month's latest version. `statement_stands` is null exactly when there's none, or the report isn't current.
 
