@@ -1,10 +1,8 @@
 import json
 import tasks
 import server/scenarios { Reply, TestClient, anonymous, as_user, kill, power_loss, start }
-import ./scenes { add_circuit, add_collector, refusal, sign_up, upload, with_server }
-
-fn try_login(name: Str, password: Str) -> Reply {
-  anonymous().post("/login", json.object().put("name", name).put("password", password).finish())
+import ./scenes {
+  add_circuit, add_collector, refusal, sign_up, try_join, try_login, upload, with_server,
 }
 
 fn post_password(client: TestClient, password: Str, new_password: Str?) -> Reply {
@@ -70,8 +68,7 @@ test "a new password is taken just when signing up would take it" with scenarios
       name.pad_end(4000),
     ]
     password = each(passwords)
-    joined =
-      anonymous().post("/join", json.object().put("name", name).put("password", password).finish())
+    joined = try_join(name, password)
     if joined.status() == 200 {
       expect post_password(as_user(name).with_login(joined), password, password).status() == 200
     } else {

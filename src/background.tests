@@ -1,6 +1,6 @@
 import tasks
 import server/scenarios { TestClient, becomes_true, power_loss, set_disk_fault, start, wait }
-import ./scenes { add_circuit, is_caught_up, report, sign_up, upload, with_server }
+import ./scenes { add_circuit, is_caught_up, put_rule, report, sign_up, upload, with_server }
 
 fn months_left(tenant: TestClient, circuit: Str) -> Int {
   tenant.get("{circuit}/reports").int_at("pending_months.size")
@@ -19,9 +19,7 @@ test "a carrier that's reprocessing a year doesn't hold up a small tenant" with 
 
     // Computing takes no simulated time, so a slow disk stands for it.
     set_disk_fault(:slow(1s))
-    _ = tasks.map(circuits, circuit => {
-      carrier.put("{circuit}/rule", `{"loss_threshold":0.2,"run_length":3}`).status()
-    })
+    _ = tasks.map(circuits, circuit => put_rule(carrier, circuit, "0.2", 3).status())
 
     _ = upload(small, only_circuit, "2027-02-01T00:00:00Z", "xxx")
     expect becomes_true(5s, () => is_caught_up(small, only_circuit))

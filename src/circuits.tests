@@ -1,5 +1,5 @@
 import server/scenarios { anonymous }
-import ./scenes { add_circuit, circuit_json, report, sign_up, upload, with_server }
+import ./scenes { add_circuit, circuit_json, report, set_rule, sign_up, upload, with_server }
 
 test "a tenant creates a circuit" with scenarios {
   with_server(() => {
@@ -38,13 +38,13 @@ test "a new rule reprocesses every month" with scenarios {
 
     expect report(ann, circuit, "2026-06").int_at("unavailable") == 0
 
-    expect ann.put("{circuit}/rule", `{"loss_threshold":0.1,"run_length":2}`).status() == 200
+    set_rule(ann, circuit, "0.1", 2)
     for month in ["2026-06", "2027-02"] {
       expect report(ann, circuit, month).int_at("unavailable") == 2
       expect report(ann, circuit, month).int_at("rule.run_length") == 2
     }
 
-    expect ann.put("{circuit}/rule", `{"loss_threshold":0.6,"run_length":2}`).status() == 200
+    set_rule(ann, circuit, "0.6", 2)
     expect report(ann, circuit, "2027-02").int_at("unavailable") == 0
   })
 }

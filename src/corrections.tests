@@ -5,19 +5,14 @@ import ./june {
   send_hours, tenth, withdraw_hours,
 }
 import ./scenes {
-  batch_json, declare_window, example_terms, moment, put_terms, reading_json, refusal, report,
-  sign_up, terms_json, with_server, withdraw,
+  declare_window, example_terms, put_terms, refusal, report, set_rule, sign_up, terms_json, upload,
+  with_server, withdraw,
 }
 
 // Returns June's `statement_version` and `statement_stands`.
 fn standing(client: TestClient, circuit: Str) -> Text {
   june = report(client, circuit, "2026-06")
   "{june.json_at("statement_version")} {june.json_at("statement_stands")}"
-}
-
-fn set_rule(tenant: TestClient, circuit: Str, threshold: Str, run_length: Int) {
-  rule = "\{\"loss_threshold\":{threshold},\"run_length\":{run_length}}"
-  expect tenant.put("{circuit}/rule", rule).status() == 200
 }
 
 test "a late window calls for a second version, which needs a note" with scenarios {
@@ -150,7 +145,7 @@ test "a statement stands again with the same frames, but not with others that gi
     for (sent, lost) in [(10, 9), (10, 10), (11, 10), (10, 10)] {
       withdraw_hours(ann, circuit, 1)
       expect standing(ann, circuit) == "1 false"
-      _ = ann.post("{circuit}/samples", batch_json([reading_json(moment(tenth), sent, lost)]))
+      _ = upload(ann, circuit, tenth, "x", sent: sent, lost: lost)
       expect standing(ann, circuit) == "1 {sent == 10 and lost == 10}"
     }
 
@@ -184,8 +179,7 @@ test "a statement stands after another month's withdrawal, and once its own fram
 
     for lost in [9, 10] {
       withdraw_hours(ann, circuit, 4)
-      readings = List.filled_by(4, hour => reading_json(moment(tenth) + 1h * hour, 10, lost))
-      expect ann.post("{circuit}/samples", batch_json(readings)).int_at("added") == 4
+      expect upload(ann, circuit, tenth, "xxxx", sent: 10, lost: lost).int_at("added") == 4
       expect standing(ann, circuit) == "1 {lost == 10}"
     }
   })

@@ -1,7 +1,6 @@
 import server/scenarios
 import ./scenes {
-  add_circuit, circuit_json, declare_window, example_terms, put_terms, report, sign_up, upload,
-  with_server,
+  add_circuit, declare_window, example_terms, put_terms, report, sign_up, upload, with_server,
 }
 
 test "a circuit's monthly figures are exported" with scenarios {
@@ -28,7 +27,7 @@ test "a circuit's monthly figures are exported" with scenarios {
 test "every interval of a month is exported once" with scenarios {
   with_server(() => {
     ann = sign_up("ann")
-    circuit = "/circuits/{ann.post("/circuits", circuit_json("a", 300, "0.1", 2)).text_at("id")}"
+    circuit = add_circuit(ann, interval_seconds: 300, run_length: 2)
 
     // These straddle the end of the first batch.
     _ = upload(ann, circuit, "2027-02-15T05:10:00Z", "xx.?", step: 5m)

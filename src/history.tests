@@ -7,8 +7,8 @@ import server/scenarios { TestClient, becomes_true, kill, set_disk_fault, start,
 import ./contract { Contract, Facts, random_promise }
 import ./model { Change, Model, Month, at_second, interval_lengths }
 import ./scenes {
-  batch_json, circuit_json, declare_window, is_caught_up, moment, put_terms, reading_json, refusal,
-  sign_up, terms_json, upload, with_server, withdraw,
+  add_circuit, batch_json, declare_window, is_caught_up, moment, put_terms, reading_json, refusal,
+  set_rule, sign_up, terms_json, upload, with_server, withdraw,
 }
 
 // A circuit on the server, and the same one in the model.
@@ -21,8 +21,7 @@ type Twins {
 }
 
 fn Twins.new(tenant: TestClient, interval_seconds: Int) -> Twins {
-  id = tenant.post("/circuits", circuit_json("a", interval_seconds, "0.1", 3)).text_at("id")
-  Twins { tenant, path: "/circuits/{id}", model: Model(interval_seconds) }
+  Twins { tenant, path: add_circuit(tenant, interval_seconds), model: Model(interval_seconds) }
 }
 
 fn Twins.apply(edit self, change: Change) {
@@ -44,8 +43,7 @@ fn Twins.apply(edit self, change: Change) {
       expect @tenant.delete("{@path}/maintenance/{id}").status() == 204
     }
     :set_rule(threshold, run_length) => {
-      rule = "\{\"loss_threshold\":0.{threshold.zero_pad(2)},\"run_length\":{run_length}}"
-      expect @tenant.put("{@path}/rule", rule).status() == 200
+      set_rule(@tenant, @path, "0.{threshold.zero_pad(2)}", run_length)
     }
   }
 

@@ -3,19 +3,12 @@
 import json
 import server/scenarios { Reply, TestClient }
 import ./scenes {
-  batch_json, circuit_json, declare_window, example_terms, moment, put_terms, reading_json, report,
-  withdraw,
+  add_circuit, declare_window, example_terms, moment, put_terms, report, upload, withdraw,
 }
 
 // Uploads ten frames for each hour of a picture: . loses none, x loses all and ? is left out.
 pub fn post_hours(tenant: TestClient, circuit: Str, from: Str, picture: Str) -> Reply {
-  var readings = List<Text>()
-  for at, mark in picture.bytes {
-    if mark == '?' { continue }
-    readings.push(reading_json(moment(from) + 1h * at, 10, if mark == 'x' { 10 } else { 0 }))
-  }
-
-  tenant.post("{circuit}/samples", batch_json(readings))
+  upload(tenant, circuit, from, picture, sent: 10, lost: 10)
 }
 
 pub fn send_hours(tenant: TestClient, circuit: Str, from: Str, picture: Str) {
@@ -27,7 +20,7 @@ pub const tenth = "2026-06-10T00:00:00Z"
 // Adds a circuit whose June is clean, but for a picture that starts on the 10th. Returns its path
 // once June is computed.
 pub fn add_june_without_terms(tenant: TestClient, picture: Str) -> Text {
-  circuit = "/circuits/{tenant.post("/circuits", circuit_json("a", 3600, "0.1", 2)).text_at("id")}"
+  circuit = add_circuit(tenant, run_length: 2)
   whole_month = "{".".repeat(9 * 24)}{picture}".pad_end(720, '.')
   send_hours(tenant, circuit, "2026-06-01T00:00:00Z", whole_month)
   _ = report(tenant, circuit, "2026-06")

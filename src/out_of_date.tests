@@ -1,24 +1,21 @@
 // Whatever shows a report's figures or labels has to say when they're out of date.
 import server/scenarios { Reply, TestClient, set_disk_fault }
 import ./scenes {
-  batch_json, circuit_json, declare_window, moment, reading_json, report, sign_up, upload,
+  add_circuit, batch_json, declare_window, moment, reading_json, report, set_rule, sign_up, upload,
   with_server,
 }
 
 // Adds a circuit whose June begins with three hours of 50% loss. Returns its path once June is
 // computed. From then on the disk is slow, so each recomputation takes 2 s.
 fn add_lossy_june(tenant: TestClient) -> Text {
-  circuit = "/circuits/{tenant.post("/circuits", circuit_json("a", 3600, "0.1", 2)).text_at("id")}"
-  readings = List.filled_by(3, at => reading_json(moment("2026-06-01T00:00:00Z") + 1h * at, 10, 5))
-  _ = tenant.post("{circuit}/samples", batch_json(readings))
+  circuit = add_circuit(tenant, run_length: 2)
+  _ = upload(tenant, circuit, "2026-06-01T00:00:00Z", "xxx", sent: 10, lost: 5)
   _ = report(tenant, circuit, "2026-06")
   set_disk_fault(:slow(2s))
   circuit
 }
 
-fn raise_threshold(tenant: TestClient, circuit: Str) {
-  expect tenant.put("{circuit}/rule", `{"loss_threshold":0.9,"run_length":2}`).status() == 200
-}
+fn raise_threshold(tenant: TestClient, circuit: Str) { set_rule(tenant, circuit, "0.9", 2) }
 
 // June's report, periods, intervals and export all have to say this. `verdict` is the first hour's.
 fn expect_june(client: TestClient, circuit: Str, verdict: Str, is_current: Bool, computed_at: Str) {
@@ -91,7 +88,7 @@ fn early_june(page: Reply) -> List<Text> {
 test "out-of-date labels leave out a later batch, under a window too" with scenarios {
   with_server(() => {
     ann = sign_up("ann")
-    circuit = "/circuits/{ann.post("/circuits", circuit_json("a", 86_400, "0.1", 2)).text_at("id")}"
+    circuit = add_circuit(ann, interval_seconds: 86_400, run_length: 2)
     june = moment("2026-06-01T00:00:00Z")
     history = List.filled_by(10_000, day => reading_json(june - 24h * day, 10, 0))
     _ = ann.post("{circuit}/samples", batch_json(history))
@@ -99,7 +96,7 @@ test "out-of-date labels leave out a later batch, under a window too" with scena
     computed_at = report(ann, circuit, "2026-06").text_at("computed_at")
 
     set_disk_fault(:slow(2s))
-    _ = ann.put("{circuit}/rule", `{"loss_threshold":0.1,"run_length":2}`)
+    set_rule(ann, circuit, "0.1", 2)
     late = [1, 2].map(day => reading_json(june + 24h * day, 7, 7))
     expect ann.post("{circuit}/samples", batch_json(late)).int_at("added") == 2
     path = "{circuit}/reports/2026-06/intervals"

@@ -1,6 +1,6 @@
 // Each test has outsiders try the routes with a secret and without it, and they have to be sent the
 // same both times.
-import server/scenarios { Reply, TestClient, anonymous }
+import server/scenarios { TestClient, anonymous }
 import server/two_worlds
 import ./main
 import ./scenes {

@@ -1,5 +1,5 @@
 import server/scenarios { set_disk_fault }
-import ./scenes { add_circuit, circuit_json, moment, report, sign_up, upload, with_server }
+import ./scenes { add_circuit, moment, report, sign_up, upload, with_server }
 
 test "a month's report has its figures" with scenarios {
   with_server(() => {
@@ -71,7 +71,7 @@ test "an open page hears of each recomputation, until it loses access" with scen
 test "gaps keep an outage going, until a missing sample is sent" with scenarios {
   with_server(() => {
     ann = sign_up("ann")
-    circuit = "/circuits/{ann.post("/circuits", circuit_json("a", 60, "0.1", 10)).text_at("id")}"
+    circuit = add_circuit(ann, interval_seconds: 60, run_length: 10)
     june = moment("2026-06-01T00:00:00Z")
     picture = "x".repeat(10) + "?.........".repeat(4319)
     for at in 0..picture.size by 7200 {

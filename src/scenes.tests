@@ -11,22 +11,45 @@ pub fn sign_up(name: Str) -> TestClient {
   as_user(name).with_login(anonymous().post("/join", "name={name}&password={name}+password", :form))
 }
 
+pub fn try_join(name: Str, password: Str = "a long one") -> Reply {
+  post_credentials("/join", name, password)
+}
+
+pub fn try_login(name: Str, password: Str = "a long one") -> Reply {
+  post_credentials("/login", name, password)
+}
+
+fn post_credentials(path: Str, name: Str, password: Str) -> Reply {
+  anonymous().post(path, json.object().put("name", name).put("password", password).finish())
+}
+
 // Changes the password to what it already is, so that a test which copies requests has one to copy.
 pub fn renew_session(client: TestClient) -> TestClient {
   form = "password={client.name}+password&new_password={client.name}+password"
   as_user(client.name).with_login(client.post("/password", form, :form))
 }
 
+fn rule_json(threshold: Str, run_length: Int) -> Text {
+  "\{\"loss_threshold\":{threshold},\"run_length\":{run_length}}"
+}
+
 pub fn circuit_json(name: Str, interval_seconds: Int, threshold: Str, run_length: Int) -> Text {
-  rule = "\{\"loss_threshold\":{threshold},\"run_length\":{run_length}}"
+  rule = rule_json(threshold, run_length)
   "\{\"name\":\"{name}\",\"interval_seconds\":{interval_seconds},\"rule\":{rule}}"
 }
 
-// Adds a circuit with hourly intervals, where three in a row that lose over 10% are an outage.
-// Returns its path.
-pub fn add_circuit(tenant: TestClient) -> Text {
-  reply = tenant.post("/circuits", circuit_json("{tenant.name} to Leeds", 3600, "0.1", 3))
-  "/circuits/{reply.text_at("id")}"
+// Adds a circuit whose intervals are lossy if they lose over 10%, and returns its path.
+pub fn add_circuit(tenant: TestClient, interval_seconds: Int = 3600, run_length: Int = 3) -> Text {
+  body = circuit_json("{tenant.name} to Leeds", interval_seconds, "0.1", run_length)
+  "/circuits/{tenant.post("/circuits", body).text_at("id")}"
+}
+
+pub fn put_rule(client: TestClient, circuit: Str, threshold: Str, run_length: Int) -> Reply {
+  client.put("{circuit}/rule", rule_json(threshold, run_length))
+}
+
+pub fn set_rule(tenant: TestClient, circuit: Str, threshold: Str, run_length: Int) {
+  expect put_rule(tenant, circuit, threshold, run_length).status() == 200
 }
 
 pub fn moment(text: Str) -> Moment { time.parse(text) else panic("that's a time") }
@@ -42,18 +65,21 @@ pub fn reading_json(start: Moment, sent: Int, lost: Int) -> Text {
 
 pub fn batch_json(readings: [Text]) -> Text { "\{\"samples\":[{readings.join(",")}]}" }
 
-// Uploads a picture with a mark for each interval: . is clean, x is lossy and ? is left out.
+// Uploads a picture with a mark for each interval. Of the `sent` frames, . loses none and x loses
+// `lost`. A ? is left out.
 pub fn upload(
   client: TestClient,
   circuit: Str,
   from: Str,
   picture: Str,
   step: Duration = 1h,
+  sent: Int = 100,
+  lost: Int = 60,
 ) -> Reply {
   var readings = List<Text>()
   for at, mark in picture.bytes {
     if mark == '?' { continue }
-    readings.push(reading_json(moment(from) + step * at, 100, if mark == 'x' { 60 } else { 0 }))
+    readings.push(reading_json(moment(from) + step * at, sent, if mark == 'x' { lost } else { 0 }))
   }
 
   client.post("{circuit}/samples", batch_json(readings))

@@ -1,6 +1,7 @@
-import json
-import server/scenarios { anonymous, as_user }
-import ./scenes { add_circuit, declare_window, report, sign_up, upload, with_server }
+import server/scenarios { as_user }
+import ./scenes {
+  add_circuit, declare_window, put_rule, report, sign_up, try_join, try_login, upload, with_server,
+}
 
 test "an engineer sees a circuit only while it's shared, and none of the tenant's others"
     with scenarios {
@@ -34,7 +35,7 @@ test "an engineer can't change a circuit, or see who else has it" with scenarios
       upload(eve, circuit, start, "xxx"),
       declare_window(eve, circuit, start, end),
       eve.delete("{circuit}/maintenance/{window_id}"),
-      eve.put("{circuit}/rule", `{"loss_threshold":0,"run_length":1}`),
+      put_rule(eve, circuit, "0", 1),
       eve.put("{circuit}/viewers/bo", ""),
       eve.delete("{circuit}/viewers/eve"),
       eve.get("{circuit}/viewers"),
@@ -56,16 +57,11 @@ test "a circuit is shared with accounts that exist, and at most 100" with scenar
   })
 }
 
-fn join_as(name: Str) -> scenarios.Reply {
-  anonymous().post("/join", json.object().put("name", name).put("password", "a long one").finish())
-}
-
 test "an engineer who tries an email address as a name is told to choose another" with scenarios {
   with_server(() => {
-    refused = join_as("eve@example.com")
+    refused = try_join("eve@example.com")
     expect refused.status() == 400 and refused.text_at("error") == "bad_name"
-    expect anonymous().post("/login", `{"name":"eve@example.com","password":"a long one"}`).status()
-      == 401
+    expect try_login("eve@example.com").status() == 401
   })
 }
 
@@ -76,7 +72,7 @@ test "a circuit can be shared with any account, whatever its name" with scenario
     var joined = 0
     for mark in ` !"#$%&'()*+,-./:;<=>?@[\]^_{|}~éß東`.char_list() {
       for name in ["{mark}", "{mark}{mark}", "{mark}Eve", "Eve{mark}", "eve{mark}example.com"] {
-        reply = join_as(name)
+        reply = try_join(name)
         if reply.status() == 400 { continue }
 
         joined += 1

@@ -1,15 +1,16 @@
 // The operator may say who can add circuits.
-import json
 import settings
 import server/members
 import server/rules
 import server/saved_state
 import server/saved_state_disk
-import server/scenarios { Reply, TestClient, anonymous, as_user, start }
+import server/scenarios { TestClient, as_user, start }
 import ./access { Tenants }
 import ./main
 import ./state { database }
-import ./scenes { add_circuit, circuit_json, declare_window, report, sign_up, upload }
+import ./scenes {
+  add_circuit, circuit_json, declare_window, report, set_rule, sign_up, try_join, try_login, upload,
+}
 
 const february = "2027-02-01T00:00:00Z"
 
@@ -59,7 +60,7 @@ test "a carrier that's no longer listed adds no circuits, and its old ones work 
     expect upload(north, circuit, february, "xx").status() == 200
     expect upload(scenes.add_collector(north).0, circuit, february, "??.").status() == 200
     expect declare_window(north, circuit, february, "2027-02-01T01:00:00Z").status() == 201
-    expect north.put("{circuit}/rule", `{"loss_threshold":0.1,"run_length":2}`).status() == 200
+    set_rule(north, circuit, "0.1", 2)
     expect north.delete("{circuit}/viewers/eve").status() == 204
     expect north.put("{circuit}/viewers/eve", "").status() == 204
     figures = report(eve, circuit, "2027-02")
@@ -73,10 +74,6 @@ test "a carrier that's no longer listed adds no circuits, and its old ones work 
 // test/strangers.py tries a TENANTS that's empty, which a scene can't set.
 test "if TENANTS names nobody, nobody adds a circuit" with scenarios {
   with_tenants(each(" ", ",", " , ,"), () => { expect not can_add_circuit(sign_up("northline")) })
-}
-
-fn send_name(path: Str, name: Str) -> Reply {
-  anonymous().post(path, json.object().put("name", name).put("password", "a long one").finish())
 }
 
 // Some of these are one name, and others only look alike. The last few have no account.
@@ -106,7 +103,7 @@ test "a name in TENANTS lets in the account that it would log in to, and no othe
   with_tenants("nobody", () => {
     var accounts = List<(Text, TestClient)>()
     for at, name in spellings[..spellings.size - 2] {
-      reply = send_name("/join", name)
+      reply = try_join(name)
       if reply.status() != 200 { continue }
       accounts.push((reply.text_at("id"), as_user("account{at}").with_login(reply)))
     }
@@ -114,7 +111,7 @@ test "a name in TENANTS lets in the account that it would log in to, and no othe
     expect accounts.size >= 10
     for spelling in spellings {
       start(["TENANTS=nobody ,  {spelling} ,"])
-      logins = spelling.split(',').map(name => send_name("/login", name.trim()))
+      logins = spelling.split(',').map(name => try_login(name.trim()))
       listed = logins.filter(login => login.status() == 200).map(login => login.text_at("id"))
       for (id, client) in accounts { expect can_add_circuit(client) == listed.has(id) }
     }
@@ -139,6 +136,6 @@ fn main_with_old_account() -> u8 {
 
 test "the operator can name an account whose name is an email address" with scenarios {
   scenarios.run(main_with_old_account, settings: ["TENANTS=NOC@north.example"], () => {
-    expect can_add_circuit(as_user("north").with_login(send_name("/login", "noc@north.example")))
+    expect can_add_circuit(as_user("north").with_login(try_login("noc@north.example")))
   })
 }

@@ -1,10 +1,8 @@
 import random
 import tasks
-import server/scenarios { Reply, TestClient, checkpoint, move_clock, power_loss, start }
+import server/scenarios { Reply, checkpoint, move_clock, power_loss, start }
 import ./main
-import ./scenes {
-  add_circuit, batch_json, circuit_json, moment, reading_json, set_clock, sign_up, with_server,
-}
+import ./scenes { add_circuit, batch_json, moment, reading_json, set_clock, sign_up, with_server }
 
 const february = "2027-02-01T00:00:00Z"
 
@@ -67,10 +65,6 @@ test "a sample has to be a real measurement of a real interval" with scenarios {
   })
 }
 
-fn add_circuit_of(tenant: TestClient, interval_seconds: Int) -> Text {
-  "/circuits/{tenant.post("/circuits", circuit_json("a", interval_seconds, "0.1", 1)).text_at("id")}"
-}
-
 fn is_too_early(reply: Reply, at: Int) -> Bool {
   reply.status() == 400
     and reply.text_at("error") == "bad_start"
@@ -82,7 +76,7 @@ test "part of a day isn't taken for the whole, so the day's outage is reported" 
   with_server(() => {
     set_clock(moment("2027-03-10T12:00:00Z"))
     ann = sign_up("ann")
-    circuit = add_circuit_of(ann, 86_400)
+    circuit = add_circuit(ann, interval_seconds: 86_400, run_length: 1)
     (ninth, tenth) = ("2027-03-09T00:00:00Z", "2027-03-10T00:00:00Z")
     expect is_too_early(scenes.upload(ann, circuit, ninth, "..", step: 24h), at: 1)
     expect scenes.upload(ann, circuit, ninth, ".").int_at("added") == 1
@@ -99,7 +93,7 @@ test "a probe's clock may be five minutes ahead, and no more" with scenarios {
   with_server(() => {
     set_clock(moment("2027-03-10T12:00:00Z"))
     ann = sign_up("ann")
-    circuit = add_circuit_of(ann, 60)
+    circuit = add_circuit(ann, interval_seconds: 60, run_length: 1)
     expect scenes.upload(ann, circuit, "2027-03-10T12:04:00Z", ".").int_at("added") == 1
     expect is_too_early(scenes.upload(ann, circuit, "2027-03-10T12:05:00Z", "."), at: 0)
   })
@@ -112,7 +106,7 @@ test "whatever its length, an interval is taken from five minutes before it ends
     var rng = random.new(seed)
     for seconds in 1..=86_400 {
       if 86_400 % seconds != 0 { continue }
-      circuit = add_circuit_of(ann, seconds)
+      circuit = add_circuit(ann, interval_seconds: seconds, run_length: 1)
 
       // This one starts over five minutes from now, so the clock is only ever set forward.
       interval = (checkpoint().at / 1000 + 301) / seconds + 1 + rng.below(3)
@@ -130,7 +124,7 @@ test "the server's clock stands still while the machine's is set back a little" 
   with_server(() => {
     set_clock(moment("2027-03-10T12:00:00Z"))
     ann = sign_up("ann")
-    circuit = add_circuit_of(ann, 1)
+    circuit = add_circuit(ann, interval_seconds: 1, run_length: 1)
     move_clock(-8s)
     expect scenes.upload(ann, circuit, "2027-03-10T12:04:59Z", ".").int_at("added") == 1
     expect is_too_early(scenes.upload(ann, circuit, "2027-03-10T12:05:00Z", "."), at: 0)
@@ -140,7 +134,7 @@ test "the server's clock stands still while the machine's is set back a little" 
 test "a stored sample whose interval hasn't ended stays, and keeps no others out" with scenarios {
   with_server(() => {
     ann = sign_up("ann")
-    circuit = add_circuit_of(ann, 86_400)
+    circuit = add_circuit(ann, interval_seconds: 86_400, run_length: 1)
     set_clock(moment("2027-03-11T00:00:00Z"))
     expect scenes.upload(ann, circuit, "2027-03-10T00:00:00Z", "x").status() == 200
 

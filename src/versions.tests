@@ -1,6 +1,6 @@
 import server/scenarios
 import ./june { add_june, excuse_hours, issue_june, send_hours, tenth }
-import ./scenes { circuit_json, report, sign_up, upload, with_server }
+import ./scenes { add_circuit, report, sign_up, upload, with_server }
 
 test "a statement keeps its periods when a window changes the report's" with scenarios {
   with_server(() => {
@@ -56,7 +56,7 @@ test "a sample that comes late under a window isn't in the statement's export" w
 test "a statement's export has the report's rows, however many batches they take" with scenarios {
   with_server(() => {
     ann = sign_up("ann")
-    circuit = "/circuits/{ann.post("/circuits", circuit_json("a", 300, "0.1", 2)).text_at("id")}"
+    circuit = add_circuit(ann, interval_seconds: 300, run_length: 2)
     june = "{circuit}/reports/2026-06"
 
     // These straddle the end of the first batch.
