@@ -33,6 +33,18 @@ test "a new password ends the old one and its sessions, but not keys or sharing"
   })
 }
 
+test "a change to the same password still ends the sessions" with scenarios {
+  with_server(() => {
+    ann = sign_up("ann")
+    other = as_user("ann").with_login(try_login("ann", "ann password"))
+    changed = post_password(ann, "ann password", "ann password")
+    expect changed.status() == 200
+    for session in [ann, other] { expect session.get("/circuits").status() == 401 }
+    expect as_user("ann").with_login(changed).get("/circuits").status() == 200
+    expect try_login("ann", "ann password").status() == 200
+  })
+}
+
 test "a change of password that's refused changes nothing" with scenarios {
   with_server(() => {
     ann = sign_up("ann")

@@ -1,4 +1,5 @@
 import server/scenarios
+import ./june { add_june, issue_june }
 import ./scenes {
   add_circuit, declare_window, example_terms, put_terms, report, sign_up, upload, with_server,
 }
@@ -44,6 +45,23 @@ test "every interval of a month is exported once" with scenarios {
       "2027-02-15T05:25:00Z,excluded,no_sample,,,true",
     ]
     expect ann.get("{circuit}/reports/2027-01/intervals.csv").status() == 404
+  })
+}
+
+test "an export is named for its circuit, month and version" with scenarios {
+  with_server(() => {
+    ann = sign_up("ann")
+    circuit = add_june(ann, "xxxx")
+    _ = issue_june(ann, circuit)
+    id = circuit.trim_prefix("/circuits/")
+    for (path, name) in [
+      ("reports.csv", "availability-{id}.csv"),
+      ("reports/2026-06/intervals.csv", "intervals-{id}-2026-06.csv"),
+      ("reports/2026-06/statements/1/intervals.csv", "intervals-{id}-2026-06-v1.csv"),
+    ] {
+      expect ann.get("{circuit}/{path}").header("content-disposition")
+        == "attachment; filename=\"{name}\"; filename*=UTF-8''{name}"
+    }
   })
 }
 

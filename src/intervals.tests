@@ -1,4 +1,5 @@
 import server/scenarios { TestClient }
+import ./june { add_june, issue_june }
 import ./scenes { add_circuit, report, sign_up, upload, with_server }
 
 // Returns the path of a report for February, which has an outage from 02:00 to 07:00 on the 1st.
@@ -43,5 +44,31 @@ test "each interval is shown with the sample behind its label" with scenarios {
     expect ann.get("{path}?from=9999-01-01T00:00:00Z").body
       == `{"intervals":[],"next":null,"is_current":true,"computed_at":`
         + "{first.json_at("computed_at")}}"
+  })
+}
+
+test "a page begins with the period or the interval that `from` is in" with scenarios {
+  with_server(() => {
+    ann = sign_up("ann")
+    circuit = add_june(ann, "xxxx")
+    _ = issue_june(ann, circuit)
+    (june, query) = ("{circuit}/reports/2026-06", "?limit=1&from=2026-06-10T02:30:00Z")
+    for path in [june, "{june}/statements/1"] {
+      page = ann.get("{path}/periods{query}")
+      expect page.json_at("periods")
+        == `[{"start":"2026-06-10T00:00:00Z","end":"2026-06-10T04:00:00Z",`
+          + `"intervals":4,"label":"unavailable","reason":"lossy"}]`
+      expect page.text_at("next") == "2026-06-10T04:00:00Z"
+    }
+
+    hour = ann.get("{june}/intervals{query}")
+    expect hour.json_at("intervals")
+      == `[{"start":"2026-06-10T02:00:00Z","label":"unavailable","reason":"lossy","sent":10,"lost":10}]`
+    expect hour.text_at("next") == "2026-06-10T03:00:00Z"
+    for kind in ["periods", "intervals"] {
+      for limit in [0, 1001] {
+        expect ann.get("{june}/{kind}?limit={limit}").status() == 400
+      }
+    }
   })
 }

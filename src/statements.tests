@@ -63,6 +63,18 @@ test "a note has at most 500 characters" with scenarios {
   })
 }
 
+test "a month that never had a sample lists no statements, and a long note is refused first"
+    with scenarios {
+  with_server(() => {
+    ann = sign_up("ann")
+    circuit = add_circuit(ann)
+    expect issue_june(ann, circuit, "é".repeat(501)).status() == 400
+    expect refusal(issue_june(ann, circuit, "é".repeat(500))) == "404 no_samples"
+    listed = ann.get("{circuit}/reports/2026-06/statements")
+    expect listed.status() == 200 and listed.body == `{"statements":[]}`
+  })
+}
+
 // Keeps the tenant's earlier circuits from being recomputed for several seconds. A slow disk isn't
 // enough, since a write would wait behind the job's. So this adds circuits whose turns come first.
 fn hold_up_jobs(tenant: TestClient) {

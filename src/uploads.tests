@@ -17,6 +17,21 @@ test "a batch outlasts a power failure, and can be sent again" with scenarios {
   })
 }
 
+test "a batch may be empty or repeat a sample, but can't have over 10,000" with scenarios {
+  with_server(() => {
+    ann = sign_up("ann")
+    circuit = add_circuit(ann)
+    empty = ann.post("{circuit}/samples", batch_json([]))
+    expect empty.status() == 200 and empty.body == `{"added":0,"repeated":0}`
+    expect scenes.upload(ann, circuit, "2025-01-01T00:00:00Z", ".".repeat(10_001)).status() == 400
+    expect ann.get("{circuit}/reports").body == `{"reports":[],"pending_months":[]}`
+
+    reading = reading_json(moment(february), 10, 0)
+    twice = ann.post("{circuit}/samples", batch_json([reading, reading]))
+    expect twice.status() == 200 and twice.body == `{"added":1,"repeated":1}`
+  })
+}
+
 test "a batch that contradicts a sample is refused whole" with scenarios {
   with_server(() => {
     ann = sign_up("ann")

@@ -1,5 +1,5 @@
 import tasks
-import server/scenarios { TestClient, kill, start }
+import server/scenarios { TestClient, kill, start, wait }
 import ./june { add_june, june_outcome, post_hours, send_hours, tenth, withdraw_hours }
 import ./main
 import ./scenes { add_collector, refusal, report, sign_up, with_server, withdraw }
@@ -48,6 +48,35 @@ test "a batch can fill withdrawn hours, and be withdrawn in its turn" with scena
     withdraw_hours(ann, circuit, 4)
     send_hours(collector, circuit, tenth, "xxxx")
     expect june_outcome(ann, circuit) == "99.444444 missed 10" and listed(ann, circuit) == 2
+  })
+}
+
+test "for a day, an idempotency key makes a withdrawal safe to repeat, even after a crash"
+    with scenarios {
+  with_server(() => {
+    ann = sign_up("ann")
+    (circuit, keyed) = (add_june(ann, "xxxx"), ann.with_header("idempotency-key", "one"))
+    first = withdraw(keyed, circuit, tenth, four_oclock)
+    send_hours(ann, circuit, tenth, "....")
+    kill()
+    start([])
+    for pause in [0s, 23h + 55m] {
+      wait(pause)
+      again = withdraw(keyed, circuit, tenth, four_oclock)
+      expect again.status() == 201 and again.body == first.body
+      expect listed(ann, circuit) == 1
+        and report(ann, circuit, "2026-06").int_at("available") == 720
+    }
+
+    expect refusal(withdraw(keyed, circuit, tenth, four_oclock, "Other")) == "409 key_reused"
+
+    // Without the key, or once it has expired, a repeat takes the right figures too.
+    is_expired = each(false, true)
+    if is_expired { wait(10m) }
+    expect withdraw(if is_expired { keyed } else { ann }, circuit, tenth, four_oclock).status()
+      == 201
+    june = report(ann, circuit, "2026-06")
+    expect june.int_at("available") == 716 and june.int_at("no_sample") == 4
   })
 }
 
