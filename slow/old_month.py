@@ -21,9 +21,7 @@ def build_old_release():
 
 def add_july(token):
     circuit = add_circuit(token, 1)
-    seconds = range(JULY, JULY + JULY_SECONDS, 2)
-    for at in range(0, len(seconds), BATCH):
-        upload(token, circuit, seconds[at:at + BATCH], lambda _: False)
+    fill_july(token, circuit, 2, lambda _: False)
     return circuit
 
 
@@ -41,10 +39,7 @@ def issue(token, july):
     return timed("issue", lambda: call(token, "POST", july + "/statements"))
 
 
-program = os.environ["PROGRAM"]
-os.environ["PROGRAM"] = build_old_release()
-server = start_server()
-try:
+with Server(build_old_release()):
     carrier = sign_up("carrier")
     circuits = [add_july(carrier), add_july(carrier)]
     declare(carrier, circuits[0], JULY, JULY_SECONDS)
@@ -52,10 +47,8 @@ try:
         list(pool.map(lambda n: declare(carrier, circuits[1], JULY + 260 * n, 30), range(10_000)))
     for circuit in circuits:
         catch_up(carrier, circuit)
-    stop_server(server)
 
-    os.environ["PROGRAM"] = program
-    server = start_server()
+with Server():
     covered, scattered = [circuit + "/reports/2025-07" for circuit in circuits]
     statement = issue(carrier, scattered)
     assert statement["maintenance"] == 300_000
@@ -64,6 +57,3 @@ try:
     for july in [scattered, covered]:
         expect_even_frames(carrier, july)
         expect_even_frames(carrier, july + "/statements/1")
-    stop_server(server)
-finally:
-    server.kill()

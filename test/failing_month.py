@@ -4,13 +4,9 @@ be reported at once, and the month once there's room."""
 from support.api import *
 
 
-def failures():
-    return sum("couldn't recompute" in line for line in open("log"))
-
-
 def wait_for_failures(count):
     deadline = time.monotonic() + 60
-    while failures() < count:
+    while len(failed_jobs()) < count:
         assert time.monotonic() < deadline, "July wasn't tried again"
         time.sleep(0.01)
 
@@ -28,7 +24,7 @@ def check_other_circuit(token):
 
 
 def check_retries(token, circuit):
-    before = failures()
+    before = len(failed_jobs())
     wait_for_failures(before + 1)
     began = time.monotonic()
     wait_for_failures(before + 3)
@@ -38,27 +34,17 @@ def check_retries(token, circuit):
     assert not any(report["is_current"] for report in listed["reports"])
 
 
-os.environ["STET_MEMORY"] = "128M"
-server = start_server()
-try:
+with Server(STET_MEMORY="128M") as server:
     carrier = sign_up("carrier")
     large = add_circuit(carrier, 1)
-    seconds = range(JULY, JULY + JULY_SECONDS, 2)
-    for at in range(0, len(seconds), BATCH):
-        upload(carrier, large, seconds[at:at + BATCH], lambda _: False)
-
-    wait_for_failures(failures() + 1)
+    fill_july(carrier, large, 2, lambda _: False)
+    wait_for_failures(len(failed_jobs()) + 1)
     timed("the other circuit's 24 reports", lambda: check_other_circuit(carrier))
     check_retries(carrier, large)
+    server.crash()
 
-    server.kill()
-    server.wait()
-    os.remove("log")
-    del os.environ["STET_MEMORY"]
-    server = start_server()
+os.remove("log")
+with Server():
     catch_up(carrier, large)
     july = call(carrier, "GET", large + "/reports/2025-07")
     assert july["is_current"] and july["available"] == july["no_sample"] == 1_339_200
-    stop_server(server)
-finally:
-    server.kill()

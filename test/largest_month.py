@@ -4,11 +4,9 @@ each time."""
 from support.api import *
 
 
-def fill_july(token, circuit):
+def is_lossy(second):
     """The first ten seconds start an outage. Every other one is lossy after that, so it never ends."""
-    july = range(JULY, JULY + JULY_SECONDS)
-    for at in range(0, JULY_SECONDS, BATCH):
-        upload(token, circuit, july[at:at + BATCH], lambda second: second < JULY + 10 or second % 2)
+    return second < JULY + 10 or second % 2
 
 
 def check_july(token, circuit):
@@ -65,20 +63,14 @@ def check_batch_during_export(token):
     )
 
 
-server = start_server()
-try:
+with Server() as server:
     carrier = sign_up("carrier")
     circuit = add_circuit(carrier, 1)
-    timed("upload", lambda: fill_july(carrier, circuit))
+    timed("upload", lambda: fill_july(carrier, circuit, 1, is_lossy))
 
     # What was acknowledged is really on the disk, and so is the work that's left.
-    server.kill()
-    server.wait()
-    server = start_server()
+    server.crash_and_restart()
     timed("recompute", lambda: catch_up(carrier, circuit))
     check_july(carrier, circuit)
     check_export_under_way(carrier, circuit)
     check_batch_during_export(carrier)
-    stop_server(server)
-finally:
-    server.kill()

@@ -9,9 +9,7 @@ TERMS = {"promised_percent": 99.5, "credits": [{"below": 90 + n, "percent": 50 -
 
 
 def fill_half(token, circuit, first):
-    half = range(first, JULY + JULY_SECONDS, 2)
-    for at in range(0, len(half), BATCH):
-        upload(token, circuit, half[at:at + BATCH], lambda second: second % 2)
+    fill_july(token, circuit, 2, lambda second: second % 2, first)
     catch_up(token, circuit)
 
 
@@ -23,7 +21,7 @@ def export(token, statement):
     return timed("export", lambda: send(token, "GET", statement + "/intervals.csv").read())
 
 
-def check_largest_month(token, restart):
+def check_largest_month(token, server):
     circuit = add_circuit(token, 1)
     july = circuit + "/reports/2025-07"
     call(token, "PUT", circuit + "/terms/2025-07", TERMS)
@@ -44,7 +42,7 @@ def check_largest_month(token, restart):
     assert call(token, "GET", july)["statement_stands"] is False
     third = issue(token, july, "the most samples")
 
-    restart()
+    server.crash_and_restart()
     assert call(token, "GET", july + "/statements")["statements"] == [first, second, third]
     assert export(token, july + "/statements/1") == sheet
     assert export(token, july + "/statements/2") == re.sub(b"available,clean|excluded,no_sample", b"excluded,maintenance", sheet)
@@ -80,18 +78,7 @@ def check_longest_history(token):
     assert sheet.count(b",true\r\n") == len(months) == 55 * 12 + 6
 
 
-def crash_and_restart():
-    global server
-    server.kill()
-    server.wait()
-    server = start_server()
-
-
-server = start_server()
-try:
+with Server() as server:
     carrier = sign_up("carrier")
     check_longest_history(carrier)
-    check_largest_month(carrier, crash_and_restart)
-    stop_server(server)
-finally:
-    server.kill()
+    check_largest_month(carrier, server)

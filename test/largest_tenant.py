@@ -74,13 +74,9 @@ def check_most_windows(token):
     assert call(token, "GET", circuit + "/reports/2025-07")["maintenance"] == JULY_SECONDS
 
 
-server = start_server()
-try:
+with Server():
     carrier = sign_up("carrier")
     timed("10,000 windows", lambda: check_most_windows(carrier))
     check_longest_history(carrier)
     check_turns(carrier)
     check_many_carriers()
-    stop_server(server)
-finally:
-    server.kill()

@@ -57,12 +57,10 @@ def check_most_months(token):
 def check_whole_month(token):
     circuit = add_circuit(token, INTERVAL)
     july = circuit + "/reports/2025-07"
-    seconds = range(JULY, JULY + JULY_SECONDS, INTERVAL)
-    batches = [seconds[at:at + BATCH] for at in range(0, len(seconds), BATCH)]
+    intervals = len(range(0, JULY_SECONDS, INTERVAL))
 
     def fill():
-        for batch in batches:
-            upload(token, circuit, batch, lambda second: second // INTERVAL % 2)
+        fill_july(token, circuit, INTERVAL, lambda second: second // INTERVAL % 2)
         timed("recompute", lambda: catch_up(token, circuit))
 
     fill()
@@ -71,10 +69,11 @@ def check_whole_month(token):
 
     # An export that has begun says that it's current, so it has to keep its frames to the end.
     under_way = send(token, "GET", july + "/intervals.csv")
+    batches = july_batches(INTERVAL)
     counts = timed("withdraw the month", lambda: [withdraw(token, circuit, b.start, b.stop) for b in batches])
-    assert sum(counts) == len(seconds)
+    assert sum(counts) == intervals
     catch_up(token, circuit)
-    assert call(token, "GET", july)["no_sample"] == len(seconds)
+    assert call(token, "GET", july)["no_sample"] == intervals
     assert under_way.read() == sheet.replace(b"\r\n", b",true\r\n").replace(b",true", b",is_current", 1)
     assert export(token, july + "/statements/1") == sheet
 
@@ -82,11 +81,7 @@ def check_whole_month(token):
     assert call(token, "GET", july)["statement_stands"] is True
 
 
-server = start_server()
-try:
+with Server():
     carrier = sign_up("carrier")
     for check in [check_most_withdrawals, check_most_months, check_whole_month]:
         check(carrier)
-    stop_server(server)
-finally:
-    server.kill()

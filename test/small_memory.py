@@ -31,13 +31,8 @@ def check_small_tenant(name):
     assert call(small, "GET", circuit + "/reports/2025-07")["unavailable"] == 10
 
 
-os.environ["STET_MEMORY"] = "64M"
-server = start_server()
-try:
+with Server(STET_MEMORY="64M"):
     carrier = sign_up("carrier")
     for add in [add_windows, add_backlog]:
         timed(add.__name__, lambda: add(carrier))
         timed("small tenant's report", lambda: check_small_tenant(f"after_{add.__name__}"))
-    stop_server(server)
-finally:
-    server.kill()

@@ -21,22 +21,15 @@ def flood(strangers):
         list(pool.map(check_refused, strangers * 5000))
 
 
-os.environ.update(STET_MEMORY="64M", TENANTS="northline")
-server = start_server()
-try:
+with Server(STET_MEMORY="64M", TENANTS="northline"):
     carrier = sign_up("northline")
     timed("10,000 refusals", lambda: flood([sign_up("northIine"), sign_up("mallory")]))
     circuit = add_circuit(carrier, 60)
     engineer = sign_up("eve")
     send(carrier, "PUT", circuit + "/viewers/eve")
     assert len(call(engineer, "GET", "/circuits")["circuits"]) == 1
-    stop_server(server)
 
-    # An empty list names nobody, and isn't taken for no list.
-    os.environ["TENANTS"] = ""
-    server = start_server()
+# An empty list names nobody, and isn't taken for no list.
+with Server(STET_MEMORY="64M", TENANTS=""):
     check_refused(carrier)
     check_refused(engineer)
-    stop_server(server)
-finally:
-    server.kill()

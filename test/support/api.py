@@ -1,4 +1,4 @@
-"""Starts the built server and calls it, for the scripts in test/."""
+"""Starts the built server and calls it, for the scripts in test/ and slow/."""
 import http.client
 import json
 import os
@@ -11,10 +11,46 @@ JULY = int(datetime(2025, 7, 1, tzinfo=timezone.utc).timestamp())
 JULY_SECONDS = 31 * 86_400
 
 
-def start_server():
-    server = subprocess.Popen([os.environ["PROGRAM"]], stdout=subprocess.PIPE, stderr=open("log", "a"))
-    assert server.stdout.readline(), "the server didn't start"
-    return server
+class Server:
+    """Runs the built server for a `with` block, with `settings` added to its environment. Unless the
+    block crashes it, it has to stop cleanly, and none of its jobs may have failed."""
+
+    def __init__(self, program=None, **settings):
+        self.program = program or os.environ["PROGRAM"]
+        self.settings = settings
+        self.process = None
+
+    def __enter__(self):
+        self.start()
+        return self
+
+    def __exit__(self, failure, *_):
+        try:
+            if self.process and not failure:
+                self.process.terminate()
+                assert self.process.wait(30) == 0, "the server didn't stop cleanly"
+                assert not failed_jobs(), failed_jobs()
+        finally:
+            if self.process:
+                self.crash()
+
+    def start(self):
+        environment = {**os.environ, **self.settings}
+        self.process = subprocess.Popen([self.program], env=environment, stdout=subprocess.PIPE, stderr=open("log", "a"))
+        assert self.process.stdout.readline(), "the server didn't start"
+
+    def crash(self):
+        self.process.kill()
+        self.process.wait()
+        self.process = None
+
+    def crash_and_restart(self):
+        self.crash()
+        self.start()
+
+
+def failed_jobs():
+    return [line for line in open("log") if "couldn't recompute" in line]
 
 
 def send(token, method, path, body=None, refused_with=None):
@@ -53,6 +89,17 @@ def upload(token, circuit, seconds, is_lossy):
     assert call(token, "POST", circuit + "/samples", {"samples": samples})["added"] == len(samples)
 
 
+def july_batches(step, first=JULY):
+    """Every `step`th second from `first` to the end of July, in the largest batches."""
+    seconds = range(first, JULY + JULY_SECONDS, step)
+    return [seconds[at:at + BATCH] for at in range(0, len(seconds), BATCH)]
+
+
+def fill_july(token, circuit, step, is_lossy, first=JULY):
+    for batch in july_batches(step, first):
+        upload(token, circuit, batch, is_lossy)
+
+
 def pending(token, circuit):
     return len(call(token, "GET", circuit + "/reports")["pending_months"])
 
@@ -69,10 +116,3 @@ def timed(name, step):
     result = step()
     print(f"{name}: {time.monotonic() - began:.2f} s", flush=True)
     return result
-
-
-def stop_server(server):
-    server.terminate()
-    assert server.wait(30) == 0, "the server didn't stop cleanly"
-    failed_jobs = [line for line in open("log") if "couldn't recompute" in line]
-    assert not failed_jobs, failed_jobs
