@@ -9,6 +9,8 @@ An HTTP service that turns frame-loss samples into monthly availability reports 
 
 It listens on `HOST`:`PORT` (127.0.0.1:8080) and keeps its data in the folder `DATA` (data). `MAX_SAMPLES` is how many samples each tenant may store (10 billion), counting those that it has withdrawn.
 
+`STET_MEMORY` limits its memory, as in `STET_MEMORY=2G`. While three quarters of that is in use, a large request from any tenant may get 503 with a `Retry-After` header, and has to be sent again. With 64M, a batch that spans hundreds of months is large enough, if others arrive with it.
+
 **On a server that strangers can reach, set `TENANTS`** to the accounts that may add circuits, as in `TENANTS="northline, southwire"`, and restart it when the list changes. Any other account gets 403 `not_a_tenant` for a new circuit. If it names nobody, even if it's empty, nobody may add one. If it isn't set, anyone may, so strangers can fill the memory with circuits or pose as a carrier. Names match as they do at login, whatever their case, and spaces around them are ignored.
 
 **List a name only once its carrier has signed up.** Otherwise whoever signs up with it first is a tenant.

@@ -7,12 +7,15 @@ from support.api import *
 
 
 def add_backlog(carrier):
-    """Each circuit gets a sample in each of 666 months, far faster than they can be worked out."""
-    def add(_):
-        upload(carrier, add_circuit(carrier, 1), range(0, JULY, 28 * 86_400), lambda _: False)
+    """Each circuit gets a sample in each of 666 months, far faster than they can be worked out.
 
-    with ThreadPoolExecutor(4) as pool:
-        list(pool.map(add, range(800)))
+    The batches go one at a time. Each needs about 1 MB while it's saved, and several at once can take
+    the memory to the point at which the server refuses such a request, as README.md says it may."""
+    circuits = []
+    for _ in range(800):
+        circuits.append(add_circuit(carrier, 1))
+        upload(carrier, circuits[-1], range(0, JULY, 28 * 86_400), lambda _: False)
+    return circuits
 
 
 def add_windows(carrier):
@@ -33,6 +36,8 @@ def check_small_tenant(name):
 
 with Server(STET_MEMORY="64M"):
     carrier = sign_up("carrier")
-    for add in [add_windows, add_backlog]:
-        timed(add.__name__, lambda: add(carrier))
-        timed("small tenant's report", lambda: check_small_tenant(f"after_{add.__name__}"))
+    timed("windows", lambda: add_windows(carrier))
+    timed("small tenant's report", lambda: check_small_tenant("after_windows"))
+    backlog = timed("backlog", lambda: add_backlog(carrier))
+    timed("small tenant's report", lambda: check_small_tenant("after_backlog"))
+    assert sum(pending(carrier, circuit) for circuit in backlog) > 400_000, "the backlog was too small"
