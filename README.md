@@ -164,7 +164,7 @@ These are under `/circuits/:id`:
 | `GET /withdrawals` | viewer | The `withdrawals`, oldest first |
 | `PUT /rule` | tenant | Sets `loss_threshold` and `run_length`, and reprocesses every month |
 | `GET /viewers`, `PUT` and `DELETE /viewers/:name` | tenant | Shares the circuit |
-| `POST /maintenance`, `DELETE /maintenance/:window_id` | tenant | Declares a window (`start`, `end` and a `note`), or withdraws it |
+| `POST /maintenance`, `DELETE /maintenance/:window_id` | tenant | Declares a window (`start`, `end` and a `note`), or removes it |
 | `GET /maintenance` | viewer | The windows, and when each was declared |
 | `PUT` and `DELETE /terms/:month` | tenant | Sets the `promised_percent` and `credits` that apply from that month until the next that has its own, or removes them |
 | `GET /terms` | viewer | The `terms` in month order, each with its `from` month |

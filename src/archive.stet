@@ -1,8 +1,8 @@
 // Takes withdrawn samples out of their blocks, and keeps each block as it was just before.
 //
-// Labels don't copy their frames, but say how many withdrawals the circuit had had, which is called
-// `since` here. A block's first copy after that has all that the block had then, and so does the
-// block itself if there's no such copy. Either may also have samples that came later.
+// Labels don't copy their frames, but have the circuit's `withdrawal_count` from when they were
+// computed. A block's first copy after that has all that the block had then, and so does the block
+// itself if there's no such copy. Either may also have samples that came later.
 import ./access { Permit }
 import ./calendar { Stretch }
 import ./rule { Sample }
@@ -17,7 +17,7 @@ pub fn withdraw(edit state: State, permit: Permit, range: Stretch) -> List<Int> 
     state,
     permit.tenant(),
     permit.id,
-    permit.circuit.withdrawals + 1,
+    permit.circuit.withdrawal_count + 1,
     range,
   )
   claim every interval: Int {
@@ -56,7 +56,7 @@ fn withdraw_from_block(
     state,
     permit.tenant(),
     permit.id,
-    permit.circuit.withdrawals + 1,
+    permit.circuit.withdrawal_count + 1,
     range,
   )
   claim state.samples.differs_only_at((old state).samples, (permit.id, number))
@@ -89,23 +89,31 @@ fn withdraw_from_block(
   }
 
   if removed.is_empty() { return [] }
-  state.archive.insert((permit.id, number, permit.circuit.withdrawals + 1), permit.seal(earlier))
+  state.archive.insert(
+    (permit.id, number, permit.circuit.withdrawal_count + 1),
+    permit.seal(earlier),
+  )
   state.samples.put((permit.id, number), permit.seal(later))
   removed
 }
 
-// Returns the withdrawal that made the first copy of each of the stretch's blocks after `since`.
+// Returns the withdrawal that made the first copy of each of the stretch's blocks after that count.
 // It's one walk, since starting one can read a large row of another table, and take milliseconds.
 // A proof can't follow such a walk over keys with three parts, so archive.tests checks what's read.
-fn first_copies(state: State, permit: Permit, stretch: Stretch, since: Int) -> Map<Int, Int> {
+fn first_copies(
+  state: State,
+  permit: Permit,
+  stretch: Stretch,
+  withdrawal_count: Int,
+) -> Map<Int, Int> {
   var serials = Map<Int, Int>()
-  if since == permit.circuit.withdrawals { return serials }
+  if withdrawal_count == permit.circuit.withdrawal_count { return serials }
   copies = state.archive.all()
     .from((permit.id, stretch.first.floor_div(block_size)))
     .through((permit.id, (stretch.end - 1).floor_div(block_size)))
     .keys()
   for (_, number, serial) in copies {
-    if since < serial and not (serials.get(number) is some(first) and first < serial) {
+    if withdrawal_count < serial and not (serials.get(number) is some(first) and first < serial) {
       serials[number] = serial
     }
   }
@@ -118,11 +126,16 @@ fn read_copy(state: State, permit: Permit, number: Int, serial: Int) -> Block {
   permit.open(stored)
 }
 
-// Returns the samples that were stored when the circuit had had `since` withdrawals. An interval
+// Returns the samples that were stored when the circuit had had that many withdrawals. An interval
 // that had none then may be given a later one, which the caller has to leave out.
-pub fn samples_as_of(state: State, permit: Permit, stretch: Stretch, since: Int) -> List<Sample?> {
+pub fn samples_as_of(
+  state: State,
+  permit: Permit,
+  stretch: Stretch,
+  withdrawal_count: Int,
+) -> List<Sample?> {
   var found = samples.map(state, permit, stretch, sample => sample)
-  for number, serial in first_copies(state, permit, stretch, since) {
+  for number, serial in first_copies(state, permit, stretch, withdrawal_count) {
     block = read_copy(state, permit, number, serial)
     samples.write_block(edit found, stretch.first, number, block, sample => sample)
   }
@@ -130,27 +143,37 @@ pub fn samples_as_of(state: State, permit: Permit, stretch: Stretch, since: Int)
   found
 }
 
-// Whether an interval's sample has been withdrawn since then, and it now has one that differs.
-pub fn has_replacement(state: State, permit: Permit, stretch: Stretch, since: Int) -> Bool {
-  claim if since == permit.circuit.withdrawals { not result }
-  claim if has_same_frames(state, permit.id, since, stretch) { not result }
+// Whether an interval's sample has been withdrawn after that count, and it now has another.
+pub fn has_replacement(
+  state: State,
+  permit: Permit,
+  stretch: Stretch,
+  withdrawal_count: Int,
+) -> Bool {
+  claim if withdrawal_count == permit.circuit.withdrawal_count { not result }
+  claim if has_same_frames(state, permit.id, withdrawal_count, stretch) { not result }
 
   // A walk for each block would be slow. So the one walk picks a block that seems to differ, and
   // only that block gets its own, which a proof can follow.
-  for number, serial in first_copies(state, permit, stretch, since) {
+  for number, serial in first_copies(state, permit, stretch, withdrawal_count) {
     if first_replaced(state, permit, stretch, number, serial) is none { continue }
-    first = first_copy(state, permit, number, since) else panic("the block has a copy")
+    first = first_copy(state, permit, number, withdrawal_count) else panic("the block has a copy")
     if first_replaced(state, permit, stretch, number, first) is not none { return true }
   }
 
   false
 }
 
-// Returns the first withdrawal after `since` that copied block `number`.
-fn first_copy(state: State, permit: Permit, number: Int, since: Int) -> Int? {
-  claim if result is some(serial) { is_first_copy(state, permit.id, number, since, serial) }
+// Returns the first withdrawal after that count which copied block `number`.
+fn first_copy(state: State, permit: Permit, number: Int, withdrawal_count: Int) -> Int? {
+  claim if result is some(serial) {
+    is_first_copy(state, permit.id, number, withdrawal_count, serial)
+  }
 
-  state.archive.all().under((permit.id, number)).keys().first_where(key => since < key.2)?.2
+  state.archive.all()
+    .under((permit.id, number))
+    .keys()
+    .first_where(key => withdrawal_count < key.2)?.2
 }
 
 // Returns an interval of the stretch that has one sample in a block's copy, and another now.

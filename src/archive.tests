@@ -17,7 +17,7 @@ fn permit_for(state: State) -> Permit {
 
 fn withdraw_and_count(edit state: State, range: Stretch) -> List<Int> {
   permit = permit_for(state)
-  counted = Circuit { ..permit.circuit, withdrawals: permit.circuit.withdrawals + 1 }
+  counted = Circuit { ..permit.circuit, withdrawal_count: permit.circuit.withdrawal_count + 1 }
   state.circuits.put("c", permit.seal(counted))
   withdraw(edit state, permit, range)
 }
@@ -50,19 +50,19 @@ test "samples read back as they were at any time, whatever has been withdrawn si
     }
 
     expect samples.map(state, permit, three_blocks, sample => sample) == stored
-    past.push((permit_for(state).circuit.withdrawals, stored))
+    past.push((permit_for(state).circuit.withdrawal_count, stored))
   }
 
-  for (since, earlier) in past {
+  for (withdrawal_count, earlier) in past {
     stretch = random_stretch(edit rng)
-    for at, sample in samples_as_of(state, permit_for(state), stretch, since) {
+    for at, sample in samples_as_of(state, permit_for(state), stretch, withdrawal_count) {
       if earlier[stretch.first + at] is some(had) { expect sample == had }
     }
 
     // An interval that had no sample then may or may not count as replaced.
     (was, now) = (earlier[stretch.first..stretch.end], stored[stretch.first..stretch.end])
     if was.map(sample => sample is none) == now.map(sample => sample is none) {
-      expect has_replacement(state, permit_for(state), stretch, since) == (was != now)
+      expect has_replacement(state, permit_for(state), stretch, withdrawal_count) == (was != now)
     }
   }
 }
@@ -79,14 +79,14 @@ test "only the first copy since then counts, and only within the stretch" {
   }
 
   permit = permit_for(state)
-  for since, lost in losses {
-    expect samples_as_of(state, permit, one, since)[0]?.lost == lost
+  for withdrawal_count, lost in losses {
+    expect samples_as_of(state, permit, one, withdrawal_count)[0]?.lost == lost
     for stretch in [one, three_blocks] {
-      expect has_replacement(state, permit, stretch, since) == (lost != 1)
+      expect has_replacement(state, permit, stretch, withdrawal_count) == (lost != 1)
     }
 
     for (first, end) in [(0, one.first), (one.end, three_blocks.end)] {
-      expect not has_replacement(state, permit, Stretch { first, end }, since)
+      expect not has_replacement(state, permit, Stretch { first, end }, withdrawal_count)
     }
   }
 }

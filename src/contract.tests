@@ -26,9 +26,9 @@ pub fn random_promise(edit rng: random.Rng) -> Promise {
 
 pub fn Contract.facts(self, circuit: Model, month: Month) -> Facts {
   from = @terms.keys().filter(name => name <= month.name).sorted().last()
-  rows = List.filled_by(month.verdicts.size, at => {
+  rows = List.filled_by(month.labels.size, at => {
     frames = if circuit.lost[month.first + at] is some(lost) { "100,{lost}" } else { "," }
-    "{month.verdicts[at]},{frames}"
+    "{month.labels[at]},{frames}"
   })
 
   promise = if from is some(name) { @terms.get(name) } else { none }

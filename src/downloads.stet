@@ -139,13 +139,17 @@ fn read_labels(
   whole_month = permit.circuit.calendar().intervals_in(month)
   if version is some(issued) {
     snapshot = snapshots.find(state, permit, month, issued)
-    return (snapshots.unpack(snapshot, whole_month), :statement, snapshot.withdrawals)
+    return (snapshots.unpack(snapshot, whole_month), :statement, snapshot.withdrawal_count)
   }
 
   (report, labeled) = intervals.labels_in(state, permit, month)
   reasons = spans.unpack(labeled.spans)
   in_gap = snapshots.in_report_gaps(state, permit, month, labeled, whole_month.first, reasons)
-  (Unpacked { reasons, in_gap }, :report(report.is_current), labeled.withdrawals)
+  (
+    Unpacked { reasons, in_maintenance_gap: in_gap },
+    :report(report.is_current),
+    labeled.withdrawal_count,
+  )
 }
 
 fn send_intervals(
@@ -181,7 +185,7 @@ fn send_intervals(
           permit,
           first + at,
           unpacked.reasons[at..].first_items(batch_size),
-          unpacked.in_gap[at..].first_items(batch_size),
+          unpacked.in_maintenance_gap[at..].first_items(batch_size),
           withdrawals,
         )
       })

@@ -38,7 +38,7 @@ fn Twins.apply(edit self, change: Change) {
       window = declare_window(@tenant, @path, "{at_second(first)}", "{at_second(end)}")
       @window_ids.push(window.text_at("id"))
     }
-    :withdraw_latest => {
+    :remove_latest_window => {
       id = @window_ids.pop() else panic("the model has a window")
       expect @tenant.delete("{@path}/maintenance/{id}").status() == 204
     }
@@ -77,14 +77,14 @@ fn Twins.expect_month(self, month: Month, report: Report) {
   }
 
   shown = @tenant.get("{@path}/reports/{month.name}/periods?limit=1000")
-  var verdicts = List<Text>()
+  var labels = List<Text>()
   for period in json.decode<Periods>(shown.body).periods {
-    expect period.start == @model.start_of(month.first + verdicts.size)
-    verdicts.grow_by(period.intervals, "{period.label},{period.reason}")
-    expect period.end == @model.start_of(month.first + verdicts.size)
+    expect period.start == @model.start_of(month.first + labels.size)
+    labels.grow_by(period.intervals, "{period.label},{period.reason}")
+    expect period.end == @model.start_of(month.first + labels.size)
   }
 
-  expect verdicts == month.verdicts
+  expect labels == month.labels
 }
 
 // Waits for the background to catch up, and then compares every month.
@@ -123,13 +123,13 @@ fn Twins.expect_intervals(self, month: Month) {
   path = "{@path}/reports/{month.name}/intervals"
   listed = json.decode<Intervals>(@tenant.get("{path}?limit=1000").body).intervals
   lines = @tenant.get("{path}.csv").body.lines().map(line => "{line}")
-  expect listed.size == month.verdicts.size and lines.size == 1 + listed.size
+  expect listed.size == month.labels.size and lines.size == 1 + listed.size
   for at, shown in listed {
     (began, lost) = (@model.start_of(month.first + at), @model.lost[month.first + at])
-    expect "{shown.label},{shown.reason}" == month.verdicts[at]
+    expect "{shown.label},{shown.reason}" == month.labels[at]
     expect shown.start == began and shown.lost == lost and shown.sent == lost.map(_ => 100)
     frames = if lost is some(count) { "100,{count}" } else { "," }
-    expect lines[1 + at] == "{Timestamp.of(began)},{month.verdicts[at]},{frames},true"
+    expect lines[1 + at] == "{Timestamp.of(began)},{month.labels[at]},{frames},true"
   }
 }
 
@@ -146,7 +146,7 @@ fn Twins.expect_status(self, month: Month) {
   sheet = @tenant.get("{path}/intervals.csv").body
   allowed = [report, @tenant.get(path)].map(reply => json.decode<Status>(reply.body))
   for page in pages { expect allowed.has(json.decode<Status>(page)) }
-  expect allowed.any(status => sheet.count(",{status.is_current}\r\n") == month.verdicts.size)
+  expect allowed.any(status => sheet.count(",{status.is_current}\r\n") == month.labels.size)
   if allowed[1].is_current { @expect_intervals(month) }
 }
 
@@ -223,7 +223,7 @@ fn Twins.read_rows(self, month: Month, is_export: Bool) -> (Moment, List<Text>)?
       rows.push(line.split(',').list()[1..5].join(","))
     }
   } else {
-    while rows.size < month.verdicts.size {
+    while rows.size < month.labels.size {
       from = Timestamp.of(@model.start_of(month.first + rows.size))
       page = @tenant.get("{path}/intervals?limit=19&from={from}")
       for shown in json.decode<Intervals>(page.body).intervals {

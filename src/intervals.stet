@@ -156,7 +156,7 @@ fn list_intervals(
     end = first + page.size
     in_gap = snapshots.in_report_gaps(state, permit, month, labeled, first, page)
     IntervalList {
-      intervals: views(state, permit, first, page, in_gap, labeled.withdrawals),
+      intervals: views(state, permit, first, page, in_gap, labeled.withdrawal_count),
       next: if end < whole_month.end { Timestamp.of(calendar.start_of(end)) } else { none },
       is_current: report.is_current,
       computed_at: report.computed_at,

@@ -12,7 +12,7 @@ import ./state { database, Note, Window }
 pub fn add_routes(edit router: http.Router<Text>) {
   router.read("GET /circuits/:id/maintenance", list)
   router.write("POST /circuits/:id/maintenance", declare)
-  router.write("DELETE /circuits/:id/maintenance/:window_id", withdraw)
+  router.write("DELETE /circuits/:id/maintenance/:window_id", remove)
 }
 
 data WindowView is Json {
@@ -62,7 +62,7 @@ fn declare(caller: SignedIn<Text>, request: Request, id: Str, new: NewWindow) ->
   })
 }
 
-fn withdraw(caller: SignedIn<Text>, request: Request, id: Str, window_id: Str) -> Response {
+fn remove(caller: SignedIn<Text>, request: Request, id: Str, window_id: Str) -> Response {
   database.write(request, caller, (state, tx) => {
     permit = access.to_manage(state, tx, id)
     stored = error.found(state.windows.get((permit.id, window_id)))

@@ -3,7 +3,7 @@ import server/scenarios
 import ./june { add_june, tenth }
 import ./scenes { add_circuit, declare_window, moment, report, sign_up, upload, with_server }
 
-test "a window leaves out the intervals that it touches, until it's withdrawn" with scenarios {
+test "a window leaves out the intervals that it touches, until it's removed" with scenarios {
   with_server(() => {
     ann = sign_up("ann")
     circuit = add_circuit(ann)

@@ -43,7 +43,7 @@ pub type Change =
   | send(List<(Int, Int)>)      // each interval, and the frames that it lost
   | withdraw_samples(Int, Int)  // the first second and the end
   | declare(Int, Int)
-  | withdraw_latest
+  | remove_latest_window
   | set_rule(Int, Int)  // the threshold and the run length
 
 pub fn Model.apply(edit self, change: Change) {
@@ -54,7 +54,7 @@ pub fn Model.apply(edit self, change: Change) {
       @withdrawn.push(interval)
     }
     :declare(start, end) => @windows.push((start, end))
-    :withdraw_latest => _ = @windows.pop()
+    :remove_latest_window => _ = @windows.pop()
     :set_rule(threshold, run_length) => {
       @threshold = threshold
       @run_length = run_length
@@ -82,7 +82,7 @@ pub fn Model.random_change(self, edit rng: random.Rng) -> Change {
       start = first * @interval_seconds - 1 + rng.below(3)
       :declare(start, (first + size) * @interval_seconds - 1 + rng.below(3))
     }
-    26 | 27 if not @windows.is_empty() => :withdraw_latest
+    26 | 27 if not @windows.is_empty() => :remove_latest_window
     30..=39 => {
       // Some of these take all of a month's samples.
       length = if rng.below(6) == 0 { 36 * @per_day() } else { size }
@@ -111,13 +111,13 @@ fn Model.starts_run(self, first: Int) -> Bool {
 }
 
 // Returns each interval's label and reason, as in "available,clean".
-pub fn Model.verdicts(self) -> List<Text> {
-  var verdicts = List<Text>(), is_down = false
+pub fn Model.labels(self) -> List<Text> {
+  var labels = List<Text>(), is_down = false
   for at in 0..@lost.size {
     if @starts_run(at) { is_down = @is_lossy(at) == true }
     (start, end) = (at * @interval_seconds, (at + 1) * @interval_seconds)
     in_window = @windows.any(window => window.0 < end and start < window.1)
-    verdicts.push(match (in_window, @is_lossy(at), is_down) {
+    labels.push(match (in_window, @is_lossy(at), is_down) {
       (true, _, _) => "excluded,maintenance"
       (_, none, _) => "excluded,no_sample"
       (_, some(false), false) => "available,clean"
@@ -127,25 +127,23 @@ pub fn Model.verdicts(self) -> List<Text> {
     })
   }
 
-  verdicts
+  labels
 }
 
 // What a month's report has to say. `first` is its first interval.
-pub data Month { name: Text, first: Int, verdicts: List<Text> }
+pub data Month { name: Text, first: Int, labels: List<Text> }
 
-pub fn Month.count(self, start: Str) -> Int {
-  @verdicts.count(verdict => verdict.starts_with(start))
-}
+pub fn Month.count(self, start: Str) -> Int { @labels.count(label => label.starts_with(start)) }
 
 // Returns the months that have samples, or whose samples were withdrawn.
 pub fn Model.reports(self) -> List<Month> {
-  verdicts = @verdicts()
+  labels = @labels()
   months.filter_map(((name, first_day, end_day)) => {
     (first, end) = (first_day * @per_day(), end_day * @per_day())
     if @lost[first..end].all(lost => lost is none) and not @withdrawn.any(at => first <= at < end) {
       return none
     }
 
-    Month { name, first, verdicts: copy verdicts[first..end] }
+    Month { name, first, labels: copy labels[first..end] }
   })
 }

@@ -17,17 +17,17 @@ fn add_lossy_june(tenant: TestClient) -> Text {
 
 fn raise_threshold(tenant: TestClient, circuit: Str) { set_rule(tenant, circuit, "0.9", 2) }
 
-// June's report, periods, intervals and export all have to say this. `verdict` is the first hour's.
-fn expect_june(client: TestClient, circuit: Str, verdict: Str, is_current: Bool, computed_at: Str) {
+// June's report, periods, intervals and export all have to say this. `label` is the first hour's.
+fn expect_june(client: TestClient, circuit: Str, label: Str, is_current: Bool, computed_at: Str) {
   june = "{circuit}/reports/2026-06"
   lines = client.get("{june}/intervals.csv").body.lines().map(line => "{line}")
   expect lines[0] == "start,label,reason,sent,lost,is_current"
-  expect lines[1] == "2026-06-01T00:00:00Z,{verdict},10,5,{is_current}"
+  expect lines[1] == "2026-06-01T00:00:00Z,{label},10,5,{is_current}"
   expect lines.size == 1 + 720 and lines[1..].all(line => line.ends_with(",{is_current}"))
 
   for kind in ["periods", "intervals"] {
     page = client.get("{june}/{kind}")
-    expect "{page.text_at("{kind}.0.label")},{page.text_at("{kind}.0.reason")}" == verdict
+    expect "{page.text_at("{kind}.0.label")},{page.text_at("{kind}.0.reason")}" == label
   }
 
   for page in ["", "/periods", "/intervals"] {

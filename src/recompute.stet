@@ -17,7 +17,7 @@ import ./snapshots { Unpacked }
 import ./spans
 import ./staleness { first_stale_month, mark, reported_months }
 import ./state { inside, Labels, Report, State }
-import ./statement_laws { are_gaps, is_latest, is_same }
+import ./statement_laws { are_maintenance_gaps, is_latest, is_same }
 import ./statements
 import ./windows
 import ./withdrawal_laws { has_same_frames }
@@ -51,28 +51,31 @@ pub fn compute(state: State, permit: Permit, now: Moment) -> Computed? {
   claim if result is some(computed) {
     first = permit.circuit.calendar().intervals_in(computed.month).first
     reasons = spans.spelled_out(computed.labels.spans)
-    computed.labels.gaps is some(gaps) and are_gaps(state, permit.id, first, reasons, gaps)
+    computed.labels.maintenance_gaps is some(maintenance_gaps)
+      and are_maintenance_gaps(state, permit.id, first, reasons, maintenance_gaps)
   }
 
   // It names a statement only when that's the latest, and has the same labels and gaps. It always
   // does then, unless a withdrawal since has let one of the month's own samples get other frames.
-  claim if result is some(computed) and computed.labels.gaps is some(gaps) {
+  claim if result is some(computed) and computed.labels.maintenance_gaps is some(maintenance_gaps) {
     intervals = permit.circuit.calendar().intervals_in(computed.month)
     reasons = spans.spelled_out(computed.labels.spans)
     every version: Int {
       if is_latest(state, permit.id, computed.month, version)
           and inside(state.snapshots.row((permit.id, computed.month, version))) is some(snapshot)
-          and is_same(snapshot, intervals.first, reasons, gaps) {
+          and is_same(snapshot, intervals.first, reasons, maintenance_gaps) {
         computed.report.same_intervals_as == version
-          or (snapshot.withdrawals != permit.circuit.withdrawals
-            and not has_same_frames(state, permit.id, snapshot.withdrawals, intervals))
+          or (snapshot.withdrawal_count != permit.circuit.withdrawal_count
+            and not has_same_frames(state, permit.id, snapshot.withdrawal_count, intervals))
       } else {
         computed.report.same_intervals_as != version
       }
     }
   }
 
-  claim if result is some(computed) { computed.labels.withdrawals == permit.circuit.withdrawals }
+  claim if result is some(computed) {
+    computed.labels.withdrawal_count == permit.circuit.withdrawal_count
+  }
 
   month = try first_stale_month(state, permit)
   stale = state.stale.get((permit.tenant(), permit.id, month)) else panic("it was just found")
@@ -92,10 +95,10 @@ pub fn compute(state: State, permit: Permit, now: Moment) -> Computed? {
   in_maintenance = maintenance_in(state, permit, intervals)
   labeled = labels.label_month(qualities, in_maintenance, rule.run_length, was_down)
   figures = Figures.of_reasons(labeled.reasons)
-  gaps = gaps_in(intervals.first, labeled.reasons, figures, qualities)
+  maintenance_gaps = maintenance_gaps_in(intervals.first, labeled.reasons, figures, qualities)
   same_intervals_as = if issued is some((version, snapshot))
       and snapshot.reasons == labeled.reasons
-      and snapshot.in_gap == windows.coverage(intervals, gaps) {
+      and snapshot.in_maintenance_gap == windows.coverage(intervals, maintenance_gaps) {
     some(version)
   } else {
     none
@@ -114,14 +117,19 @@ pub fn compute(state: State, permit: Permit, now: Moment) -> Computed? {
     },
     labels: Labels {
       spans: spans.pack(labeled.reasons),
-      gaps,
-      withdrawals: permit.circuit.withdrawals,
+      maintenance_gaps,
+      withdrawal_count: permit.circuit.withdrawal_count,
     },
   }
 }
 
 // Returns the intervals in maintenance that have no sample. The lists start at interval `first`.
-fn gaps_in(first: Int, reasons: [Reason], figures: Figures, qualities: [Quality]) -> List<Stretch> {
+fn maintenance_gaps_in(
+  first: Int,
+  reasons: [Reason],
+  figures: Figures,
+  qualities: [Quality],
+) -> List<Stretch> {
   proved require figures.are_of(reasons), reasons.size <= qualities.size
   claim every at, reason in reasons {
     windows.is_in_any(result, first + at) == (reason is :maintenance and qualities[at] is :missing)
@@ -143,7 +151,7 @@ fn latest_issued(state: State, permit: Permit, month: YearMonth) -> (Int, Unpack
     state.snapshots.get((permit.id, month, version)) else panic("it's saved with its statement")
   snapshot = permit.open(stored)
   intervals = permit.circuit.calendar().intervals_in(month)
-  if archive.has_replacement(state, permit, intervals, snapshot.withdrawals) { return none }
+  if archive.has_replacement(state, permit, intervals, snapshot.withdrawal_count) { return none }
   (version, snapshots.unpack(snapshot, intervals))
 }
 

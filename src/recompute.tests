@@ -109,7 +109,7 @@ fn Bench.views(self, month: YearMonth) -> List<intervals.IntervalView> {
   reasons = spans.unpack(labeled.spans)
   first = permit.circuit.calendar().intervals_in(month).first
   in_gap = snapshots.in_report_gaps(@state, permit, month, labeled, first, reasons)
-  intervals.views(@state, permit, first, reasons, in_gap, labeled.withdrawals)
+  intervals.views(@state, permit, first, reasons, in_gap, labeled.withdrawal_count)
 }
 
 test "labels keep the frames that they were worked out from, until they're worked out again" {
@@ -148,7 +148,7 @@ fn Bench.apply(edit self, model: Model, change: Change) {
       @state.windows.insert(("c", "{model.windows.size}"), permit.seal(window))
       staleness.mark_window(edit @state, edit @tx, permit, window)
     }
-    :withdraw_latest => {
+    :remove_latest_window => {
       key = ("c", "{model.windows.size - 1}")
       stored = @state.windows.get(key) else panic("the model has a window")
       @state.windows.remove(key)
@@ -176,9 +176,9 @@ fn Bench.expect_current_reports(self, model: Model) {
   expected = model.reports()
   for report in reports.all(@state, permit).filter(report => report.is_current) {
     stored = @state.labels.get(("c", report.month)) else panic("a report is saved with its labels")
-    verdicts =
+    labels =
       spans.unpack(permit.open(stored).spans).map(reason => "{reason.label.name},{reason.name}")
-    expect verdicts == expected.first_where(month => month.name == "{report.month}")?.verdicts
+    expect labels == expected.first_where(month => month.name == "{report.month}")?.labels
   }
 }
 
@@ -248,7 +248,7 @@ test "labels that were saved without their gaps never show frames that came late
   computed = reported_months(bench.state, permit).map(month => (month, bench.views(month)))
   for (month, _) in computed {
     (_, labeled) = intervals.labels_in(bench.state, permit, month)
-    bench.state.labels.put(("c", month), permit.seal(Labels { ..labeled, gaps: none }))
+    bench.state.labels.put(("c", month), permit.seal(Labels { ..labeled, maintenance_gaps: none }))
   }
 
   for _ in 0..10 {

@@ -135,7 +135,7 @@ fn saved(state: State, permit: Permit, context: Context, month: YearMonth) -> Re
   view(state, permit, context, month, permit.open(stored))
 }
 
-// Returns each month that has had samples, oldest first, with its report if it has one yet.
+// Returns each tracked month, oldest first, with its report if it has one yet.
 pub fn by_month(state: State, permit: Permit) -> List<(YearMonth, ReportView?)> {
   claim every month: YearMonth {
     result.any(row => row.0 == month) == is_tracked(state, permit.tenant(), permit.id, month)
@@ -145,7 +145,7 @@ pub fn by_month(state: State, permit: Permit) -> List<(YearMonth, ReportView?)> 
     (report is not none) == has_report(state, permit.id, month)
   }
 
-  months = staleness.months_with_samples(state, permit).sorted()
+  months = staleness.tracked_months(state, permit).sorted()
   context = Context(state, permit)
   months.map(month => (month, saved(state, permit, context, month)))
 }
@@ -153,11 +153,12 @@ pub fn by_month(state: State, permit: Permit) -> List<(YearMonth, ReportView?)> 
 // Fails with 404 if the month never had samples, and with 409 if its first report isn't ready.
 pub fn find(state: State, permit: Permit, month: YearMonth) -> ReportView {
   if saved(state, permit, Context(state, permit), month) is some(report) { return report }
-  check_has_samples(state, permit, month)
+  check_is_tracked(state, permit, month)
   fail not_ready()
 }
 
-pub fn check_has_samples(state: State, permit: Permit, month: YearMonth) {
+// Fails with 404 if the month has never had a sample.
+pub fn check_is_tracked(state: State, permit: Permit, month: YearMonth) {
   if not state.reports.has((permit.id, month))
       and not state.stale.has((permit.tenant(), permit.id, month)) {
     fail error.new(404, "That month has no samples.", code: "no_samples")
@@ -197,7 +198,7 @@ pub fn tell_open_pages(edit state: State, permit: Permit) {
   claim state.circuits.differs_only_at((old state).circuits, permit.id)
   claim state.circuits.row(permit.id)?.owner == permit.tenant()
   claim inside(state.circuits.row(permit.id))?.interval_seconds == permit.circuit.interval_seconds
-  claim inside(state.circuits.row(permit.id))?.withdrawals == permit.circuit.withdrawals
+  claim inside(state.circuits.row(permit.id))?.withdrawal_count == permit.circuit.withdrawal_count
 
   updated = Circuit { ..permit.circuit, updates: permit.circuit.updates + 1 }
   state.circuits.put(permit.id, permit.seal(updated))

@@ -12,7 +12,7 @@ import ./labels { Reason }
 import ./samples
 import ./spans
 import ./state { inside, Labels, Snapshot, State }
-import ./statement_laws { are_gaps }
+import ./statement_laws { are_maintenance_gaps }
 import ./windows { is_in_any }
 
 // The month has to have a current report. `old_gaps` is from `read_old_gaps`, at any earlier time.
@@ -24,13 +24,18 @@ pub fn capture(
 ) -> Snapshot {
   claim inside(state.labels.row((permit.id, month))) is some(labeled)
     and result.spans == labeled.spans
-    and (labeled.gaps is none or labeled.gaps == result.gaps)
-  claim result.withdrawals == permit.circuit.withdrawals
+    and (labeled.maintenance_gaps is none or labeled.maintenance_gaps == result.maintenance_gaps)
+  claim result.withdrawal_count == permit.circuit.withdrawal_count
 
   stored = state.labels.get((permit.id, month)) else panic("a report is saved with its labels")
   labeled = permit.open(stored)
-  gaps = labeled.gaps else old_gaps else panic("labels that have no gaps were read earlier")
-  Snapshot { spans: labeled.spans, gaps, withdrawals: permit.circuit.withdrawals }
+  gaps =
+    labeled.maintenance_gaps else old_gaps else panic("labels that have no gaps were read earlier")
+  Snapshot {
+    spans: labeled.spans,
+    maintenance_gaps: gaps,
+    withdrawal_count: permit.circuit.withdrawal_count,
+  }
 }
 
 // Finds the month's gaps, if it isn't stale and its labels were saved without them. They hold for
@@ -43,7 +48,7 @@ pub fn read_old_gaps(state: State, permit: Permit, month: YearMonth) -> List<Str
 
   stored = state.labels.get((permit.id, month)) else panic("a report is saved with its labels")
   labeled = permit.open(stored)
-  if labeled.gaps is not none { return none }
+  if labeled.maintenance_gaps is not none { return none }
   first = permit.circuit.calendar().intervals_in(month).first
   read_gaps(state, permit, first, spans.unpack(labeled.spans))
 }
@@ -59,7 +64,7 @@ pub fn in_report_gaps(
   reasons: [Reason],
 ) -> List<Bool> {
   stretch = Stretch { first, end: first + reasons.size }
-  if labeled.gaps is some(gaps) { return windows.coverage(stretch, gaps) }
+  if labeled.maintenance_gaps is some(gaps) { return windows.coverage(stretch, gaps) }
 
   // These were saved without their gaps. The samples still show them, unless the month has changed,
   // and then any sample under a window may have come later.
@@ -72,7 +77,7 @@ pub fn in_report_gaps(
 
 // Finds the gaps for labels that were saved without them. `reasons` starts at the interval `first`.
 fn read_gaps(state: State, permit: Permit, first: Int, reasons: [Reason]) -> List<Stretch> {
-  claim are_gaps(state, permit.id, first, reasons, result)
+  claim are_maintenance_gaps(state, permit.id, first, reasons, result)
 
   if not reasons.has(:maintenance) { return [] }
 
@@ -104,14 +109,19 @@ pub fn stretches_where(first: Int, size: Size, test: pure fn(Int) -> Bool) -> Li
 }
 
 // A snapshot with an item for each interval.
-pub data Unpacked { reasons: List<Reason>, in_gap: List<Bool> }
+pub data Unpacked { reasons: List<Reason>, in_maintenance_gap: List<Bool> }
 
 pub fn unpack(snapshot: Snapshot, month: Stretch) -> Unpacked {
   claim result.reasons == spans.spelled_out(snapshot.spans)
-  claim result.in_gap.size == month.end - month.first
-  claim every at, in_gap in result.in_gap { in_gap == is_in_any(snapshot.gaps, month.first + at) }
+  claim result.in_maintenance_gap.size == month.end - month.first
+  claim every at, in_gap in result.in_maintenance_gap {
+    in_gap == is_in_any(snapshot.maintenance_gaps, month.first + at)
+  }
 
-  Unpacked { reasons: spans.unpack(snapshot.spans), in_gap: windows.coverage(month, snapshot.gaps) }
+  Unpacked {
+    reasons: spans.unpack(snapshot.spans),
+    in_maintenance_gap: windows.coverage(month, snapshot.maintenance_gaps),
+  }
 }
 
 // Fails with 404 if the month has no such version.
@@ -121,6 +131,10 @@ pub fn find(state: State, permit: Permit, month: YearMonth, version: Int) -> Sna
 }
 
 test "gaps read back as they were stored" (in_gap: List<Bool>) {
-  snapshot = Snapshot { spans: [], gaps: stretches_where(7, in_gap.size, at => in_gap[at]) }
-  expect unpack(snapshot, Stretch { first: 7, end: 7 + in_gap.size }).in_gap == in_gap
+  snapshot = Snapshot {
+    spans: [],
+    maintenance_gaps: stretches_where(7, in_gap.size, at => in_gap[at]),
+  }
+
+  expect unpack(snapshot, Stretch { first: 7, end: 7 + in_gap.size }).in_maintenance_gap == in_gap
 }

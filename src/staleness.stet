@@ -46,8 +46,9 @@ pub fn stale_months(state: State, permit: Permit) -> List<YearMonth> {
   keys.map(key => key.2)
 }
 
-// Returns the months that have ever had samples. Each has a report, or is waiting for its first.
-pub fn months_with_samples(state: State, permit: Permit) -> List<YearMonth> {
+// A month is tracked from its first sample on, even if all of them are withdrawn. So each of these
+// has a report, or is waiting for its first.
+pub fn tracked_months(state: State, permit: Permit) -> List<YearMonth> {
   claim every month: YearMonth {
     result.has(month) == is_tracked(state, permit.tenant(), permit.id, month)
   }
@@ -63,10 +64,10 @@ pub fn mark_all_months(edit state: State, edit tx: Tx, permit: Permit) {
     }
   }
 
-  mark(edit state, edit tx, permit, months_with_samples(state, permit))
+  mark(edit state, edit tx, permit, tracked_months(state, permit))
 }
 
-// Marks the months that have had samples, and that the window touches.
+// Marks the tracked months that the window touches.
 pub fn mark_window(edit state: State, edit tx: Tx, permit: Permit, window: Window) {
   claim only_marks(old state, state, permit.tenant(), permit.id)
   claim every month: YearMonth {
@@ -78,7 +79,7 @@ pub fn mark_window(edit state: State, edit tx: Tx, permit: Permit, window: Windo
 
   calendar = permit.circuit.calendar()
   touched = calendar.touched_by(window.start, window.end)
-  months = months_with_samples(state, permit).filter(month => {
+  months = tracked_months(state, permit).filter(month => {
     intervals = calendar.intervals_in(month)
     intervals.first < touched.end and touched.first < intervals.end
   })
@@ -102,7 +103,7 @@ pub fn mark_intervals(edit state: State, edit tx: Tx, permit: Permit, intervals:
 
   sorted = intervals.sorted()
   own = months_of(permit.circuit.calendar(), sorted)
-  candidates = months_with_samples(state, permit)
+  candidates = tracked_months(state, permit)
   var dependent = List<YearMonth>()
   for done, month in candidates {
     invariant every earlier in candidates[..done] {

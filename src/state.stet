@@ -19,17 +19,21 @@ pub type Name = Text where 1 <= it.char_count() <= 200
 pub const max_viewers = 100
 
 // `viewers` has the ids of the members that it's shared with. `updates` counts the changes that
-// the pages which are watching it have to hear of. `withdrawals` is how many it has had.
+// the pages which are watching it have to hear of. `withdrawal_count` is how many rows it has in
+// `State.withdrawals`.
 pub data Circuit {
   name: Name,
   interval_seconds: IntervalSeconds,
   rule: Rule,
   viewers: List<Text> = [],
   updates: Int = 0,
-  withdrawals: Size = 0,
+  withdrawal_count: Size = 0,
 } where viewers.size <= max_viewers
 
-pub Circuit is store.Row { updates as "recomputations" }
+pub Circuit is store.Row {
+  updates as "recomputations"
+  withdrawal_count as "withdrawals"
+}
 
 pub fn Circuit.calendar(self) -> Calendar { Calendar { interval_seconds: @interval_seconds } }
 
@@ -85,10 +89,20 @@ pub data Report {
   same_intervals_as: Int? = none,
 }
 
-// `gaps` has the intervals in maintenance that have no sample. It's none in rows that were saved
-// before there were statements. `withdrawals` is the circuit's count when they were worked out, by
-// which archive.stet finds their frames.
-pub data Labels { spans: List<Span>, gaps: List<Stretch>? = none, withdrawals: Size = 0 }
+// A gap is any interval that has no sample. Its reason shows that, unless it's under a window, so
+// those are listed as `maintenance_gaps`. That's none in rows from before there were statements.
+// `withdrawal_count` is the circuit's when they were worked out, by which archive.stet finds their
+// frames.
+pub data Labels {
+  spans: List<Span>,
+  maintenance_gaps: List<Stretch>? = none,
+  withdrawal_count: Size = 0,
+}
+
+pub Labels is store.Row {
+  maintenance_gaps as "gaps"
+  withdrawal_count as "withdrawals"
+}
 
 // A report as it was issued. The assessment is kept, and not worked out again from the terms, so
 // that a later release can't change what was owed.
@@ -100,8 +114,13 @@ pub data Statement {
   assessment: Assessment?,
 }
 
-// A statement's copy of its report's labels. `withdrawals` is the circuit's count at issue.
-pub data Snapshot { spans: List<Span>, gaps: List<Stretch>, withdrawals: Size = 0 }
+// A statement's copy of its report's labels. `withdrawal_count` is the circuit's at issue.
+pub data Snapshot { spans: List<Span>, maintenance_gaps: List<Stretch>, withdrawal_count: Size = 0 }
+
+pub Snapshot is store.Row {
+  maintenance_gaps as "gaps"
+  withdrawal_count as "withdrawals"
+}
 
 // A circuit, a month and a version.
 pub type StatementKey = (Text, YearMonth, Int)
@@ -375,7 +394,7 @@ fn opened<T: Copy + Owned>(row: Private<T>?) -> T? {
 }
 
 fn withdrawal_count(state: State, id: Str) -> Size {
-  opened(state.circuits.get(id))?.withdrawals else 0
+  opened(state.circuits.get(id))?.withdrawal_count else 0
 }
 
 // Whether the change adds 1 to the circuit's count of withdrawals, which makes it `serial`.
@@ -394,10 +413,10 @@ fn is_withdrawn(
   later: Block,
 ) -> Bool {
   circuit = opened(after.circuits.get(id)) else return false
-  withdrawal = opened(after.withdrawals.get((id, circuit.withdrawals))) else return false
+  withdrawal = opened(after.withdrawals.get((id, circuit.withdrawal_count))) else return false
   range = circuit.calendar().starting_in(withdrawal.start, withdrawal.end)
-  is_next_withdrawal(before, after, id, circuit.withdrawals)
-    and opened(after.archive.get((id, number, circuit.withdrawals))) == earlier
+  is_next_withdrawal(before, after, id, circuit.withdrawal_count)
+    and opened(after.archive.get((id, number, circuit.withdrawal_count))) == earlier
     and later.slots.size == earlier.slots.size
     and every at, sample in later.slots {
       sample == earlier.slots[at]

@@ -77,7 +77,7 @@ test "without a withdrawal, a sample is never changed or removed" {
 }
 
 fn count_withdrawals(edit state: State, withdrawals: Size) {
-  state.circuits.put("a", Private("ann", Circuit { ..circuit, withdrawals }))
+  state.circuits.put("a", Private("ann", Circuit { ..circuit, withdrawal_count: withdrawals }))
 }
 
 // Its range is one minute, so it has just that interval.
@@ -205,10 +205,13 @@ fn put_statement(edit state: State, version: Int, note: Note = "") {
   put_snapshot(edit state, version)
 }
 
-const snapshot = Snapshot { spans: [], gaps: [] }
+const snapshot = Snapshot { spans: [], maintenance_gaps: [] }
 
 fn put_snapshot(edit state: State, version: Int, gaps: List<Stretch> = []) {
-  state.snapshots.put(("a", month, version), Private("ann", Snapshot { ..snapshot, gaps }))
+  state.snapshots.put(("a", month, version), Private("ann", Snapshot {
+    ..snapshot,
+    maintenance_gaps: gaps,
+  }))
 }
 
 test "only a tenant issues its statements, each with the next version" {

@@ -31,25 +31,30 @@ pub spec fn is_latest(state: State, id: Str, month: YearMonth, version: Int?) ->
     }
 }
 
-// Whether `gaps` has just the intervals in maintenance that have no sample. `reasons` is for the
-// intervals from `first` on.
-pub spec fn are_gaps(
+// Whether the stretches have just the intervals in maintenance that have no sample. `reasons` is
+// for the intervals from `first` on.
+pub spec fn are_maintenance_gaps(
   state: State,
   id: Str,
   first: Int,
   reasons: [Reason],
-  gaps: [Stretch],
+  maintenance_gaps: [Stretch],
 ) -> Bool {
   every at, reason in reasons {
-    is_in_any(gaps, first + at)
+    is_in_any(maintenance_gaps, first + at)
       == (reason is :maintenance and sample_at(state, id, first + at) is none)
   }
 }
 
-// Whether two sets of labels and gaps are the same for each interval from `first` on.
-pub spec fn is_same(snapshot: Snapshot, first: Int, reasons: [Reason], gaps: [Stretch]) -> Bool {
+// Whether two sets of labels and maintenance gaps are the same for each interval from `first` on.
+pub spec fn is_same(
+  snapshot: Snapshot,
+  first: Int,
+  reasons: [Reason],
+  maintenance_gaps: [Stretch],
+) -> Bool {
   spelled_out(snapshot.spans) == reasons and every at in 0..reasons.size {
-    is_in_any(snapshot.gaps, first + at) == is_in_any(gaps, first + at)
+    is_in_any(snapshot.maintenance_gaps, first + at) == is_in_any(maintenance_gaps, first + at)
   }
 }
 
@@ -80,7 +85,7 @@ pub spec fn is_copy(
 
   statement.report == Report { ..report, same_intervals_as: version }
     and snapshot.spans == labeled.spans
-    and (labeled.gaps is none or labeled.gaps == snapshot.gaps)
+    and (labeled.maintenance_gaps is none or labeled.maintenance_gaps == snapshot.maintenance_gaps)
     and is_in_force(state, id, month, statement.terms)
     and match (statement.terms, statement.assessment) {
       (some(promised), some(assessment)) => assessment.is_right(promised, report.figures)
@@ -99,7 +104,7 @@ pub spec fn issues_only_current(before: State, after: State, now: Moment) -> Boo
         and inside(after.statements.row(key)) is some(statement)
         and inside(after.snapshots.row(key)) is some(snapshot)
         and is_copy(before, key, statement, snapshot)
-        and snapshot.withdrawals == circuit.withdrawals
+        and snapshot.withdrawal_count == circuit.withdrawal_count
     }
   }
 }

@@ -154,7 +154,7 @@ fn next_version(state: State, permit: Permit, month: YearMonth, note: Note, now:
       or is_latest(state, permit.id, month, result - 1)
   }
 
-  reports.check_has_samples(state, permit, month)
+  reports.check_is_tracked(state, permit, month)
   calendar = permit.circuit.calendar()
   if now < calendar.start_of(calendar.intervals_in(month).end) {
     fail error.conflict("That month hasn't ended.", code: "month_open")
@@ -186,7 +186,7 @@ fn draft(
 ) -> (Statement, Snapshot) {
   claim is_copy(state, (permit.id, month, version), result.0, result.1)
   claim result.0.issued_at == now and result.0.note == note
-  claim result.1.withdrawals == permit.circuit.withdrawals
+  claim result.1.withdrawal_count == permit.circuit.withdrawal_count
 
   report = Report { ..recompute.report_for(state, permit, month), same_intervals_as: version }
   promised = terms.in_force(state, permit, month)

@@ -80,7 +80,11 @@ fn mend(caller: SignedIn<Text>, request: Request, id: Str, month: YearMonth) -> 
   database.write(request, caller, (state, tx) => {
     tx.skip_proof()
     permit = access.to_manage(state, tx, id)
-    state.snapshots.insert((permit.id, month, 1), permit.seal(Snapshot { spans: [], gaps: [] }))
+    state.snapshots.insert((permit.id, month, 1), permit.seal(Snapshot {
+      spans: [],
+      maintenance_gaps: [],
+    }))
+
     http.empty(204)
   })
 }

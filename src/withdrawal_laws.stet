@@ -47,20 +47,28 @@ pub spec fn only_withdraws(
 pub spec fn copies_are_counted(state: State) -> Bool {
   every key: (Text, Int, Int) {
     state.archive.row(key) is none
-      or (inside(state.circuits.row(key.0)) is some(circuit) and key.2 <= circuit.withdrawals)
+      or (inside(state.circuits.row(key.0)) is some(circuit) and key.2 <= circuit.withdrawal_count)
   }
 }
 
-// Whether `serial` is the first withdrawal after `since` that copied block `number`.
-pub spec fn is_first_copy(state: State, id: Str, number: Int, since: Int, serial: Int) -> Bool {
-  since < serial and state.archive.row((id, number, serial)) is not none and every other: Int {
-    not (since < other < serial) or state.archive.row((id, number, other)) is none
-  }
+// Whether `serial` is the first withdrawal after that count which copied block `number`.
+pub spec fn is_first_copy(
+  state: State,
+  id: Str,
+  number: Int,
+  withdrawal_count: Int,
+  serial: Int,
+) -> Bool {
+  withdrawal_count < serial
+    and state.archive.row((id, number, serial)) is not none
+    and every other: Int {
+      not (withdrawal_count < other < serial) or state.archive.row((id, number, other)) is none
+    }
 }
 
-spec fn is_uncopied(state: State, id: Str, number: Int, since: Int) -> Bool {
+spec fn is_uncopied(state: State, id: Str, number: Int, withdrawal_count: Int) -> Bool {
   every serial: Int {
-    serial <= since or state.archive.row((id, number, serial)) is none
+    serial <= withdrawal_count or state.archive.row((id, number, serial)) is none
   }
 }
 
@@ -70,22 +78,33 @@ pub spec fn copied_at(state: State, id: Str, serial: Int, interval: Int) -> Samp
   try block.slots.get(interval.floor_mod(256))
 }
 
-// Whether this is the interval's sample for labels from when there had been `since` withdrawals.
-pub spec fn is_kept(state: State, id: Str, since: Int, interval: Int, sample: Sample) -> Bool {
+// Whether this is the interval's sample for labels from when there had been that many withdrawals.
+pub spec fn is_kept(
+  state: State,
+  id: Str,
+  withdrawal_count: Int,
+  interval: Int,
+  sample: Sample,
+) -> Bool {
   number = interval.floor_div(256)
-  (is_uncopied(state, id, number, since) and sample_at(state, id, interval) == sample)
+  (is_uncopied(state, id, number, withdrawal_count) and sample_at(state, id, interval) == sample)
     or any serial: Int {
-      is_first_copy(state, id, number, since, serial)
+      is_first_copy(state, id, number, withdrawal_count, serial)
         and copied_at(state, id, serial, interval) == sample
     }
 }
 
 // Whether each sample that's stored in `stretch` has the frames that are kept for its interval from
-// when there had been `since` withdrawals, if any are.
-pub spec fn has_same_frames(state: State, id: Str, since: Int, stretch: Stretch) -> Bool {
+// when there had been that many withdrawals, if any are.
+pub spec fn has_same_frames(
+  state: State,
+  id: Str,
+  withdrawal_count: Int,
+  stretch: Stretch,
+) -> Bool {
   every interval: Int {
     every kept: Sample {
-      if stretch.has(interval) and is_kept(state, id, since, interval, kept) {
+      if stretch.has(interval) and is_kept(state, id, withdrawal_count, interval, kept) {
         sample_at(state, id, interval) is none or sample_at(state, id, interval) == kept
       }
     }
@@ -95,12 +114,12 @@ pub spec fn has_same_frames(state: State, id: Str, since: Int, stretch: Stretch)
 // Whether a change keeps each sample that there was at any earlier time.
 pub spec fn keeps_frames(before: State, after: State) -> Bool {
   every key: (Text, Int, Int) {
-    (id, since, interval) = key
+    (id, withdrawal_count, interval) = key
     every sample: Sample {
       if inside(before.circuits.row(id)) is some(circuit)
-          and since <= circuit.withdrawals
-          and is_kept(before, id, since, interval, sample) {
-        is_kept(after, id, since, interval, sample)
+          and withdrawal_count <= circuit.withdrawal_count
+          and is_kept(before, id, withdrawal_count, interval, sample) {
+        is_kept(after, id, withdrawal_count, interval, sample)
       }
     }
   }
@@ -111,6 +130,6 @@ pub proof fn stored_samples_are_kept(state: State, id: Str, interval: Int) {
   require copies_are_counted(state)
   claim if inside(state.circuits.row(id)) is some(circuit)
       and sample_at(state, id, interval) is some(sample) {
-    is_kept(state, id, circuit.withdrawals, interval, sample)
+    is_kept(state, id, circuit.withdrawal_count, interval, sample)
   }
 }

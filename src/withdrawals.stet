@@ -123,7 +123,7 @@ pub fn record(
       state,
       permit.tenant(),
       permit.id,
-      permit.circuit.withdrawals + 1,
+      permit.circuit.withdrawal_count + 1,
       range,
     )
   }
@@ -132,13 +132,13 @@ pub fn record(
     state.circuits.differs_only_at((old state).circuits, permit.id)
       and state.circuits.row(permit.id)?.owner == permit.tenant()
       and inside(state.circuits.row(permit.id)) is some(circuit)
-      and circuit.withdrawals == permit.circuit.withdrawals + 1
+      and circuit.withdrawal_count == permit.circuit.withdrawal_count + 1
       and circuit.interval_seconds == permit.circuit.interval_seconds
       and circuit.rule == permit.circuit.rule
   }
 
   claim if succeeds {
-    key = (permit.id, permit.circuit.withdrawals + 1)
+    key = (permit.id, permit.circuit.withdrawal_count + 1)
     state.withdrawals.differs_only_at((old state).withdrawals, key)
       and (old state).withdrawals.row(key) is none
       and state.withdrawals.row(key)?.owner == permit.tenant()
@@ -167,10 +167,10 @@ pub fn record(
     fail error.conflict("That range has no samples.", code: "nothing_to_withdraw")
   }
 
-  serial = permit.circuit.withdrawals + 1
+  serial = permit.circuit.withdrawal_count + 1
   withdrawal = Withdrawal { start, end, note, withdrawn_at: tx.now, withdrawn: removed.size }
   state.withdrawals.insert((permit.id, serial), permit.seal(withdrawal))
-  state.circuits.put(permit.id, permit.seal(Circuit { ..permit.circuit, withdrawals: serial }))
+  state.circuits.put(permit.id, permit.seal(Circuit { ..permit.circuit, withdrawal_count: serial }))
   staleness.mark_intervals(edit state, edit tx, permit, removed)
   withdrawal
 }
