@@ -48,23 +48,23 @@ import server/saved_state
 import server/saved_state_disk
 import server/store
 import ./access
-import ./accounts
 import ./background
-import ./circuits
-import ./downloads
-import ./intervals
-import ./keys
-import ./maintenance
 import ./privacy
-import ./reports
 import ./samples
-import ./sharing
 import ./state { database }
-import ./statements
-import ./terms
-import ./uploads
-import ./versions
-import ./withdrawals
+import ./routes/accounts
+import ./routes/circuits
+import ./routes/downloads
+import ./routes/intervals
+import ./routes/keys
+import ./routes/maintenance
+import ./routes/reports
+import ./routes/sharing
+import ./routes/statements
+import ./routes/terms
+import ./routes/uploads
+import ./routes/versions
+import ./routes/withdrawals
 
 // It takes a Permit to read a row. This trusts sign-in, and doesn't hide keys or counts.
 claim never uses private_rows.read_as except [

@@ -10,7 +10,6 @@ import ./calendar { Stretch }
 import ./figures { Figures }
 import ./labels { Reason }
 import ./report_laws { are_neighbors, follows_outage, is_in_window, is_right_report, is_stale }
-import ./reports
 import ./rule { Quality }
 import ./samples
 import ./snapshots { Unpacked }
@@ -18,9 +17,10 @@ import ./spans
 import ./staleness { first_stale_month, mark, reported_months }
 import ./state { inside, Labels, Report, State }
 import ./statement_laws { are_maintenance_gaps, is_latest, is_same }
-import ./statements
 import ./windows
 import ./withdrawal_laws { has_same_frames }
+import ./routes/reports
+import ./routes/statements
 
 // `stamp` is the one that the month's mark had when the rest was worked out.
 pub type Computed {

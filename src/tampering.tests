@@ -9,18 +9,18 @@ import server/saved_state_disk
 import server/scenarios
 import server/verbs { Verbs }
 import ./access
-import ./accounts
 import ./background
-import ./circuits
-import ./downloads
 import ./figures { Figures }
-import ./intervals
-import ./maintenance
-import ./reports
 import ./state { database, Labels, Report, Snapshot, Statement }
-import ./statements
-import ./uploads
-import ./versions
+import ./routes/accounts
+import ./routes/circuits
+import ./routes/downloads
+import ./routes/intervals
+import ./routes/maintenance
+import ./routes/reports
+import ./routes/statements
+import ./routes/uploads
+import ./routes/versions
 
 pub fn serve() -> u8 {
   {

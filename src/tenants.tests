@@ -7,10 +7,10 @@ import server/saved_state_disk
 import server/scenarios { TestClient, as_user, start }
 import ./access { Tenants }
 import ./main
-import ./state { database }
 import ./scenes {
   add_circuit, circuit_json, declare_window, report, set_rule, sign_up, try_join, try_login, upload,
 }
+import ./state { database }
 
 const february = "2027-02-01T00:00:00Z"
 

@@ -7,12 +7,12 @@ import server/sheets
 import server/slots
 import server/store
 import server/verbs { Verbs }
-import ./access { Permit }
+import ../access { Permit }
+import ../snapshots { Unpacked }
+import ../spans
+import ../state { database, State }
 import ./intervals { IntervalView }
 import ./reports { ReportView }
-import ./snapshots { Unpacked }
-import ./spans
-import ./state { database, State }
 
 // Reading a month's labels can take longer than the default allows, if it has millions of spans.
 pub const large_month = http.Options { cpu: 5s }

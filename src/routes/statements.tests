@@ -1,10 +1,10 @@
 import json
 import tasks
 import server/scenarios { TestClient, becomes_true, power_loss, set_disk_fault, start, wait }
-import ./june {
+import ../june {
   add_june, add_june_without_terms, excuse_hours, issue_june, outcome, send_hours, tenth,
 }
-import ./scenes {
+import ../scenes {
   add_circuit, add_collector, example_terms, moment, put_terms, refusal, report, set_clock, sign_up,
   upload, with_server,
 }

@@ -1,6 +1,6 @@
 import server/scenarios { TestClient }
-import ./june { add_june, issue_june }
-import ./scenes { add_circuit, report, sign_up, upload, with_server }
+import ../june { add_june, issue_june }
+import ../scenes { add_circuit, report, sign_up, upload, with_server }
 
 // Returns the path of a report for February, which has an outage from 02:00 to 07:00 on the 1st.
 fn february(tenant: TestClient) -> Text {

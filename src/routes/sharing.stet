@@ -3,9 +3,9 @@ import error
 import json { Json }
 import server/http { Request, Response, SignedIn }
 import server/verbs { Verbs }
-import ./access
+import ../access
+import ../state { database, max_viewers }
 import ./accounts
-import ./state { database, max_viewers }
 
 pub fn add_routes(edit router: http.Router<Text>) {
   router.read("GET /circuits/:id/viewers", list)

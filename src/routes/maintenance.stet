@@ -4,10 +4,10 @@ import json { Json }
 import time { Timestamp }
 import server/http { Created, Reply, Request, Response, SignedIn }
 import server/verbs { Verbs }
-import ./access
-import ./paging { Paging }
-import ./staleness
-import ./state { database, Note, Window }
+import ../access
+import ../paging { Paging }
+import ../staleness
+import ../state { database, Note, Window }
 
 pub fn add_routes(edit router: http.Router<Text>) {
   router.read("GET /circuits/:id/maintenance", list)

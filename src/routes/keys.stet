@@ -5,7 +5,7 @@ import server/api_keys
 import server/http { Request, Response, SignedIn }
 import server/members
 import server/verbs { Verbs }
-import ./state { database }
+import ../state { database }
 
 pub fn add_routes(edit router: http.Router<Text>) {
   router.read("GET /keys", list)

@@ -1,6 +1,6 @@
 import server/scenarios
-import ./june { add_june, add_june_without_terms, excuse_hours, june_outcome, june_row }
-import ./scenes {
+import ../june { add_june, add_june_without_terms, excuse_hours, june_outcome, june_row }
+import ../scenes {
   add_circuit, declare_window, example_terms, put_terms, report, sign_up, terms_json, with_server,
 }
 

@@ -1,7 +1,7 @@
 import json
 import server/scenarios
-import ./june { add_june, tenth }
-import ./scenes { add_circuit, declare_window, moment, report, sign_up, upload, with_server }
+import ../june { add_june, tenth }
+import ../scenes { add_circuit, declare_window, moment, report, sign_up, upload, with_server }
 
 test "a window leaves out the intervals that it touches, until it's removed" with scenarios {
   with_server(() => {

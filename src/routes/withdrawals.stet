@@ -6,15 +6,15 @@ import unicode
 import server/http { Created, Reply, Request, Response, SignedIn }
 import server/saved_state { Tx }
 import server/verbs { Verbs }
-import ./access { Permit }
-import ./archive
-import ./calendar { Calendar }
-import ./paging { Paging }
-import ./report_laws { depends_on, has_report, is_stale, only_marks }
-import ./samples { sample_at }
-import ./staleness
-import ./state { Circuit, database, inside, Note, State, Withdrawal }
-import ./withdrawal_laws { only_withdraws }
+import ../access { Permit }
+import ../archive
+import ../calendar { Calendar }
+import ../paging { Paging }
+import ../report_laws { depends_on, has_report, is_stale, only_marks }
+import ../samples { sample_at }
+import ../staleness
+import ../state { Circuit, database, inside, Note, State, Withdrawal }
+import ../withdrawal_laws { only_withdraws }
 
 const max_intervals = 10_000
 

@@ -1,8 +1,8 @@
 import tasks
 import server/scenarios { TestClient, kill, start, wait }
-import ./june { add_june, june_outcome, post_hours, send_hours, tenth, withdraw_hours }
-import ./main
-import ./scenes { add_collector, refusal, report, sign_up, with_server, withdraw }
+import ../june { add_june, june_outcome, post_hours, send_hours, tenth, withdraw_hours }
+import ../main
+import ../scenes { add_collector, refusal, report, sign_up, with_server, withdraw }
 
 const four_oclock = "2026-06-10T04:00:00Z"
 

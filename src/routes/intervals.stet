@@ -3,15 +3,15 @@ import json { Json }
 import time { Timestamp, YearMonth }
 import server/http { Request, SignedIn }
 import server/verbs { Verbs }
-import ./access { Permit }
-import ./archive
-import ./calendar { Calendar, Stretch }
-import ./labels { Label, Reason }
-import ./paging { PageSize }
+import ../access { Permit }
+import ../archive
+import ../calendar { Calendar, Stretch }
+import ../labels { Label, Reason }
+import ../paging { PageSize }
+import ../snapshots
+import ../spans { Span }
+import ../state { database, Labels, State }
 import ./reports { ReportView }
-import ./snapshots
-import ./spans { Span }
-import ./state { database, Labels, State }
 
 pub fn add_routes(edit router: http.Router<Text>) {
   router.read("GET /circuits/:id/reports/:month/periods", list_periods)

@@ -1,5 +1,5 @@
 import server/scenarios { set_disk_fault }
-import ./scenes { add_circuit, moment, report, sign_up, upload, with_server }
+import ../scenes { add_circuit, moment, report, sign_up, upload, with_server }
 
 test "a month's report has its figures" with scenarios {
   with_server(() => {

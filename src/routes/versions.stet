@@ -3,11 +3,11 @@ import json { Json }
 import time { Timestamp, YearMonth }
 import server/http { Request, SignedIn }
 import server/verbs { Verbs }
-import ./access
+import ../access
+import ../snapshots
+import ../state { database }
 import ./downloads
 import ./intervals { Period, WantedPeriods }
-import ./snapshots
-import ./state { database }
 import ./statements { StatementView }
 
 pub fn add_routes(edit router: http.Router<Text>) {

@@ -1,8 +1,8 @@
 import random
 import tasks
 import server/scenarios { Reply, checkpoint, move_clock, power_loss, start }
-import ./main
-import ./scenes { add_circuit, batch_json, moment, reading_json, set_clock, sign_up, with_server }
+import ../main
+import ../scenes { add_circuit, batch_json, moment, reading_json, set_clock, sign_up, with_server }
 
 const february = "2027-02-01T00:00:00Z"
 

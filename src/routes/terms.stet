@@ -4,11 +4,11 @@ import json { Json }
 import time { YearMonth }
 import server/http { Request, Response, SignedIn }
 import server/verbs { Verbs }
-import ./access { Permit }
-import ./promise { Credit, Credits, Percentage, Terms }
+import ../access { Permit }
+import ../promise { Credit, Credits, Percentage, Terms }
+import ../state { database, State }
+import ../statement_laws { is_in_force }
 import ./reports
-import ./state { database, State }
-import ./statement_laws { is_in_force }
 
 pub fn add_routes(edit router: http.Router<Text>) {
   router.read("GET /circuits/:id/terms", list)

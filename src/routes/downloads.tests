@@ -1,6 +1,6 @@
 import server/scenarios
-import ./june { add_june, issue_june }
-import ./scenes {
+import ../june { add_june, issue_june }
+import ../scenes {
   add_circuit, declare_window, example_terms, put_terms, report, sign_up, upload, with_server,
 }
 

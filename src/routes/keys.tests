@@ -1,5 +1,5 @@
 import server/scenarios
-import ./scenes { add_circuit, add_collector, circuit_json, sign_up, upload, with_server }
+import ../scenes { add_circuit, add_collector, circuit_json, sign_up, upload, with_server }
 
 const february = "2027-02-01T00:00:00Z"
 

@@ -1,7 +1,7 @@
 import json
 import tasks
 import server/scenarios { Reply, TestClient, anonymous, as_user, kill, power_loss, start }
-import ./scenes {
+import ../scenes {
   add_circuit, add_collector, refusal, sign_up, try_join, try_login, upload, with_server,
 }
 

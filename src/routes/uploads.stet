@@ -4,12 +4,12 @@ import json { Json }
 import settings
 import server/http { Request, Response, SignedIn }
 import server/verbs { Verbs }
-import ./access
-import ./calendar { Calendar }
-import ./rule { Sample }
-import ./samples
-import ./staleness
-import ./state { database }
+import ../access
+import ../calendar { Calendar }
+import ../rule { Sample }
+import ../samples
+import ../staleness
+import ../state { database }
 
 // How many samples each tenant may store.
 pub data Quota { samples: Int }

@@ -1,5 +1,5 @@
 import server/scenarios { as_user }
-import ./scenes {
+import ../scenes {
   add_circuit, declare_window, put_rule, report, sign_up, try_join, try_login, upload, with_server,
 }
 

@@ -5,14 +5,14 @@ import time { Timestamp, YearMonth }
 import server/http { Request, SignedIn }
 import server/updates
 import server/verbs { Verbs }
-import ./access { Permit }
-import ./figures { Percent }
-import ./promise { Percentage, Verdict }
-import ./report_laws { has_report, is_stale, is_tracked }
-import ./rule { Rule }
-import ./staleness
-import ./state { Circuit, database, inside, Report, State }
-import ./statement_laws { is_latest }
+import ../access { Permit }
+import ../figures { Percent }
+import ../promise { Percentage, Verdict }
+import ../report_laws { has_report, is_stale, is_tracked }
+import ../rule { Rule }
+import ../staleness
+import ../state { Circuit, database, inside, Report, State }
+import ../statement_laws { is_latest }
 import ./statements
 import ./terms
 

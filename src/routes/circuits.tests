@@ -1,5 +1,5 @@
 import server/scenarios { anonymous }
-import ./scenes { add_circuit, circuit_json, report, set_rule, sign_up, upload, with_server }
+import ../scenes { add_circuit, circuit_json, report, set_rule, sign_up, upload, with_server }
 
 test "a tenant creates a circuit" with scenarios {
   with_server(() => {

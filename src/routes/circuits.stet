@@ -4,13 +4,13 @@ import server/http { Created, Reply, Request, Response, SignedIn }
 import server/members { Members }
 import server/private_rows { Private }
 import server/verbs { Verbs }
-import ./access
+import ../access
+import ../calendar { IntervalSeconds }
+import ../paging { Paging }
+import ../rule { Rule }
+import ../staleness
+import ../state { Circuit, database, Name }
 import ./accounts
-import ./calendar { IntervalSeconds }
-import ./paging { Paging }
-import ./rule { Rule }
-import ./staleness
-import ./state { Circuit, database, Name }
 
 pub fn add_routes(edit router: http.Router<Text>) {
   router.read("GET /circuits", list)

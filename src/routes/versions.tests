@@ -1,6 +1,6 @@
 import server/scenarios
-import ./june { add_june, excuse_hours, issue_june, send_hours, tenth }
-import ./scenes { add_circuit, report, sign_up, upload, with_server }
+import ../june { add_june, excuse_hours, issue_june, send_hours, tenth }
+import ../scenes { add_circuit, report, sign_up, upload, with_server }
 
 test "a statement keeps its periods when a window changes the report's" with scenarios {
   with_server(() => {

@@ -5,18 +5,18 @@ import time { Timestamp, YearMonth }
 import unicode
 import server/http { Created, Reply, Request, Response, SignedIn }
 import server/verbs { Verbs }
-import ./access { Permit }
-import ./calendar { Stretch }
+import ../access { Permit }
+import ../calendar { Stretch }
+import ../figures { Percent }
+import ../promise { Credit, Percentage, Terms, Verdict }
+import ../recompute
+import ../rule { Rule }
+import ../snapshots
+import ../staleness
+import ../state { database, Note, Report, Snapshot, State, Statement }
+import ../statement_laws { is_copy, is_latest, may_issue }
 import ./downloads
-import ./figures { Percent }
-import ./promise { Credit, Percentage, Terms, Verdict }
-import ./recompute
 import ./reports
-import ./rule { Rule }
-import ./snapshots
-import ./staleness
-import ./state { database, Note, Report, Snapshot, State, Statement }
-import ./statement_laws { is_copy, is_latest, may_issue }
 import ./terms
 
 pub fn add_routes(edit router: http.Router<Text>) {
