@@ -24,6 +24,11 @@ pub fn check_may_add_circuits(tx: Tx) {
   }
 }
 
+pub fn name_of(everyone: Members, id: Str) -> Text {
+  member = everyone.get(id) else panic("an account is never removed")
+  member.name
+}
+
 // The right to work with one circuit, whose `id` begins the keys of its rows.
 pub check Permit { pub readonly id: Text, pub readonly circuit: Circuit, reader: Reader }
 

@@ -9,7 +9,9 @@ import ./archive
 import ./calendar { Stretch }
 import ./figures { Figures }
 import ./labels { Reason }
+import ./open_pages
 import ./report_laws { are_neighbors, follows_outage, is_in_window, is_right_report, is_stale }
+import ./reports
 import ./rule { Quality }
 import ./samples
 import ./snapshots { Unpacked }
@@ -17,10 +19,9 @@ import ./spans
 import ./staleness { first_stale_month, mark, reported_months }
 import ./state { inside, Labels, Report, State }
 import ./statement_laws { are_maintenance_gaps, is_latest, is_same }
+import ./statements
 import ./windows
 import ./withdrawal_laws { has_same_frames }
-import ./routes/reports
-import ./routes/statements
 
 // `stamp` is the one that the month's mark had when the rest was worked out.
 pub type Computed {
@@ -196,12 +197,7 @@ fn was_down_before(state: State, permit: Permit, month: YearMonth) -> Bool {
   claim result == follows_outage(state, permit.id, month)
 
   last = reported_months(state, permit).last_where(reported => reported < month) else return false
-  report_for(state, permit, last).ends_down
-}
-
-pub fn report_for(state: State, permit: Permit, month: YearMonth) -> Report {
-  stored = state.reports.get((permit.id, month)) else panic("the month has a report")
-  permit.open(stored)
+  reports.stored_report(state, permit, last).ends_down
 }
 
 // If the month changed while it was being worked out, it stays stale. The result is saved all the
@@ -232,14 +228,15 @@ pub fn save(edit state: State, edit tx: Tx, permit: Permit, computed: Computed) 
   key = (permit.id, month)
   state.reports.put(key, permit.seal(report))
   state.labels.put(key, permit.seal(month_labels))
-  reports.tell_open_pages(edit state, permit)
+  open_pages.tell(edit state, permit)
 
   mark_key = (permit.tenant(), permit.id, month)
   if state.stale.get(mark_key) is some(stale) and permit.open(stale).stamp == stamp {
     state.stale.remove(mark_key)
   }
 
-  if next_month is some(next) and report_for(state, permit, next).was_down != report.ends_down {
+  if next_month is some(next)
+      and reports.stored_report(state, permit, next).was_down != report.ends_down {
     mark(edit state, edit tx, permit, [next])
   }
 }

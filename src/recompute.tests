@@ -1,12 +1,12 @@
 import random
 import server/private_rows { Private }
 import server/saved_state
+import ./intervals
 import ./model { at_second, Change, interval_lengths, Model }
 import ./rule { Ratio, Rule, Sample }
 import ./scenes { moment }
 import ./state { Circuit, Window }
-import ./routes/intervals
-import ./routes/withdrawals
+import ./withdrawals
 
 // One circuit, with runs of three. Its intervals are days, unless a test says otherwise.
 type Bench { state: State, tx: Tx }

@@ -11,11 +11,11 @@ import server/verbs { Verbs }
 import ./access
 import ./background
 import ./figures { Figures }
+import ./intervals
 import ./state { database, Labels, Report, Snapshot, Statement }
 import ./routes/accounts
 import ./routes/circuits
 import ./routes/downloads
-import ./routes/intervals
 import ./routes/maintenance
 import ./routes/reports
 import ./routes/statements

@@ -6,6 +6,7 @@ import server/account
 import server/http { Anyone, NoLimit, Request, Response, SignedIn }
 import server/members
 import server/verbs { Verbs }
+import ../access
 import ../state { database }
 
 pub fn add_routes(edit router: http.Router<Text>) {
@@ -49,7 +50,7 @@ fn change_password(caller: SignedIn<Text>, request: Request) -> Response {
   // server/members checks this only at sign-up. `text_in` refuses only what can't be a name.
   as_name = unicode.name_key(account.text_in(request, "new_password") catch _ { "" })
   error.check(
-    as_name != unicode.name_key(name_of(database.members(), caller.id)),
+    as_name != unicode.name_key(access.name_of(database.members(), caller.id)),
     "The password can't be the name that you sign in with.",
     code: "bad_password",
   )
@@ -57,9 +58,4 @@ fn change_password(caller: SignedIn<Text>, request: Request) -> Response {
   members.new_password(request, caller, old_password, new_password, database, (_, member) => {
     member.to_response()
   })
-}
-
-pub fn name_of(everyone: members.Members, id: Str) -> Text {
-  member = everyone.get(id) else panic("an account is never removed")
-  member.name
 }

@@ -10,7 +10,6 @@ import ../paging { Paging }
 import ../rule { Rule }
 import ../staleness
 import ../state { Circuit, database, Name }
-import ./accounts
 
 pub fn add_routes(edit router: http.Router<Text>) {
   router.read("GET /circuits", list)
@@ -25,7 +24,7 @@ data CircuitView is Json { id: Text, tenant: Text, name: Text, interval_seconds:
 fn view(permit: access.Permit, everyone: Members) -> CircuitView {
   CircuitView {
     id: permit.id,
-    tenant: accounts.name_of(everyone, permit.tenant()),
+    tenant: access.name_of(everyone, permit.tenant()),
     name: permit.circuit.name,
     interval_seconds: permit.circuit.interval_seconds,
     rule: permit.circuit.rule,

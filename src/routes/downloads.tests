@@ -1,4 +1,5 @@
 import server/scenarios
+import ../exports
 import ../june { add_june, issue_june }
 import ../scenes {
   add_circuit, declare_window, example_terms, put_terms, report, sign_up, upload, with_server,
@@ -38,7 +39,7 @@ test "every interval of a month is exported once" with scenarios {
     lines = sheet.body.lines()
     expect lines.size == 1 + 28 * 24 * 12
     expect sheet.body.starts_with("\u{feff}start,label,reason,sent,lost,is_current\r\n")
-    expect lines[batch_size - 1..batch_size + 3] == [
+    expect lines[exports.batch_size - 1..exports.batch_size + 3] == [
       "2027-02-15T05:10:00Z,unavailable,lossy,100,60,true",
       "2027-02-15T05:15:00Z,unavailable,lossy,100,60,true",
       "2027-02-15T05:20:00Z,unavailable,awaiting_recovery,100,0,true",

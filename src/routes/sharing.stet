@@ -5,7 +5,6 @@ import server/http { Request, Response, SignedIn }
 import server/verbs { Verbs }
 import ../access
 import ../state { database, max_viewers }
-import ./accounts
 
 pub fn add_routes(edit router: http.Router<Text>) {
   router.read("GET /circuits/:id/viewers", list)
@@ -17,7 +16,7 @@ data ViewerList is Json { viewers: List<Text> }
 
 fn list(caller: SignedIn<Text>, request: Request, id: Str) -> ViewerList {
   viewers = database.read(request, state => access.viewers(state, caller, id))
-  ViewerList { viewers: viewers.map(viewer => accounts.name_of(database.members(), viewer)) }
+  ViewerList { viewers: viewers.map(viewer => access.name_of(database.members(), viewer)) }
 }
 
 fn share(caller: SignedIn<Text>, request: Request, id: Str, name: Str) -> Response {

@@ -1,105 +1,27 @@
 // The routes that issue a month's report as a statement, and list those that have been issued.
 import error
 import json { Json }
-import time { Timestamp, YearMonth }
+import time { YearMonth }
 import unicode
 import server/http { Created, Reply, Request, Response, SignedIn }
 import server/verbs { Verbs }
 import ../access { Permit }
 import ../calendar { Stretch }
-import ../figures { Percent }
-import ../promise { Credit, Percentage, Terms, Verdict }
-import ../recompute
-import ../rule { Rule }
+import ../open_pages
+import ../reports
+import ../route_options
 import ../snapshots
 import ../staleness
 import ../state { database, Note, Report, Snapshot, State, Statement }
 import ../statement_laws { is_copy, is_latest, may_issue }
-import ./downloads
-import ./reports
-import ./terms
+import ../statements { latest_version, stands, StatementView, view }
+import ../terms
 
 pub fn add_routes(edit router: http.Router<Text>) {
   router.read("GET /circuits/:id/reports/:month/statements", list)
-  router.with(downloads.large_month, group => {
+  router.with(route_options.large_month, group => {
     group.write("POST /circuits/:id/reports/:month/statements", create)
   })
-}
-
-pub data StatementView {
-  version: Int,
-  issued_at: Timestamp,
-  note: Text,
-  credits: List<Credit>?,
-  month: YearMonth,
-  availability_percent: Percent?,
-  available: Int,
-  unavailable: Int,
-  excluded: Int,
-  maintenance: Int,
-  no_sample: Int,
-  interval_seconds: Int,
-  rule: Rule,
-  follows_outage: Bool,
-  computed_at: Timestamp,
-  promised_percent: Percentage?,
-  verdict: Verdict?,
-  credit_percent: Percentage?,
-}
-
-StatementView is Json { writes_null = true }
-
-fn view(permit: Permit, month: YearMonth, version: Int, statement: Statement) -> StatementView {
-  Statement { issued_at, note, report, terms: promised, assessment } = statement
-  figures = report.figures
-  StatementView {
-    version,
-    issued_at: Timestamp.of(issued_at),
-    note,
-    credits: promised?.credits,
-    month,
-    availability_percent: figures.percent(),
-    available: figures.available,
-    unavailable: figures.unavailable,
-    excluded: figures.excluded(),
-    maintenance: figures.maintenance,
-    no_sample: figures.no_sample,
-    interval_seconds: permit.circuit.interval_seconds,
-    rule: report.rule,
-    follows_outage: report.was_down,
-    computed_at: Timestamp.of(report.computed_at),
-    promised_percent: assessment?.promised_percent,
-    verdict: assessment?.verdict,
-    credit_percent: assessment?.credit_percent,
-  }
-}
-
-pub fn latest_version(state: State, permit: Permit, month: YearMonth) -> Int? {
-  claim is_latest(state, permit.id, month, result)
-
-  state.statements.all().under((permit.id, month)).reversed().limit(1).keys().first()?.2
-}
-
-// Whether the month's latest statement, which is `version`, agrees with its current report and
-// terms.
-pub fn stands(
-  state: State,
-  permit: Permit,
-  month: YearMonth,
-  version: Int,
-  report: Report,
-  promised: Terms?,
-) -> Bool {
-  stored = state.statements.get((permit.id, month, version)) else panic("that's its latest")
-  statement = permit.open(stored)
-  report.same_intervals_as == version
-    and report.rule == statement.report.rule
-    and promised == statement.terms
-}
-
-pub fn find(state: State, permit: Permit, month: YearMonth, version: Int) -> StatementView {
-  stored = error.found(state.statements.get((permit.id, month, version)))
-  view(permit, month, version, permit.open(stored))
 }
 
 data StatementList is Json { statements: List<StatementView> }
@@ -138,7 +60,7 @@ fn create(
     state.statements.insert((permit.id, month, version), permit.seal(statement))
     state.snapshots.insert((permit.id, month, version), permit.seal(snapshot))
     state.reports.put((permit.id, month), permit.seal(statement.report))
-    reports.tell_open_pages(edit state, permit)
+    open_pages.tell(edit state, permit)
     Created(view(permit, month, version, statement)).respond()
   })
 }
@@ -165,7 +87,7 @@ fn next_version(state: State, permit: Permit, month: YearMonth, note: Note, now:
   }
 
   latest = latest_version(state, permit, month) else return 1
-  report = recompute.report_for(state, permit, month)
+  report = reports.stored_report(state, permit, month)
   if stands(state, permit, month, latest, report, terms.in_force(state, permit, month)) {
     fail error.conflict("That month's latest statement still stands.", code: "unchanged")
   }
@@ -188,7 +110,7 @@ fn draft(
   claim result.0.issued_at == now and result.0.note == note
   claim result.1.withdrawal_count == permit.circuit.withdrawal_count
 
-  report = Report { ..recompute.report_for(state, permit, month), same_intervals_as: version }
+  report = Report { ..reports.stored_report(state, permit, month), same_intervals_as: version }
   promised = terms.in_force(state, permit, month)
   assessment = promised.map(it => it.assess(report.figures))
   statement = Statement { issued_at: now, note, report, terms: promised, assessment }

@@ -1,53 +1,18 @@
-// The routes for a circuit's terms. Each set applies from its month until the next that has one.
+// The routes for a circuit's terms.
 import error
 import json { Json }
 import time { YearMonth }
 import server/http { Request, Response, SignedIn }
 import server/verbs { Verbs }
-import ../access { Permit }
+import ../access
+import ../open_pages
 import ../promise { Credit, Credits, Percentage, Terms }
-import ../state { database, State }
-import ../statement_laws { is_in_force }
-import ./reports
+import ../state { database }
 
 pub fn add_routes(edit router: http.Router<Text>) {
   router.read("GET /circuits/:id/terms", list)
   router.write("PUT /circuits/:id/terms/:month", set)
   router.write("DELETE /circuits/:id/terms/:month", remove)
-}
-
-// Whether `starts` has just the months that have terms of their own, in order.
-pub spec fn are_starts(state: State, id: Str, starts: [YearMonth]) -> Bool {
-  starts.is_sorted() and every month: YearMonth {
-    starts.has(month) == (state.terms.row((id, month)) is not none)
-  }
-}
-
-pub fn all_starts(state: State, permit: Permit) -> List<YearMonth> {
-  claim are_starts(state, permit.id, result)
-
-  state.terms.all().under(permit.id).keys().map(key => key.1)
-}
-
-// Returns the terms that apply to a month, if any do.
-pub fn in_force(state: State, permit: Permit, month: YearMonth) -> Terms? {
-  claim is_in_force(state, permit.id, month, result)
-
-  in_force_among(state, permit, all_starts(state, permit), month)
-}
-
-pub fn in_force_among(
-  state: State,
-  permit: Permit,
-  starts: [YearMonth],
-  month: YearMonth,
-) -> Terms? {
-  proved require are_starts(state, permit.id, starts)
-  claim is_in_force(state, permit.id, month, result)
-
-  from = try starts.last_where(start => start <= month)
-  stored = state.terms.get((permit.id, from)) else panic("they were just found")
-  permit.open(stored)
 }
 
 data TermsView is Json { from: YearMonth, promised_percent: Percentage, credits: List<Credit> }
@@ -94,7 +59,7 @@ fn set(
     )
     terms = Terms.checked(new.promised_percent, new.credits)
     state.terms.put((permit.id, month), permit.seal(terms))
-    reports.tell_open_pages(edit state, permit)
+    open_pages.tell(edit state, permit)
     http.json_of(200, view(month, terms))
   })
 }
@@ -104,7 +69,7 @@ fn remove(caller: SignedIn<Text>, request: Request, id: Str, month: YearMonth) -
     permit = access.to_manage(state, tx, id)
     _ = error.found(state.terms.get((permit.id, month)))
     state.terms.remove((permit.id, month))
-    reports.tell_open_pages(edit state, permit)
+    open_pages.tell(edit state, permit)
     http.empty(204)
   })
 }

@@ -4,16 +4,17 @@ import time { Timestamp, YearMonth }
 import server/http { Request, SignedIn }
 import server/verbs { Verbs }
 import ../access
+import ../exports
+import ../periods { page_of_periods, Period, WantedPeriods }
+import ../route_options
 import ../snapshots
 import ../state { database }
-import ./downloads
-import ./intervals { Period, WantedPeriods }
-import ./statements { StatementView }
+import ../statements { StatementView }
 
 pub fn add_routes(edit router: http.Router<Text>) {
   router.read("GET /circuits/:id/reports/:month/statements/:version", show)
   router.read("GET /circuits/:id/reports/:month/statements/:version/periods", list_periods)
-  router.with(downloads.large_month, group => {
+  router.with(route_options.large_month, group => {
     group.stream("GET /circuits/:id/reports/:month/statements/:version/intervals.csv", export)
   })
 }
@@ -44,11 +45,11 @@ fn list_periods(
   database.read(request, state => {
     permit = access.to_view(state, caller, id)
     spans = snapshots.find(state, permit, month, version).spans
-    (periods, next) = intervals.page_of_periods(permit.circuit.calendar(), month, spans, wanted)
+    (periods, next) = page_of_periods(permit.circuit.calendar(), month, spans, wanted)
     PeriodList { periods, next }
   })
 }
 
 fn export(caller: SignedIn<Text>, edit out: http.Stream, id: Str, month: YearMonth, version: Int) {
-  downloads.export_labels(caller, edit out, id, month, version)
+  exports.export_labels(caller, edit out, id, month, version)
 }

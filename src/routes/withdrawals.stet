@@ -1,20 +1,15 @@
 // The routes that withdraw a faulty probe's samples, and list the withdrawals.
 import error
 import json { Json }
-import time { Timestamp, YearMonth }
+import time { Timestamp }
 import unicode
 import server/http { Created, Reply, Request, Response, SignedIn }
-import server/saved_state { Tx }
 import server/verbs { Verbs }
-import ../access { Permit }
-import ../archive
+import ../access
 import ../calendar { Calendar }
 import ../paging { Paging }
-import ../report_laws { depends_on, has_report, is_stale, only_marks }
-import ../samples { sample_at }
-import ../staleness
-import ../state { Circuit, database, inside, Note, State, Withdrawal }
-import ../withdrawal_laws { only_withdraws }
+import ../state { database, Note, Withdrawal }
+import ../withdrawals
 
 const max_intervals = 10_000
 
@@ -70,7 +65,7 @@ fn create(
       "A withdrawal needs a note.",
       code: "note_needed",
     )
-    Created(view(record(edit state, edit tx, permit, start, end, note))).respond()
+    Created(view(withdrawals.record(edit state, edit tx, permit, start, end, note))).respond()
   })
 }
 
@@ -83,94 +78,4 @@ fn check_range(calendar: Calendar, start: Moment, end: Moment) {
     "A withdrawal can cover at most 10,000 intervals.",
     code: "bad_range",
   )
-}
-
-spec fn starts_in(permit: Permit, interval: Int, start: Moment, end: Moment) -> Bool {
-  start.micros() <= permit.circuit.calendar().micros_at(interval) < end.micros()
-}
-
-// Withdraws the samples that start from `start` up to `end`, or fails with 409 if there are none.
-// They stay on the disk, so the tenant's usage doesn't go down.
-pub fn record(
-  edit state: State,
-  edit tx: Tx,
-  permit: Permit,
-  start: Moment,
-  end: Moment,
-  note: Note,
-) -> Withdrawal {
-  require start < end
-  claim fails == every interval: Int {
-    not starts_in(permit, interval, start, end) or sample_at(old state, permit.id, interval) is none
-  }
-
-  claim if succeeds {
-    every interval: Int {
-      sample_at(state, permit.id, interval)
-        == if starts_in(permit, interval, start, end) {
-          none
-        } else {
-          sample_at(old state, permit.id, interval)
-        }
-    }
-  }
-
-  // The rest is what `State.rules` needs to know.
-  claim if succeeds {
-    range = permit.circuit.calendar().starting_in(start, end)
-    only_withdraws(
-      old state,
-      state,
-      permit.tenant(),
-      permit.id,
-      permit.circuit.withdrawal_count + 1,
-      range,
-    )
-  }
-
-  claim if succeeds {
-    state.circuits.differs_only_at((old state).circuits, permit.id)
-      and state.circuits.row(permit.id)?.owner == permit.tenant()
-      and inside(state.circuits.row(permit.id)) is some(circuit)
-      and circuit.withdrawal_count == permit.circuit.withdrawal_count + 1
-      and circuit.interval_seconds == permit.circuit.interval_seconds
-      and circuit.rule == permit.circuit.rule
-  }
-
-  claim if succeeds {
-    key = (permit.id, permit.circuit.withdrawal_count + 1)
-    state.withdrawals.differs_only_at((old state).withdrawals, key)
-      and (old state).withdrawals.row(key) is none
-      and state.withdrawals.row(key)?.owner == permit.tenant()
-      and inside(state.withdrawals.row(key)) == result
-      and result.start == start
-      and result.end == end
-      and result.note == note
-  }
-
-  claim only_marks(old state, state, permit.tenant(), permit.id)
-  claim if succeeds {
-    every month: YearMonth {
-      every interval: Int {
-        if sample_at(state, permit.id, interval) != sample_at(old state, permit.id, interval)
-            and (permit.circuit.calendar().is_in(interval, month)
-              or (has_report(old state, permit.id, month)
-                and depends_on(permit.circuit, month, interval))) {
-          is_stale(state, permit.tenant(), permit.id, month)
-        }
-      }
-    }
-  }
-
-  removed = archive.withdraw(edit state, permit, permit.circuit.calendar().starting_in(start, end))
-  if removed.is_empty() {
-    fail error.conflict("That range has no samples.", code: "nothing_to_withdraw")
-  }
-
-  serial = permit.circuit.withdrawal_count + 1
-  withdrawal = Withdrawal { start, end, note, withdrawn_at: tx.now, withdrawn: removed.size }
-  state.withdrawals.insert((permit.id, serial), permit.seal(withdrawal))
-  state.circuits.put(permit.id, permit.seal(Circuit { ..permit.circuit, withdrawal_count: serial }))
-  staleness.mark_intervals(edit state, edit tx, permit, removed)
-  withdrawal
 }
