@@ -25,23 +25,24 @@ const figure_columns: List<Text> = [
 ]
 
 fn figure_cells(report: ReportView) -> List<Text> {
+  (figures, assessment) = (report.figures.value, report.assessment.value)
   [
-    "{report.month}",
-    cell(report.availability_percent),
-    "{report.available}",
-    "{report.unavailable}",
-    "{report.excluded}",
-    "{report.maintenance}",
-    "{report.no_sample}",
-    "{report.interval_seconds}",
-    "{report.rule.loss_threshold}",
-    "{report.rule.run_length}",
-    "{report.follows_outage}",
+    "{figures.month}",
+    cell(figures.availability_percent),
+    "{figures.available}",
+    "{figures.unavailable}",
+    "{figures.excluded}",
+    "{figures.maintenance}",
+    "{figures.no_sample}",
+    "{figures.interval_seconds}",
+    "{figures.rule.loss_threshold}",
+    "{figures.rule.run_length}",
+    "{figures.follows_outage}",
     "{report.is_current}",
     "{report.computed_at}",
-    cell(report.promised_percent),
-    cell(report.verdict?.name),
-    cell(report.credit_percent),
+    cell(assessment.promised_percent),
+    cell(assessment.verdict?.name),
+    cell(assessment.credit_percent),
     cell(report.statement_version),
     cell(report.statement_stands),
   ]

@@ -175,10 +175,11 @@ fn Bench.expect_current_reports(self, model: Model) {
   permit = @permit()
   expected = model.reports()
   for report in reports.all(@state, permit).filter(report => report.is_current) {
-    stored = @state.labels.get(("c", report.month)) else panic("a report is saved with its labels")
+    reported = report.figures.value.month
+    stored = @state.labels.get(("c", reported)) else panic("a report is saved with its labels")
     labels =
       spans.unpack(permit.open(stored).spans).map(reason => "{reason.label.name},{reason.name}")
-    expect labels == expected.first_where(month => month.name == "{report.month}")?.labels
+    expect labels == expected.first_where(month => month.name == "{reported}")?.labels
   }
 }
 

@@ -1,12 +1,11 @@
 // Finds a circuit's monthly reports, and says how each one now stands.
 import error
+import format { Flat }
 import json { Json }
 import time { Timestamp, YearMonth }
 import ./access { Permit }
-import ./figures { Percent }
-import ./promise { Percentage, Verdict }
+import ./month_views { AssessmentView, FiguresView }
 import ./report_laws { has_report, is_stale, is_tracked }
-import ./rule { Rule }
 import ./staleness
 import ./state { Report, State }
 import ./statement_laws { is_latest }
@@ -21,21 +20,10 @@ pub fn stored_report(state: State, permit: Permit, month: YearMonth) -> Report {
 
 // `is_current` is false while a recomputation that may change the report is still to finish.
 pub data ReportView {
-  month: YearMonth,
-  availability_percent: Percent?,
-  available: Int,
-  unavailable: Int,
-  excluded: Int,
-  maintenance: Int,
-  no_sample: Int,
-  interval_seconds: Int,
-  rule: Rule,
-  follows_outage: Bool,
+  figures: Flat<FiguresView>,
   is_current: Bool,
   computed_at: Timestamp,
-  promised_percent: Percentage?,
-  verdict: Verdict?,
-  credit_percent: Percentage?,
+  assessment: Flat<AssessmentView>,
   statement_version: Int?,
   statement_stands: Bool?,
 }
@@ -82,10 +70,9 @@ fn view(
   claim (result.statement_stands is none)
     == (result.statement_version is none or not result.is_current)
 
-  figures = report.figures
   is_current = not (context.first_stale is some(stale) and stale <= month)
   promised = terms.in_force_among(state, permit, context.terms_starts, month)
-  assessment = promised.map(it => it.assess(figures))
+  assessment = promised.map(it => it.assess(report.figures))
   statement_version = statements.latest_version(state, permit, month)
   statement_stands = if is_current and statement_version is some(version) {
     some(statements.stands(state, permit, month, version, report, promised))
@@ -94,21 +81,10 @@ fn view(
   }
 
   ReportView {
-    month,
-    availability_percent: figures.percent(),
-    available: figures.available,
-    unavailable: figures.unavailable,
-    excluded: figures.excluded(),
-    maintenance: figures.maintenance,
-    no_sample: figures.no_sample,
-    interval_seconds: permit.circuit.interval_seconds,
-    rule: report.rule,
-    follows_outage: report.was_down,
+    figures: Flat(FiguresView(permit.circuit, month, report)),
     is_current,
     computed_at: Timestamp.of(report.computed_at),
-    promised_percent: assessment?.promised_percent,
-    verdict: assessment?.verdict,
-    credit_percent: assessment?.credit_percent,
+    assessment: Flat(AssessmentView(assessment)),
     statement_version,
     statement_stands,
   }

@@ -1,11 +1,11 @@
 // Finds a month's statements, and says whether its latest still stands.
 import error
+import format { Flat }
 import json { Json }
 import time { Timestamp, YearMonth }
 import ./access { Permit }
-import ./figures { Percent }
-import ./promise { Credit, Percentage, Terms, Verdict }
-import ./rule { Rule }
+import ./month_views { AssessmentView, FiguresView }
+import ./promise { Credit, Terms }
 import ./state { Report, State, Statement }
 import ./statement_laws { is_latest }
 
@@ -14,46 +14,23 @@ pub data StatementView {
   issued_at: Timestamp,
   note: Text,
   credits: List<Credit>?,
-  month: YearMonth,
-  availability_percent: Percent?,
-  available: Int,
-  unavailable: Int,
-  excluded: Int,
-  maintenance: Int,
-  no_sample: Int,
-  interval_seconds: Int,
-  rule: Rule,
-  follows_outage: Bool,
+  figures: Flat<FiguresView>,
   computed_at: Timestamp,
-  promised_percent: Percentage?,
-  verdict: Verdict?,
-  credit_percent: Percentage?,
+  assessment: Flat<AssessmentView>,
 }
 
 pub StatementView is Json { writes_null = true }
 
 pub fn view(permit: Permit, month: YearMonth, version: Int, statement: Statement) -> StatementView {
   Statement { issued_at, note, report, terms: promised, assessment } = statement
-  figures = report.figures
   StatementView {
     version,
     issued_at: Timestamp.of(issued_at),
     note,
     credits: promised?.credits,
-    month,
-    availability_percent: figures.percent(),
-    available: figures.available,
-    unavailable: figures.unavailable,
-    excluded: figures.excluded(),
-    maintenance: figures.maintenance,
-    no_sample: figures.no_sample,
-    interval_seconds: permit.circuit.interval_seconds,
-    rule: report.rule,
-    follows_outage: report.was_down,
+    figures: Flat(FiguresView(permit.circuit, month, report)),
     computed_at: Timestamp.of(report.computed_at),
-    promised_percent: assessment?.promised_percent,
-    verdict: assessment?.verdict,
-    credit_percent: assessment?.credit_percent,
+    assessment: Flat(AssessmentView(assessment)),
   }
 }
 
