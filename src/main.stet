@@ -37,6 +37,7 @@
 // - One tenant's history fills the memory. It's kept on disk, and state.tests lists every table.
 
 import cores
+import net
 import settings
 import system
 import server/auth
@@ -80,11 +81,14 @@ claim never uses private_rows.read_as except [
 // month's samples, so stretches of them are only read outside one.
 claim before samples.map(_, _, _, _) inside store.read_state, saved_state.Database.read { true }
 
-// privacy.tests tries every combination of values in a path, which would be too many for one with
-// three parameters. So it serves just the short routes, and tries the others by itself.
-pub type Routes = every_route | short_routes
+pub fn add_routes(edit router: http.Router<Text>) {
+  add_short_routes(edit router)
+  versions.add_routes(edit router)
+}
 
-fn add_routes(edit router: http.Router<Text>, routes: Routes) {
+// A path here has at most two parameters, so that privacy.tests can try every combination of
+// values.
+pub fn add_short_routes(edit router: http.Router<Text>) {
   accounts.add_routes(edit router)
   circuits.add_routes(edit router)
   sharing.add_routes(edit router)
@@ -95,7 +99,6 @@ fn add_routes(edit router: http.Router<Text>, routes: Routes) {
   terms.add_routes(edit router)
   reports.add_routes(edit router)
   statements.add_routes(edit router)
-  if routes is :every_route { versions.add_routes(edit router) }
   intervals.add_routes(edit router)
   downloads.add_routes(edit router)
   background.add_task(edit router)
@@ -112,31 +115,44 @@ fn read_tenants() -> access.Tenants {
   access.Tenants { names: settings.list("TENANTS") else [] }
 }
 
-pub fn main() { serve(:every_route) }
+pub data Setup { host: net.Host, port: net.Port, quota: uploads.Quota, tenants: access.Tenants }
 
-pub fn serve(routes: Routes) {
+const http_config = http.Config { max_body: 65_536, calls_per_tenant: 200, logged_params: ["id"] }
+
+pub fn read_setup() -> Setup {
+  setup = Setup {
+    host: settings.host("HOST") else "127.0.0.1",
+    port: settings.port("PORT") else 8080,
+    quota: uploads.Quota { samples: settings.int("MAX_SAMPLES", 0) else 10_000_000_000 },
+    tenants: read_tenants(),
+  }
+
+  http_config.validate(setup.host)
+  setup
+}
+
+pub fn main() {
   system.private_file_modes()  // so that this machine's other users can't read what it saves
-  host = settings.host("HOST") else "127.0.0.1"
-  port = settings.port("PORT") else 8080
-  quota = uploads.Quota { samples: settings.int("MAX_SAMPLES", 0) else 10_000_000_000 }
-  tenants = read_tenants()
-  http_config = http.Config { max_body: 65_536, calls_per_tenant: 200, logged_params: ["id"] }
 
   // Check the settings first, since opening the data may upgrade it, and that can't be undone.
-  http_config.validate(host)
+  setup = read_setup()
   with saved_state.Store = saved_state_disk.open(database),
-      settings.Given = settings.give(quota),
-      settings.Given = settings.give(tenants) {
-    cores.each(config.core_count(port), _ => {
-      http.serve(
-        host,
-        port,
-        http_config,
-        sign_in,
-        http.coded_errors,
-        router => add_routes(edit router, routes),
-        store: database.upkeep(),
-      )
-    })
+      settings.Given = settings.give(setup.quota),
+      settings.Given = settings.give(setup.tenants) {
+    serve(setup, add_routes)
   }
+}
+
+pub fn serve(setup: Setup, routes: concurrent fn(edit http.Router<Text>)) {
+  cores.each(config.core_count(setup.port), _ => {
+    http.serve(
+      setup.host,
+      setup.port,
+      http_config,
+      sign_in,
+      http.coded_errors,
+      routes,
+      store: database.upkeep(),
+    )
+  })
 }

@@ -1,5 +1,8 @@
 // Each test has outsiders try the routes with a secret and without it, and they have to be sent the
 // same both times.
+import settings
+import server/saved_state
+import server/saved_state_disk
 import server/scenarios { TestClient, anonymous }
 import server/two_worlds
 import ./main
@@ -7,6 +10,7 @@ import ./scenes {
   add_circuit, add_collector, circuit_json, declare_window, example_terms, put_terms, renew_session,
   report, sign_up, upload, with_server, withdraw,
 }
+import ./state { database }
 
 const february = "2027-02-01T00:00:00Z"
 
@@ -15,7 +19,17 @@ const february = "2027-02-01T00:00:00Z"
 fn with_short_routes(scene: fn()) { scenarios.run(serve_short_routes, scene) }
 
 fn serve_short_routes() -> u8 {
-  main.serve(:short_routes) catch _ { return 1 }
+  {
+    setup = main.read_setup()
+    with saved_state.Store = saved_state_disk.open(database),
+        settings.Given = settings.give(setup.quota),
+        settings.Given = settings.give(setup.tenants) {
+      main.serve(setup, main.add_short_routes)
+    }
+  } catch _ {
+    return 1
+  }
+
   0
 }
 

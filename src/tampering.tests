@@ -1,54 +1,29 @@
-// A server for tests of rows that today's code never saves. It has most of the real routes, and
-// some that tamper with a month.
+// A server for tests of rows that today's code never saves. It has the real routes, and some that
+// tamper with a month.
 import settings
 import time { YearMonth }
 import server/http { Request, Response, SignedIn }
-import server/members
 import server/saved_state
 import server/saved_state_disk
-import server/scenarios
 import server/verbs { Verbs }
 import ./access
-import ./background
 import ./figures { Figures }
 import ./intervals
+import ./main
 import ./state { database, Labels, Report, Snapshot, Statement }
-import ./routes/accounts
-import ./routes/circuits
-import ./routes/downloads
-import ./routes/maintenance
-import ./routes/reports
-import ./routes/statements
-import ./routes/uploads
-import ./routes/versions
 
 pub fn serve() -> u8 {
   {
+    setup = main.read_setup()
     with saved_state.Store = saved_state_disk.open(database),
-        settings.Given = settings.give(uploads.Quota { samples: 1_000_000 }),
-        settings.Given = settings.give(access.Tenants { names: none }) {
-      http.serve(
-        "127.0.0.1",
-        scenarios.port,
-        http.Config {},
-        request => members.identify_caller(request, database.members()),
-        http.coded_errors,
-        router => {
-          accounts.add_routes(edit router)
-          circuits.add_routes(edit router)
-          uploads.add_routes(edit router)
-          maintenance.add_routes(edit router)
-          reports.add_routes(edit router)
-          statements.add_routes(edit router)
-          versions.add_routes(edit router)
-          downloads.add_routes(edit router)
-          background.add_task(edit router)
-          router.write("PUT /circuits/:id/damage/:month", damage)
-          router.write("DELETE /circuits/:id/damage/:month", mend)
-          router.write("DELETE /circuits/:id/gaps/:month", forget_gaps)
-        },
-        store: database.upkeep(),
-      )
+        settings.Given = settings.give(setup.quota),
+        settings.Given = settings.give(setup.tenants) {
+      main.serve(setup, router => {
+        main.add_routes(edit router)
+        router.write("PUT /circuits/:id/damage/:month", damage)
+        router.write("DELETE /circuits/:id/damage/:month", mend)
+        router.write("DELETE /circuits/:id/gaps/:month", forget_gaps)
+      })
     }
   } catch _ {
     return 1
