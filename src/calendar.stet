@@ -15,6 +15,11 @@ pub data Stretch { first: Int, end: Int } where first <= end
 
 pub fn Stretch.size(self) -> Int { @end - @first }
 
+// Returns up to `most` of these intervals, from `first` on.
+pub fn Stretch.page(self, first: Int, most: Size) -> Stretch {
+  Stretch { first, end: min(first + most, @end) }
+}
+
 pub spec fn Stretch.has(self, interval: Int) -> Bool { @first <= interval < @end }
 
 // When an interval starts, in microseconds since 1970. It lasts until the next one does.

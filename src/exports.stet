@@ -7,10 +7,9 @@ import server/sheets
 import server/slots
 import server/store
 import ./access { Permit }
-import ./intervals { IntervalView }
+import ./labelings { IntervalView, Labeling }
 import ./reports { ReportView }
-import ./snapshots { Unpacked }
-import ./spans
+import ./snapshots
 import ./state { database, State }
 
 fn cell<T: Shown>(value: T?) -> Text {
@@ -68,28 +67,43 @@ pub fn figures_sheet(months: [(YearMonth, ReportView?)]) -> csv.Writer {
   sheet
 }
 
-// Whose labels are being exported.
-type Source = report(is_current: Bool) | statement
+// Whose labels to export.
+pub type Source = report | statement(version: Int)
 
-fn Source.columns(self) -> List<Text> {
-  match self {
-    :report(_) => ["start", "label", "reason", "sent", "lost", "is_current"]
-    :statement => ["start", "label", "reason", "sent", "lost"]
+// What an export reads as it begins. Only a report's has the column `is_current`.
+data Export { file_name: Text, labeling: Labeling, is_current: Bool? }
+
+fn Export.new(state: State, permit: Permit, month: YearMonth, source: Source) -> Export {
+  whole_month = permit.circuit.calendar().intervals_in(month)
+  match source {
+    :report => {
+      report = reports.find(state, permit, month)
+      Export {
+        file_name: "intervals-{permit.id}-{month}.csv",
+        labeling: Labeling.of_report(state, permit, month, whole_month),
+        is_current: report.is_current,
+      }
+    }
+    :statement(version) => Export {
+      file_name: "intervals-{permit.id}-{month}-v{version}.csv",
+      labeling: Labeling.of_snapshot(snapshots.find(state, permit, month, version), whole_month),
+      is_current: none,
+    }
   }
 }
 
-fn Source.cells(self, interval: IntervalView) -> List<Text> {
+fn Export.columns(self) -> List<Text> {
+  columns: List<Text> = ["start", "label", "reason", "sent", "lost"]
+  if @is_current is none { columns } else { columns + ["is_current"] }
+}
+
+// There may be millions of rows, so each is made at its full size.
+fn Export.cells(self, interval: IntervalView) -> List<Text> {
   IntervalView { start, label, reason, sent, lost } = interval
-  match self {
-    :report(is_current) => [
-      "{start}",
-      label.name,
-      reason.name,
-      cell(sent),
-      cell(lost),
-      "{is_current}",
-    ]
-    :statement => ["{start}", label.name, reason.name, cell(sent), cell(lost)]
+  if @is_current is some(is_current) {
+    ["{start}", label.name, reason.name, cell(sent), cell(lost), "{is_current}"]
+  } else {
+    ["{start}", label.name, reason.name, cell(sent), cell(lost)]
   }
 }
 
@@ -99,83 +113,38 @@ pub const batch_size = 4096
 // Each export holds a month's labels for as long as its client takes to read it.
 const exports_per_caller = slots.Limit { name: "exports", max_per_key: 8 }
 
-// Exports the intervals of one of the month's statements, or of its report if `version` is none.
-pub fn export_labels(
+pub fn send_intervals(
   caller: SignedIn<Text>,
   edit out: http.Stream,
   id: Str,
   month: YearMonth,
-  version: Int?,
+  source: Source,
 ) {
-  _ = slots.try_run(
-    exports_per_caller,
-    caller.id,
-    () => send_intervals(caller, edit out, id, month, version),
-  ) else fail error.new(429, "You have too many exports under way.", code: "too_many")
+  _ = slots.try_run(exports_per_caller, caller.id, () => {
+    export = store.read_state(database.state(), state => {
+      Export(state, access.to_view(state, caller, id), month, source)
+    })
+
+    export.send(caller, edit out, id)
+  }) else fail error.new(429, "You have too many exports under way.", code: "too_many")
 }
 
-// Returns the labels, whose they are, and how many withdrawals the circuit had had by then.
-fn read_labels(
-  state: State,
-  permit: Permit,
-  month: YearMonth,
-  version: Int?,
-) -> (Unpacked, Source, Size) {
-  whole_month = permit.circuit.calendar().intervals_in(month)
-  if version is some(issued) {
-    snapshot = snapshots.find(state, permit, month, issued)
-    return (snapshots.unpack(snapshot, whole_month), :statement, snapshot.withdrawal_count)
-  }
-
-  (report, labeled) = intervals.labels_in(state, permit, month)
-  reasons = spans.unpack(labeled.spans)
-  in_gap = snapshots.in_report_gaps(state, permit, month, labeled, whole_month.first, reasons)
-  (
-    Unpacked { reasons, in_maintenance_gap: in_gap },
-    :report(report.is_current),
-    labeled.withdrawal_count,
-  )
-}
-
-fn send_intervals(
-  caller: SignedIn<Text>,
-  edit out: http.Stream,
-  id: Str,
-  month: YearMonth,
-  version: Int?,
-) {
-  (first, (unpacked, source, withdrawals)) = store.read_state(database.state(), state => {
-    permit = access.to_view(state, caller, id)
-    (
-      permit.circuit.calendar().intervals_in(month).first,
-      read_labels(state, permit, month, version),
-    )
-  })
-
-  suffix = if version is some(issued) { "-v{issued}" } else { "" }
-  response =
-    http.bytes(200, sheets.content_type, []).as_attachment("intervals-{id}-{month}{suffix}.csv")
-  out.send_with(response, to => {
+fn Export.send(self, caller: SignedIn<Text>, edit out: http.Stream, id: Str) {
+  out.send_with(http.bytes(200, sheets.content_type, []).as_attachment(@file_name), to => {
     to.add("\u{feff}")  // the byte-order mark, as `sheets.download` adds
     var sheet = csv.Writer.for_people(',')
-    sheet.write_row(source.columns())
+    sheet.write_row(@columns())
 
     // Withdrawn samples are archived, so each batch can read the latest state. That checks access
     // again too.
-    for at in 0..unpacked.reasons.size by batch_size {
+    whole_month = @labeling.stretch
+    for first in whole_month.first..whole_month.end by batch_size {
       batch = store.read_state(database.state(), state => {
         permit = access.to_view(state, caller, id)
-        intervals.views(
-          state,
-          permit,
-          first + at,
-          unpacked.reasons[at..].first_items(batch_size),
-          unpacked.in_maintenance_gap[at..].first_items(batch_size),
-          withdrawals,
-        )
+        @labeling.views(state, permit, whole_month.page(first, batch_size))
       })
 
-      for interval in batch { sheet.write_row(source.cells(interval)) }
+      for interval in batch { sheet.write_row(@cells(interval)) }
       to.add(sheet.take_text())
     }
   })

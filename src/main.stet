@@ -24,8 +24,8 @@
 // - A statement is changed or lost. `State.rules` refuses that, and no route may try it.
 // - A statement misses something that was acknowledged, or is of a month that hasn't ended. Every
 //   route has to prove that it only copies a current report (statement_laws.stet).
-// - A late sample is shown beside a statement's labels, or a report's. snapshots.stet keeps track
-//   of their gaps, and history.tests reads them while the jobs are behind.
+// - A late sample is shown beside a statement's labels, or a report's. labelings.stet leaves out
+//   what were gaps, and history.tests reads them while the jobs are behind.
 // - A withdrawal changes a statement's frames. Every route has to prove that the archive keeps them
 //   (withdrawal_laws.stet), and history.tests reads them back.
 // - A month is refused a statement for its size. The second claim below keeps its samples from

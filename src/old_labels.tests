@@ -10,7 +10,7 @@ fn add_old_june(tenant: TestClient) -> Text {
   circuit = add_june_without_terms(tenant, "?x")
   excuse_hours(tenant, circuit, 2)
   _ = report(tenant, circuit, "2026-06")
-  expect tenant.delete("{circuit}/gaps/2026-06").status() == 204
+  expect tenant.delete("{circuit}/maintenance_gaps/2026-06").status() == 204
   circuit
 }
 

@@ -8,13 +8,13 @@ import ./access { Permit }
 import ./archive
 import ./calendar { Stretch }
 import ./figures { Figures }
+import ./labelings { Labeling }
 import ./labels { Reason }
 import ./open_pages
 import ./report_laws { are_neighbors, follows_outage, is_in_window, is_right_report, is_stale }
 import ./reports
 import ./rule { Quality }
 import ./samples
-import ./snapshots { Unpacked }
 import ./spans
 import ./staleness { first_stale_month, mark, reported_months }
 import ./state { inside, Labels, Report, State }
@@ -97,9 +97,9 @@ pub fn compute(state: State, permit: Permit, now: Moment) -> Computed? {
   labeled = labels.label_month(qualities, in_maintenance, rule.run_length, was_down)
   figures = Figures.of_reasons(labeled.reasons)
   maintenance_gaps = maintenance_gaps_in(intervals.first, labeled.reasons, figures, qualities)
-  same_intervals_as = if issued is some((version, snapshot))
-      and snapshot.reasons == labeled.reasons
-      and snapshot.in_maintenance_gap == windows.coverage(intervals, maintenance_gaps) {
+  same_intervals_as = if issued is some((version, labeling))
+      and labeling.reasons == labeled.reasons
+      and labeling.in_maintenance_gap == windows.coverage(intervals, maintenance_gaps) {
     some(version)
   } else {
     none
@@ -137,23 +137,23 @@ fn maintenance_gaps_in(
   }
 
   if figures.maintenance == 0 { return [] }
-  snapshots.stretches_where(
+  windows.stretches_where(
     first,
     reasons.size,
     at => reasons[at] is :maintenance and qualities[at] is :missing,
   )
 }
 
-// Returns the version and the intervals of the month's latest statement, if it has one, and none of
+// Returns the version and the labels of the month's latest statement, if it has one, and none of
 // its frames have been withdrawn and replaced by others.
-fn latest_issued(state: State, permit: Permit, month: YearMonth) -> (Int, Unpacked)? {
+fn latest_issued(state: State, permit: Permit, month: YearMonth) -> (Int, Labeling)? {
   version = try statements.latest_version(state, permit, month)
   stored =
     state.snapshots.get((permit.id, month, version)) else panic("it's saved with its statement")
   snapshot = permit.open(stored)
   intervals = permit.circuit.calendar().intervals_in(month)
   if archive.has_replacement(state, permit, intervals, snapshot.withdrawal_count) { return none }
-  (version, snapshots.unpack(snapshot, intervals))
+  (version, Labeling.of_snapshot(snapshot, intervals))
 }
 
 fn maintenance_in(state: State, permit: Permit, intervals: Stretch) -> List<Bool> {

@@ -1,10 +1,11 @@
 import random
 import server/private_rows { Private }
 import server/saved_state
-import ./intervals
 import ./model { at_second, Change, interval_lengths, Model }
+import ./old_labels
 import ./rule { Ratio, Rule, Sample }
 import ./scenes { moment }
+import ./snapshots
 import ./state { Circuit, Window }
 import ./withdrawals
 
@@ -103,13 +104,10 @@ test "a month that's emptied before its first report gets one, and passes an out
 }
 
 // Returns the month's intervals as a route would show them.
-fn Bench.views(self, month: YearMonth) -> List<intervals.IntervalView> {
+fn Bench.views(self, month: YearMonth) -> List<labelings.IntervalView> {
   permit = @permit()
-  (_, labeled) = intervals.labels_in(@state, permit, month)
-  reasons = spans.unpack(labeled.spans)
-  first = permit.circuit.calendar().intervals_in(month).first
-  in_gap = snapshots.in_report_gaps(@state, permit, month, labeled, first, reasons)
-  intervals.views(@state, permit, first, reasons, in_gap, labeled.withdrawal_count)
+  whole_month = permit.circuit.calendar().intervals_in(month)
+  Labeling.of_report(@state, permit, month, whole_month).views(@state, permit, whole_month)
 }
 
 test "labels keep the frames that they were worked out from, until they're worked out again" {
@@ -176,9 +174,8 @@ fn Bench.expect_current_reports(self, model: Model) {
   expected = model.reports()
   for report in reports.all(@state, permit).filter(report => report.is_current) {
     reported = report.figures.value.month
-    stored = @state.labels.get(("c", reported)) else panic("a report is saved with its labels")
-    labels =
-      spans.unpack(permit.open(stored).spans).map(reason => "{reason.label.name},{reason.name}")
+    stored = reports.stored_labels(@state, permit, reported)
+    labels = spans.unpack(stored.spans).map(reason => "{reason.label.name},{reason.name}")
     expect labels == expected.first_where(month => month.name == "{reported}")?.labels
   }
 }
@@ -222,10 +219,10 @@ test "labels that were saved without their gaps give the same snapshot" (seed: u
   _ = bench.catch_up()
   permit = bench.permit()
   for month in reported_months(bench.state, permit) {
-    expected = snapshots.capture(bench.state, permit, month, none)
+    expected = snapshots.capture(bench.state, permit, month, :not_old)
     bench.state.labels.put(("c", month), permit.seal(Labels { spans: expected.spans }))
-    old_gaps = snapshots.read_old_gaps(bench.state, permit, month)
-    expect snapshots.capture(bench.state, permit, month, old_gaps) == expected
+    survey = old_labels.Survey(bench.state, permit, month)
+    expect snapshots.capture(bench.state, permit, month, survey) == expected
   }
 }
 
@@ -248,7 +245,7 @@ test "labels that were saved without their gaps never show frames that came late
   permit = bench.permit()
   computed = reported_months(bench.state, permit).map(month => (month, bench.views(month)))
   for (month, _) in computed {
-    (_, labeled) = intervals.labels_in(bench.state, permit, month)
+    labeled = reports.stored_labels(bench.state, permit, month)
     bench.state.labels.put(("c", month), permit.seal(Labels { ..labeled, maintenance_gaps: none }))
   }
 
@@ -257,7 +254,7 @@ test "labels that were saved without their gaps never show frames that came late
       has_changed = staleness.stale_months(bench.state, permit).has(month)
       expect bench.views(month) == expected.map(view => {
         if not has_changed or view.reason is not :maintenance { return view }
-        intervals.IntervalView { ..view, sent: none, lost: none }
+        labelings.IntervalView { ..view, sent: none, lost: none }
       })
     }
 

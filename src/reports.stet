@@ -7,7 +7,7 @@ import ./access { Permit }
 import ./month_views { AssessmentView, FiguresView }
 import ./report_laws { has_report, is_stale, is_tracked }
 import ./staleness
-import ./state { Report, State }
+import ./state { Labels, Report, State }
 import ./statement_laws { is_latest }
 import ./statements
 import ./terms
@@ -15,6 +15,12 @@ import ./terms
 // The month has to have a report.
 pub fn stored_report(state: State, permit: Permit, month: YearMonth) -> Report {
   row = state.reports.get((permit.id, month)) else panic("the month has a report")
+  permit.open(row)
+}
+
+// The month has to have a report. To show these with their frames, use a Labeling.
+pub fn stored_labels(state: State, permit: Permit, month: YearMonth) -> Labels {
+  row = state.labels.get((permit.id, month)) else panic("a report is saved with its labels")
   permit.open(row)
 }
 

@@ -90,9 +90,9 @@ pub data Report {
 }
 
 // A gap is any interval that has no sample. Its reason shows that, unless it's under a window, so
-// those are listed as `maintenance_gaps`. That's none in rows from before there were statements.
-// `withdrawal_count` is the circuit's when they were worked out, by which archive.stet finds their
-// frames.
+// those are listed as `maintenance_gaps`. That's none in rows from before there were statements
+// (old_labels.stet). `withdrawal_count` is the circuit's when they were worked out, by which
+// archive.stet finds their frames.
 pub data Labels {
   spans: List<Span>,
   maintenance_gaps: List<Stretch>? = none,

@@ -72,20 +72,19 @@ pub spec fn may_issue(
     and every other: YearMonth { other > month or not is_stale(state, tenant, id, other) }
 }
 
-// Whether a statement has its month's report and labels, and is judged by the terms that apply.
-pub spec fn is_copy(
-  state: State,
-  key: StatementKey,
-  statement: Statement,
-  snapshot: Snapshot,
-) -> Bool {
+// Whether a snapshot has its month's labels.
+pub spec fn copies_labels(state: State, id: Str, month: YearMonth, snapshot: Snapshot) -> Bool {
+  labeled = inside(state.labels.row((id, month))) else return false
+  snapshot.spans == labeled.spans
+    and (labeled.maintenance_gaps is none or labeled.maintenance_gaps == snapshot.maintenance_gaps)
+}
+
+// Whether a statement has its month's report, and is judged by the terms that apply.
+pub spec fn copies_report(state: State, key: StatementKey, statement: Statement) -> Bool {
   (id, month, version) = key
   report = inside(state.reports.row((id, month))) else return false
-  labeled = inside(state.labels.row((id, month))) else return false
 
   statement.report == Report { ..report, same_intervals_as: version }
-    and snapshot.spans == labeled.spans
-    and (labeled.maintenance_gaps is none or labeled.maintenance_gaps == snapshot.maintenance_gaps)
     and is_in_force(state, id, month, statement.terms)
     and match (statement.terms, statement.assessment) {
       (some(promised), some(assessment)) => assessment.is_right(promised, report.figures)
@@ -103,7 +102,8 @@ pub spec fn issues_only_current(before: State, after: State, now: Moment) -> Boo
         and may_issue(before, stored.owner, key.0, circuit, key.1, now)
         and inside(after.statements.row(key)) is some(statement)
         and inside(after.snapshots.row(key)) is some(snapshot)
-        and is_copy(before, key, statement, snapshot)
+        and copies_report(before, key, statement)
+        and copies_labels(before, key.0, key.1, snapshot)
         and snapshot.withdrawal_count == circuit.withdrawal_count
     }
   }

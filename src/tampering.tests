@@ -8,8 +8,8 @@ import server/saved_state_disk
 import server/verbs { Verbs }
 import ./access
 import ./figures { Figures }
-import ./intervals
 import ./main
+import ./reports
 import ./state { database, Labels, Report, Snapshot, Statement }
 
 pub fn serve() -> u8 {
@@ -22,7 +22,7 @@ pub fn serve() -> u8 {
         main.add_routes(edit router)
         router.write("PUT /circuits/:id/damage/:month", damage)
         router.write("DELETE /circuits/:id/damage/:month", mend)
-        router.write("DELETE /circuits/:id/gaps/:month", forget_gaps)
+        router.write("DELETE /circuits/:id/maintenance_gaps/:month", make_old)
       })
     }
   } catch _ {
@@ -65,11 +65,11 @@ fn mend(caller: SignedIn<Text>, request: Request, id: Str, month: YearMonth) -> 
 }
 
 // Leaves the month's labels as a release from before statements would have.
-fn forget_gaps(caller: SignedIn<Text>, request: Request, id: Str, month: YearMonth) -> Response {
+fn make_old(caller: SignedIn<Text>, request: Request, id: Str, month: YearMonth) -> Response {
   database.write(request, caller, (state, tx) => {
     tx.skip_proof()
     permit = access.to_manage(state, tx, id)
-    (_, labeled) = intervals.labels_in(state, permit, month)
+    labeled = reports.stored_labels(state, permit, month)
     state.labels.put((permit.id, month), permit.seal(Labels { spans: labeled.spans }))
     http.empty(204)
   })

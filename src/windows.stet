@@ -30,6 +30,28 @@ pub fn coverage(month: Stretch, windows: [Stretch]) -> List<Bool> {
   covered
 }
 
+// Returns those of `size` intervals from `first` on whose place among them passes the test. It
+// packs what `coverage` spells out.
+pub fn stretches_where(first: Int, size: Size, test: pure fn(Int) -> Bool) -> List<Stretch> {
+  claim every stretch in result { first <= stretch.first and stretch.end <= first + size }
+  claim every at in 0..size { is_in_any(result, first + at) == test(at) }
+
+  var found = List<Stretch>(), at = 0
+  while at < size {
+    invariant every stretch in found { first <= stretch.first and stretch.end <= first + at }
+    invariant every done in 0..at { is_in_any(found, first + done) == test(done) }
+
+    while at < size and not test(at) { at += 1 }
+    start = at
+    while at < size and test(at) { at += 1 }
+    if start < at {
+      found.push(Stretch { first: first + start, end: first + at })
+    }
+  }
+
+  found
+}
+
 test "windows may overlap, nest and reach outside the month" {
   windows =
     [(18, 30), (13, 14), (12, 16), (0, 11), (40, 50)].map(((first, end)) => Stretch { first, end })

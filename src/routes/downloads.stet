@@ -23,5 +23,5 @@ fn export_figures(caller: SignedIn<Text>, request: Request, id: Str) -> Response
 }
 
 fn export_intervals(caller: SignedIn<Text>, edit out: http.Stream, id: Str, month: YearMonth) {
-  exports.export_labels(caller, edit out, id, month, none)
+  exports.send_intervals(caller, edit out, id, month, :report)
 }

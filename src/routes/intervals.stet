@@ -4,11 +4,10 @@ import time { Timestamp, YearMonth }
 import server/http { Request, SignedIn }
 import server/verbs { Verbs }
 import ../access
-import ../intervals { IntervalView, labels_in, views }
+import ../labelings { IntervalView, Labeling }
 import ../paging { page_start, PageSize }
 import ../periods { page_of_periods, Period, WantedPeriods }
-import ../snapshots
-import ../spans
+import ../reports
 import ../state { database }
 
 pub fn add_routes(edit router: http.Router<Text>) {
@@ -35,8 +34,9 @@ fn list_periods(
 ) -> PeriodList {
   database.read(request, state => {
     permit = access.to_view(state, caller, id)
-    (report, labeled) = labels_in(state, permit, month)
-    (periods, next) = page_of_periods(permit.circuit.calendar(), month, labeled.spans, wanted)
+    report = reports.find(state, permit, month)
+    spans = reports.stored_labels(state, permit, month).spans
+    (periods, next) = page_of_periods(permit.circuit.calendar(), month, spans, wanted)
     PeriodList { periods, next, is_current: report.is_current, computed_at: report.computed_at }
   })
 }
@@ -63,15 +63,15 @@ fn list_intervals(
     permit = access.to_view(state, caller, id)
     calendar = permit.circuit.calendar()
     whole_month = calendar.intervals_in(month)
-    (report, labeled) = labels_in(state, permit, month)
-    reasons = spans.unpack(labeled.spans)
-    first = page_start(calendar, whole_month, wanted.from)
-    page = reasons[first - whole_month.first..].first_items(wanted.limit)
-    end = first + page.size
-    in_gap = snapshots.in_report_gaps(state, permit, month, labeled, first, page)
+    report = reports.find(state, permit, month)
+    page = whole_month.page(page_start(calendar, whole_month, wanted.from), wanted.limit)
     IntervalList {
-      intervals: views(state, permit, first, page, in_gap, labeled.withdrawal_count),
-      next: if end < whole_month.end { Timestamp.of(calendar.start_of(end)) } else { none },
+      intervals: Labeling.of_report(state, permit, month, page).views(state, permit, page),
+      next: if page.end < whole_month.end {
+        Timestamp.of(calendar.start_of(page.end))
+      } else {
+        none
+      },
       is_current: report.is_current,
       computed_at: report.computed_at,
     }

@@ -6,14 +6,14 @@ import unicode
 import server/http { Created, Reply, Request, Response, SignedIn }
 import server/verbs { Verbs }
 import ../access { Permit }
-import ../calendar { Stretch }
+import ../old_labels { Survey }
 import ../open_pages
 import ../reports
 import ../route_options
 import ../snapshots
 import ../staleness
-import ../state { database, Note, Report, Snapshot, State, Statement }
-import ../statement_laws { is_copy, is_latest, may_issue }
+import ../state { database, Note, Report, State, Statement }
+import ../statement_laws { copies_report, is_latest, may_issue }
 import ../statements { latest_version, stands, StatementView, view }
 import ../terms
 
@@ -48,15 +48,14 @@ fn create(
   body: http.Later<NewStatement>,
 ) -> Response {
   // This may read all of the month's samples, which is too much for a change.
-  old_gaps = database.read(request, state => {
-    snapshots.read_old_gaps(state, access.to_view(state, caller, id), month)
-  })
+  survey = database.read(request, state => Survey(state, access.to_view(state, caller, id), month))
 
   database.write(request, caller, (state, tx) => {
     permit = access.to_manage(state, tx, id)
     note = if as_sent.bytes.is_empty() { none } else { body.read().note }
     version = next_version(state, permit, month, note else "", tx.now)
-    (statement, snapshot) = draft(state, permit, month, version, note else "", tx.now, old_gaps)
+    statement = draft(state, permit, month, version, note else "", tx.now)
+    snapshot = snapshots.capture(state, permit, month, survey)
     state.statements.insert((permit.id, month, version), permit.seal(statement))
     state.snapshots.insert((permit.id, month, version), permit.seal(snapshot))
     state.reports.put((permit.id, month), permit.seal(statement.report))
@@ -104,15 +103,12 @@ fn draft(
   version: Int,
   note: Note,
   now: Moment,
-  old_gaps: List<Stretch>?,
-) -> (Statement, Snapshot) {
-  claim is_copy(state, (permit.id, month, version), result.0, result.1)
-  claim result.0.issued_at == now and result.0.note == note
-  claim result.1.withdrawal_count == permit.circuit.withdrawal_count
+) -> Statement {
+  claim copies_report(state, (permit.id, month, version), result)
+  claim result.issued_at == now and result.note == note
 
   report = Report { ..reports.stored_report(state, permit, month), same_intervals_as: version }
   promised = terms.in_force(state, permit, month)
   assessment = promised.map(it => it.assess(report.figures))
-  statement = Statement { issued_at: now, note, report, terms: promised, assessment }
-  (statement, snapshots.capture(state, permit, month, old_gaps))
+  Statement { issued_at: now, note, report, terms: promised, assessment }
 }

@@ -51,5 +51,5 @@ fn list_periods(
 }
 
 fn export(caller: SignedIn<Text>, edit out: http.Stream, id: Str, month: YearMonth, version: Int) {
-  exports.export_labels(caller, edit out, id, month, version)
+  exports.send_intervals(caller, edit out, id, month, :statement(version))
 }
