@@ -1,4 +1,8 @@
 // What a withdrawal may do, and what has to outlast it, in terms of the stored rows.
+//
+// The 256 here, as in `samples.sample_at`, is the size of the blocks that are already on disk. If
+// these laws named `block_size`, a change to that would misplace every stored sample, and still be
+// proved.
 import ./calendar { Stretch }
 import ./rule { Sample }
 import ./samples { sample_at }

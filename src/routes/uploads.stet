@@ -15,7 +15,8 @@ import ../state { database }
 pub data Quota { samples: Int }
 
 // How far ahead of ours a probe's clock may be. A sample can't be replaced, so one that's sent any
-// sooner before its interval ends would keep out the whole interval's.
+// sooner before its interval ends would keep out the whole interval's. Claims spell out their own
+// `5m`, so that they judge this number and don't follow it.
 const clock_tolerance = 5m
 
 pub fn add_routes(edit router: http.Router<Text>) {
