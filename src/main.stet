@@ -32,8 +32,8 @@
 //   being read in that change.
 // - A month gets the wrong verdict or credit. promise.stet is proved against the exact ratios.
 // - A statement is said to stand when it doesn't. history.tests compares that with contract.tests.
-// - One tenant's backlog holds up another's report. background.stet gives each one job at a time.
-// - A month that keeps failing holds up another circuit. Only its own waits, in retries.stet.
+// - One tenant's backlog holds up another's report. rota.stet gives each one job at a time.
+// - A month that keeps failing holds up another circuit. Only its own waits, in rota.stet.
 // - One tenant's history fills the memory. It's kept on disk, and state.tests lists every table.
 
 import cores
