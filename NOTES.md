@@ -29,10 +29,10 @@ None.
 - The threshold is a ratio from 0 up to but not including 1, with at most six decimal places. The run length is from 1 to 10,000.
 
 ### Samples
-- A sample has to start on an interval, no earlier than 1970. It has to have sent from 1 to 4,294,967,295 frames and lost no more than that, so a collector leaves out an interval in which none was sent.
+- A valid sample has to start on an interval, no earlier than 1970. It has to have sent from 1 to 4,294,967,295 frames and lost no more than that, so a collector leaves out an interval in which none was sent.
 - If the machine's clock is set back by up to a minute, the server's stands still until it catches up.
 - A batch is saved whole or not at all, and may be empty. A sample that's sent again, even in the same batch, is skipped, and one that differs gets 409. One that's too early gets 400 `bad_start` first.
-- A withdrawal's times are read to the microsecond, as a window's are, and further digits are dropped. An account that isn't the tenant gets 404 before its body is looked at.
+- A withdrawal's times are read to the microsecond, as a window's are, and further digits are dropped. An account that isn't the tenant gets 404 before its body is looked at. Open pages hear of one when a recomputation finishes.
 - A sample that fills a withdrawn one's interval counts toward `MAX_SAMPLES` as well, even if it has the same figures.
 
 ### Labels and reports

@@ -1,27 +1,19 @@
 # Ethernet availability reports
 
-An HTTP service that turns frame-loss samples into monthly availability reports for Ethernet circuits. A carrier's collectors upload samples, background jobs label each interval, and the customer's engineers read, watch and export the reports. A carrier can also set the availability that it promises, and issue each month as a statement that never changes. NOTES.md has the choices that were made where SPEC.md is silent.
+This is an HTTP service for carriers that promise availability on Ethernet circuits, and for their customers, who want to check it. A carrier's collectors upload how many frames each circuit lost in each short interval. The service works out when the circuit was unavailable, and reports on each calendar month in UTC. The customer's engineers can see why each interval counted as it did, and export that. A carrier can also set the availability that it promises, and issue each month as a statement that never changes.
 
-## Running it
+An interval is *lossy* if it loses more than the circuit's `loss_threshold`. A run of `run_length` lossy intervals makes the circuit unavailable from the first of them, and an equally long clean run makes it available again. A *gap* is an interval that has no sample. Gaps and maintenance windows are left out of the percentage.
+
+The service has no web pages of its own. It gives a page its data, and an event stream that says when to read that again. NOTES.md has the finer rules and limits.
+
+## Getting a first report
+
+Build the server and start it. Before you let strangers reach it, read [Running a real server](#running-a-real-server).
 
     stet build
     tmp/main
 
-It listens on `HOST`:`PORT` (127.0.0.1:8080) and keeps its data in the folder `DATA` (data). `MAX_SAMPLES` is how many samples each tenant may store (10 billion), counting those that it has withdrawn.
-
-`STET_MEMORY` limits its memory, as in `STET_MEMORY=2G`. While three quarters of that is in use, a large request from any tenant may get 503 with a `Retry-After` header, and has to be sent again. With 64M, a batch that spans hundreds of months is large enough, if others arrive with it.
-
-**On a server that strangers can reach, set `TENANTS`** to the accounts that may add circuits, as in `TENANTS="northline, southwire"`, and restart it when the list changes. Any other account gets 403 `not_a_tenant` for a new circuit. If it names nobody, even if it's empty, nobody may add one. If it isn't set, anyone may, so strangers can fill the memory with circuits or pose as a carrier. Names match as they do at login, whatever their case, and spaces around them are ignored.
-
-**List a name only once its carrier has signed up.** Otherwise whoever signs up with it first is a tenant.
-
-`TENANTS` governs nothing else, so a stranger can still:
-- Sign up, at 600 accounts an hour from each address, and make 100 keys for each. Those are kept in memory, and an hour's worth takes about 30 MB, so in time they can fill it. Limit `POST /join` in a proxy if that matters.
-- Take a name that looks like a carrier's or an engineer's, and read any circuit that's shared with it by mistake.
-- Go on using any circuits that they added before it was set, which includes uploading to them and sharing them into anyone's list.
-- Keep the server busy with requests, and make its log grow.
-
-For example:
+Then run this in another terminal. It needs Python 3, and curl 7.82 or later.
 
     url=http://127.0.0.1:8080
     field() { python3 -c "import json, sys; print(json.load(sys.stdin)['$1'])"; }
@@ -44,6 +36,8 @@ For example:
     curl -s $circuit/reports/2026-12 --oauth2-bearer $token
     curl -s "$circuit/reports/2026-12/periods?label=unavailable" --oauth2-bearer $token
     curl -s $circuit/reports.csv --oauth2-bearer $token
+
+The carrier is this circuit's *tenant*. To let a customer's engineer read it, have them sign up too, and then send `PUT $circuit/viewers/NAME` with their name.
 
 ## Closing a month
 
@@ -123,7 +117,9 @@ A batch never replaces a sample, so the tenant withdraws the wrong ones first. T
 
 It takes each sample that starts at or after `start` and before `end`, and returns those with the `note`, `withdrawn_at` and the count as `withdrawn`. A statement that's already issued keeps its frames, so issue a correction if it no longer stands.
 
-Stop a collector from sending the faulty batch again, since that would now be taken. If a withdrawal's reply is lost, look at the list before you repeat it, or it may take the right figures too.
+A withdrawal can't be undone or deleted, and its samples stay on the disk. Stop a collector from sending the faulty batch again, since that would now be taken.
+
+**Send each withdrawal with an `idempotency-key` header of its own,** such as `-H 'idempotency-key: probe-7-december-2'`. If its reply is lost, it's then safe to repeat for 24 hours, even after a crash. The same request with the same key takes nothing more. It gets the first reply again, or 409 `already_done` if the server was too short of memory or disk to keep that. A different request with that key gets 409 `key_reused`. Without the header, or after 24 hours, look at the list before you repeat a withdrawal, or it may take the right figures too.
 
 | Refusal | When |
 |-|-|
@@ -131,7 +127,25 @@ Stop a collector from sending the faulty batch again, since that would now be ta
 | 409 `nothing_to_withdraw` | The range has no samples. Nothing is recorded |
 | 409 | The circuit already has 10,000 withdrawals |
 
+## Running a real server
+
+The server listens on `HOST`:`PORT` (127.0.0.1:8080) and keeps its data in the folder `DATA` (data). `MAX_SAMPLES` is how many samples each tenant may store (10 billion), counting those that it has withdrawn.
+
+`STET_MEMORY` limits its memory, as in `STET_MEMORY=2G`. While three quarters of that is in use, a large request from any tenant may get 503 with a `Retry-After` header, and has to be sent again. With 64M, a batch that spans hundreds of months is large enough, if others arrive with it.
+
+**On a server that strangers can reach, set `TENANTS`** to the accounts that may add circuits, as in `TENANTS="northline, southwire"`, and restart it when the list changes. Any other account gets 403 `not_a_tenant` for a new circuit. If it names nobody, even if it's empty, nobody may add one. If it isn't set, anyone may, so strangers can fill the memory with circuits or pose as a carrier. Names match as they do at login, whatever their case, and spaces around them are ignored.
+
+**List a name only once its carrier has signed up.** Otherwise whoever signs up with it first is a tenant.
+
+`TENANTS` governs nothing else, so a stranger can still:
+- Sign up, at 600 accounts an hour from each address, and make 100 keys for each. Those are kept in memory, and an hour's worth takes about 30 MB, so in time they can fill it. Limit `POST /join` in a proxy if that matters.
+- Take a name that looks like a carrier's or an engineer's, and read any circuit that's shared with it by mistake.
+- Go on using any circuits that they added before it was set, which includes uploading to them and sharing them into anyone's list.
+- Keep the server busy with requests, and make its log grow.
+
 ## After a password leaks
+
+Change it like this, which goes on from the first example.
 
     token=$(curl -s $url/password --oauth2-bearer $token \
       --json '{"password": "a long password", "new_password": "a better secret"}' | field token)
@@ -150,7 +164,7 @@ Times are RFC 3339, and a month is written 2026-12. A *viewer* is a circuit's te
 |-|-|-|
 | `POST /join`, `/login` | anyone | Takes a `name` (not an email address) and a `password`, and returns a bearer `token`. `POST /logout` ends it |
 | `POST /password` | any account | Takes its `password` and a `new_password`, ends all of its sessions, and returns a new `token` |
-| `POST /keys`, `GET /keys`, `DELETE /keys/:id` | tenant | Collectors' keys |
+| `POST /keys`, `GET /keys`, `DELETE /keys/:id` | tenant | Collectors' keys, which can only upload |
 | `POST /circuits` | anyone in `TENANTS`, or any account if that isn't set | Adds a circuit, and makes the caller its tenant |
 | `GET /circuits`, `/circuits/:id` | viewer | The circuits that the caller may see |
 | `GET /healthz` | anyone | Says that the server is up |
@@ -180,7 +194,7 @@ A long list takes a `limit` of up to 1,000 and returns `next`. Pass that as `fro
 
 Each page of a report's periods or intervals has its `is_current` and `computed_at`. If `computed_at` differs between pages, the month was recomputed in between. Every row of a report's intervals.csv ends with its `is_current` from when the export began.
 
-Labels come with just the frames that they were computed from. There's one limit: labels that were saved by a release from before statements don't record which intervals under a window had a sample. So while such a month is waiting to be recomputed, its `maintenance` intervals are shown with no frames.
+Labels come with just the frames that they were computed from, even if those have since been withdrawn, and even in an export that's under way. There's one limit: labels that were saved by a release from before statements don't record which intervals under a window had a sample. So while such a month is waiting to be recomputed, its `maintenance` intervals are shown with no frames.
 
 | Label | Reason | The interval |
 |-|-|-|
@@ -193,66 +207,48 @@ Labels come with just the frames that they were computed from. There's one limit
 
 ## How sure it is
 
-The proofs take the word of Stet's store and calendar, and say nothing of a call that panics. A proof about a function doesn't show that a route passes it the right values, or sends its answer. That's only tested.
+The proofs trust Stet's store, calendar and sign-in, and say nothing of a request or a job that panics.
 
-Below, a *stale* month is one that's waiting for a background job to recompute it.
+**These are proved for every route and job,** including any that are added later:
+- A sample is never changed, or taken more than five minutes before its interval ends by the server's clock. Only a recorded withdrawal that covers it can remove it, and that record never changes.
+- A circuit is never removed, and keeps its tenant and its interval. Only that tenant changes it, or its withdrawals, windows, reports, terms and statements. When the operator has named the tenants, nobody else adds one.
+- A change to samples, windows or the rule queues the months that it directly affects to be recomputed. Every month that has had a sample has a report or is waiting for one.
+- A statement is issued only for a month that has ended and is current. It has that report's figures and labels, and the right verdict and credit. It never changes, and its frames stay on the disk.
+- A statement's figures count its own labels. For a report that an earlier release saved, this assumes that the report's did.
 
-**Proved for every route and job,** including those added later:
-- A stored sample is never changed. It's removed only by a withdrawal that's recorded in the same change, and whose range it starts in. A withdrawal is never changed or removed.
-- The frames that were stored when a statement was issued stay on the disk, whatever is withdrawn. Reading them back is only tested.
-- A circuit is never removed, and keeps its tenant and its interval.
-- No sample is added more than five minutes before its interval ends, by the server's clock.
-- When the operator has named the tenants, nobody else adds a circuit. Reading `TENANTS`, matching its names to accounts, and that those accounts are let in, are only tested.
-- A circuit's rows belong to its tenant, and only that tenant changes the circuit, its withdrawals, its windows, its reports, its terms and its statements.
-- A month becomes stale when it gains or loses a sample. A month that has a report also does when its rule or its maintenance changes, or when a later sample that could complete or break one of its runs is added or withdrawn.
-- A month that has a report, or is waiting for its first, is never forgotten. So every month with a sample is one or the other.
-- A stored statement is never changed or removed, and nor are its labels.
-- A statement is added only once its month has ended, and while neither that month nor an earlier one is stale. It has the report's figures and labels, and the right verdict and credit for the terms that then apply.
-- A statement's figures count its own labels. For a report that an earlier release saved, this takes it that the report's did.
+**These are proved for the functions that do the work.** That the routes give those the right values, and send their answers, is only tested.
+- Just the valid samples are accepted. Storing a batch fails exactly when it contradicts itself or a stored sample, and otherwise adds just its own samples. The quota can still refuse it.
+- A withdrawal's range is checked as above, and it removes just the samples that start in it, unless its note or the limit of 10,000 refuses it.
+- Given how the last report ended, each interval of a month gets one label and the right reason, and the figures count it once. The percentage is rounded down.
+- Filling a gap changes no other label before the start of the run that it completes. Working a month at a time finds the same outages as working through the whole history, if each month is told correctly how the last one ended.
+- A report says that it's current exactly when neither its month nor an earlier one is waiting to be recomputed.
+- A month is judged by the latest terms that start no later, and gets the verdict and credit in the table above.
+- A job finds that a month matches its latest statement only if it has the same reasons and gaps, and always does if it has the same frames too.
+- Only a circuit's tenant and viewers may see it, and only its tenant and their collectors may upload to it. An outsider is refused in the same way whether or not it exists. A route needs this permission to look inside stored rows, though not to count them or read their ids.
 
-**Proved for the functions that take a batch:**
-- A sample is valid exactly when it meets the rules in NOTES.md, and is filed under the interval that it starts.
-- Storing a batch's samples fails exactly when they contradict a stored one or each other. Otherwise each of them reads back, and no other interval changes. The quota is applied after that, and is only tested.
+**These are checked on every change, as the server runs.** Only a tenant and its collectors change its samples, its use of the quota and its queue of months. A month's versions count up from 1. The limits on circuits, windows, withdrawals, terms and statements hold.
 
-**Proved for the functions that withdraw samples:**
-- A range is taken exactly when its end is after its start, by at most 10,000 intervals.
-- A withdrawal is refused if no sample starts in its range. Otherwise it removes every sample that does, and no other. Its note and the limit of 10,000 withdrawals can still refuse it. The rules for its note and its `withdrawn` count are only tested.
+**Everything else is only tested,** much of it against a plain model, and through crashes, disk faults and simultaneous requests. In particular, these aren't proved:
+- The proved steps add up, so that a current report or a new statement has everything that was acknowledged, as if withdrawn samples had never been sent. That depends on a job noticing changes that are made while it runs, on a tenant's jobs never overlapping, and on carrying an outage across a month with no samples.
+- Pages and exports show the frames that their labels came from, and say whether they're current. A statement of a month that was computed before there were statements leaves out later samples.
+- `statement_stands` is true at just the right times, as when a sample is replaced by one with other frames.
+- The JSON, the CSV and the events are right, including the order of rows and each withdrawal's count.
+- The refusals to issue come in the order above, notes are required where they're said to be, and the limits on samples, viewers, exports and the numbers in terms hold.
+- `TENANTS` lets in just the accounts that it names, sharing adds or removes the right account, a new password shuts out the old one and its sessions, and a repeated withdrawal is safe.
+- No reply tells an outsider about a circuit, or a viewer who else has it. How long a reply takes isn't tested.
+- Tenants take fair turns, a carrier's backlog and windows don't use up the memory, and a month that keeps failing is tried again and holds up only its own circuit, with up to 200 such circuits.
 
-**Proved for the functions that compute a report:**
-- The month has just the intervals of that calendar month in UTC, and is worked out from the stored samples and windows, and from how the circuit's last report ended.
-- An interval is lossy exactly when its loss ratio exceeds the threshold, and is in maintenance exactly when a window overlaps it.
-- Each interval gets one label. It's excluded if it's in maintenance or has no sample. Otherwise it's unavailable from the start of a long enough lossy run until the start of a long enough clean one. Its reason is the one in the table above.
-- Filling gaps changes no other interval's label before the start of the first run that it completes.
-- Working out one month at a time gives the same downtime as working out the circuit's whole history, if each is told correctly how the last one ended. Carrying an outage across a month with no samples is only tested.
-- The figures count every interval once. The percentage is rounded down, and is 100 only if no interval is unavailable.
-- Labels read back the same from the packed form in which they're stored.
-- A circuit's earliest stale month is recomputed first. If a job finds that the month has changed while it ran, the month stays stale. That it notices every such change is only tested.
-- If a month's new report changes whether the next one begins in an outage, that one becomes stale.
-- A report says that it's current exactly when neither its month nor an earlier one is stale.
-- The months that are found for reports.csv are just those that have a report or are waiting for their first. Their order, and writing their rows, are only tested.
+## Running the tests
 
-**Proved for the functions that judge a month, and compare it with its statement:**
-- Credits are taken exactly when no two have the same `below` and none is above the promise, and are kept as they were given.
-- The terms that are found for a month are the latest that start no later.
-- The verdict and credit are those in the table above, by the exact ratios. A month that isn't missed is owed nothing, and one with no unavailable interval isn't missed.
-- A job records exactly which intervals under a window have no sample, so that a statement can leave out samples that come later. For a month that was computed before there were statements, they're found just before it's issued, and that they're still right by then is only tested.
-- A job finds that a month's intervals match its latest statement only if they have the same reasons, and the same ones have no sample. It always finds a match then, if each of the month's samples has the frames that were kept for that statement, whatever has been withdrawn or sent again since, in any month. That it finds no match when a sample has been replaced by one with other frames is only tested.
-- A report gives its month's latest version. `statement_stands` is null exactly when there's none, or the report isn't current.
+The first command runs the tests in a few minutes. The other two are what a change has to pass, and take about 20 minutes in a new checkout. `--scripts` adds the scripts in test/, which run the built server with the largest inputs and with little memory.
 
-**Proved for the functions that grant access:** only a circuit's tenant and viewers may see it, only its tenant may change it, and only its tenant and that tenant's collectors may upload to it. An outsider gets the same answers whether or not the circuit exists. This trusts sign-in. The compiler checks that a route has to pass one of these functions to look inside a stored row, though not to count rows or read their ids.
+    stet test
+    stet prove --thorough
+    stet test --thorough --scripts
 
-**Checked at run time, on every change:** only a tenant and its collectors change its samples, its use of the quota and which of its months are stale, a month's versions count up from 1, and the limits on circuits, windows, withdrawals, terms and statements hold.
+The scripts in slow/ take a minute or more each, so those commands leave them out. Run each in an empty folder, with the built server in `PROGRAM` and a free port in `PORT`. slow/old_month.py builds an earlier release, so it needs the project's git history.
 
-**Only tested:**
-- That a current report has everything that was acknowledged, and is as if withdrawn samples had never been sent. The steps above are proved one at a time, but not that they add up to this. It also depends on a month staying stale until it's recomputed, and on a tenant's jobs never overlapping. A plain model judges each report that says it's current while other months wait, with jobs and changes interleaved. It also judges the final reports after crashes and disk faults.
-- That a statement has everything that was acknowledged, which rests on that too. The same goes for `statement_stands` being true at just the right times. A plain model judges both through changes and restarts, and other tests issue from several clients at once, and under disk faults.
-- That a statement's export has the frames as they were at issue. They aren't copied, but read from the samples and from an archive of those that were withdrawn, leaving out those that came later. The same goes for a report's intervals, even when it's out of date or its export is under way.
-- The order of the refusals to issue, that a correction needs a note, and the ranges of the numbers in terms.
-- That periods, intervals and intervals.csv give their report's `is_current`. The model judges those labels too.
-- What each route sends: the JSON, the CSV and live events. That includes showing viewers every withdrawal.
-- That a new password shuts out the old one and every earlier session, through crashes, disk faults and logins at the same moment.
-- That sharing and unsharing add and remove the account that's named.
-- That no route's reply tells an outsider about a circuit, or tells a viewer who else has it. How long a reply takes isn't tested.
-- Turns among tenants, with one large carrier and with more carriers than there are workers, and that a carrier's backlog and windows don't use up the memory.
-- That a month which keeps failing holds up only its own circuit, and is tried again, with up to 200 such circuits.
-- The limits on samples, viewers and exports, and that withdrawn samples still count.
+    stet build
+    for script in "$PWD"/slow/*; do
+      (export PROGRAM="$PWD/tmp/main" PORT=8090; cd "$(mktemp -d)" && "$script")
+    done
